@@ -1,0 +1,65 @@
+// An expectation's condition, reduced to the combinations of changes that meet it.
+
+// Changes that meet a condition together: one for a plain expectation, and several for a link.
+pub type Group = List<Int>
+
+// The candidates for each end of a group. Any choice of different changes, one for each end, meets
+// the condition. For opposite amounts, one way is all the falls of 5 and all the rises of 5.
+pub type Way = List<List<Int>>
+
+// All the ways to meet a condition. They have the same number of ends.
+pub type Pattern = List<Way>
+
+// Any one of the candidates.
+pub fn single(candidates: [Int]) -> Pattern { [[copy candidates]] }
+
+// A candidate from each end, where `are_related` accepts the group. It's asked about every
+// combination, including those that repeat a change, which the search never picks.
+pub fn linked(ends: [List<Int>], are_related: fn([Int]) -> Bool) -> Pattern {
+  var chosen = Group()
+  without_reorderings(ways_to_finish(edit chosen, ends, are_related))
+}
+
+// Candidates that can be followed by the same changes share a way, so the search needn't try them
+// one by one.
+fn ways_to_finish(
+  edit chosen: Group,
+  ends: [List<Int>],
+  are_related: fn([Int]) -> Bool,
+) -> Pattern {
+  if ends.is_empty() {
+    return if are_related(chosen) { [[]] } else { [] }
+  }
+
+  var heads_by_tail = Map<Way, List<Int>>()
+  for change in ends[0] {
+    chosen.push(change)
+    for tail in ways_to_finish(edit chosen, ends[1..], are_related) {
+      heads_by_tail.get_or_insert(tail, []).push(change)
+    }
+
+    _ = chosen.pop()
+  }
+
+  heads_by_tail.map((tail, heads) => [heads] + tail)
+}
+
+// Two changes whose amounts cancel out, given each end's candidates by amount.
+pub fn opposite(first: Map<i128, List<Int>>, second: Map<i128, List<Int>>) -> Pattern {
+  var ways = Pattern()
+  for amount, changes in first {
+    if second.get(-amount) is some(partners) { ways.push([changes, partners]) }
+  }
+
+  without_reorderings(ways)
+}
+
+// Ways that differ only in the order of their ends claim the same changes, so one of them will do.
+fn without_reorderings(take ways: Pattern) -> Pattern {
+  var seen = Set<Way>()
+  ways.retain(way => seen.put(way.sorted()))
+  ways
+}
+
+// Each change that's a candidate for some end.
+pub fn candidates(ways: [Way]) -> Set<Int> { Set.of(ways.flatten().flatten()) }
