@@ -16,7 +16,7 @@ pub type Solution = List<List<Group>>
 type Pool { pattern: Size, from: Size, to: Size, count: Size }
 
 pub type Problem {
-  patterns: [Pattern],
+  pub readonly patterns: [Pattern],
   is_allowed: [Bool],
   capacities: List<List<Int>>,  // By pattern, and then by way.
 }
