@@ -1,0 +1,119 @@
+// Checks the search's answer without trusting any of its steps, so that a bug there can't make a
+// check pass.
+
+import ./assignment { Expectation }
+import ./pattern { Group, Way }
+
+// Returns the expectation that claims each change, by its index. It returns none if a change is
+// claimed twice, or an expectation claims too many groups or one that doesn't meet its condition.
+pub fn claimants(
+  expectations: [Expectation],
+  claims: [List<Group>],
+  change_count: Size,
+) -> List<Size?>? {
+  require claims.size == expectations.size
+
+  claim if result is some(owners) {
+    owners.size == change_count and every index, groups in claims {
+      are_acceptable(groups, expectations[index]) and owns_exactly(owners, index, groups.flatten())
+    }
+  }
+
+  claim if result is some(owners) { are_all_below(owners, expectations.size) }
+
+  var owners = List<Size?>.filled(change_count, none)
+  for index, groups in claims {
+    invariant owners.size == change_count and are_all_below(owners, index)
+    invariant every done in 0..index { are_acceptable(claims[done], expectations[done]) }
+    invariant every done in 0..index { owns_exactly(owners, done, claims[done].flatten()) }
+
+    expectation = expectations[index]
+    if groups.size > expectation.times or not all_fit(groups, expectation.pattern) { return none }
+    if not give(edit owners, index, groups.flatten()) { return none }
+  }
+
+  owners
+}
+
+pub spec fn are_acceptable(groups: [Group], expectation: Expectation) -> Bool {
+  groups.size <= expectation.times and every group in groups {
+    any way in expectation.pattern { fits(group, way) }
+  }
+}
+
+spec fn fits(group: Group, way: Way) -> Bool {
+  group.size == way.size and every end, change in group { way[end].has(change) }
+}
+
+// Whether an expectation owns just these changes, and none of them is listed twice.
+pub spec fn owns_exactly(owners: [Size?], index: Int, changes: [Int]) -> Bool {
+  (every change in changes { 0 <= change < owners.size }) and every change, owner in owners {
+    changes.count(other => other == change) == if is_owner(owner, index) { 1 } else { 0 }
+  }
+}
+
+spec fn is_owner(owner: Size?, index: Int) -> Bool { owner is some(found) and found == index }
+
+pub spec fn are_all_below(owners: [Size?], limit: Int) -> Bool {
+  every owner in owners {
+    if owner is some(index) { index < limit }
+  }
+}
+
+// Gives the changes to an expectation, and returns false if one isn't there for the taking.
+fn give(edit owners: List<Size?>, index: Size, changes: [Int]) -> Bool {
+  claim owners.size == old owners.size
+  claim if result { were_given(old owners, owners, index, changes) }
+
+  for at, change in changes {
+    invariant were_given(old owners, owners, index, changes[..at])
+
+    if change < 0 or change >= owners.size or owners[change] is not none { return false }
+    owners[change] = index
+  }
+
+  true
+}
+
+spec fn were_given(before: [Size?], after: [Size?], index: Int, changes: [Int]) -> Bool {
+  after.size == before.size
+    and (every change in changes { 0 <= change < after.size })
+    and every change, owner in after {
+      times = changes.count(other => other == change)
+      if times == 0 {
+        owner == before[change]
+      } else {
+        times == 1 and before[change] is none and is_owner(owner, index)
+      }
+    }
+}
+
+fn all_fit(groups: [Group], ways: [Way]) -> Bool {
+  claim if result {
+    every group in groups {
+      any way in ways { fits(group, way) }
+    }
+  }
+
+  sets = ways.map(way => way.map(candidates => Set.of(candidates)))
+  ways_by_head = index_by_head(ways)
+  groups.all(group => {
+    head = group.first() else return false
+    indexes = ways_by_head.get(head) else return false
+    indexes.any(index => is_drawn_from(group, sets[index]))
+  })
+}
+
+// The indexes of the ways whose first end each change is a candidate for.
+fn index_by_head(ways: [Way]) -> Map<Int, List<Int>> {
+  var ways_by_head = Map<Int, List<Int>>()
+  for index, way in ways {
+    for change in way[0] { ways_by_head.get_or_insert(change, []).push(index) }
+  }
+
+  ways_by_head
+}
+
+fn is_drawn_from(group: Group, ends: [Set<Int>]) -> Bool {
+  group.size == ends.size and every end, change in group { ends[end].has(change) }
+}
