@@ -1,0 +1,44 @@
+data Address { city: Text = "Oslo", zip: Int = 150 }
+
+data Person {
+  name: Text = "Ann",
+  home: Address = Address {},
+  work: Address? = none,
+  position: (Int, Int) = (0, 0),
+  scores: List<F64> = [],
+  seen: Moment = Moment.epoch(),
+}
+
+fn paths<T: Compared>(a: T, b: T) -> Text { a.differences(b).join(" ") }
+
+expect are_same(Person {}, Person {})
+expect paths(Person {}, Person { name: "Bo", home: Address { zip: 1 } }) == "name home.zip"
+expect paths(Person {}, Person { position: (0, 1), scores: [1.0] }) == "position.1 scores"
+expect paths(Person {}, Person { seen: Moment.from_ms(5) }) == "seen"
+expect paths(Person {}, Person { work: Address {} }) == "work.case"
+expect paths(Person { work: Address {} }, Person { work: Address { city: "Rome" } }) == "work.city"
+expect paths(Frozen.of(Address {}), Frozen.of(Address { zip: 1 })) == "zip"
+
+type Shape = point | box(Int, Int)
+
+expect paths(Shape.box(1, 2), Shape.box(1, 3)) == "1"
+expect paths(Shape.box(1, 2), Shape.point) == "case"
+
+test "a NaN that stays NaN hasn't changed" {
+  nan = 0.0 / 0.0
+  expect are_same(Person { scores: [nan] }, Person { scores: [nan] })
+  expect not are_same(Person { scores: [nan] }, Person { scores: [1.0] })
+  expect are_same(Map.of_pairs([(1, F32(nan))]), Map.of_pairs([(1, F32(nan))]))
+}
+
+test "other values are the same just when they're equal" (
+  a: (Shape?, Map<Bool, List<Bool>>),
+  b: (Shape?, Map<Bool, List<Bool>>),
+) {
+  expect are_same(a, a)
+  expect are_same(a, b) == (a == b)
+  expect are_same(a.1, b.1) == (a.1 == b.1)
+}
+
+expect accounts_for("home", "home") and accounts_for("home", "home.zip")
+expect not accounts_for("home", "homepage") and not accounts_for("home.city", "home.zip")
