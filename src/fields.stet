@@ -1,6 +1,10 @@
 // Finds the fields in which two values differ, without accessors. It's the safety net for a field
 // that the tester didn't think of.
 
+// The path for a variant that moved to another case. It isn't "", which any accessor accounts for,
+// and it only shows where no field holds the variant.
+const other_case = "(case)"
+
 // Any type that has == meets this. One with private fields is compared as a whole, unless its
 // module says `pub T is onlychanged.Compared { may read }`.
 pub trait Compared: Equal reads {
@@ -22,14 +26,13 @@ every record of Compared is Compared {
   }
 }
 
-// A case's name isn't part of a path, so `address: Address?` still has "address.city". Moving to
-// another case is a difference in "address.case".
+// A case's name isn't part of a path, so `address: Address?` still has "address.city".
 every variant of Compared is Compared {
   fn differences(self, other: Self) -> List<Text> {
     var paths = List<Text>()
     match self {
       for case(values) => {
-        case(others) = other else return ["case"]
+        case(others) = other else return [other_case]
         for part in case {
           name: Text = if part.name == "" and case.size > 1 { "{part.index}" } else { part.name }
           for path in values[part].differences(others[part]) { paths.push(join(name, path)) }
@@ -93,5 +96,6 @@ fn whole_unless(is_same: Bool) -> List<Text> {
 }
 
 fn join(outer: Str, inner: Str) -> Text {
-  if outer == "" or inner == "" { "{outer}{inner}" } else { "{outer}.{inner}" }
+  if outer == "" { return inner }
+  if inner == "" or inner == other_case { outer } else { "{outer}.{inner}" }
 }

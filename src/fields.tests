@@ -15,14 +15,14 @@ expect are_same(Person {}, Person {})
 expect paths(Person {}, Person { name: "Bo", home: Address { zip: 1 } }) == "name home.zip"
 expect paths(Person {}, Person { position: (0, 1), scores: [1.0] }) == "position.1 scores"
 expect paths(Person {}, Person { seen: Moment.from_ms(5) }) == "seen"
-expect paths(Person {}, Person { work: Address {} }) == "work.case"
+expect paths(Person {}, Person { work: Address {} }) == "work"
 expect paths(Person { work: Address {} }, Person { work: Address { city: "Rome" } }) == "work.city"
 expect paths(Frozen.of(Address {}), Frozen.of(Address { zip: 1 })) == "zip"
 
 type Shape = point | box(Int, Int)
 
 expect paths(Shape.box(1, 2), Shape.box(1, 3)) == "1"
-expect paths(Shape.box(1, 2), Shape.point) == "case"
+expect paths(Shape.box(1, 2), Shape.point) == "(case)"
 
 test "a NaN that stays NaN hasn't changed" {
   nan = 0.0 / 0.0

@@ -1,0 +1,61 @@
+// One difference between the two states.
+
+// Any Int or u64. It's wider than both, so the difference of two never overflows.
+pub type Whole = i128 where -(1 << 63) <= it < 1 << 64
+
+pub type Kind =
+  | added
+  | removed
+  | number(field: Text, before: Whole, after: Whole)
+  | value(field: Text, before: Text, after: Text)  // The values are as they're printed.
+  | unwatched(field: Text)  // No accessor saw it. The field is "" if the row hides its fields.
+
+// `before` is none if the record was added, and `after` if it was removed.
+pub data Change<K, Row> { key: K, kind: Kind, before: Row?, after: Row? }
+  where before is not none or after is not none
+
+// The row as it is now, or as it last was if it's been removed.
+pub fn Change.row(self) -> read Row {
+  if @after is some(row) { return row }
+  @before else panic("a change has at least one row")
+}
+
+// How much a whole number rose, which is negative if it fell.
+pub fn Change.amount(self) -> i128 {
+  @kind.amount() else panic("only a change from one whole number to another has an amount")
+}
+
+pub fn Kind.amount(self) -> i128? {
+  claim if self is :number(_, before, after) {
+    result is some(amount) and before + amount == after
+  } else {
+    result is none
+  }
+
+  if self is :number(_, before, after) { after - before } else { none }
+}
+
+Kind is Shown {
+  fn text(self) -> Text {
+    match self {
+      :added => "added"
+      :removed => "removed"
+      :number(field, before, after) => {
+        "{field} {before} -> {after} ({if after > before { "+" } else { "" }}{after - before})"
+      }
+      :value(field, before, after) => "{field} {before} -> {after}"
+      :unwatched("") => "changed, unseen by any accessor"
+      :unwatched(field) => "{field} changed, unseen by any accessor"
+    }
+  }
+}
+
+Change<K: Shown, Row> is Shown {
+  fn text(self) -> Text { "{printed(@key)}: {@kind}" }
+}
+
+// Quotes and escapes text, so that "" and a stray space can be seen.
+pub fn printed<T: Shown>(value: T) -> Text {
+  line: LogLine = "{value}"
+  "{line}"
+}

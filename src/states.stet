@@ -1,0 +1,65 @@
+// The records before and after an action, and the changes that can be seen between them.
+
+import ./change { Change, Kind, Whole, printed }
+import ./fields { Compared }
+
+pub data States<K: Key + Copy + Owned, Row: Compared + Copy + Owned> {
+  before: Map<K, Row>,
+  after: Map<K, Row>,
+}
+
+pub fn States.additions(self) -> List<Change<K, Row>> {
+  @after.filter_map((key, row) => {
+    if @before.has(key) { none } else { Change { key, kind: :added, before: none, after: row } }
+  })
+}
+
+pub fn States.removals(self) -> List<Change<K, Row>> {
+  @before.filter_map((key, row) => {
+    if @after.has(key) { none } else { Change { key, kind: :removed, before: row, after: none } }
+  })
+}
+
+// The changes that `compare` finds in the records that are in both states.
+pub fn States.updates(self, compare: fn(Row, Row) -> List<Kind>) -> List<Change<K, Row>> {
+  var changes = List<Change<K, Row>>()
+  for key, before in @before {
+    after = @after.get(key) else continue
+    for kind in compare(before, after) { changes.push(Change { key, kind, before, after }) }
+  }
+
+  changes
+}
+
+// The differences that none of the changes in `seen` accounts for.
+pub fn States.unwatched(self, seen: [Frozen<Change<K, Row>>]) -> List<Change<K, Row>> {
+  var names_by_key = Map<K, List<Text>>()
+  for change in seen {
+    if change.kind is :number(name, _, _) | :value(name, _, _) {
+      names_by_key.get_or_insert(change.key, []).push(name)
+    }
+  }
+
+  var changes = @updates((before, after) => before.differences(after).map(Kind.unwatched))
+  changes.retain(change => {
+    names = names_by_key.get(change.key) else return true
+    change.kind is :unwatched(path) and not names.any(name => fields.accounts_for(name, path))
+  })
+
+  changes
+}
+
+pub fn compare_values<V: Compared + Shown>(name: Str, before: V?, after: V?) -> List<Kind> {
+  if fields.are_same(before, after) { return [] }
+  [:value(name, printed_or_none(before), printed_or_none(after))]
+}
+
+pub fn compare_numbers(name: Str, before: Whole?, after: Whole?) -> List<Kind> {
+  if before == after { return [] }
+  if before is some(from) and after is some(to) { return [:number(name, from, to)] }
+  [:value(name, printed_or_none(before), printed_or_none(after))]
+}
+
+fn printed_or_none<V: Shown>(value: V?) -> Text {
+  if value is some(found) { printed(found) } else { "none" }
+}
