@@ -1,0 +1,75 @@
+// What a check found.
+
+import ./assignment { Expectation }
+import ./audit
+import ./change { Change }
+
+// A claimed change has the index of its expectation in the report's outcomes.
+pub type Fate = claimed(Size) | allowed | side_effect
+
+pub data Finding<K, Row> { change: Change<K, Row>, fate: Fate }
+
+// How many changes an expectation asked for and got. For a link, these count groups of changes.
+pub data Outcome { label: Text, expected: Size, found: Size }
+
+pub data Report<K: Copy, Row: Copy> {
+  outcomes: List<Outcome>,  // One for each expectation, in the order that they were declared.
+  findings: List<Finding<K, Row>>,  // One for each change.
+}
+
+// Shares the changes out among the expectations, and settles the fate of each.
+pub fn judge<K: Copy, Row: Copy>(
+  changes: [Change<K, Row>],
+  is_allowed: [Bool],
+  expectations: [Expectation],
+) -> Report<K, Row> {
+  require is_allowed.size == changes.size
+
+  claims = assignment.assign(expectations, is_allowed)
+  claimants = audit.claimants(expectations, claims, changes.size)
+    else panic("the search made an invalid assignment")
+
+  outcomes = List.filled_by(expectations.size, index => {
+    expectation = expectations[index]
+    Outcome { label: expectation.label, expected: expectation.times, found: claims[index].size }
+  })
+
+  findings = List.filled_by(changes.size, id => {
+    Finding { change: changes[id], fate: fate(claimants[id], is_allowed[id]) }
+  })
+
+  Report { outcomes, findings }
+}
+
+fn fate(claimant: Size?, is_allowed: Bool) -> Fate {
+  if claimant is some(index) {
+    :claimed(index)
+  } else if is_allowed {
+    :allowed
+  } else {
+    :side_effect
+  }
+}
+
+pub fn Report.passed(self) -> Bool { @unmet().is_empty() and @side_effects().is_empty() }
+
+pub fn Report.unmet(self) -> List<Outcome> {
+  @outcomes.filter(outcome => outcome.found != outcome.expected)
+}
+
+// The changes that nothing permitted.
+pub fn Report.side_effects(self) -> List<Change<K, Row>> {
+  @findings.filter(finding => finding.fate is :side_effect).map(finding => finding.change)
+}
+
+Outcome is Shown {
+  fn text(self) -> Text { "{@label} (found {@found} of {@expected})" }
+}
+
+Report<K: Copy + Shown, Row: Copy> is Shown {
+  fn text(self) -> Text {
+    if @passed() { return "only the expected things changed" }
+    unmet = @unmet().map(outcome => "unmet: {outcome}")
+    (unmet + @side_effects().map(change => "side effect: {change}")).join("\n")
+  }
+}
