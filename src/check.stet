@@ -1,0 +1,137 @@
+// What a tester declares: two states, their fields, and the changes to expect or allow.
+
+import ./assignment { Expectation }
+import ./change { Change, Whole, printed }
+import ./fields { Compared }
+import ./pattern
+import ./report { Report, judge }
+import ./selection { Entry, Selection }
+import ./states { States, compare_numbers, compare_values }
+
+// Closures can't be stored, so a check holds both states, and runs each accessor and condition as
+// soon as it's given one.
+pub type Check<K: Key + Copy + Owned + Shown, Row: Compared + Copy + Owned> {
+  states: States<K, Row>,
+  changes: List<Frozen<Change<K, Row>>>,  // Those seen so far. A change's id is its position.
+  accessor_names: Set<Text> = Set(),
+  expectations: List<Expectation> = [],
+  allowed_ids: Set<Int> = Set(),
+  allowed_keys: Set<K> = Set(),
+}
+
+// Two rows of one state have the same key, so one would hide changes to the other.
+pub data DuplicateKey { state: State, key: Text }
+
+pub type State = before | after
+
+DuplicateKey is Shown {
+  fn text(self) -> Text { "two rows have the key {@key} {@state} the action" }
+}
+
+pub fn Check.new(take before: Map<K, Row>, take after: Map<K, Row>) -> Check<K, Row> {
+  states = States { before, after }
+  changes = (states.additions() + states.removals()).map(change => Frozen.of(change))
+  Check { states, changes }
+}
+
+// Compares two lists of rows. Their order doesn't count as a change.
+pub fn Check.of_lists(before: [Row], after: [Row], key_of: fn(Row) -> K) -> Check<K, Row>
+    fails DuplicateKey {
+  Check.new(keyed(before, :before, key_of), keyed(after, :after, key_of))
+}
+
+fn keyed<K: Key + Shown, Row: Copy>(
+  rows: [Row],
+  state: State,
+  key_of: fn(Row) -> K,
+) -> Map<K, Row> {
+  var by_key = Map<K, Row>()
+  for row in rows {
+    key = key_of(row)
+    if by_key.has(key) { fail DuplicateKey { state, key: printed(key) } }
+    by_key.put(key, row)
+  }
+
+  by_key
+}
+
+// The records that are only there after the action.
+pub fn Check.added(self) -> Selection<K, Row> { @select(0, change => change.kind is :added) }
+
+// The records that were only there before it.
+pub fn Check.removed(self) -> Selection<K, Row> { @select(0, change => change.kind is :removed) }
+
+// Watches a field, and returns its changes. Give the name that it has in the row, such as "owner"
+// or "address.city", and give each name once.
+pub fn Check.field<K, Row, V: Compared + Shown>(
+  edit self,
+  name: Str,
+  value_of: fn(Row) -> V?,
+) -> Selection<K, Row> {
+  changes =
+    @states.updates((before, after) => compare_values(name, value_of(before), value_of(after)))
+  @watch(name, changes)
+}
+
+// Like `field`, for a whole number, whose changes have amounts. For a Decimal, return its `units`.
+pub fn Check.number(edit self, name: Str, number_of: fn(Row) -> Whole?) -> Selection<K, Row> {
+  changes =
+    @states.updates((before, after) => compare_numbers(name, number_of(before), number_of(after)))
+  @watch(name, changes)
+}
+
+fn Check.watch(edit self, name: Str, take changes: List<Change<K, Row>>) -> Selection<K, Row> {
+  // Each change to the field would be seen twice, and could meet two expectations.
+  if not @accessor_names.add(name) { panic("the field {name} already has an accessor") }
+
+  first_id = @changes.size
+  for change in take changes { @changes.push(Frozen.of(change)) }
+  @select(first_id, _ => true)
+}
+
+fn Check.select(self, first_id: Size, passes: fn(Change<K, Row>) -> Bool) -> Selection<K, Row> {
+  var entries = Map<K, Entry<K, Row>>()
+  for id in first_id..@changes.size {
+    change = @changes[id]
+    if passes(change.value) { entries[change.key] = Entry { id, change } }
+  }
+
+  Selection { entries }
+}
+
+// Expects `times` of the selected changes. It claims no more than that, so any others need an
+// expectation or an allowance of their own.
+pub fn Check.expects(edit self, label: Str, selection: Selection<K, Row>, times: Size = 1) {
+  @expectations.push(Expectation { label, pattern: pattern.single(@ids(selection)), times })
+}
+
+// Permits the selected changes, without requiring any. An expectation can still claim one.
+pub fn Check.allows(edit self, selection: Selection<K, Row>) {
+  @allowed_ids.extend(@ids(selection))
+}
+
+// Permits anything at all to happen to one record.
+pub fn Check.allows_record(edit self, key: K) { @allowed_keys.add(key) }
+
+fn Check.ids(self, selection: Selection<K, Row>) -> List<Int> {
+  selection.entries.map((key, entry) => {
+    is_ours =
+      @changes.get(entry.id) is some(ours) and ours.key == key and ours.kind == entry.change.kind
+    if not is_ours { panic("the selection comes from another check") }
+    entry.id
+  })
+}
+
+// Says what became of every change and every expectation.
+pub fn Check.report(self) -> Report<K, Row> {
+  changes = @changes.map(change => change.value) + @states.unwatched(@changes)
+  is_allowed =
+    List.filled_by(changes.size, id => @allowed_ids.has(id) or @allowed_keys.has(changes[id].key))
+  judge(changes, is_allowed, @expectations)
+}
+
+// Fails with the report, unless every expectation is met and there's no side effect.
+pub fn Check.verify(self) fails Report<K, Row> {
+  report = @report()
+  if not report.passed() { fail report }
+}

@@ -1,0 +1,112 @@
+import onlychanged { Check, DuplicateKey, Report }
+import sim
+import tasks
+import ./accounts { Account, compare }
+
+test "nothing expected and nothing changed passes, whatever the order of the rows" {
+  compare([("a", 1), ("b", 2)], [("b", 2), ("a", 1)]).verify()
+  compare([], []).verify()
+}
+
+test "the expected update doesn't excuse the damage around it" {
+  var check = compare([("a", 1), ("b", 2), ("c", 3)], [("a", 4), ("b", 0), ("d", 3)])
+  balance = check.number("balance", account => account.balance)
+  check.expects("a gains 3", balance.at("a").by(3))
+  expect check.verify() fails Report { .. }
+  expect "{check.report()}" == """
+    side effect: "d": added
+    side effect: "c": removed
+    side effect: "b": balance 2 -> 0 (-2)
+    """
+}
+
+test "one new row doesn't cover two" {
+  var check = compare([], [("a", 0), ("b", 0)])
+  check.expects("a new row", check.added())
+  expect check.report().unmet().is_empty() and check.report().side_effects().size == 1
+  check.allows(check.added().at(each("a", "b")))
+  check.verify()
+}
+
+test "a count that falls short says by how much" {
+  var check = compare([("a", 0), ("b", 0)], [])
+  check.expects("purged", check.removed(), times: 3)
+  expect "{check.report()}" == "unmet: purged (found 2 of 3)"
+}
+
+test "overlapping conditions pass in either order" {
+  var check = compare([("a", 0), ("b", 0)], [("a", 3), ("b", 5)])
+  balance = check.number("balance", account => account.balance)
+  conditions = [balance.rose(), balance.by(3)]
+  first = each(0, 1)
+  check.expects("first", conditions[first])
+  check.expects("second", conditions[1 - first])
+  check.verify()
+}
+
+test "one change doesn't meet two expectations" {
+  var check = compare([("a", 0)], [("a", 3)])
+  balance = check.number("balance", account => account.balance)
+  check.expects("gains 3", balance.by(3))
+  check.expects("rises", balance.rose())
+  expect "{check.report()}" == "unmet: rises (found 0 of 1)"
+}
+
+test "amounts neither round nor wrap" {
+  var check = compare(
+    [("big", 1 << 62), ("max", Int.max_value())],
+    [("big", (1 << 62) + 1), ("max", Int.min_value())],
+  )
+  balance = check.number("balance", account => account.balance)
+  check.expects("up one", balance.by(1), times: 2)
+  expect "{check.report()}" == """
+    unmet: up one (found 1 of 2)
+    side effect: "max": balance 9223372036854775807 -> -9223372036854775808 (-18446744073709551615)
+    """
+}
+
+test "a row can be a bare u64" {
+  var check = Check(Map.of_pairs([(1, u64(0))]), Map.of_pairs([(1, u64.max_value())]))
+  count = check.number("count", count => count)
+  check.expects("filled", count.by(u64.max_value()))
+  check.verify()
+}
+
+test "a field with no accessor is still watched, unless its whole record is allowed" {
+  before = Account { id: "a", balance: 0 }
+  after = Account { id: "a", balance: 3, owner: "thief" }
+  var check = Check.of_lists([before], [after], account => account.id)
+  balance = check.number("balance", account => account.balance)
+  check.expects("gains 3", balance.by(3))
+  check.allows_record("b")
+  expect "{check.report()}" == `side effect: "a": owner changed, unseen by any accessor`
+  check.allows_record("a")
+  check.verify()
+  _ = check.field("owner", account => account.owner)
+  check.verify()
+}
+
+test "a duplicate key is refused" {
+  expect compare([("a", 1), ("a", 1)], []) fails DuplicateKey { state: :before, .. }
+  expect compare([], [("a", 1), ("a", 2)]) fails DuplicateKey { state: :after, key: `"a"` }
+}
+
+fn expect_panic(misuse: concurrent fn() fails DuplicateKey) {
+  sim.allow_panics(1)
+  expect tasks.isolated(misuse) fails tasks.StopReport { .. }
+}
+
+test "a field can't be watched twice" {
+  expect_panic(() => {
+    var check = compare([], [])
+    _ = check.number("balance", account => account.balance)
+    _ = check.field("balance", account => account.balance)
+  })
+}
+
+test "a selection can't be used in another check" {
+  expect_panic(() => {
+    var check = compare([], [("a", 0)])
+    check.allows(compare([], [("b", 0)]).added())
+  })
+}
