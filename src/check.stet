@@ -105,6 +105,34 @@ pub fn Check.expects(edit self, label: Str, selection: Selection<K, Row>, times:
   @expectations.push(Expectation { label, pattern: pattern.single(@ids(selection)), times })
 }
 
+// Expects a number from each selection to move by the same amount, in opposite directions. To say
+// which one falls, narrow it with `fell`.
+pub fn Check.expects_opposite(
+  edit self,
+  label: Str,
+  first: Selection<K, Row>,
+  second: Selection<K, Row>,
+  times: Size = 1,
+) {
+  ways = pattern.opposite(@ids_by_amount(first), @ids_by_amount(second))
+  @expectations.push(Expectation { label, pattern: ways, times })
+}
+
+// Expects a different change from each selection, such that `are_related` accepts them. It gets
+// them in the order of `ends`. Every combination is tried, so keep the selections narrow.
+pub fn Check.expects_linked(
+  edit self,
+  label: Str,
+  ends: [Selection<K, Row>],
+  are_related: fn([Frozen<Change<K, Row>>]) -> Bool,
+  times: Size = 1,
+) {
+  require not ends.is_empty()
+
+  ways = pattern.linked(ends.map(end => @ids(end)), ids => are_related(ids.map(id => @changes[id])))
+  @expectations.push(Expectation { label, pattern: ways, times })
+}
+
 // Permits the selected changes, without requiring any. An expectation can still claim one.
 pub fn Check.allows(edit self, selection: Selection<K, Row>) {
   @allowed_ids.extend(@ids(selection))
@@ -120,6 +148,15 @@ fn Check.ids(self, selection: Selection<K, Row>) -> List<Int> {
     if not is_ours { panic("the selection comes from another check") }
     entry.id
   })
+}
+
+fn Check.ids_by_amount(self, selection: Selection<K, Row>) -> Map<i128, List<Int>> {
+  var by_amount = Map<i128, List<Int>>()
+  for id in @ids(selection) {
+    if @changes[id].kind.amount() is some(amount) { by_amount.get_or_insert(amount, []).push(id) }
+  }
+
+  by_amount
 }
 
 // Says what became of every change and every expectation.
