@@ -6,6 +6,8 @@
 // picks do form groups, the branch is solved. Otherwise one pool is split, and each division of its
 // groups between the halves is tried. Without links, the first step settles it.
 
+part prices
+
 import ./matching { Demand }
 import ./pattern { Group, Pattern, Way }
 
@@ -62,7 +64,7 @@ fn Problem.search(self, counts: [Size], aim: Aim) -> Solution? {
   if pools.any(pool => pool.count > @capacity(pool)) { return none }
 
   var search = Search { aim, pools, dead_ends: List.filled(counts.size, 0) }
-  @explore(edit search)
+  @explore(edit search, Prices {})
   search.best
 }
 
@@ -70,21 +72,30 @@ fn Problem.search(self, counts: [Size], aim: Aim) -> Solution? {
 type Branch { pool: Size, least_cost: Int }
 
 // Leaves the search's pools as it found them.
-fn Problem.explore(self, edit search: Search) {
+fn Problem.explore(self, edit search: Search, take starting_prices: Prices) {
   branch = @solve_pooled(edit search) else return
   pool = search.pools[branch.pool]
   pool_count = search.pools.size
   cost_on_entry = search.cost_to_beat
 
-  search.pools[branch.pool].count = 0
-  for pieces in @splits(pool) {
-    if search.cost_to_beat <= branch.least_cost { break }
-    search.pools.extend(pieces)
-    @explore(edit search)
+  var prices = starting_prices, untried = @splits(pool)
+  while not untried.is_empty() and search.cost_to_beat > branch.least_cost {
+    decreases untried.size
+
+    // Pricing gets more effort as the search gets harder, so an easy one pays nothing for it.
+    low_count = @haggle(search, edit prices, search.dead_ends.sum(), pool.low_half()) else break
+    nearest = untried.find_min_by(pieces => (pieces[0].count - low_count).abs())
+      else panic("a split is left")
+
+    search.pools[branch.pool].count = 0
+    search.pools.append(untried.remove(nearest))
+
+    // allow(may-not-terminate): each level splits a pool's ways, and there are only so many.
+    @explore(edit search, prices)
     search.pools.truncate(pool_count)
+    search.pools[branch.pool] = pool
   }
 
-  search.pools[branch.pool] = pool
   if search.cost_to_beat == cost_on_entry { search.dead_ends[pool.pattern] += 1 }
 }
 
@@ -161,9 +172,8 @@ fn Problem.splits(self, pool: Pool) -> List<List<Pool>> {
     ]
   }
 
-  middle = (pool.from + pool.to) / 2
-  low = Pool { ..pool, to: middle }
-  high = Pool { ..pool, from: middle }
+  low = pool.low_half()
+  high = Pool { ..pool, from: low.to }
   var splits = List<List<Pool>>()
   for count in reverse max(0, pool.count - @capacity(high))..min(pool.count, @capacity(low)) + 1 {
     splits.push([Pool { ..low, count }, Pool { ..high, count: pool.count - count }])
@@ -171,6 +181,8 @@ fn Problem.splits(self, pool: Pool) -> List<List<Pool>> {
 
   splits
 }
+
+fn Pool.low_half(self) -> Pool { Pool { ..self, to: (@from + @to) / 2 } }
 
 fn Problem.ways(self, pool: Pool) -> [Way] { @patterns[pool.pattern][pool.from..pool.to] }
 

@@ -43,3 +43,23 @@ test "a conflict between two links is found behind sixty that have a choice" {
   patterns.push(pairs([(360, 363), (362, 361)]))
   expect solve(patterns, [1; 122], [false; 364]) is none
 }
+
+// Fifty separate pairs. Twelve have both changes marked, and twenty-six have one.
+fn fifty_pairs() -> Pattern { pairs(List.filled_by(50, pair => (2 * pair, 2 * pair + 1))) }
+
+fn is_marked(change: Int) -> Bool {
+  pair = change / 2
+  pair % 4 == 3 or pair % 4 == change % 2
+}
+
+test "the best thirty of fifty pairs are found without trying every choice" {
+  is_allowed = List.filled_by(100, change => not is_marked(change))
+  solution = try solve([fifty_pairs()], [30], is_allowed)
+  expect solution[0].flatten().count(is_marked) == 12 * 2 + 18
+}
+
+test "thirty of fifty pairs can leave 32 marked changes, and no more" {
+  marked = pattern.single(List.filled_by(100, change => change).filter(is_marked))
+  expect solve([fifty_pairs(), marked], [30, 32], [false; 100]) is not none
+  expect solve([fifty_pairs(), marked], [30, 33], [false; 100]) is none
+}

@@ -7,20 +7,25 @@ import random { Rng }
 // Record i moves by `amounts[i]`, and a set of records is a bit mask.
 type World { amounts: List<Int>, allowed: Int, rules: List<Rule> }
 type Rule { label: Text, relation: Relation, ends: List<Int>, times: Size }
-type Relation = alone | opposite | ascending
+type Relation = alone | opposite | ascending | scattered
 
 fn has(mask: Int, record: Int) -> Bool { ((mask >> record) & 1) == 1 }
+
+// A sparse relation with no structure for the search to use.
+fn are_scattered(records: [Int]) -> Bool {
+  (records[0] + records.sum(record => record * record * record)) % 5 == 0
+}
 
 fn random_world(edit rng: Rng) -> World {
   size = 2 + rng.below(7)
   masks = 1 << size
   amounts = List.filled_by(size, _ => [-3, -2, -1, -1, 0, 1, 1, 2, 3][rng.below(9)])
   rules = List.filled_by(1 + rng.below(4), index => {
-    relation = Relation.all[rng.below(3)]
+    relation = Relation.all[rng.below(4)]
     end_count = match relation {
       :alone => 1
       :opposite => 2
-      :ascending => 2 + rng.below(2)
+      :ascending | :scattered => 2 + rng.below(2)
     }
 
     ends = List.filled_by(end_count, _ => {
@@ -31,6 +36,17 @@ fn random_world(edit rng: Rng) -> World {
   })
 
   World { amounts, allowed: rng.below(masks), rules }
+}
+
+// Its links want most of its records, so the search has to backtrack.
+fn crowded_world(edit rng: Rng) -> World {
+  masks = 1 << 14
+  rules = List.filled_by(2 + rng.below(2), index => {
+    ends = List.filled_by(2, _ => rng.below(masks) | rng.below(masks))
+    Rule { label: "rule {index}", relation: :scattered, ends, times: 1 + rng.below(3) }
+  })
+
+  World { amounts: List.filled(14, 1), allowed: rng.below(masks), rules }
 }
 
 fn World.report(self) -> Report<Int, Int> {
@@ -44,6 +60,14 @@ fn World.report(self) -> Report<Int, Int> {
     match rule.relation {
       :alone => check.expects(rule.label, ends[0], rule.times)
       :opposite => check.expects_opposite(rule.label, ends[0], ends[1], rule.times)
+      :scattered => {
+        check.expects_linked(
+          rule.label,
+          ends,
+          group => are_scattered(group.map(move => move.key)),
+          rule.times,
+        )
+      }
       :ascending => {
         check.expects_linked(
           rule.label,
@@ -77,6 +101,7 @@ fn World.groups(self, rule: Rule) -> Set<Int> {
   tuples.retain(tuple => match rule.relation {
     :alone => true
     :opposite => tuple.sum(record => @amounts[record]) == 0
+    :scattered => are_scattered(tuple)
     :ascending => tuple.is_sorted_by(record => @amounts[record])
   })
 
@@ -172,6 +197,16 @@ test "it agrees on 5,000 fixed worlds, of which many pass and many fail" {
   }
 
   expect 250 < passes < 4750
+}
+
+test "it agrees on 1,000 crowded worlds" {
+  set_time_limit(120s)
+  var rng = random.new(2), passes = 0
+  for _ in 0..1000 {
+    if crowded_world(edit rng).expect_agreement() { passes += 1 }
+  }
+
+  expect 50 < passes < 950
 }
 
 test "the order of declaration changes nothing but the order of the report's lines" (seed: u64) {
