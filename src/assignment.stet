@@ -93,6 +93,8 @@ fn Grants.grant_in_full(edit self, requests: [Request], from: Size, to: Size, pr
     for index in from..to { @by_request[index] = requests[index].times }
   } else if to - from > 1 {
     middle = (from + to) / 2
+
+    // allow(may-not-terminate): each level halves the requests.
     @grant_in_full(requests, from, middle, problem)
     @grant_in_full(requests, middle, to, problem)
   }

@@ -34,6 +34,8 @@ fn ways_to_finish(
   var heads_by_tail = Map<Way, List<Int>>()
   for change in ends[0] {
     chosen.push(change)
+
+    // allow(may-not-terminate): there is one level for each end of the link.
     for tail in ways_to_finish(edit chosen, ends[1..], are_related) {
       heads_by_tail.get_or_insert(tail, []).push(change)
     }

@@ -25,6 +25,20 @@ pub fn judge<K: Copy, Row: Copy>(
 ) -> Report<K, Row> {
   require is_allowed.size == changes.size
 
+  claim result.findings.size == changes.size and every id, finding in result.findings {
+    identical(finding.change, changes[id]) and match finding.fate {
+      :claimed(index) => index < expectations.size
+      :allowed => is_allowed[id]
+      :side_effect => not is_allowed[id]
+    }
+  }
+
+  claim result.outcomes.size == expectations.size and every index, outcome in result.outcomes {
+    outcome.label == expectations[index].label
+      and outcome.found <= outcome.expected
+      and outcome.expected == expectations[index].times
+  }
+
   claims = assignment.assign(expectations, is_allowed)
   claimants = audit.claimants(expectations, claims, changes.size)
     else panic("the search made an invalid assignment")
@@ -51,7 +65,13 @@ fn fate(claimant: Size?, is_allowed: Bool) -> Fate {
   }
 }
 
-pub fn Report.passed(self) -> Bool { @unmet().is_empty() and @side_effects().is_empty() }
+pub fn Report.passed(self) -> Bool {
+  claim result
+    == (@outcomes.all(outcome => outcome.found == outcome.expected)
+      and @findings.all(finding => finding.fate is :claimed(_) | :allowed))
+
+  @unmet().is_empty() and @side_effects().is_empty()
+}
 
 pub fn Report.unmet(self) -> List<Outcome> {
   @outcomes.filter(outcome => outcome.found != outcome.expected)
@@ -59,6 +79,12 @@ pub fn Report.unmet(self) -> List<Outcome> {
 
 // The changes that nothing permitted.
 pub fn Report.side_effects(self) -> List<Change<K, Row>> {
+  claim result.size == @findings.count(finding => finding.fate is :side_effect)
+  claim every finding in @findings {
+    finding.fate is :claimed(_) | :allowed
+      or any change in result { identical(change, finding.change) }
+  }
+
   @findings.filter(finding => finding.fate is :side_effect).map(finding => finding.change)
 }
 

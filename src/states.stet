@@ -9,12 +9,28 @@ pub data States<K: Key + Copy + Owned, Row: Compared + Copy + Owned> {
 }
 
 pub fn States.additions(self) -> List<Change<K, Row>> {
+  claim every key, _ in @after {
+    @before.has(key) or any change in result { change.key == key }
+  }
+
+  claim every change in result {
+    change.kind is :added and @after.has(change.key) and not @before.has(change.key)
+  }
+
   @after.filter_map((key, row) => {
     if @before.has(key) { none } else { Change { key, kind: :added, before: none, after: row } }
   })
 }
 
 pub fn States.removals(self) -> List<Change<K, Row>> {
+  claim every key, _ in @before {
+    @after.has(key) or any change in result { change.key == key }
+  }
+
+  claim every change in result {
+    change.kind is :removed and @before.has(change.key) and not @after.has(change.key)
+  }
+
   @before.filter_map((key, row) => {
     if @after.has(key) { none } else { Change { key, kind: :removed, before: row, after: none } }
   })
@@ -55,6 +71,11 @@ pub fn compare_values<V: Compared + Shown>(name: Str, before: V?, after: V?) -> 
 }
 
 pub fn compare_numbers(name: Str, before: Whole?, after: Whole?) -> List<Kind> {
+  claim result.is_empty() == (before == after)
+  claim if before is some(from) and after is some(to) and from != to {
+    result is [kind] and kind.amount() is some(amount) and from + amount == to
+  }
+
   if before == after { return [] }
   if before is some(from) and after is some(to) { return [:number(name, from, to)] }
   [:value(name, printed_or_none(before), printed_or_none(after))]
