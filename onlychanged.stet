@@ -32,6 +32,9 @@ pub type Outcome = report.Outcome
 pub type Finding<K, Row> = report.Finding<K, Row>
 pub type Fate = report.Fate
 
+// What `Check.verify` fails with.
+pub type Mismatch = check.Mismatch
+
 // What `Check.of_lists` fails with.
 pub type DuplicateKey = check.DuplicateKey
 pub type State = check.State

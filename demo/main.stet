@@ -41,7 +41,7 @@ fn main() {
   verify_transfer(transfer)
   Console.print("transfer passed")
 
-  verify_transfer(careless_transfer) catch report {
-    Console.print("careless_transfer failed:\n{report}")
+  verify_transfer(careless_transfer) catch mismatch {
+    Console.print("careless_transfer failed:\n{mismatch}")
   }
 }

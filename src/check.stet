@@ -28,6 +28,14 @@ DuplicateKey is Shown {
   fn text(self) -> Text { "two rows have the key {@key} {@state} the action" }
 }
 
+// The text of a report that didn't pass. A failed test would print a Report as its raw fields, with
+// every row in full.
+pub data Mismatch { message: Text }
+
+Mismatch is Shown {
+  fn text(self) -> Text { @message }
+}
+
 pub fn Check.new(take before: Map<K, Row>, take after: Map<K, Row>) -> Check<K, Row> {
   states = States { before, after }
   changes = (states.additions() + states.removals()).map(change => Frozen.of(change))
@@ -167,8 +175,8 @@ pub fn Check.report(self) -> Report<K, Row> {
   judge(changes, is_allowed, @expectations)
 }
 
-// Fails with the report, unless every expectation is met and there's no side effect.
-pub fn Check.verify(self) fails Report<K, Row> {
+// Fails unless every expectation is met and there's no side effect.
+pub fn Check.verify(self) fails Mismatch {
   report = @report()
-  if not report.passed() { fail report }
+  if not report.passed() { fail Mismatch { message: "{report}" } }
 }

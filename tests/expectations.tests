@@ -1,4 +1,4 @@
-import onlychanged { Check, DuplicateKey, Report }
+import onlychanged { Check, DuplicateKey, Mismatch }
 import sim
 import tasks
 import ./accounts { Account, compare }
@@ -12,7 +12,7 @@ test "the expected update doesn't excuse the damage around it" {
   var check = compare([("a", 1), ("b", 2), ("c", 3)], [("a", 4), ("b", 0), ("d", 3)])
   balance = check.number("balance", account => account.balance)
   check.expects("a gains 3", balance.at("a").by(3))
-  expect check.verify() fails Report { .. }
+  expect check.verify() fails Mismatch { .. }
   expect "{check.report()}" == """
     side effect: "d": added
     side effect: "c": removed
