@@ -1,0 +1,62 @@
+// Runs checks on 100,000 records, where anything quadratic would take minutes.
+import onlychanged { Check }
+
+data Account { balance: Int, owner: Text = "someone" }
+data WrongReport { scenario: Text, unmet: Size, side_effects: Size }
+
+const transfers = 50_000
+
+// Each even account pays the next one a different amount, and the last payment arrives one short.
+fn payday() -> Check<Int, Account> {
+  var before = Map<Int, Account>(), after = Map<Int, Account>()
+  for key in 0..2 * transfers {
+    amount = key / 2 + 1
+    before[key] = Account { balance: 0 }
+    after[key] = Account { balance: if key % 2 == 0 { -2 * amount } else { 2 * amount } }
+  }
+
+  after[2 * transfers - 1].balance -= 1
+  Check(before, after)
+}
+
+fn confirm(scenario: Str, check: Check<Int, Account>, unmet: Size, side_effects: Size) {
+  report = check.report()
+  found = WrongReport {
+    scenario,
+    unmet: report.unmet().size,
+    side_effects: report.side_effects().size,
+  }
+
+  if found.unmet != unmet or found.side_effects != side_effects { fail found }
+}
+
+fn overlapping_counts() {
+  var check = payday()
+  balance = check.number("balance", account => account.balance)
+  check.expects("any", balance, transfers)
+  check.expects("falls", balance.fell(), transfers)
+  confirm("overlapping counts", check, unmet: 0, side_effects: 0)
+}
+
+fn a_link_for_each_transfer() {
+  var check = payday()
+  balance = check.number("balance", account => account.balance)
+  for key in 0..2 * transfers by 2 {
+    check.expects_opposite("from {key}", balance.at(key), balance.at(key + 1))
+  }
+
+  confirm("a link for each transfer", check, unmet: 1, side_effects: 2)
+}
+
+fn one_link_for_all() {
+  var check = payday()
+  balance = check.number("balance", account => account.balance)
+  check.expects_opposite("transfers", balance, balance, transfers)
+  confirm("one link for all", check, unmet: 1, side_effects: 2)
+}
+
+fn main() {
+  overlapping_counts()
+  a_link_for_each_transfer()
+  one_link_for_all()
+}
