@@ -13,4 +13,22 @@
 3. If the changes can be shared out so that my check passes, it passes.
 4. The order in which I declare expectations and allowances never changes the answer.
 5. A rise of three means exactly three, however large the numbers are.
-6. Forgetting a field's accessor doesn't hide damage to that field.
+6. Forgetting a field's accessor doesn't hide damage to that field, in any row whose fields the
+   package can see.
+
+## Other rules
+- An expectation is called unmet only if it can't be met together with those that are met. Where two
+  compete, the one with more candidates is blamed, and after that the one whose label sorts later.
+- An unmet expectation still claims as many changes, or whole linked groups, as it can, so those
+  aren't listed as side effects. Half of a link is never claimed.
+- Given what each expectation found, a report lists as few side effects as possible.
+- `times: 0` is always met. It doesn't forbid a change that an allowance covers.
+- Two numbers that didn't move aren't "opposite", and `by(0)` selects nothing, since there's no
+  change to claim.
+- An added or removed record is one change, and its fields aren't changes. A changed key is a
+  removal and an addition.
+- A number that becomes none, or stops being none, has changed, but has no amount.
+- A NaN that stays NaN hasn't changed, except in an array or behind private fields, where `==`
+  decides. The order of a Map's or a Set's entries isn't a change.
+- These mistakes in a test panic: two accessors with one name, a selection of changes that this check
+  hasn't seen, a link with no ends, and `amount()` of a change that has none.
