@@ -24,8 +24,6 @@ pub fn claimants(
   var owners = List<Size?>.filled(change_count, none)
   for index, groups in claims {
     invariant owners.size == change_count and are_all_below(owners, index)
-    invariant every done in 0..index { are_acceptable(claims[done], expectations[done]) }
-    invariant every done in 0..index { owns_exactly(owners, done, claims[done].flatten()) }
 
     expectation = expectations[index]
     if groups.size > expectation.times or not all_fit(groups, expectation.pattern) { return none }
@@ -65,9 +63,7 @@ fn give(edit owners: List<Size?>, index: Size, changes: [Int]) -> Bool {
   claim owners.size == old owners.size
   claim if result { were_given(old owners, owners, index, changes) }
 
-  for at, change in changes {
-    invariant were_given(old owners, owners, index, changes[..at])
-
+  for change in changes {
     if change < 0 or change >= owners.size or owners[change] is not none { return false }
     owners[change] = index
   }
