@@ -88,7 +88,7 @@ A check of a million changed records takes about six seconds and 1 GB. `expects_
 test on every combination from its selections, so keep those narrow.
 
 Assigning overlapping links is NP-hard, and the search never gives up or guesses. Links that name
-their records are always fast. Where broad links had to choose among pairs that other expectations
+their records need no search. Where broad links had to choose among pairs that other expectations
 also wanted, the worst case tried took 50 ms for 50 pairs, 1 s for 100, and 45 s for 200.
 
 ## What's proved
@@ -105,5 +105,6 @@ an expectation claims only changes that were listed as meeting it, and no more t
 
 **Only tested:** that a passing assignment is found whenever there is one, that the order of
 declaration makes no difference, and that the right things are blamed. A model that tries every
-assignment agrees on thousands of small checks. Finding changed fields, and working out which
-changes an allowance or a condition covers (including pairing opposite amounts), are only tested too.
+assignment agrees on thousands of small checks. Also only tested: finding changed fields, working
+out which changes an allowance or a condition covers (including pairing opposite amounts), and
+copying the audited claims and counts into the report.
