@@ -13,8 +13,8 @@
 3. If the changes can be shared out so that my check passes, it passes.
 4. The order in which I declare expectations and allowances never changes the answer.
 5. A rise of three means exactly three, however large the numbers are.
-6. Forgetting a field's accessor doesn't hide damage to that field, in any row whose fields the
-   package can see.
+6. If a row differs in a field that I neither expected nor allowed, my check fails, whether its
+   fields are private or public.
 
 ## Other rules
 - An expectation is called unmet only if it can't be met together with those that are met. Where two

@@ -78,10 +78,16 @@ A field that you gave no accessor is still compared, and a change to it is a sid
 each accessor after its field, as in `"balance"` or `"address.city"`, and return the whole field.
 Once an accessor sees a change, that change stands for all of the field.
 
-A row with private fields can only be compared as a whole. If an accessor sees a change in such a
-row, **a change to another of its fields goes unnoticed** unless that has an accessor too. To close
-the gap, write `pub Row is onlychanged.Compared { may read }` in the row's module. Looking into rows
-uses a feature that Stet still calls experimental.
+Looking into rows uses a feature that Stet still calls experimental.
+
+### Rows with private fields
+A row that has even one private field can only be compared as a whole. If an accessor sees a change
+in such a row, the package can't tell what else changed, so the record gets one more side effect:
+
+    side effect: 1: may have other changes, since its fields are hidden
+
+`allows_record` covers that. Allowing a field doesn't, and no expectation can claim it. To have the
+row compared field by field, write `pub Row is onlychanged.Compared { may read }` in its module.
 
 ### Speed
 A check of a million changed records takes about six seconds and 1 GB. `expects_linked` calls your

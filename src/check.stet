@@ -77,14 +77,15 @@ pub fn Check.field<K, Row, V: Compared + Shown>(
   value_of: fn(Row) -> V?,
 ) -> Selection<K, Row> {
   changes =
-    @states.updates((before, after) => compare_values(name, value_of(before), value_of(after)))
+    @states.updates((_, before, after) => compare_values(name, value_of(before), value_of(after)))
   @watch(name, changes)
 }
 
 // Like `field`, for a whole number, whose changes have amounts. For a Decimal, return its `units`.
 pub fn Check.number(edit self, name: Str, number_of: fn(Row) -> Whole?) -> Selection<K, Row> {
-  changes =
-    @states.updates((before, after) => compare_numbers(name, number_of(before), number_of(after)))
+  changes = @states.updates(
+    (_, before, after) => compare_numbers(name, number_of(before), number_of(after))
+  )
   @watch(name, changes)
 }
 

@@ -11,6 +11,37 @@ pub trait Compared: Equal reads {
   // The path of each field that differs, such as "address.city". The path is "" for a value that
   // can't be looked into.
   differences(self, other: Self) -> List<Text> uses nothing
+
+  // Whether the two are compared as a whole although they have parts, so that a change to one part
+  // says nothing of the rest. It's about the values themselves, and not a field that has a path.
+  hides_fields(self, other: Self) -> Bool uses nothing { @differences(other).has("") }
+}
+
+// A value that has no parts, so an accessor that sees it change has seen all there is.
+trait Scalar: Equal {}
+
+Bool is Scalar
+Char is Scalar
+Text is Scalar
+Literal is Scalar
+Int is Scalar
+i8 is Scalar
+i16 is Scalar
+i32 is Scalar
+i128 is Scalar
+u8 is Scalar
+u16 is Scalar
+u32 is Scalar
+u64 is Scalar
+Duration is Scalar
+Moment is Scalar
+MonotonicTime is Scalar
+every Decimal is Scalar {}
+every Index is Scalar {}
+
+every Scalar is Compared {
+  fn differences(self, other: Self) -> List<Text> { whole_unless(self == other) }
+  fn hides_fields(self, _other: Self) -> Bool { false }
 }
 
 every record of Compared is Compared {
@@ -24,6 +55,8 @@ every record of Compared is Compared {
 
     paths
   }
+
+  fn hides_fields(self, _other: Self) -> Bool { false }
 }
 
 // A case's name isn't part of a path, so `address: Address?` still has "address.city".
@@ -42,6 +75,20 @@ every variant of Compared is Compared {
 
     paths
   }
+
+  // A case's only value has no path of its own unless it's named, and so stands for the variant.
+  fn hides_fields(self, other: Self) -> Bool {
+    match self {
+      for case(values) => {
+        case(others) = other else return false
+        for part in case {
+          if part.name == "" and case.size == 1 { return values[part].hides_fields(others[part]) }
+        }
+      }
+    }
+
+    false
+  }
 }
 
 every wrapper of Compared is Compared {
@@ -50,10 +97,20 @@ every wrapper of Compared is Compared {
     for part in Self { paths.append(self[part].differences(other[part])) }
     paths
   }
+
+  fn hides_fields(self, other: Self) -> Bool {
+    for part in Self {
+      if self[part].hides_fields(other[part]) { return true }
+    }
+
+    false
+  }
 }
 
+// Its own == may ignore a field, so it hides its fields even where the two are equal.
 every other type is Compared {
   fn differences(self, other: Self) -> List<Text> { whole_unless(self == other) }
+  fn hides_fields(self, _other: Self) -> Bool { true }
 }
 
 // NaN isn't equal to itself, but one that stays NaN hasn't changed.
@@ -61,16 +118,21 @@ F64 is Compared {
   fn differences(self, other: F64) -> List<Text> {
     whole_unless(self == other or (@is_nan() and other.is_nan()))
   }
+
+  fn hides_fields(self, _other: F64) -> Bool { false }
 }
 
 F32 is Compared {
   fn differences(self, other: F32) -> List<Text> { F64(self).differences(F64(other)) }
+  fn hides_fields(self, _other: F32) -> Bool { false }
 }
 
 List<T: Compared> is Compared {
   fn differences(self, other: List<T>) -> List<Text> {
     whole_unless(@size == other.size and every at, item in self { are_same(item, other[at]) })
   }
+
+  fn hides_fields(self, _other: List<T>) -> Bool { true }
 }
 
 Map<K: Key, V: Compared> is Compared {
@@ -80,13 +142,15 @@ Map<K: Key, V: Compared> is Compared {
         and @all((key, value) => { other.get(key) is some(found) and are_same(value, found) })
     )
   }
+
+  fn hides_fields(self, _other: Map<K, V>) -> Bool { true }
 }
 
 pub fn are_same<T: Compared>(a: T, b: T) -> Bool { a.differences(b).is_empty() }
 
 // Whether a change seen by the accessor with this name accounts for a difference at `path`. An
-// accessor speaks for the field that it's named after and all that's inside it. Where a row can't
-// be looked into, any accessor has to do.
+// accessor speaks for the field that it's named after and all that's inside it. Any accessor
+// speaks for the path "", and `hides_fields` says whether that leaves room for doubt.
 pub fn accounts_for(name: Str, path: Str) -> Bool {
   path == "" or path == name or path.starts_with("{name}.")
 }

@@ -37,17 +37,17 @@ pub fn States.removals(self) -> List<Change<K, Row>> {
 }
 
 // The changes that `compare` finds in the records that are in both states.
-pub fn States.updates(self, compare: fn(Row, Row) -> List<Kind>) -> List<Change<K, Row>> {
+pub fn States.updates(self, compare: fn(K, Row, Row) -> List<Kind>) -> List<Change<K, Row>> {
   var changes = List<Change<K, Row>>()
   for key, before in @before {
     after = @after.get(key) else continue
-    for kind in compare(before, after) { changes.push(Change { key, kind, before, after }) }
+    for kind in compare(key, before, after) { changes.push(Change { key, kind, before, after }) }
   }
 
   changes
 }
 
-// The differences that none of the changes in `seen` accounts for.
+// The differences that none of the changes in `seen` accounts for, or that those could be masking.
 pub fn States.unwatched(self, seen: [Frozen<Change<K, Row>>]) -> List<Change<K, Row>> {
   var names_by_key = Map<K, List<Text>>()
   for change in seen {
@@ -56,13 +56,14 @@ pub fn States.unwatched(self, seen: [Frozen<Change<K, Row>>]) -> List<Change<K, 
     }
   }
 
-  var changes = @updates((before, after) => before.differences(after).map(Kind.unwatched))
-  changes.retain(change => {
-    names = names_by_key.get(change.key) else return true
-    change.kind is :unwatched(path) and not names.any(name => fields.accounts_for(name, path))
+  @updates((key, before, after) => {
+    var paths = before.differences(after)
+    names = names_by_key.get(key) else return paths.map(Kind.unwatched)
+    paths.retain(path => not names.any(name => fields.accounts_for(name, path)))
+    var kinds = paths.map(Kind.unwatched)
+    if before.hides_fields(after) { kinds.push(:hidden) }
+    kinds
   })
-
-  changes
 }
 
 pub fn compare_values<V: Compared + Shown>(name: Str, before: V?, after: V?) -> List<Kind> {

@@ -33,7 +33,10 @@ Entity is Equal {
 test "an accessor sees a field that the row's own == ignores" {
   var check = one_row(Entity { id: 1, name: none }, Entity { id: 1, name: "none" })
   _ = check.field("name", row => row.name)
-  expect "{check.report()}" == `side effect: 1: name none -> "none"`
+  expect "{check.report()}" == """
+    side effect: 1: name none -> "none"
+    side effect: 1: may have other changes, since its fields are hidden
+    """
 }
 
 type Usd = Decimal(2)
@@ -43,4 +46,68 @@ test "money moves by its units" {
   cents = check.number("price", price => price.units)
   check.expects("up 20 cents", cents.by(20))
   check.verify()
+}
+
+fn expect_no_doubt<Row: Compared + Copy + Owned + Shown>(take before: Row, take after: Row) {
+  var check = one_row(before, after)
+  check.expects("it changes", check.field("value", row => row))
+  check.verify()
+}
+
+type Digit = Int where 0 <= it <= 9
+type Name = distinct Text
+type Count = unknown | known(Int)
+
+test "a row that's a single value has no fields to hide" {
+  expect_no_doubt<Int>(0, 3)
+  expect_no_doubt<i8>(0, 3)
+  expect_no_doubt<i16>(0, 3)
+  expect_no_doubt<i32>(0, 3)
+  expect_no_doubt<i128>(0, 3)
+  expect_no_doubt<u8>(0, 3)
+  expect_no_doubt<u16>(0, 3)
+  expect_no_doubt<u32>(0, 3)
+  expect_no_doubt<u64>(0, 3)
+  expect_no_doubt<F32>(0.0, 0.5)
+  expect_no_doubt<F64>(0.0, 0.5)
+  expect_no_doubt<Text>("a", "b")
+  expect_no_doubt<Literal>("a", "b")
+  expect_no_doubt<Char>('a', 'b')
+  expect_no_doubt(false, true)
+  expect_no_doubt(1s, 2s)
+  expect_no_doubt(Moment.epoch(), Moment.from_ms(3))
+}
+
+type Graph { nodes: List<Int> }
+type NodeId = index of Graph.nodes
+
+test "nor has one that only wraps a single value" {
+  expect_no_doubt<Digit>(0, 3)
+  expect_no_doubt<Size>(0, 3)
+  expect_no_doubt(Name("a"), Name("b"))
+  expect_no_doubt(NodeId(0), NodeId(3))
+  expect_no_doubt(Count.known(0), Count.known(3))
+  expect_no_doubt(Frozen.of(0), Frozen.of(3))
+}
+
+test "a reading of the monotonic clock is a single value too" {
+  start = Clock.monotonic()
+  var check = one_row(start, start + 3s)
+  check.expects("3 s later", check.number("elapsed", time => (time - start).seconds()).by(3))
+  check.verify()
+}
+
+type Handmade { shown: Int, hidden: Int }
+
+Handmade is Compared {
+  fn differences(self, other: Handmade) -> List<Text> {
+    if self == other { [] } else if @hidden == other.hidden { ["shown"] } else { [""] }
+  }
+}
+
+test "a row that lists its own differences is in doubt only if it can't name them" {
+  hidden = each(0, 1)
+  var check = one_row(Handmade { shown: 0, hidden: 0 }, Handmade { shown: 1, hidden })
+  check.allows(check.number("shown", row => row.shown))
+  expect check.report().passed() == (hidden == 0)
 }
