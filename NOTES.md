@@ -11,10 +11,10 @@
 1. No change slips by. Each is claimed by one expectation, covered by an allowance or reported.
 2. One change never satisfies two expectations, or both ends of a link.
 3. If the changes can be shared out so that my check passes, it passes.
-4. The order in which I declare expectations and allowances never changes the answer.
+4. The order of my declarations never changes the answer.
 5. A rise of three means exactly three, however large the numbers are.
 6. If a row differs in a field that I neither expected nor allowed, my check fails, whether its
-   fields are private or public.
+   fields are private or public, unless I declared that my accessors cover it.
 
 ## Other rules
 - An expectation is called unmet only if it can't be met together with those that are met. Where two

@@ -63,6 +63,7 @@ And say what should happen to them:
 | `expects_linked(label, [a, b, …], test)` | A change from each selection, together passing your test, such as `legs => legs.sum(leg => leg.amount()) == 0` |
 | `allows(selection)` | Any number of these may have happened |
 | `allows_record(key)` | Anything may have happened to this record |
+| `trusts_accessors()` | The accessors cover the whole of a row with private fields (see below) |
 
 Each expectation takes an optional `times: n`. It claims that many changes or linked groups, and no
 more, so a second new row is a side effect unless something else claims or allows it.
@@ -86,8 +87,33 @@ in such a row, the package can't tell what else changed, so the record gets one 
 
     side effect: 1: may have other changes, since its fields are hidden
 
-`allows_record` covers that. Allowing a field doesn't, and no expectation can claim it. To have the
-row compared field by field, write `pub Row is onlychanged.Compared { may read }` in its module.
+`allows_record` covers that. Allowing a field doesn't, and no expectation can claim it. There are
+two ways out. The safer is to open the fields to the package, which then compares them one by one.
+In the row's module, write:
+
+```stet
+import local/onlychanged
+
+pub type Account { id: Int, balance: Int, owner: Text }
+
+pub Account is onlychanged.Compared { may read }
+```
+
+If you can't edit that module, give every field an accessor, and declare that they cover the whole
+row. Do that once for a check, at any point before its report:
+
+```stet
+balance = check.number("balance", account => account.balance())
+_ = check.field("owner", account => account.owner())
+check.trusts_accessors()
+```
+
+The limits:
+- **The declaration is taken on trust.** If a field has no accessor after all, a change to it goes
+  unnoticed in any record where an accessor saw a change. Elsewhere it's still reported, as
+  `changed, unseen by any accessor`.
+- **A change is invisible if neither an accessor nor the row's own `==` sees it.** If `==` looks only
+  at the id, and only an unwatched private field changes, the check passes.
 
 ### Speed
 A check of a million changed records takes about six seconds and 1 GB. `expects_linked` calls your

@@ -17,6 +17,7 @@ pub type Check<K: Key + Copy + Owned + Shown, Row: Compared + Copy + Owned> {
   expectations: List<Expectation> = [],
   allowed_ids: Set<Int> = Set(),
   allowed_keys: Set<K> = Set(),
+  is_covered: Bool = false,  // Whether the tester says that the accessors cover the whole row.
 }
 
 // Two rows of one state have the same key, so one would hide changes to the other.
@@ -150,6 +151,11 @@ pub fn Check.allows(edit self, selection: Selection<K, Row>) {
 // Permits anything at all to happen to one record.
 pub fn Check.allows_record(edit self, key: K) { @allowed_keys.add(key) }
 
+// Declares that the accessors cover the whole row, so a row with private fields isn't suspected of
+// changes beyond those that they see. That's taken on trust. It holds for the whole check, wherever
+// it comes before the report.
+pub fn Check.trusts_accessors(edit self) { @is_covered = true }
+
 fn Check.ids(self, selection: Selection<K, Row>) -> List<Int> {
   selection.entries.map((key, entry) => {
     is_ours =
@@ -170,7 +176,7 @@ fn Check.ids_by_amount(self, selection: Selection<K, Row>) -> Map<i128, List<Int
 
 // Says what became of every change and every expectation.
 pub fn Check.report(self) -> Report<K, Row> {
-  changes = @changes.map(change => change.value) + @states.unwatched(@changes)
+  changes = @changes.map(change => change.value) + @states.unwatched(@changes, @is_covered)
   is_allowed =
     List.filled_by(changes.size, id => @allowed_ids.has(id) or @allowed_keys.has(changes[id].key))
   judge(changes, is_allowed, @expectations)

@@ -47,8 +47,13 @@ pub fn States.updates(self, compare: fn(K, Row, Row) -> List<Kind>) -> List<Chan
   changes
 }
 
-// The differences that none of the changes in `seen` accounts for, or that those could be masking.
-pub fn States.unwatched(self, seen: [Frozen<Change<K, Row>>]) -> List<Change<K, Row>> {
+// The differences that none of the changes in `seen` accounts for, and those that they could be
+// masking, unless the row `is_covered` by its accessors.
+pub fn States.unwatched(
+  self,
+  seen: [Frozen<Change<K, Row>>],
+  is_covered: Bool,
+) -> List<Change<K, Row>> {
   var names_by_key = Map<K, List<Text>>()
   for change in seen {
     if change.kind is :number(name, _, _) | :value(name, _, _) {
@@ -61,7 +66,7 @@ pub fn States.unwatched(self, seen: [Frozen<Change<K, Row>>]) -> List<Change<K, 
     names = names_by_key.get(key) else return paths.map(Kind.unwatched)
     paths.retain(path => not names.any(name => fields.accounts_for(name, path)))
     var kinds = paths.map(Kind.unwatched)
-    if before.hides_fields(after) { kinds.push(:hidden) }
+    if not is_covered and before.hides_fields(after) { kinds.push(:hidden) }
     kinds
   })
 }

@@ -5,13 +5,13 @@ import onlychanged { Check, Compared }
 
 type Treatment = unwatched | watched | expected | allowed
 type Field { is_changed: Bool, treatment: Treatment }
-type Plan { fields: List<Field> }
+type Plan { fields: List<Field>, is_trusted: Bool }
 
 const names: List<Text> = ["a", "b", "c"]
 
 fn each_plan() -> Plan {
   fields = names.map(_ => Field { is_changed: each(false, true), treatment: each(Treatment.all) })
-  Plan { fields }
+  Plan { fields, is_trusted: each(false, true) }
 }
 
 fn Plan.has_damage(self) -> Bool {
@@ -24,6 +24,10 @@ fn Plan.has_unmet(self) -> Bool {
 
 fn Plan.has_watched_change(self) -> Bool {
   @fields.any(field => field.is_changed and field.treatment is not :unwatched)
+}
+
+fn Plan.has_watched_damage(self) -> Bool {
+  @fields.any(field => field.is_changed and field.treatment is :watched)
 }
 
 // Carries the plan out on one row, which `row_of` builds from its fields' values.
@@ -42,6 +46,7 @@ fn Plan.passes<Row: Compared + Copy + Owned>(
     if field.treatment is :allowed { check.allows(changes) }
   }
 
+  if @is_trusted { check.trusts_accessors() }
   check.report().passed()
 }
 
@@ -127,14 +132,22 @@ test "a row whose fields are visible passes just when it's undamaged and as expe
 
 test "damage fails the check in a row whose fields are hidden" {
   plan = each_plan()
-  if plan.has_damage() {
+  if plan.has_damage() and not plan.is_trusted {
     expect exceptions(plan.hidden_verdicts(), should_pass: false) == ""
   }
 }
 
 test "damage that == misses fails the check, if an accessor saw any change in the row" {
   plan = each_plan()
-  if plan.has_damage() and plan.has_watched_change() {
+  if plan.has_damage() and plan.has_watched_change() and not plan.is_trusted {
     expect exceptions(plan.blind_verdicts(), should_pass: false) == ""
   }
+}
+
+test "a hidden row passes just when it's unchanged, or trusted accessors saw only permitted changes" {
+  plan = each_plan()
+  is_unchanged = plan.fields.all(field => not field.is_changed)
+  is_vouched_for = plan.is_trusted and plan.has_watched_change() and not plan.has_watched_damage()
+  should_pass = (is_unchanged or is_vouched_for) and not plan.has_unmet()
+  expect exceptions(plan.hidden_verdicts(), should_pass) == ""
 }

@@ -36,6 +36,15 @@ test "an undamaged row is in doubt too, until its whole record is allowed" {
   check.verify()
 }
 
+test "trusting the accessors settles the doubt, before or after the expectation" {
+  var check = compare([Account {}], [Account { balance: 3 }])
+  is_first = each(true, false)
+  if is_first { check.trusts_accessors() }
+  expect_rise(edit check, account => account.balance)
+  if not is_first { check.trusts_accessors() }
+  expect check.report().passed()
+}
+
 test "no expectation can claim the doubt" {
   var check = compare([Account {}], [Account { balance: 3 }])
   check.expects("anything", check.number("balance", account => account.balance), times: 2)
@@ -47,6 +56,8 @@ test "a record is doubted once, however many accessors see it change" {
   expect_rise(edit check, account => account.balance)
   _ = check.field("owner", account => account.owner)
   expect "{check.report()}".lines() == [`side effect: 1: owner "ann" -> "thief"`, doubt]
+  check.trusts_accessors()
+  expect "{check.report()}" == `side effect: 1: owner "ann" -> "thief"`
 }
 
 test "a record in which no accessor saw a change gets only the line that says so" {
@@ -56,6 +67,8 @@ test "a record in which no accessor saw a change gets only the line that says so
   )
   expect_rise(edit check, account => account.balance)
   expect "{check.report()}".lines() == [doubt, "side effect: 2: changed, unseen by any accessor"]
+  check.trusts_accessors()
+  expect "{check.report()}" == "side effect: 2: changed, unseen by any accessor"
 }
 
 test "added, removed and unchanged records aren't in doubt" {
@@ -76,15 +89,18 @@ type Opened { id: Int = 1, balance: Int = 0, owner: Text = "ann" }
 
 Opened is Compared { may read }
 
-fn opened_report(owner: Str) -> Text {
+fn opened_report(owner: Str, is_trusted: Bool) -> Text {
   var check = Check.of_lists([Opened {}], [Opened { balance: 3, owner }], row => row.id)
   expect_rise(edit check, row => row.balance)
+  if is_trusted { check.trusts_accessors() }
   "{check.report()}"
 }
 
-test "opening a row's fields settles the doubt" {
-  expect opened_report("thief") == "side effect: 1: owner changed, unseen by any accessor"
-  expect opened_report("ann") == "only the expected things changed"
+test "opening a row's fields settles the doubt, and trust excuses none of them" {
+  is_trusted = each(false, true)
+  expect opened_report("thief", is_trusted)
+    == "side effect: 1: owner changed, unseen by any accessor"
+  expect opened_report("ann", is_trusted) == "only the expected things changed"
 }
 
 type Mixed { pub id: Int = 1, pub balance: Int = 0, pub owner: Text = "ann", pin: Int = 0 }
@@ -105,4 +121,36 @@ test "a row is in doubt even if its own == sees no change" {
   var check = Check.of_lists([Entity {}], [Entity { balance: 3, owner: "thief" }], row => row.id)
   expect_rise(edit check, row => row.balance)
   expect "{check.report()}" == doubt
+}
+
+type Declaration = rise | watch_owner | allow_third | trust
+
+// Record 1 is robbed, record 2 changes owner, and record 3 gains 1.
+fn lines_after(declarations: [Declaration]) -> List<Text> {
+  var check = compare(
+    [Account {}, Account { id: 2 }, Account { id: 3 }],
+    [
+      Account { balance: 3, owner: "thief" },
+      Account { id: 2, owner: "bob" },
+      Account { id: 3, balance: 1 },
+    ],
+  )
+  for declaration in declarations {
+    match declaration {
+      :rise => expect_rise(edit check, account => account.balance)
+      :watch_owner => check.allows(check.field("owner", account => account.owner).at(2))
+      :allow_third => check.allows_record(3)
+      :trust => check.trusts_accessors()
+    }
+  }
+
+  "{check.report()}".lines().map(line => Text(line)).sorted()
+}
+
+test "accessors, allowances and trust can be declared in any order" {
+  var rest = Declaration.all.filter(_ => each(false, true))
+  in_order = lines_after(rest)
+  var shuffled = List<Declaration>()
+  while not rest.is_empty() { shuffled.push(rest.remove(each(0..rest.size))) }
+  expect lines_after(shuffled) == in_order
 }
