@@ -1,6 +1,7 @@
 // The order of the accessors decides how changes are numbered, which mustn't decide a tie.
 
 import onlychanged { Check }
+import random { Rng }
 
 data Row { a: Int = 0, b: Int = 0, c: Int = 0 }
 
@@ -13,4 +14,46 @@ test "of two links that are alike but for their fields, the same one is always b
   }
 
   expect "{check.report()}" == "unmet: moved (found 0 of 1)\nside effect: 1: c 0 -> 1 (+1)"
+}
+
+fn random_row(edit rng: Rng) -> Row {
+  Row { a: rng.below(3) - 1, b: rng.below(3) - 1, c: rng.below(3) - 1 }
+}
+
+// The report's lines for the check that `seed` draws, with its accessors declared in this order.
+fn lines(seed: u64, order: [Int]) -> List<Text> {
+  var rng = random.new(seed)
+  size = 2 + rng.below(4)
+  before = Map.of_pairs(List.filled_by(size, key => (key, Row {})))
+  after = Map.of_pairs(List.filled_by(size, key => (key, random_row(edit rng))))
+  var check = Check(before, after)
+  var fields = List.filled(3, check.added())
+  for at in order {
+    fields[at] = check.number(["a", "b", "c"][at], row => [row.a, row.b, row.c][at])
+  }
+
+  for _ in 0..1 + rng.below(4) {
+    label = "rule {rng.below(2)}"
+    times = 1 + rng.below(2)
+    salt = rng.below(3)
+    ends = List.filled_by(2 + rng.below(2), _ => {
+      fields[rng.below(3)].matching(_ => rng.below(4) > 0)
+    })
+
+    match rng.below(4) {
+      0 => check.allows(ends[0])
+      1 => check.expects(label, ends[0], times)
+      2 => check.expects_opposite(label, ends[0], ends[1], times)
+      else => check.expects_linked(label, ends, legs => legs.sum(leg => leg.key) % 3 == salt, times)
+    }
+  }
+
+  "{check.report()}".lines().map(line => Text(line)).sorted()
+}
+
+test "the order of the accessors changes nothing but the order of the report's lines" {
+  set_time_limit(120s)
+  for seed in 0..3000 {
+    expect lines(u64(seed), [2, 1, 0]) == lines(u64(seed), [0, 1, 2])
+  }
 }
