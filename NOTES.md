@@ -19,6 +19,7 @@
 ## Other rules
 - An expectation is called unmet only if it can't be met together with those that are met. Where two
   compete, the one with more candidates is blamed, and after that the one whose label sorts later.
+  If their labels and counts are the same too, it's the one whose fields' names sort later.
 - An unmet expectation still claims as many changes, or whole linked groups, as it can, so those
   aren't listed as side effects. Half of a link is never claimed.
 - Given what each expectation found, a report lists as few side effects as possible.

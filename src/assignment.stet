@@ -5,8 +5,8 @@ import graph { UnionFind }
 import ./pattern { Group, Pattern }
 import ./search { Problem }
 
-// It's met by `times` groups that fit the pattern.
-pub data Expectation { label: Text, pattern: Pattern, times: Size }
+// It's met by `times` groups that fit the pattern. `fields` names the field at each end of a group.
+pub data Expectation { label: Text, pattern: Pattern, times: Size, fields: List<Text> = [] }
 
 // Returns the groups that each expectation claims. One falls short only if it can't have another
 // group while the rest keep as many as they have. For those numbers of groups, no other choice
@@ -50,7 +50,11 @@ fn sets_of_rivals(expectations: [Expectation]) -> List<List<Int>> {
   var order = List.filled_by(expectations.size, index => index)
   order.sort_by(index => {
     expectation = expectations[index]
-    (breadths[index], expectation.label[..], expectation.times, expectation.pattern[..])
+
+    // The accessors' order decides the numbers in a pattern, so only those of one field are
+    // compared.
+    changes = (expectation.fields[..], expectation.pattern[..])
+    (breadths[index], expectation.label[..], expectation.times, changes)
   })
 
   order.group_by(index => sets.find(index)).values()

@@ -36,6 +36,11 @@ pub fn Kind.amount(self) -> i128? {
   if self is :number(_, before, after) { after - before } else { none }
 }
 
+// The name of the accessor that saw the change, if one did.
+internal fn Kind.accessor_name(self) -> Str? {
+  if self is :number(name, _, _) | :value(name, _, _) { name } else { none }
+}
+
 Kind is Shown {
   fn text(self) -> Text {
     match self {

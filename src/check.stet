@@ -3,7 +3,7 @@
 import ./assignment { Expectation }
 import ./change { Change, Whole, printed }
 import ./fields { Compared }
-import ./pattern
+import ./pattern { Pattern }
 import ./report { Report, judge }
 import ./selection { Entry, Selection }
 import ./states { States, compare_numbers, compare_values }
@@ -112,7 +112,7 @@ fn Check.select(self, first_id: Size, passes: fn(Change<K, Row>) -> Bool) -> Sel
 // Expects `times` of the selected changes. It claims no more than that, so any others need an
 // expectation or an allowance of their own.
 pub fn Check.expects(edit self, label: Str, selection: Selection<K, Row>, times: Size = 1) {
-  @expectations.push(Expectation { label, pattern: pattern.single(@ids(selection)), times })
+  @add_expectation(label, pattern.single(@ids(selection)), times)
 }
 
 // Expects a number from each selection to move by the same amount, in opposite directions. To say
@@ -125,7 +125,7 @@ pub fn Check.expects_opposite(
   times: Size = 1,
 ) {
   ways = pattern.opposite(@ids_by_amount(first), @ids_by_amount(second))
-  @expectations.push(Expectation { label, pattern: ways, times })
+  @add_expectation(label, ways, times)
 }
 
 // Expects a different change from each selection, such that `are_related` accepts them. It gets
@@ -140,7 +140,14 @@ pub fn Check.expects_linked(
   require not ends.is_empty()
 
   ways = pattern.linked(ends.map(end => @ids(end)), ids => are_related(ids.map(id => @changes[id])))
-  @expectations.push(Expectation { label, pattern: ways, times })
+  @add_expectation(label, ways, times)
+}
+
+fn Check.add_expectation(edit self, label: Str, take ways: Pattern, times: Size) {
+  // All the candidates for one end come from one selection, so any of them gives its field.
+  samples = ways.first_items(1).flat_map(way => way.filter_map(end => end.first()))
+  names = samples.map(id => Text(@changes[id].kind.accessor_name() else ""))
+  @expectations.push(Expectation { label, pattern: ways, times, fields: names })
 }
 
 // Permits the selected changes, without requiring any. An expectation can still claim one.

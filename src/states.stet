@@ -56,7 +56,7 @@ pub fn States.unwatched(
 ) -> List<Change<K, Row>> {
   var names_by_key = Map<K, List<Text>>()
   for change in seen {
-    if change.kind is :number(name, _, _) | :value(name, _, _) {
+    if change.kind.accessor_name() is some(name) {
       names_by_key.get_or_insert(change.key, []).push(name)
     }
   }
