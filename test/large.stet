@@ -1,5 +1,5 @@
 // Runs checks on 100,000 records, where anything quadratic would take minutes.
-import onlychanged { Check }
+import onlychanged { Check, Compared }
 
 data Account { balance: Int, owner: Text = "someone" }
 data WrongReport { scenario: Text, unmet: Size, side_effects: Size }
@@ -19,7 +19,12 @@ fn payday() -> Check<Int, Account> {
   Check(before, after)
 }
 
-fn confirm(scenario: Str, check: Check<Int, Account>, unmet: Size, side_effects: Size) {
+fn confirm<Row: Compared + Copy + Owned>(
+  scenario: Str,
+  check: Check<Int, Row>,
+  unmet: Size,
+  side_effects: Size,
+) {
   report = check.report()
   found = WrongReport {
     scenario,
@@ -55,8 +60,26 @@ fn one_link_for_all() {
   confirm("one link for all", check, unmet: 1, side_effects: 2)
 }
 
+type PrivateAccount { balance: Int, owner: Text = "someone" }
+
+fn hidden_fields() {
+  var before = Map<Int, PrivateAccount>(), after = Map<Int, PrivateAccount>()
+  for key in 0..2 * transfers {
+    before[key] = PrivateAccount { balance: 0 }
+    after[key] = PrivateAccount { balance: 3 }
+  }
+
+  var check = Check(before, after)
+  balance = check.number("balance", account => account.balance)
+  check.expects("gains", balance.by(3), 2 * transfers)
+  confirm("hidden fields", check, unmet: 0, side_effects: 2 * transfers)
+  check.trusts_accessors()
+  confirm("trusted accessors", check, unmet: 0, side_effects: 0)
+}
+
 fn main() {
   overlapping_counts()
   a_link_for_each_transfer()
   one_link_for_all()
+  hidden_fields()
 }
