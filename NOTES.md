@@ -1,11 +1,11 @@
 # Notes
 
 ## Open questions
-- SPEC.md says that the check passes "if some assignment satisfies all the expectations". That's
-  read as also leaving no side effect. If every such assignment leaves one, the check fails with
-  side effects, and no expectation is called unmet.
-- Does "one new row" forbid a second one that an allowance covers? Here it doesn't. An expectation
-  claims exactly its number of changes, and the rest are judged like any others.
+- Is a row that's a collection one that "can only be compared as a whole"? Here it is, so a List, a
+  Map, a Set or an array gets the line about hidden fields. A float, a Decimal, a Bool, a Char or a
+  time doesn't, since like a whole number it has no parts to hide.
+- A module that opens its row can leave a field out, with `skip` in its line for Compared. Should
+  that row be in doubt too? Here it counts as opened, so only an accessor sees that field.
 
 ## Rules that must always hold
 1. No change slips by. Each is claimed by one expectation, covered by an allowance or reported.
@@ -14,9 +14,12 @@
 4. The order of my declarations never changes the answer.
 5. A rise of three means exactly three, however large the numbers are.
 6. If a row differs in a field that I neither expected nor allowed, my check fails, whether its
-   fields are private or public, unless I declared that my accessors cover it.
+   fields are private or public, unless I declared that my accessors cover it. README.md gives the
+   limits of what can be seen.
 
 ## Other rules
+- If every assignment that meets all the expectations leaves a side effect, the check fails with
+  side effects, and no expectation is called unmet.
 - An expectation is called unmet only if it can't be met together with those that are met. Where two
   compete, the one with more candidates is blamed, and after that the one whose label sorts later.
   If their labels and counts are the same too, it's the one whose fields' names sort later.
@@ -28,6 +31,9 @@
   change to claim.
 - An added or removed record is one change, and its fields aren't changes. A changed key is a
   removal and an addition.
+- A record with private fields is still a hidden row inside a Box, a Frozen, a refined or distinct
+  type, an optional, or a case whose one unnamed value it is. As a field of a visible row, it's one
+  field, so an accessor with that field's name stands for all of it.
 - A number that becomes none, or stops being none, has changed, but has no amount.
 - A NaN that stays NaN hasn't changed, except in an array or behind private fields, where `==`
   decides. The order of a Map's or a Set's entries isn't a change.

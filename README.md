@@ -87,9 +87,11 @@ in such a row, the package can't tell what else changed, so the record gets one 
 
     side effect: 1: may have other changes, since its fields are hidden
 
-`allows_record` covers that. Allowing a field doesn't, and no expectation can claim it. There are
-two ways out. The safer is to open the fields to the package, which then compares them one by one.
-In the row's module, write:
+`allows_record` covers that. Allowing a field doesn't, and no expectation can claim it. A row that's
+a collection, such as a List or a Map, is treated the same way. A single number or text isn't.
+
+There are two ways out. The safer is to open the fields to the package, which then compares them one
+by one. In the row's module, write:
 
 ```stet
 import local/onlychanged
@@ -114,6 +116,8 @@ The limits:
   `changed, unseen by any accessor`.
 - **A change is invisible if neither an accessor nor the row's own `==` sees it.** If `==` looks only
   at the id, and only an unwatched private field changes, the check passes.
+- A field that the row's module leaves out, with `skip` in its line for Compared, is seen only by an
+  accessor.
 
 ### Speed
 A check of a million changed records takes about six seconds and 1 GB. `expects_linked` calls your
@@ -140,3 +144,6 @@ declaration makes no difference, and that the right things are blamed. A model t
 assignment agrees on thousands of small checks. Also only tested: finding changed fields, working
 out which changes an allowance or a condition covers (including pairing opposite amounts), and
 copying the audited claims and counts into the report.
+
+That damage to a private field fails the check is only tested too, on every way to change, watch and
+permit three fields, in 17 sorts of row.
