@@ -145,5 +145,5 @@ assignment agrees on thousands of small checks. Also only tested: finding change
 out which changes an allowance or a condition covers (including pairing opposite amounts), and
 copying the audited claims and counts into the report.
 
-That damage to a private field fails the check is only tested too, on every way to change, watch and
-permit three fields, in 17 sorts of row.
+That damage to a field fails the check is only tested too, on every way to change, watch and permit
+three fields, in 17 sorts of row, public and private.
