@@ -1,6 +1,9 @@
 # Notes
 
 ## Open questions
+- Should `trusts_accessors()` cover a private record inside a public row, when that record's `==`
+  sees the change? Here it doesn't, since public rows were to stay as they are. So expecting
+  "inner.balance" still leaves `inner changed, unseen by any accessor`.
 - Is a row that's a collection one that "can only be compared as a whole"? Here it is, so a List, a
   Map, a Set or an array gets the line about hidden fields. A float, a Decimal, a Bool, a Char or a
   time doesn't, since like a whole number it has no parts to hide.
@@ -33,7 +36,10 @@
   removal and an addition.
 - A record with private fields is still a hidden row inside a Box, a Frozen, a refined or distinct
   type, an optional, or a case whose one unnamed value it is. As a field of a visible row, it's one
-  field, so an accessor with that field's name stands for all of it.
+  field, so an accessor with that field's name stands for all of it, if its `==` sees the change.
+- A visible row gets the line about hidden fields if an accessor sees a change that matches no field
+  that differs, and the row holds a private record or an array that its own `==` calls unchanged.
+  That includes an accessor for a computed value, since the package can't tell what it read.
 - A number that becomes none, or stops being none, has changed, but has no amount.
 - A NaN that stays NaN hasn't changed, except in an array or behind private fields, where `==`
   decides. The order of a Map's or a Set's entries isn't a change.

@@ -90,6 +90,10 @@ in such a row, the package can't tell what else changed, so the record gets one 
 `allows_record` covers that. Allowing a field doesn't, and no expectation can claim it. A row that's
 a collection, such as a List or a Map, is treated the same way. A single number or text isn't.
 
+A record with private fields inside a public row is compared as a whole too. If its `==` sees a
+change, that's a change to the field that holds it. If its `==` misses a change that an accessor
+sees, the row gets the line above.
+
 There are two ways out. The safer is to open the fields to the package, which then compares them one
 by one. In the row's module, write:
 

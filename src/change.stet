@@ -9,7 +9,7 @@ pub type Kind =
   | number(field: Text, before: Whole, after: Whole)
   | value(field: Text, before: Text, after: Text)  // The values are as they're printed.
   | unwatched(field: Text)  // No accessor saw it. The field is "" if the row hides its fields.
-  | hidden  // An accessor saw a change in a row that hides its fields, so there may be others.
+  | hidden  // An accessor saw a change among hidden fields, so there may be others.
 
 // `before` is none if the record was added, and `after` if it was removed.
 pub data Change<K, Row> { key: K, kind: Kind, before: Row?, after: Row? }

@@ -15,6 +15,12 @@ pub trait Compared: Equal reads {
   // Whether the two are compared as a whole although they have parts, so that a change to one part
   // says nothing of the rest. It's about the values themselves, and not a field that has a path.
   hides_fields(self, other: Self) -> Bool uses nothing { @differences(other).has("") }
+
+  // Whether some part, at any depth, passes for unchanged only on the word of its own ==, which may
+  // ignore a field.
+  has_blind_spot(self, other: Self) -> Bool uses nothing {
+    @hides_fields(other) and @differences(other).is_empty()
+  }
 }
 
 // A value that has no parts, so an accessor that sees it change has seen all there is.
@@ -57,6 +63,14 @@ every record of Compared is Compared {
   }
 
   fn hides_fields(self, _other: Self) -> Bool { false }
+
+  fn has_blind_spot(self, other: Self) -> Bool {
+    for part in Self {
+      if self[part].has_blind_spot(other[part]) { return true }
+    }
+
+    false
+  }
 }
 
 // A case's name isn't part of a path, so `address: Address?` still has "address.city".
@@ -89,6 +103,19 @@ every variant of Compared is Compared {
 
     false
   }
+
+  fn has_blind_spot(self, other: Self) -> Bool {
+    match self {
+      for case(values) => {
+        case(others) = other else return false
+        for part in case {
+          if values[part].has_blind_spot(others[part]) { return true }
+        }
+      }
+    }
+
+    false
+  }
 }
 
 every wrapper of Compared is Compared {
@@ -101,6 +128,14 @@ every wrapper of Compared is Compared {
   fn hides_fields(self, other: Self) -> Bool {
     for part in Self {
       if self[part].hides_fields(other[part]) { return true }
+    }
+
+    false
+  }
+
+  fn has_blind_spot(self, other: Self) -> Bool {
+    for part in Self {
+      if self[part].has_blind_spot(other[part]) { return true }
     }
 
     false
@@ -133,6 +168,10 @@ List<T: Compared> is Compared {
   }
 
   fn hides_fields(self, _other: List<T>) -> Bool { true }
+
+  fn has_blind_spot(self, other: List<T>) -> Bool {
+    are_same(self, other) and any at, item in self { item.has_blind_spot(other[at]) }
+  }
 }
 
 Map<K: Key, V: Compared> is Compared {
@@ -144,6 +183,17 @@ Map<K: Key, V: Compared> is Compared {
   }
 
   fn hides_fields(self, _other: Map<K, V>) -> Bool { true }
+
+  fn has_blind_spot(self, other: Map<K, V>) -> Bool {
+    are_same(self, other) and @any((key, value) => value.has_blind_spot(other[key]))
+  }
+}
+
+// A key can't have an == of its own, so a Set's misses nothing.
+Set<K: Key> is Compared {
+  fn differences(self, other: Set<K>) -> List<Text> { whole_unless(self == other) }
+  fn hides_fields(self, _other: Set<K>) -> Bool { true }
+  fn has_blind_spot(self, _other: Set<K>) -> Bool { false }
 }
 
 pub fn are_same<T: Compared>(a: T, b: T) -> Bool { a.differences(b).is_empty() }
@@ -151,8 +201,13 @@ pub fn are_same<T: Compared>(a: T, b: T) -> Bool { a.differences(b).is_empty() }
 // Whether a change seen by the accessor with this name accounts for a difference at `path`. An
 // accessor speaks for the field that it's named after and all that's inside it. Any accessor
 // speaks for the path "", and `hides_fields` says whether that leaves room for doubt.
-pub fn accounts_for(name: Str, path: Str) -> Bool {
-  path == "" or path == name or path.starts_with("{name}.")
+pub fn accounts_for(name: Str, path: Str) -> Bool { path == "" or is_within(path, name) }
+
+// Whether two paths name the same field, or one names a part of the other.
+pub fn overlap(a: Str, b: Str) -> Bool { is_within(a, b) or is_within(b, a) }
+
+fn is_within(path: Str, outer: Str) -> Bool {
+  path.starts_with(outer) and (path.size == outer.size or path[outer.size] == '.')
 }
 
 fn whole_unless(is_same: Bool) -> List<Text> {

@@ -62,13 +62,24 @@ pub fn States.unwatched(
   }
 
   @updates((key, before, after) => {
-    var paths = before.differences(after)
+    paths = before.differences(after)
     names = names_by_key.get(key) else return paths.map(Kind.unwatched)
-    paths.retain(path => not names.any(name => fields.accounts_for(name, path)))
-    var kinds = paths.map(Kind.unwatched)
-    if not is_covered and before.hides_fields(after) { kinds.push(:hidden) }
+    var kinds = paths
+      .filter(path => not names.any(name => fields.accounts_for(name, path)))
+      .map(Kind.unwatched)
+    if not is_covered and names.any(name => may_mask(name, before, after, paths)) {
+      kinds.push(:hidden)
+    }
+
     kinds
   })
+}
+
+// Whether the change that this accessor saw may have come with others that nothing can see. If it
+// matches none of the `paths` at which the rows differ, it may be in a record whose == missed it.
+fn may_mask<Row: Compared>(name: Str, before: Row, after: Row, paths: [Text]) -> Bool {
+  before.hides_fields(after)
+    or (not paths.any(path => fields.overlap(name, path)) and before.has_blind_spot(after))
 }
 
 pub fn compare_values<V: Compared + Shown>(name: Str, before: V?, after: V?) -> List<Kind> {
