@@ -1,6 +1,9 @@
 # Notes
 
 ## Open questions
+- Should one check be able to watch both "place" and "place.city"? Here that panics, as two accessors
+  with one name do. To allow it, you'd have to say whether a change of city and zip together is one
+  change of place or two, and whether expecting the place uses up the city.
 - Should `trusts_accessors()` cover a private record inside a public row, when that record's `==`
   sees the change? Here it doesn't, since public rows were to stay as they are. So expecting
   "inner.balance" still leaves `inner changed, unseen by any accessor`.
@@ -43,5 +46,6 @@
 - A number that becomes none, or stops being none, has changed, but has no amount.
 - A NaN that stays NaN hasn't changed, except in an array or behind private fields, where `==`
   decides. The order of a Map's or a Set's entries isn't a change.
-- These mistakes in a test panic: two accessors with one name, a selection of changes that this check
-  hasn't seen, a link with no ends, and `amount()` of a change that has none.
+- These mistakes in a test panic: two accessors with one name, or for a field and a part of it, even
+  if it didn't change; a selection of changes that this check hasn't seen; a link with no ends; and
+  `amount()` of a change that has none.

@@ -79,6 +79,11 @@ A field that you gave no accessor is still compared, and a change to it is a sid
 each accessor after its field, as in `"balance"` or `"address.city"`, and return the whole field.
 Once an accessor sees a change, that change stands for all of the field.
 
+Watching both a field and a part of it, such as `"address"` and `"address.city"`, panics, since one
+change would count as two. Watch each part, or watch the whole and narrow it with `.now(…)`. The
+names are taken on trust: the package can't tell that two accessors with unrelated names read the
+same field, or that one reads a field other than the one it names.
+
 Looking into rows uses a feature that Stet still calls experimental.
 
 ### Rows with private fields

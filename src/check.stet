@@ -13,7 +13,7 @@ import ./states { States, compare_numbers, compare_values }
 pub type Check<K: Key + Copy + Owned + Shown, Row: Compared + Copy + Owned> {
   states: States<K, Row>,
   changes: List<Frozen<Change<K, Row>>>,  // Those seen so far. A change's id is its position.
-  accessor_names: Set<Text> = Set(),
+  accessor_names: List<Text> = [],
   expectations: List<Expectation> = [],
   allowed_ids: Set<Int> = Set(),
   allowed_keys: Set<K> = Set(),
@@ -71,7 +71,7 @@ pub fn Check.added(self) -> Selection<K, Row> { @select(0, change => change.kind
 pub fn Check.removed(self) -> Selection<K, Row> { @select(0, change => change.kind is :removed) }
 
 // Watches a field, and returns its changes. Give the name that it has in the row, such as "owner"
-// or "address.city", and give each name once.
+// or "address.city". Give each name once, and don't watch both a field and a part of it.
 pub fn Check.field<K, Row, V: Compared + Shown>(
   edit self,
   name: Str,
@@ -91,9 +91,12 @@ pub fn Check.number(edit self, name: Str, number_of: fn(Row) -> Whole?) -> Selec
 }
 
 fn Check.watch(edit self, name: Str, take changes: List<Change<K, Row>>) -> Selection<K, Row> {
-  // Each change to the field would be seen twice, and could meet two expectations.
-  if not @accessor_names.add(name) { panic("the field {name} already has an accessor") }
+  // A change to what they share would be seen twice, and could meet two expectations.
+  if @accessor_names.first_where(other => fields.overlap(name, other)) is some(other) {
+    panic("the accessors {other} and {name} watch the same field, so keep just one")
+  }
 
+  @accessor_names.push(name)
   first_id = @changes.size
   for change in take changes { @changes.push(Frozen.of(change)) }
   @select(first_id, _ => true)

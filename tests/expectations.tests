@@ -104,6 +104,46 @@ test "a field can't be watched twice" {
   })
 }
 
+test "a field and a part of it can't both be watched, in either order" {
+  names = each(["place", "place.city"], ["place.city", "place"], ["place", "place.city.name"])
+  expect_panic(() => {
+    var check = compare([], [])
+    _ = check.field("owner", account => account.owner)
+    for name in names { _ = check.number(name, account => account.balance) }
+  })
+}
+
+data Place { city: Text, zip: Int = 150 }
+data Person { place: Place, placed: Int = 0 }
+
+fn moved_to_rome() -> Check<Int, Person> {
+  before = Person { place: Place { city: "Oslo" } }
+  Check.of_lists([before], [Person { place: Place { city: "Rome" } }], _ => 1)
+}
+
+test "one change of city can't meet an expectation of the city and one of the place" {
+  expect_panic(() => {
+    var check = moved_to_rome()
+    check.expects("moves", check.field("place", person => person.place))
+    check.expects("changes city", check.field("place.city", person => person.place.city))
+  })
+}
+
+test "fields whose names only begin alike can all be watched" {
+  var check = moved_to_rome()
+  check.expects("changes city", check.field("place.city", person => person.place.city))
+  _ = check.number("place.zip", person => person.place.zip)
+  _ = check.number("placed", person => person.placed)
+  check.verify()
+}
+
+test "a part can be expected through the accessor for the whole" {
+  var check = moved_to_rome()
+  place = check.field("place", person => person.place)
+  check.expects("moves to Rome", place.now(person => person.place.city == "Rome"))
+  check.verify()
+}
+
 test "a selection can't be used in another check" {
   expect_panic(() => {
     var check = compare([], [("a", 0)])
