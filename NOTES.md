@@ -47,5 +47,7 @@
 - A NaN that stays NaN hasn't changed, except in an array or behind private fields, where `==`
   decides. The order of a Map's or a Set's entries isn't a change.
 - These mistakes in a test panic: two accessors with one name, or for a field and a part of it, even
-  if it didn't change; a selection of changes that this check hasn't seen; a link with no ends; and
-  `amount()` of a change that has none.
+  if it didn't change; a selection from another check; a link with no ends; and `amount()` of a
+  change that has none.
+- Another check's selection is accepted only if this check has each of its changes in the same
+  position, with rows that it can't tell apart, as a copy of a check does.

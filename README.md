@@ -127,6 +127,8 @@ The limits:
   at the id, and only an unwatched private field changes, the check passes.
 - A field that the row's module leaves out, with `skip` in its line for Compared, is seen only by an
   accessor.
+- Using a selection in a check that it didn't come from panics, but it's recognized by its rows. If
+  they differ only where the row's own `==` can't tell, the mix-up goes unnoticed.
 
 ### Speed
 A check of a million changed records takes about six seconds and 1 GB. `expects_linked` calls your

@@ -167,12 +167,20 @@ pub fn Check.allows_record(edit self, key: K) { @allowed_keys.add(key) }
 pub fn Check.trusts_accessors(edit self) { @is_covered = true }
 
 fn Check.ids(self, selection: Selection<K, Row>) -> List<Int> {
-  selection.entries.map((key, entry) => {
-    is_ours =
-      @changes.get(entry.id) is some(ours) and ours.key == key and ours.kind == entry.change.kind
+  selection.entries.map((_, entry) => {
+    is_ours = @changes.get(entry.id) is some(ours) and are_alike(ours.value, entry.change.value)
     if not is_ours { panic("the selection comes from another check") }
     entry.id
   })
+}
+
+// A check has no identity, so its changes are known by what they hold. That includes the rows,
+// since a selection's conditions were judged on those.
+fn are_alike<K: Equal, Row: Compared>(ours: Change<K, Row>, theirs: Change<K, Row>) -> Bool {
+  ours.key == theirs.key
+    and ours.kind == theirs.kind
+    and fields.may_be_copy(ours.before, theirs.before)
+    and fields.may_be_copy(ours.after, theirs.after)
 }
 
 fn Check.ids_by_amount(self, selection: Selection<K, Row>) -> Map<i128, List<Int>> {

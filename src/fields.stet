@@ -198,6 +198,12 @@ Set<K: Key> is Compared {
 
 pub fn are_same<T: Compared>(a: T, b: T) -> Bool { a.differences(b).is_empty() }
 
+// Like `are_same`, but true of any value and its copy, even if a private NaN makes them unequal.
+pub fn may_be_copy<T: Compared>(original: T, other: T) -> Bool {
+  paths = original.differences(other)
+  paths.is_empty() or paths == original.differences(original)
+}
+
 // Whether a change seen by the accessor with this name accounts for a difference at `path`. An
 // accessor speaks for the field that it's named after and all that's inside it. Any accessor
 // speaks for the path "", and `hides_fields` says whether that leaves room for doubt.

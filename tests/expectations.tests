@@ -150,3 +150,57 @@ test "a selection can't be used in another check" {
     check.allows(compare([], [("b", 0)]).added())
   })
 }
+
+test "nor can one whose changes look the same, but whose condition was judged on other rows" {
+  is_added = each(true, false)
+  expect_panic(() => {
+    var ours = compare([("a", 0)], [("a", 3), ("b", 0)])
+    var theirs = Check.of_lists(
+      [Account { id: "a", balance: 0, owner: "ann" }],
+      [Account { id: "a", balance: 3 }, Account { id: "b", balance: 0, owner: "ann" }],
+      account => account.id,
+    )
+    _ = ours.number("balance", account => account.balance)
+    balance = theirs.number("balance", account => account.balance)
+    selection = if is_added {
+      theirs.added().now(account => account.owner == "ann")
+    } else {
+      balance.was(account => account.owner == "ann")
+    }
+
+    ours.expects("it's Ann's", selection)
+  })
+}
+
+type Use = expected | allowed | first_end | second_end | linked
+
+test "every call that takes a selection refuses another check's" {
+  use = each(Use.all)
+  expect_panic(() => {
+    var check = compare([], [("a", 0)])
+    foreign = compare([], [("a", 5)]).added()
+    match use {
+      :expected => check.expects("new", foreign)
+      :allowed => check.allows(foreign)
+      :first_end => check.expects_opposite("new", foreign, check.added())
+      :second_end => check.expects_opposite("new", check.added(), foreign)
+      :linked => check.expects_linked("new", [check.added(), foreign], _ => true)
+    }
+  })
+}
+
+test "a copy of a check accepts the original's selections" {
+  var check = compare([("a", 0)], [("a", 3)])
+  balance = check.number("balance", account => account.balance)
+  var other = copy check
+  other.expects("gains 3", balance.by(3))
+  expect other.report().passed() and not check.report().passed()
+}
+
+type Reading { value: F64 }
+
+test "a check accepts its own selection of a row that isn't equal to itself" {
+  var check = Check.of_lists([], [Reading { value: 0.0 / 0.0 }], _ => 1)
+  check.expects("a reading", check.added())
+  check.verify()
+}
