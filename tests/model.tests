@@ -3,13 +3,12 @@
 
 import onlychanged { Check, Report }
 import random { Rng }
+import ./exhaustive { Demand, Puzzle, has }
 
 // Record i moves by `amounts[i]`, and a set of records is a bit mask.
 type World { amounts: List<Int>, allowed: Int, rules: List<Rule> }
 type Rule { label: Text, relation: Relation, ends: List<Int>, times: Size }
 type Relation = alone | opposite | ascending | scattered
-
-fn has(mask: Int, record: Int) -> Bool { ((mask >> record) & 1) == 1 }
 
 // A sparse relation with no structure for the search to use.
 fn are_scattered(records: [Int]) -> Bool {
@@ -82,105 +81,29 @@ fn World.report(self) -> Report<Int, Int> {
   check.report()
 }
 
-// Every set of changed records that meets the rule once.
-fn World.groups(self, rule: Rule) -> Set<Int> {
-  var tuples: List<List<Int>> = [[]]
-  for mask in rule.ends {
-    var longer = List<List<Int>>()
-    for tuple in tuples {
-      for record, amount in @amounts {
-        if amount != 0 and has(mask, record) and not tuple.has(record) {
-          longer.push(tuple + [record])
-        }
-      }
-    }
+fn World.puzzle(self) -> Puzzle {
+  changes = List.filled_by(@amounts.size, record => record).filter(record => @amounts[record] != 0)
+  demands = @rules.map(rule => {
+    ends = rule.ends.map(mask => changes.filter(record => has(mask, record)))
+    groups = exhaustive.groups(ends, tuple => match rule.relation {
+      :alone => true
+      :opposite => tuple.sum(record => @amounts[record]) == 0
+      :scattered => are_scattered(tuple)
+      :ascending => tuple.is_sorted_by(record => @amounts[record])
+    })
 
-    tuples = longer
-  }
-
-  tuples.retain(tuple => match rule.relation {
-    :alone => true
-    :opposite => tuple.sum(record => @amounts[record]) == 0
-    :scattered => are_scattered(tuple)
-    :ascending => tuple.is_sorted_by(record => @amounts[record])
+    Demand { groups, times: rule.times }
   })
 
-  Set.of(tuples.map(tuple => tuple.sum(record => 1 << record)))
-}
-
-// Every set of records that can be claimed by meeting each rule the given number of times.
-fn World.assignments(self, counts: [Size]) -> Set<Int> {
-  var claimed_sets = Set.of([0])
-  for index, rule in @rules {
-    groups = @groups(rule)
-    for _ in 0..counts[index] {
-      var larger = Set<Int>()
-      for claimed in claimed_sets {
-        for group in groups {
-          if (claimed & group) == 0 { larger.add(claimed | group) }
-        }
-      }
-
-      claimed_sets = larger
-    }
-  }
-
-  claimed_sets
-}
-
-// It's none if the rules can't be met that many times.
-fn World.fewest_side_effects(self, counts: [Size]) -> Int? {
-  records = List.filled_by(@amounts.size, record => record)
-  @assignments(counts)
-    .map(claimed => {
-      records.count(record => @amounts[record] != 0 and not has(claimed | @allowed, record))
-    })
-    .min()
-}
-
-fn World.expect_valid_claims(self, report: Report<Int, Int>) {
-  expect report.findings.map(finding => Int(finding.change.amount()))
-    == @amounts.filter(n => n != 0)
-  for finding in report.findings {
-    expect finding.fate is :claimed(_)
-      or (finding.fate is :allowed) == has(@allowed, finding.change.key)
-  }
-
-  for index, outcome in report.outcomes {
-    claimed = report.findings.filter(finding => finding.fate == :claimed(index))
-    var counts = List<Size>.filled(@rules.size, 0)
-    counts[index] = outcome.found
-    expect @assignments(counts).has(claimed.sum(finding => 1 << finding.change.key))
-  }
-}
-
-fn World.expect_fair_blame(self, report: Report<Int, Int>) {
-  found = report.outcomes.map(outcome => outcome.found)
-  expect @fewest_side_effects(found) == report.side_effects().size
-
-  for index, outcome in report.outcomes {
-    if outcome.found == outcome.expected { continue }
-    var one_more = copy found
-    one_more[index] += 1
-    expect @assignments(one_more).is_empty()
-
-    var with_the_met: List<Size> = report.outcomes.map(other => {
-      if other.found == other.expected { other.found } else { 0 }
-    })
-
-    with_the_met[index] = outcome.expected
-    expect @assignments(with_the_met).is_empty()
-  }
+  Puzzle { changes, allowed: @allowed, demands }
 }
 
 // Returns whether the check passed.
 fn World.expect_agreement(self) -> Bool {
   report = @report()
-  fewest = @fewest_side_effects(@rules.map(rule => rule.times))
-  expect report.passed() == (fewest == 0)
-  expect report.unmet().is_empty() == (fewest is not none)
-  @expect_valid_claims(report)
-  @expect_fair_blame(report)
+  expect report.findings.map(finding => Int(finding.change.amount()))
+    == @amounts.filter(n => n != 0)
+  @puzzle().expect_agreement(report, change => change.key)
   report.passed()
 }
 
