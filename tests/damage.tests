@@ -5,13 +5,13 @@ import onlychanged { Check, Compared }
 
 type Treatment = unwatched | watched | expected | allowed
 type Field { is_changed: Bool, treatment: Treatment }
-type Plan { fields: List<Field>, is_trusted: Bool }
+type Plan { fields: List<Field>, is_trusted: Bool, has_neighbors: Bool }
 
 const names: List<Text> = ["a", "b", "c"]
 
 fn each_plan() -> Plan {
   fields = names.map(_ => Field { is_changed: each(false, true), treatment: each(Treatment.all) })
-  Plan { fields, is_trusted: each(false, true) }
+  Plan { fields, is_trusted: each(false, true), has_neighbors: each(false, true) }
 }
 
 fn Plan.has_damage(self) -> Bool {
@@ -30,18 +30,26 @@ fn Plan.has_watched_damage(self) -> Bool {
   @fields.any(field => field.is_changed and field.treatment is :watched)
 }
 
-// Carries the plan out on one row, which `row_of` builds from its fields' values.
+// Carries the plan out on one row, which `row_of` builds from its fields' values. The fields are at
+// the path `within`. Of its neighbors, one is untouched, and one changes throughout but is allowed.
 fn Plan.passes<Row: Compared + Copy + Owned>(
   self,
   row_of: fn([Int]) -> Row,
   value_of: fn(Row, Int) -> Int,
+  within: Str = "",
 ) -> Bool {
-  before = row_of([0, 0, 0])
-  after = row_of(@fields.map(field => if field.is_changed { 3 } else { 0 }))
-  var check = Check(Map.of_pairs([(1, before)]), Map.of_pairs([(1, after)]))
+  keys: List<Int> = if @has_neighbors { [0, 1, 2] } else { [1] }
+  values: List<List<Int>> = [
+    [1, 1, 1],
+    @fields.map(field => if field.is_changed { 3 } else { 0 }),
+    [0, 0, 0],
+  ]
+  before = Map.of(keys, key => (key, row_of([0, 0, 0])))
+  var check = Check(before, Map.of(keys, key => (key, row_of(values[key]))))
+  if @has_neighbors { check.allows_record(0) }
   for at, field in @fields {
     if field.treatment is :unwatched { continue }
-    changes = check.number(names[at], row => value_of(row, at))
+    changes = check.number(within + names[at], row => value_of(row, at))
     if field.treatment is :expected { check.expects(names[at], changes.by(3)) }
     if field.treatment is :allowed { check.allows(changes) }
   }
@@ -57,6 +65,8 @@ type Mixed { pub a: Int, pub b: Int, c: Int }
 type AlwaysEqual { values: List<Int> }
 type Distinct = distinct Private
 type Slot = vacant | taken(Private)
+data Holder<Inner> { id: Int = 1, inner: Inner }
+type Named<Inner> = vacant | taken(inner: Inner)
 
 Opened is Compared { may read }
 
@@ -68,9 +78,13 @@ fn public(values: [Int]) -> Public { Public { a: values[0], b: values[1], c: val
 
 fn private(values: [Int]) -> Private { Private { a: values[0], b: values[1], c: values[2] } }
 
+fn blind(values: [Int]) -> AlwaysEqual { AlwaysEqual { values: values.list() } }
+
 fn Public.get(self, at: Int) -> Int { [@a, @b, @c][at] }
 
 fn Private.get(self, at: Int) -> Int { [@a, @b, @c][at] }
+
+fn AlwaysEqual.get(self, at: Int) -> Int { @values[at] }
 
 fn Slot.get(self, at: Int) -> Int {
   if self is :taken(row) { row.get(at) } else { 0 }
@@ -85,6 +99,15 @@ fn Plan.visible_verdicts(self) -> List<(Str, Bool)> {
     (
       "opened",
       @passes(v => Opened { a: v[0], b: v[1], c: v[2] }, (row, at) => [row.a, row.b, row.c][at]),
+    ),
+    ("inner", @passes(v => Holder { inner: public(v) }, (row, at) => row.inner.get(at), "inner.")),
+    (
+      "inner opened",
+      @passes(
+        v => Holder { inner: Opened { a: v[0], b: v[1], c: v[2] } },
+        (row, at) => [row.inner.a, row.inner.b, row.inner.c][at],
+        "inner.",
+      ),
     ),
   ]
 }
@@ -120,6 +143,55 @@ fn Plan.blind_verdicts(self) -> List<(Str, Bool)> {
   ]
 }
 
+// The same, for each place where a public row can hold a record that `record_of` builds.
+fn Plan.nested_verdicts<R: Compared + Copy + Owned>(
+  self,
+  record_of: fn([Int]) -> R,
+  get: fn(R, Int) -> Int,
+) -> List<(Str, Bool)> {
+  [
+    ("field", @passes_inside(record_of, get)),
+    ("boxed", @passes_inside(v => Box.of(record_of(v)), (inner, at) => get(inner.value, at))),
+    ("frozen", @passes_inside(v => Frozen.of(record_of(v)), (inner, at) => get(inner.value, at))),
+    (
+      "optional",
+      @passes_inside<R?>(v => record_of(v), (inner, at) => inner.map(r => get(r, at)) else 0),
+    ),
+    ("list", @passes_inside(v => [record_of(v)].list(), (inner, at) => get(inner[0], at))),
+    ("array", @passes_inside(v => [record_of(v)], (inner, at) => get(inner[0], at))),
+    (
+      "map",
+      @passes_inside(v => Map.of_pairs([(0, record_of(v))]), (inner, at) => get(inner[0], at)),
+    ),
+    ("tuple", @passes(v => (0, record_of(v)), (row, at) => get(row.1, at), "1.")),
+    (
+      "case",
+      @passes(
+        v => Named<R>.taken(record_of(v)),
+        (row, at) => if row is :taken(r) { get(r, at) } else { 0 },
+        "inner.",
+      ),
+    ),
+    (
+      "deep",
+      @passes(
+        v => Holder { inner: Holder { inner: record_of(v) } },
+        (row, at) => get(row.inner.inner, at),
+        "inner.inner.",
+      ),
+    ),
+    ("misnamed", @passes(v => Holder { inner: record_of(v) }, (row, at) => get(row.inner, at))),
+  ]
+}
+
+fn Plan.passes_inside<Inner: Compared + Copy + Owned>(
+  self,
+  inner_of: fn([Int]) -> Inner,
+  value_of: fn(Inner, Int) -> Int,
+) -> Bool {
+  @passes(v => Holder { inner: inner_of(v) }, (row, at) => value_of(row.inner, at), "inner.")
+}
+
 // The sorts of row that got the other verdict.
 fn exceptions(verdicts: [(Str, Bool)], should_pass: Bool) -> Text {
   verdicts.filter(verdict => verdict.1 != should_pass).map(verdict => verdict.0).join(" ")
@@ -150,4 +222,18 @@ test "a hidden row passes just when it's unchanged, or trusted accessors saw onl
   is_vouched_for = plan.is_trusted and plan.has_watched_change() and not plan.has_watched_damage()
   should_pass = (is_unchanged or is_vouched_for) and not plan.has_unmet()
   expect exceptions(plan.hidden_verdicts(), should_pass) == ""
+}
+
+test "a private record inside a row passes just when it's unchanged" {
+  plan = each_plan()
+  should_pass = plan.fields.all(field => not field.is_changed) and not plan.has_unmet()
+  expect exceptions(plan.nested_verdicts(private, Private.get), should_pass) == ""
+}
+
+test "if its == misses everything, it passes just when no accessor saw a change, or they're trusted" {
+  plan = each_plan()
+  is_vouched_for = plan.is_trusted and not plan.has_watched_damage()
+  should_pass = (not plan.has_watched_change() or is_vouched_for) and not plan.has_unmet()
+  expect exceptions(plan.nested_verdicts(blind, AlwaysEqual.get), should_pass) == ""
+  expect exceptions(plan.blind_verdicts(), should_pass) == ""
 }
