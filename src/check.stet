@@ -19,6 +19,8 @@ pub type Check<K: Key + Copy + Owned + Shown, Row: Compared + Copy + Owned> {
   allowed_keys: Set<K> = Set(),
   is_covered: Bool = false,  // Whether the tester says that the accessors cover the whole row.
 }
+  // Allowing a field can't cover a change that's only found for the report.
+  claim every id in @allowed_ids { 0 <= id < @changes.size }
 
 // Two rows of one state have the same key, so one would hide changes to the other.
 pub data DuplicateKey { state: State, key: Text }
@@ -155,18 +157,47 @@ fn Check.add_expectation(edit self, label: Str, take ways: Pattern, times: Size)
 
 // Permits the selected changes, without requiring any. An expectation can still claim one.
 pub fn Check.allows(edit self, selection: Selection<K, Row>) {
+  claim every id: Int {
+    @allowed_ids.has(id) == ((old @allowed_ids).has(id) or selection.has(id))
+  }
+
+  claim identical(self, Check { ..old self, allowed_ids: @allowed_ids })
+
   @allowed_ids.extend(@ids(selection))
 }
 
 // Permits anything at all to happen to one record.
-pub fn Check.allows_record(edit self, key: K) { @allowed_keys.add(key) }
+pub fn Check.allows_record(edit self, key: K) {
+  claim every other: K {
+    @allowed_keys.has(other) == ((old @allowed_keys).has(other) or other == key)
+  }
+
+  claim identical(self, Check { ..old self, allowed_keys: @allowed_keys })
+
+  @allowed_keys.add(key)
+}
 
 // Declares that the accessors cover the whole row, so a row with private fields isn't suspected of
 // changes beyond those that they see. That's taken on trust. It holds for the whole check, wherever
 // it comes before the report.
-pub fn Check.trusts_accessors(edit self) { @is_covered = true }
+pub fn Check.trusts_accessors(edit self) {
+  claim identical(self, Check { ..old self, is_covered: true })
+
+  @is_covered = true
+}
 
 fn Check.ids(self, selection: Selection<K, Row>) -> List<Int> {
+  claim every id: Int { result.has(id) == selection.has(id) }
+
+  // What the selection's conditions were judged on is this check's own change.
+  claim every _, entry in selection.entries {
+    0 <= entry.id < @changes.size
+      and @changes[entry.id].key == entry.change.key
+      and @changes[entry.id].kind == entry.change.kind
+      and fields.may_be_copy(@changes[entry.id].before, entry.change.before)
+      and fields.may_be_copy(@changes[entry.id].after, entry.change.after)
+  }
+
   selection.entries.map((_, entry) => {
     is_ours = @changes.get(entry.id) is some(ours) and are_alike(ours.value, entry.change.value)
     if not is_ours { panic("the selection comes from another check") }
@@ -194,6 +225,24 @@ fn Check.ids_by_amount(self, selection: Selection<K, Row>) -> Map<i128, List<Int
 
 // Says what became of every change and every expectation.
 pub fn Check.report(self) -> Report<K, Row> {
+  claim result.findings.size >= @changes.size
+    and every id, change in @changes { identical(result.findings[id].change, change.value) }
+
+  claim every id, finding in result.findings {
+    is_permitted = @allowed_ids.has(id) or @allowed_keys.has(finding.change.key)
+    match finding.fate {
+      :claimed(index) => index < @expectations.size
+      :allowed => is_permitted
+      :side_effect => not is_permitted
+    }
+  }
+
+  claim result.outcomes.size == @expectations.size and every index, outcome in result.outcomes {
+    outcome.label == @expectations[index].label and outcome.expected == @expectations[index].times
+  }
+
+  claim result.is_backed_by(@expectations)
+
   changes = @changes.map(change => change.value) + @states.unwatched(@changes, @is_covered)
   is_allowed =
     List.filled_by(changes.size, id => @allowed_ids.has(id) or @allowed_keys.has(changes[id].key))
@@ -202,6 +251,8 @@ pub fn Check.report(self) -> Report<K, Row> {
 
 // Fails unless every expectation is met and there's no side effect.
 pub fn Check.verify(self) fails Mismatch {
+  claim succeeds == @report().passed()
+
   report = @report()
   if not report.passed() { fail Mismatch { message: "{report}" } }
 }

@@ -3,6 +3,7 @@
 import ./assignment { Expectation }
 import ./audit
 import ./change { Change }
+import ./pattern { Group }
 
 // A claimed change has the index of its expectation in the report's outcomes.
 pub type Fate = claimed(Size) | allowed | side_effect
@@ -39,6 +40,8 @@ pub fn judge<K: Copy, Row: Copy>(
       and outcome.expected == expectations[index].times
   }
 
+  claim result.is_backed_by(expectations)
+
   claims = assignment.assign(expectations, is_allowed)
   claimants = audit.claimants(expectations, claims, changes.size)
     else panic("the search made an invalid assignment")
@@ -52,7 +55,37 @@ pub fn judge<K: Copy, Row: Copy>(
     Finding { change: changes[id], fate: fate(claimants[id], is_allowed[id]) }
   })
 
-  Report { outcomes, findings }
+  report = Report { outcomes, findings }
+  prove every index, expectation in expectations {
+    report.counts(claims[index], index, expectation)
+  }
+
+  report
+}
+
+// Whether each expectation found as many groups as the report says, among the changes that are
+// shown as its own. A change has one fate, so it can't count for two expectations.
+internal spec fn Report.is_backed_by(self, expectations: [Expectation]) -> Bool {
+  every index, expectation in expectations {
+    any groups: List<Group> { @counts(groups, index, expectation) }
+  }
+}
+
+// Whether the groups meet the expectation, and hold each change that it claims once, and no other.
+internal spec fn Report.counts(
+  self,
+  groups: [Group],
+  index: Int,
+  expectation: Expectation,
+) -> Bool {
+  0 <= index < @outcomes.size
+    and @outcomes[index].found == groups.size
+    and audit.are_acceptable(groups, expectation)
+    and (every id in groups.flatten() { 0 <= id < @findings.size })
+    and every id, finding in @findings {
+      groups.flatten().count(other => other == id)
+        == if finding.fate is :claimed(owner) and owner == index { 1 } else { 0 }
+    }
 }
 
 fn fate(claimant: Size?, is_allowed: Bool) -> Fate {

@@ -9,6 +9,11 @@ internal data Entry<K: Owned, Row: Owned> { id: Int, change: Frozen<Change<K, Ro
 // narrower selection.
 pub type Selection<K: Key + Copy + Owned, Row: Owned> { internal entries: Map<K, Entry<K, Row>> }
 
+// Whether it has the change with this id.
+internal spec fn Selection.has(self, id: Int) -> Bool {
+  any _, entry in @entries { entry.id == id }
+}
+
 // The change to the record with this key.
 pub fn Selection.at(self, key: K) -> Selection<K, Row> {
   var entries = Map<K, Entry<K, Row>>()
