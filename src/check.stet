@@ -6,7 +6,7 @@ import ./fields { Compared }
 import ./pattern { Pattern }
 import ./report { Report, judge }
 import ./selection { Entry, Selection }
-import ./states { States, compare_numbers, compare_values }
+import ./states { States, compare_numbers, compare_values, have_distinct_keys }
 
 // Closures can't be stored, so a check holds both states, and runs each accessor and condition as
 // soon as it's given one.
@@ -19,8 +19,48 @@ pub type Check<K: Key + Copy + Owned + Shown, Row: Compared + Copy + Owned> {
   allowed_keys: Set<K> = Set(),
   is_covered: Bool = false,  // Whether the tester says that the accessors cover the whole row.
 }
+  // Every record that came or went has its change, and every change is true to the states.
+  claim every key, _ in @states.after {
+    @states.before.has(key)
+      or any change in @changes { change.key == key and change.kind is :added }
+  }
+
+  claim every key, _ in @states.before {
+    @states.after.has(key)
+      or any change in @changes { change.key == key and change.kind is :removed }
+  }
+
+  claim every change in @changes {
+    @states.has_rows_of(change.value) and is_seen(change.value, @accessor_names)
+  }
+
+  // Nothing that happened is two changes, so it can't meet two expectations that way.
+  claim every id, change in @changes {
+    every earlier in 0..id { are_apart(@changes[earlier].value, change.value) }
+  }
+
   // Allowing a field can't cover a change that's only found for the report.
   claim every id in @allowed_ids { 0 <= id < @changes.size }
+
+// Whether a record came or went, or else one of the named accessors saw it change.
+spec fn is_seen<K, Row>(change: Change<K, Row>, names: [Text]) -> Bool {
+  match change.kind {
+    :added => change.before is none
+    :removed => change.after is none
+    :number(name, _, _) | :value(name, _, _) =>
+      names.has(name) and change.before is not none and change.after is not none
+    :unwatched(_) | :hidden => false
+  }
+}
+
+// Whether two changes are to different records, or to fields that have no part in common.
+spec fn are_apart<K: Equal, Row>(a: Change<K, Row>, b: Change<K, Row>) -> Bool {
+  a.key != b.key
+    or (a.kind is :number(first, _, _) | :value(first, _, _)
+      and b.kind is :number(second, _, _) | :value(second, _, _)
+      and not fields.is_part_of(first, second)
+      and not fields.is_part_of(second, first))
+}
 
 // Two rows of one state have the same key, so one would hide changes to the other.
 pub data DuplicateKey { state: State, key: Text }
@@ -40,6 +80,8 @@ Mismatch is Shown {
 }
 
 pub fn Check.new(take before: Map<K, Row>, take after: Map<K, Row>) -> Check<K, Row> {
+  claim identical(result, Check { states: States { before, after }, changes: result.changes })
+
   states = States { before, after }
   changes = (states.additions() + states.removals()).map(change => Frozen.of(change))
   Check { states, changes }
@@ -48,7 +90,24 @@ pub fn Check.new(take before: Map<K, Row>, take after: Map<K, Row>) -> Check<K, 
 // Compares two lists of rows. Their order doesn't count as a change.
 pub fn Check.of_lists(before: [Row], after: [Row], key_of: fn(Row) -> K) -> Check<K, Row>
     fails DuplicateKey {
+  claim fails == (repeat_a_key(before, key_of) or repeat_a_key(after, key_of))
+  claim if succeeds {
+    holds_just(result.states.before, before, key_of)
+      and holds_just(result.states.after, after, key_of)
+      and identical(result, Check { states: result.states, changes: result.changes })
+  }
+
   Check.new(keyed(before, :before, key_of), keyed(after, :after, key_of))
+}
+
+spec fn repeat_a_key<K: Equal, Row>(rows: [Row], key_of: fn(Row) -> K) -> Bool {
+  any at, row in rows {
+    any earlier in 0..at { key_of(rows[earlier]) == key_of(row) }
+  }
+}
+
+spec fn holds_just<K: Key, Row>(by_key: Map<K, Row>, rows: [Row], key_of: fn(Row) -> K) -> Bool {
+  by_key.size == rows.size and every row in rows { identical(by_key.get(key_of(row)), row) }
 }
 
 fn keyed<K: Key + Shown, Row: Copy>(
@@ -56,8 +115,15 @@ fn keyed<K: Key + Shown, Row: Copy>(
   state: State,
   key_of: fn(Row) -> K,
 ) -> Map<K, Row> {
+  claim fails == repeat_a_key(rows, key_of)
+  claim if succeeds { holds_just(result, rows, key_of) }
+
   var by_key = Map<K, Row>()
-  for row in rows {
+  for at, row in rows {
+    invariant every key, _ in by_key {
+      any earlier in 0..at { key_of(rows[earlier]) == key }
+    }
+
     key = key_of(row)
     if by_key.has(key) { fail DuplicateKey { state, key: printed(key) } }
     by_key.put(key, row)
@@ -67,10 +133,18 @@ fn keyed<K: Key + Shown, Row: Copy>(
 }
 
 // The records that are only there after the action.
-pub fn Check.added(self) -> Selection<K, Row> { @select(0, change => change.kind is :added) }
+pub fn Check.added(self) -> Selection<K, Row> {
+  claim @are_selected(result, 0, change => change.kind is :added)
+
+  @select(0, change => change.kind is :added)
+}
 
 // The records that were only there before it.
-pub fn Check.removed(self) -> Selection<K, Row> { @select(0, change => change.kind is :removed) }
+pub fn Check.removed(self) -> Selection<K, Row> {
+  claim @are_selected(result, 0, change => change.kind is :removed)
+
+  @select(0, change => change.kind is :removed)
+}
 
 // Watches a field, and returns its changes. Give the name that it has in the row, such as "owner"
 // or "address.city". Give each name once, and don't watch both a field and a part of it.
@@ -79,20 +153,96 @@ pub fn Check.field<K, Row, V: Compared + Shown>(
   name: Str,
   value_of: fn(Row) -> V?,
 ) -> Selection<K, Row> {
+  claim @has_added(old self, name, result)
+  claim every key: K {
+    result.entries.has(key)
+      == (@states.before.get(key) is some(before)
+        and @states.after.get(key) is some(after)
+        and not fields.are_same(value_of(before), value_of(after)))
+  }
+
   changes =
-    @states.updates((_, before, after) => compare_values(name, value_of(before), value_of(after)))
+    @states.updates((before, after) => compare_values(name, value_of(before), value_of(after)))
   @watch(name, changes)
 }
 
 // Like `field`, for a whole number, whose changes have amounts. For a Decimal, return its `units`.
 pub fn Check.number(edit self, name: Str, number_of: fn(Row) -> Whole?) -> Selection<K, Row> {
-  changes = @states.updates(
-    (_, before, after) => compare_numbers(name, number_of(before), number_of(after))
-  )
+  claim @has_added(old self, name, result)
+  claim every key: K {
+    result.entries.has(key)
+      == (@states.before.get(key) is some(before)
+        and @states.after.get(key) is some(after)
+        and number_of(before) != number_of(after))
+  }
+
+  claim every key, entry in result.entries {
+    if number_of(@states.before[key]) is some(from) and number_of(@states.after[key]) is some(to) {
+      entry.change.kind is :number(_, before, after) and before == from and after == to
+    } else {
+      entry.change.kind is :value(_, _, _)
+    }
+  }
+
+  changes =
+    @states.updates((before, after) => compare_numbers(name, number_of(before), number_of(after)))
   @watch(name, changes)
 }
 
+// Whether this is the `earlier` check with one more accessor, whose changes are just those
+// selected.
+spec fn Check.has_added(
+  self,
+  earlier: Check<K, Row>,
+  name: Str,
+  selection: Selection<K, Row>,
+) -> Bool {
+  identical(@states, earlier.states)
+    and identical(@expectations, earlier.expectations)
+    and identical(@allowed_ids, earlier.allowed_ids)
+    and identical(@allowed_keys, earlier.allowed_keys)
+    and @is_covered == earlier.is_covered
+    and @changes.size >= earlier.changes.size
+    and (every id, change in earlier.changes { identical(@changes[id], change) })
+    and @are_selected(selection, earlier.changes.size, _ => true)
+    and every _, entry in selection.entries { entry.change.kind.accessor_name() == name }
+}
+
+// Whether the selection has just the changes from `first_id` on that pass, each under its own key.
+spec fn Check.are_selected(
+  self,
+  selection: Selection<K, Row>,
+  first_id: Size,
+  passes: fn(Change<K, Row>) -> Bool,
+) -> Bool {
+  (every id in first_id..@changes.size {
+    if passes(@changes[id].value) {
+      selection.entries.get(@changes[id].key) is some(entry) and entry.id == id
+    }
+  })
+    and every key, entry in selection.entries {
+      first_id <= entry.id < @changes.size
+        and identical(entry.change, @changes[entry.id])
+        and entry.change.key == key
+        and passes(entry.change.value)
+    }
+}
+
 fn Check.watch(edit self, name: Str, take changes: List<Change<K, Row>>) -> Selection<K, Row> {
+  proved require have_distinct_keys(changes)
+  proved require every change in changes {
+    @states.has_rows_of(change)
+      and change.kind.accessor_name() == name
+      and change.before is not none
+      and change.after is not none
+  }
+
+  claim @has_added(old self, name, result)
+  claim every change in changes { result.entries.has(change.key) }
+  claim every _, entry in result.entries {
+    any change in changes { identical(entry.change.value, change) }
+  }
+
   // A change to what they share would be seen twice, and could meet two expectations.
   if @accessor_names.first_where(other => fields.overlap(name, other)) is some(other) {
     panic("the accessors {other} and {name} watch the same field, so keep just one")
@@ -105,6 +255,16 @@ fn Check.watch(edit self, name: Str, take changes: List<Change<K, Row>>) -> Sele
 }
 
 fn Check.select(self, first_id: Size, passes: fn(Change<K, Row>) -> Bool) -> Selection<K, Row> {
+  proved require every id in first_id..@changes.size {
+    every earlier in first_id..id {
+      if passes(@changes[id].value) and passes(@changes[earlier].value) {
+        @changes[id].key != @changes[earlier].key
+      }
+    }
+  }
+
+  claim @are_selected(result, first_id, passes)
+
   var entries = Map<K, Entry<K, Row>>()
   for id in first_id..@changes.size {
     change = @changes[id]

@@ -207,12 +207,27 @@ pub fn may_be_copy<T: Compared>(original: T, other: T) -> Bool {
 // Whether a change seen by the accessor with this name accounts for a difference at `path`. An
 // accessor speaks for the field that it's named after and all that's inside it. Any accessor
 // speaks for the path "", and `hides_fields` says whether that leaves room for doubt.
-pub fn accounts_for(name: Str, path: Str) -> Bool { path == "" or is_within(path, name) }
+pub fn accounts_for(name: Str, path: Str) -> Bool {
+  claim result == (path == "" or is_part_of(path, name))
+
+  path == "" or is_within(path, name)
+}
 
 // Whether two paths name the same field, or one names a part of the other.
-pub fn overlap(a: Str, b: Str) -> Bool { is_within(a, b) or is_within(b, a) }
+pub fn overlap(a: Str, b: Str) -> Bool {
+  claim result == (is_part_of(a, b) or is_part_of(b, a))
+
+  is_within(a, b) or is_within(b, a)
+}
+
+// Whether `path` is the field `outer`, or something inside it.
+pub spec fn is_part_of(path: [u8], outer: [u8]) -> Bool {
+  path == outer or (outer + ['.']).is_prefix_of(path)
+}
 
 fn is_within(path: Str, outer: Str) -> Bool {
+  claim result == is_part_of(path, outer)
+
   path.starts_with(outer) and (path.size == outer.size or path[outer.size] == '.')
 }
 

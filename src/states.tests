@@ -18,13 +18,12 @@ expect lines(sample().additions()) == "5: added"
 expect lines(sample().removals()) == "1: removed"
 
 test "a number that becomes none has no amount" {
-  counts =
-    sample().updates((_, before, after) => compare_numbers("count", before.count, after.count))
+  counts = sample().updates((before, after) => compare_numbers("count", before.count, after.count))
   expect lines(counts) == "2: count 1 -> 4 (+3); 3: count 1 -> none"
 }
 
 test "one watched field doesn't excuse the others in its row" {
-  names = sample().updates((_, before, after) => compare_values("name", before.name, after.name))
+  names = sample().updates((before, after) => compare_values("name", before.name, after.name))
   expect lines(names) == `2: name "bolt" -> ""`
   expect lines(sample().unwatched(names.map(change => Frozen.of(change)), is_covered: false))
     == "2: count changed, unseen by any accessor; 3: count changed, unseen by any accessor"
