@@ -388,6 +388,12 @@ pub fn Check.report(self) -> Report<K, Row> {
   claim result.findings.size >= @changes.size
     and every id, change in @changes { identical(result.findings[id].change, change.value) }
 
+  // The other findings are just the differences that no accessor saw, and the doubts.
+  spec rest = result.findings[@changes.size..].map(finding => finding.change)
+
+  claim every key, _ in @states.before { @states.miss_nothing_in(key, @changes, @is_covered, rest) }
+  claim every change in rest { @states.is_unwatched(change, @changes, @is_covered) }
+
   claim every id, finding in result.findings {
     is_permitted = @allowed_ids.has(id) or @allowed_keys.has(finding.change.key)
     match finding.fate {

@@ -67,6 +67,111 @@ pub fn States.unwatched(
   seen: [Frozen<Change<K, Row>>],
   is_covered: Bool,
 ) -> List<Change<K, Row>> {
+  claim every key, _ in @before { @miss_nothing_in(key, seen, is_covered, result) }
+  claim every change in result { @is_unwatched(change, seen, is_covered) }
+
+  names_by_key = accessor_names_by_key(seen)
+  var changes = List<Change<K, Row>>()
+  for key, before in @before {
+    invariant every done, _ in @before {
+      _rest.has(done) or @miss_nothing_in(done, seen, is_covered, changes)
+    }
+
+    after = @after.get(key) else continue
+    kinds = unseen(before, after, names_by_key.get(key) else [], is_covered)
+    changes.append(kinds.map(kind => Change { key, kind, before, after }))
+  }
+
+  changes
+}
+
+// Whether each field of this record that differs was seen by an accessor or is listed in `rest`. If
+// an accessor's change may mask others, that's listed too, unless the row `is_covered`.
+pub spec fn States.miss_nothing_in(
+  self,
+  key: K,
+  seen: [Frozen<Change<K, Row>>],
+  is_covered: Bool,
+  rest: [Change<K, Row>],
+) -> Bool {
+  before = @before.get(key) else return true
+  after = @after.get(key) else return true
+  (every path in before.differences(after) {
+    was_seen(seen, key, path) or any change in rest {
+      change.key == key and change.kind is :unwatched(listed) and listed == path
+    }
+  })
+    and if not is_covered and is_in_doubt(seen, key, before, after) {
+      any change in rest { change.key == key and change.kind is :hidden }
+    }
+}
+
+// Whether the change is a real difference that no accessor saw, or a doubt that's called for.
+pub spec fn States.is_unwatched(
+  self,
+  change: Change<K, Row>,
+  seen: [Frozen<Change<K, Row>>],
+  is_covered: Bool,
+) -> Bool {
+  @has_rows_of(change)
+    and @before.get(change.key) is some(before)
+    and @after.get(change.key) is some(after)
+    and match change.kind {
+      :unwatched(path) =>
+        before.differences(after).has(path) and not was_seen(seen, change.key, path)
+      :hidden => not is_covered and is_in_doubt(seen, change.key, before, after)
+      :added | :removed | :number(_, _, _) | :value(_, _, _) => false
+    }
+}
+
+spec fn was_seen<K: Equal + Owned, Row: Owned>(
+  seen: [Frozen<Change<K, Row>>],
+  key: K,
+  path: Str,
+) -> Bool {
+  any change in seen {
+    change.key == key
+      and change.kind.accessor_name() is some(name)
+      and (path == "" or fields.is_part_of(path, name))
+  }
+}
+
+spec fn is_in_doubt<K: Equal + Owned, Row: Compared + Owned>(
+  seen: [Frozen<Change<K, Row>>],
+  key: K,
+  before: Row,
+  after: Row,
+) -> Bool {
+  any change in seen {
+    change.key == key
+      and change.kind.accessor_name() is some(name)
+      and is_among_hidden(name, before, after)
+  }
+}
+
+// Whether the row hides its fields, or else has a blind spot, and no difference by this name.
+spec fn is_among_hidden<Row: Compared>(name: Str, before: Row, after: Row) -> Bool {
+  before.hides_fields(after)
+    or (before.has_blind_spot(after) and every path in before.differences(after) {
+      not fields.is_part_of(path, name) and not fields.is_part_of(name, path)
+    })
+}
+
+fn accessor_names_by_key<K: Key + Copy + Owned, Row: Owned>(
+  seen: [Frozen<Change<K, Row>>],
+) -> Map<K, List<Text>> {
+  claim every change in seen {
+    if change.kind.accessor_name() is some(name) {
+      result.get(change.key) is some(names) and names.has(name)
+    }
+  }
+
+  claim every key, names in result {
+    every name in names {
+      any change in seen { change.key == key and change.kind.accessor_name() == name }
+    }
+  }
+
   var names_by_key = Map<K, List<Text>>()
   for change in seen {
     if change.kind.accessor_name() is some(name) {
@@ -74,19 +179,29 @@ pub fn States.unwatched(
     }
   }
 
-  var changes = List<Change<K, Row>>()
-  for key, before in @before {
-    after = @after.get(key) else continue
-    for kind in unseen(before, after, names_by_key.get(key) else [], is_covered) {
-      changes.push(Change { key, kind, before, after })
-    }
-  }
-
-  changes
+  names_by_key
 }
 
 // The same for one record, in which the accessors with these names saw a change.
 fn unseen<Row: Compared>(before: Row, after: Row, names: [Text], is_covered: Bool) -> List<Kind> {
+  claim every path in before.differences(after) {
+    (any name in names { path == "" or fields.is_part_of(path, name) })
+      or any kind in result { kind is :unwatched(listed) and listed == path }
+  }
+
+  claim if not is_covered and any name in names { is_among_hidden(name, before, after) } {
+    result.has(:hidden)
+  }
+
+  claim every kind in result {
+    match kind {
+      :unwatched(path) => before.differences(after).has(path)
+        and every name in names { path != "" and not fields.is_part_of(path, name) }
+      :hidden => not is_covered and any name in names { is_among_hidden(name, before, after) }
+      else => false
+    }
+  }
+
   paths = before.differences(after)
   var kinds =
     paths.filter(path => not names.any(name => fields.accounts_for(name, path))).map(Kind.unwatched)
