@@ -14,8 +14,25 @@ internal spec fn Selection.has(self, id: Int) -> Bool {
   any _, entry in @entries { entry.id == id }
 }
 
+// Whether it has just those of the `wider` selection's changes that pass.
+spec fn Selection.narrows(
+  self,
+  wider: Selection<K, Row>,
+  passes: fn(Change<K, Row>) -> Bool,
+) -> Bool {
+  (every key, entry in @entries {
+    identical(wider.entries.get(key), entry) and passes(entry.change.value)
+  })
+    and every key, entry in wider.entries {
+      if passes(entry.change.value) { @entries.has(key) }
+    }
+}
+
 // The change to the record with this key.
 pub fn Selection.at(self, key: K) -> Selection<K, Row> {
+  claim identical(result.entries.get(key), @entries.get(key))
+  claim every other, _ in result.entries { other == key }
+
   var entries = Map<K, Entry<K, Row>>()
   if @entries.get(key) is some(entry) { entries[key] = entry }
   Selection { entries }
@@ -23,11 +40,15 @@ pub fn Selection.at(self, key: K) -> Selection<K, Row> {
 
 // Those whose row passed the test before the action. An added row never does.
 pub fn Selection.was(self, passes: fn(Row) -> Bool) -> Selection<K, Row> {
+  claim result.narrows(self, change => change.before is some(row) and passes(row))
+
   @matching(change => change.before is some(row) and passes(row))
 }
 
 // Those whose row passes the test after the action. A removed row never does.
 pub fn Selection.now(self, passes: fn(Row) -> Bool) -> Selection<K, Row> {
+  claim result.narrows(self, change => change.after is some(row) and passes(row))
+
   @matching(change => change.after is some(row) and passes(row))
 }
 
@@ -40,20 +61,31 @@ pub fn Selection.by(self, amount: i128) -> Selection<K, Row> {
         and before + amount == after)
   }
 
+  claim result.narrows(
+    self,
+    change => change.kind is :number(_, before, after) and before + amount == after,
+  )
+
   @matching(change => change.kind.amount() == amount)
 }
 
 // The whole numbers that rose.
 pub fn Selection.rose(self) -> Selection<K, Row> {
+  claim result.narrows(self, change => change.kind is :number(_, before, after) and after > before)
+
   @matching(change => change.kind.amount() is some(amount) and amount > 0)
 }
 
 // The whole numbers that fell.
 pub fn Selection.fell(self) -> Selection<K, Row> {
+  claim result.narrows(self, change => change.kind is :number(_, before, after) and after < before)
+
   @matching(change => change.kind.amount() is some(amount) and amount < 0)
 }
 
 // Those that pass a test of your own, which sees the key and both rows.
 pub fn Selection.matching(self, passes: fn(Change<K, Row>) -> Bool) -> Selection<K, Row> {
+  claim result.narrows(self, passes)
+
   Selection { entries: @entries.filter((_, entry) => passes(entry.change.value)) }
 }
