@@ -2,7 +2,7 @@
 // check pass.
 
 import ./assignment { Expectation }
-import ./pattern { Group, Way }
+import ./pattern { Group, Way, fits }
 
 // Returns the expectation that claims each change, by its index. It returns none if a change is
 // claimed twice, or an expectation claims too many groups or one that doesn't meet its condition.
@@ -37,10 +37,6 @@ pub spec fn are_acceptable(groups: [Group], expectation: Expectation) -> Bool {
   groups.size <= expectation.times and every group in groups {
     any way in expectation.pattern { fits(group, way) }
   }
-}
-
-spec fn fits(group: Group, way: Way) -> Bool {
-  group.size == way.size and every end, change in group { way[end].has(change) }
 }
 
 // Whether an expectation owns just these changes, and none of them is listed twice.

@@ -3,7 +3,7 @@
 import ./assignment { Expectation }
 import ./change { Change, Whole, printed }
 import ./fields { Compared }
-import ./pattern { Pattern }
+import ./pattern { Group, Pattern, meets }
 import ./report { Report, judge }
 import ./selection { Entry, Selection }
 import ./states { States, compare_numbers, compare_values, have_distinct_keys }
@@ -39,8 +39,17 @@ pub type Check<K: Key + Copy + Owned + Shown, Row: Compared + Copy + Owned> {
     every earlier in 0..id { are_apart(@changes[earlier].value, change.value) }
   }
 
-  // Allowing a field can't cover a change that's only found for the report.
+  // No field's allowance, and no expectation, reaches a change that's only found for the report.
   claim every id in @allowed_ids { 0 <= id < @changes.size }
+  claim every expectation in @expectations { is_drawn_below(expectation.pattern, @changes.size) }
+
+spec fn is_drawn_below(ways: Pattern, limit: Int) -> Bool {
+  every group: Group {
+    if meets(group, ways) {
+      every id in group { 0 <= id < limit }
+    }
+  }
+}
 
 // Whether a record came or went, or else one of the named accessors saw it change.
 spec fn is_seen<K, Row>(change: Change<K, Row>, names: [Text]) -> Bool {
@@ -277,6 +286,11 @@ fn Check.select(self, first_id: Size, passes: fn(Change<K, Row>) -> Bool) -> Sel
 // Expects `times` of the selected changes. It claims no more than that, so any others need an
 // expectation or an allowance of their own.
 pub fn Check.expects(edit self, label: Str, selection: Selection<K, Row>, times: Size = 1) {
+  claim @also_expects(old self, label, times)
+  claim every group: Group {
+    @meets_newest(group) == (group is [id] and selection.has(id))
+  }
+
   @add_expectation(label, pattern.single(@ids(selection)), times)
 }
 
@@ -289,6 +303,18 @@ pub fn Check.expects_opposite(
   second: Selection<K, Row>,
   times: Size = 1,
 ) {
+  claim @also_expects(old self, label, times)
+  claim every group: Group {
+    if @meets_newest(group) {
+      group is [a, b]
+        and first.has(a)
+        and second.has(b)
+        and @changes[a].kind is :number(_, a_before, a_after)
+        and @changes[b].kind is :number(_, b_before, b_after)
+        and a_after + b_after == a_before + b_before
+    }
+  }
+
   ways = pattern.opposite(@ids_by_amount(first), @ids_by_amount(second))
   @add_expectation(label, ways, times)
 }
@@ -304,11 +330,48 @@ pub fn Check.expects_linked(
 ) {
   require not ends.is_empty()
 
-  ways = pattern.linked(ends.map(end => @ids(end)), ids => are_related(ids.map(id => @changes[id])))
+  claim @also_expects(old self, label, times)
+  claim every group: Group {
+    if @meets_newest(group) {
+      group.size == ends.size
+        and (every end, id in group { ends[end].has(id) and 0 <= id < @changes.size })
+        and are_related(@changes_at(group))
+    }
+  }
+
+  ways = pattern.linked(ends.map(end => @ids(end)), ids => are_related(@changes_at(ids)))
   @add_expectation(label, ways, times)
 }
 
+fn Check.changes_at(self, ids: [Int]) -> List<Frozen<Change<K, Row>>> {
+  claim result.size == ids.size and every at, id in ids { identical(result[at], @changes[id]) }
+
+  ids.map(id => @changes[id])
+}
+
+// Whether this is the `earlier` check with one more expectation.
+spec fn Check.also_expects(self, earlier: Check<K, Row>, label: Str, times: Size) -> Bool {
+  identical(@states, earlier.states)
+    and identical(@changes, earlier.changes)
+    and identical(@allowed_ids, earlier.allowed_ids)
+    and identical(@allowed_keys, earlier.allowed_keys)
+    and @is_covered == earlier.is_covered
+    and @expectations.last() is some(newest)
+    and @expectations == earlier.expectations + [newest]
+    and newest.label == label
+    and newest.times == times
+}
+
+spec fn Check.meets_newest(self, group: Group) -> Bool {
+  @expectations.last() is some(newest) and meets(group, newest.pattern)
+}
+
 fn Check.add_expectation(edit self, label: Str, take ways: Pattern, times: Size) {
+  proved require is_drawn_below(ways, @changes.size)
+
+  claim @also_expects(old self, label, times)
+  claim @expectations.last() is some(newest) and newest.pattern == ways
+
   // All the candidates for one end come from one selection, so any of them gives its field.
   samples = ways.first_items(1).flat_map(way => way.filter_map(end => end.first()))
   names = samples.map(id => Text(@changes[id].kind.accessor_name() else ""))
@@ -375,6 +438,12 @@ fn are_alike<K: Equal, Row: Compared>(ours: Change<K, Row>, theirs: Change<K, Ro
 }
 
 fn Check.ids_by_amount(self, selection: Selection<K, Row>) -> Map<i128, List<Int>> {
+  claim every amount, ids in result {
+    every id in ids {
+      selection.has(id) and 0 <= id < @changes.size and @changes[id].kind.amount() == amount
+    }
+  }
+
   var by_amount = Map<i128, List<Int>>()
   for id in @ids(selection) {
     if @changes[id].kind.amount() is some(amount) { by_amount.get_or_insert(amount, []).push(id) }
@@ -393,6 +462,12 @@ pub fn Check.report(self) -> Report<K, Row> {
 
   claim every key, _ in @states.before { @states.miss_nothing_in(key, @changes, @is_covered, rest) }
   claim every change in rest { @states.is_unwatched(change, @changes, @is_covered) }
+
+  // Only allowing its whole record excuses one of those.
+  claim every id in @changes.size..result.findings.size {
+    finding = result.findings[id]
+    finding.fate == if @allowed_keys.has(finding.change.key) { :allowed } else { :side_effect }
+  }
 
   claim every id, finding in result.findings {
     is_permitted = @allowed_ids.has(id) or @allowed_keys.has(finding.change.key)

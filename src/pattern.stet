@@ -10,12 +10,30 @@ pub type Way = List<List<Int>>
 // All the ways to meet a condition. They have the same number of ends.
 pub type Pattern = List<Way>
 
+pub spec fn fits(group: [Int], way: [List<Int>]) -> Bool {
+  group.size == way.size and every end, change in group { way[end].has(change) }
+}
+
+pub spec fn meets(group: [Int], ways: [Way]) -> Bool {
+  any way in ways { fits(group, way) }
+}
+
 // Any one of the candidates.
-pub fn single(candidates: [Int]) -> Pattern { [[copy candidates]] }
+pub fn single(candidates: [Int]) -> Pattern {
+  claim every group: Group {
+    meets(group, result) == (group is [change] and candidates.has(change))
+  }
+
+  [[copy candidates]]
+}
 
 // A candidate from each end, where `are_related` accepts the group. It's asked about every
 // combination, including those that repeat a change, which the search never picks.
 pub fn linked(ends: [List<Int>], are_related: fn([Int]) -> Bool) -> Pattern {
+  claim every group: Group {
+    if meets(group, result) { fits(group, ends) and are_related(group) }
+  }
+
   var chosen = Group()
   without_reorderings(ways_to_finish(edit chosen, ends, are_related))
 }
@@ -27,12 +45,22 @@ fn ways_to_finish(
   ends: [List<Int>],
   are_related: fn([Int]) -> Bool,
 ) -> Pattern {
+  claim chosen == old chosen
+  claim every way in result { only_finishes(way, chosen, ends, are_related) }
+
   if ends.is_empty() {
     return if are_related(chosen) { [[]] } else { [] }
   }
 
   var heads_by_tail = Map<Way, List<Int>>()
   for change in ends[0] {
+    invariant chosen == old chosen
+    invariant every tail, heads in heads_by_tail {
+      every head in heads {
+        ends[0].has(head) and only_finishes(tail, chosen + [head], ends[1..], are_related)
+      }
+    }
+
     chosen.push(change)
 
     // allow(may-not-terminate): there is one level for each end of the link.
@@ -43,11 +71,67 @@ fn ways_to_finish(
     _ = chosen.pop()
   }
 
+  prove every tail, heads in heads_by_tail {
+    only_finishes([heads] + tail, chosen, ends, are_related)
+  } by {
+    one_end_earlier(heads, tail, chosen, ends, are_related)
+  }
+
   heads_by_tail.map((tail, heads) => [heads] + tail)
+}
+
+// Whether every group that starts with `chosen` and goes on by `way` is drawn from `ends` from
+// there on, and is related.
+spec fn only_finishes(
+  way: [List<Int>],
+  chosen: [Int],
+  ends: [List<Int>],
+  are_related: fn([Int]) -> Bool,
+) -> Bool {
+  every group: Group {
+    if chosen.is_prefix_of(group) and fits(group[chosen.size..], way) {
+      fits(group[chosen.size..], ends) and are_related(group)
+    }
+  }
+}
+
+proof fn one_end_earlier(
+  heads: List<Int>,
+  tail: [List<Int>],
+  chosen: [Int],
+  ends: [List<Int>],
+  are_related: fn([Int]) -> Bool,
+) {
+  require ends.size > 0,
+    every head in heads {
+      ends[0].has(head) and only_finishes(tail, chosen + [head], ends[1..], are_related)
+    }
+
+  claim only_finishes([heads] + tail, chosen, ends, are_related)
+
+  prove every group: Group {
+    if chosen.is_prefix_of(group) and fits(group[chosen.size..], [heads] + tail) {
+      fits(group[chosen.size..], ends) and are_related(group)
+    }
+  } by {
+    head = group[chosen.size]
+    prove heads.has(head)
+    prove (chosen + [head]).is_prefix_of(group)
+    prove fits(group[chosen.size + 1..], tail)
+    prove fits(group[chosen.size + 1..], ends[1..]) and are_related(group)
+  }
 }
 
 // Two changes whose amounts cancel out, given each end's candidates by amount.
 pub fn opposite(first: Map<i128, List<Int>>, second: Map<i128, List<Int>>) -> Pattern {
+  claim every group: Group {
+    if meets(group, result) {
+      group is [a, b] and any amount, changes in first {
+        changes.has(a) and any other, partners in second { partners.has(b) and amount + other == 0 }
+      }
+    }
+  }
+
   var ways = Pattern()
   for amount, changes in first {
     if second.get(-amount) is some(partners) { ways.push([changes, partners]) }
@@ -58,6 +142,8 @@ pub fn opposite(first: Map<i128, List<Int>>, second: Map<i128, List<Int>>) -> Pa
 
 // Ways that differ only in the order of their ends claim the same changes, so one of them will do.
 fn without_reorderings(take ways: Pattern) -> Pattern {
+  claim every way in result { ways.has(way) }
+
   var seen = Set<Way>()
   ways.retain(way => seen.put(way.sorted()))
   ways

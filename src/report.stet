@@ -3,7 +3,7 @@
 import ./assignment { Expectation }
 import ./audit
 import ./change { Change }
-import ./pattern { Group }
+import ./pattern { Group, meets }
 
 // A claimed change has the index of its expectation in the report's outcomes.
 pub type Fate = claimed(Size) | allowed | side_effect
@@ -41,6 +41,11 @@ pub fn judge<K: Copy, Row: Copy>(
   }
 
   claim result.is_backed_by(expectations)
+  claim every id, finding in result.findings {
+    if finding.fate is :claimed(index) {
+      any group: Group { meets(group, expectations[index].pattern) and group.has(id) }
+    }
+  }
 
   claims = assignment.assign(expectations, is_allowed)
   claimants = audit.claimants(expectations, claims, changes.size)
@@ -58,6 +63,14 @@ pub fn judge<K: Copy, Row: Copy>(
   report = Report { outcomes, findings }
   prove every index, expectation in expectations {
     report.counts(claims[index], index, expectation)
+  }
+
+  prove every id, finding in report.findings {
+    if finding.fate is :claimed(index) {
+      any group in claims[index] { group.has(id) }
+    }
+  } by {
+    if finding.fate is :claimed(index) { prove claims[index].flatten().has(id) }
   }
 
   report
