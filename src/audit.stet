@@ -21,6 +21,12 @@ pub fn claimants(
 
   claim if result is some(owners) { are_all_below(owners, expectations.size) }
 
+  claim if result is some(owners) {
+    every index, groups in claims {
+      every group in groups { owns_all(owners, index, group) }
+    }
+  }
+
   var owners = List<Size?>.filled(change_count, none)
   for index, groups in claims {
     invariant owners.size == change_count and are_all_below(owners, index)
@@ -43,6 +49,12 @@ pub spec fn are_acceptable(groups: [Group], expectation: Expectation) -> Bool {
 pub spec fn owns_exactly(owners: [Size?], index: Int, changes: [Int]) -> Bool {
   (every change in changes { 0 <= change < owners.size }) and every change, owner in owners {
     changes.count(other => other == change) == if is_owner(owner, index) { 1 } else { 0 }
+  }
+}
+
+pub spec fn owns_all(owners: [Size?], index: Int, changes: [Int]) -> Bool {
+  every change in changes {
+    0 <= change < owners.size and is_owner(owners[change], index)
   }
 }
 

@@ -38,6 +38,11 @@ pub fn Kind.amount(self) -> i128? {
 
 // The name of the accessor that saw the change, if one did.
 internal fn Kind.accessor_name(self) -> Str? {
+  claim match self {
+    :number(name, _, _) | :value(name, _, _) => result == name
+    :added | :removed | :unwatched(_) | :hidden => result is none
+  }
+
   if self is :number(name, _, _) | :value(name, _, _) { name } else { none }
 }
 

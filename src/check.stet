@@ -335,7 +335,7 @@ pub fn Check.expects_linked(
     if @meets_newest(group) {
       group.size == ends.size
         and (every end, id in group { ends[end].has(id) and 0 <= id < @changes.size })
-        and are_related(@changes_at(group))
+        and are_related((old self).changes_at(group))
     }
   }
 
@@ -482,7 +482,7 @@ pub fn Check.report(self) -> Report<K, Row> {
     outcome.label == @expectations[index].label and outcome.expected == @expectations[index].times
   }
 
-  claim result.is_backed_by(@expectations)
+  claim result.is_backed_by(@expectations) and result.shows_a_group_for(@expectations)
 
   changes = @changes.map(change => change.value) + @states.unwatched(@changes, @is_covered)
   is_allowed =

@@ -47,6 +47,8 @@ pub fn judge<K: Copy, Row: Copy>(
     }
   }
 
+  claim result.shows_a_group_for(expectations)
+
   claims = assignment.assign(expectations, is_allowed)
   claimants = audit.claimants(expectations, claims, changes.size)
     else panic("the search made an invalid assignment")
@@ -73,7 +75,27 @@ pub fn judge<K: Copy, Row: Copy>(
     if finding.fate is :claimed(index) { prove claims[index].flatten().has(id) }
   }
 
+  prove every index, groups in claims {
+    if groups.size > 0 { report.gives(groups[0], index) }
+  }
+
   report
+}
+
+// Whether each expectation that found anything has a whole group to show for it. That follows from
+// `is_backed_by`, and is easier for a caller's proof to use.
+internal spec fn Report.shows_a_group_for(self, expectations: [Expectation]) -> Bool {
+  every index, expectation in expectations {
+    if @outcomes.get(index) is some(outcome) and outcome.found > 0 {
+      any group: Group { meets(group, expectation.pattern) and @gives(group, index) }
+    }
+  }
+}
+
+spec fn Report.gives(self, group: [Int], index: Int) -> Bool {
+  every id in group {
+    @findings.get(id) is some(finding) and finding.fate is :claimed(owner) and owner == index
+  }
 }
 
 // Whether each expectation found as many groups as the report says, among the changes that are

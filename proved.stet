@@ -1,0 +1,194 @@
+// Whole checks, as a tester would write them, with what a pass means for the rows themselves. The
+// claims hold for any two states, and use none of the package's own terms, so they don't share a
+// mistake with the claims in src/. Users can't import this file.
+
+import ./onlychanged { Check }
+import ./src/fields { Compared }
+
+pub data Account { balance: Int, owner: Text }
+
+// If it passes, that balance rose by exactly `amount`, and nothing else changed.
+pub fn passes_deposit(
+  before: Map<Int, Account>,
+  after: Map<Int, Account>,
+  key: Int,
+  amount: Int,
+) -> Bool {
+  claim if result {
+    every other: Int { before.has(other) == after.has(other) }
+  }
+
+  claim if result {
+    before.get(key) is some(from)
+      and after.get(key) is some(to)
+      and to.balance == from.balance + amount
+  }
+
+  claim if result {
+    every other, from in before {
+      after.get(other) is some(to)
+        and to.owner == from.owner
+        and (other == key or to.balance == from.balance)
+    }
+  }
+
+  var check = Check(before, after)
+  balance = check.number("balance", account => account.balance)
+  check.expects("deposit", balance.at(key).by(amount))
+  report = check.report()
+  prove if report.passed() {
+    every finding in report.findings { finding.fate is :claimed(0) }
+  }
+
+  prove if report.passed() {
+    every finding in report.findings {
+      finding.change.key == key and finding.change.kind is :number("balance", _, _)
+    }
+  }
+
+  prove every other, from in before {
+    if after.get(other) is some(to) and to.owner != from.owner { not report.passed() }
+  } by {
+    if after.get(other) is some(to) {
+      fields_are_found(from, to)
+      prove Compared.differences(from, to).has("owner")
+      prove any finding in report.findings {
+        finding.change.key == other and finding.change.kind is :unwatched(_)
+      }
+    }
+  }
+
+  report.passed()
+}
+
+proof fn fields_are_found(a: Account, b: Account) {
+  claim Compared.differences(a, b).has("balance") == (a.balance != b.balance)
+  claim Compared.differences(a, b).has("owner") == (a.owner != b.owner)
+}
+
+// If it passes, two different accounts changed, and the money that left one reached the other.
+pub fn passes_transfer(
+  before: Map<Int, Account>,
+  after: Map<Int, Account>,
+  payer: Int,
+  payee: Int,
+) -> Bool {
+  claim if result {
+    payer != payee
+      and before.has(payer)
+      and before.has(payee)
+      and after.has(payer)
+      and after.has(payee)
+      and after[payer].balance < before[payer].balance
+      and after[payer].balance + after[payee].balance
+        == before[payer].balance + before[payee].balance
+  }
+
+  var check = Check(before, after)
+  balance = check.number("balance", account => account.balance)
+  check.expects_opposite("transfer", balance.at(payer).fell(), balance.at(payee))
+  report = check.report()
+  prove if report.passed() { report.outcomes[0].found == 1 }
+  prove if report.passed() {
+    any a, debit in report.findings {
+      any b, credit in report.findings {
+        a != b
+          and debit.change.key == payer
+          and credit.change.key == payee
+          and debit.change.kind is :number(_, a_before, a_after)
+          and credit.change.kind is :number(_, b_before, b_after)
+          and a_after < a_before
+          and a_after + b_after == a_before + b_before
+      }
+    }
+  }
+
+  report.passed()
+}
+
+// One balance can't meet two expectations, whatever else is allowed.
+pub fn passes_twice(before: Map<Int, Account>, after: Map<Int, Account>, key: Int) -> Bool {
+  claim not result
+
+  var check = Check(before, after)
+  balance = check.number("balance", account => account.balance)
+  check.expects("changes", balance.at(key))
+  check.expects("rises", balance.at(key).rose())
+  check.allows(balance)
+  report = check.report()
+  prove if report.passed() {
+    report.outcomes[0].found == 1 and report.outcomes[1].found == 1
+  }
+
+  prove if report.passed() {
+    any finding in report.findings { finding.change.key == key and finding.fate is :claimed(0) }
+  }
+
+  prove if report.passed() {
+    any finding in report.findings { finding.change.key == key and finding.fate is :claimed(1) }
+  }
+
+  report.passed()
+}
+
+pub type Private { balance: Int, owner: Text }
+
+// With private fields and no declaration, allowing the balance never lets the owner's change by.
+pub fn passes_private(before: Map<Int, Private>, after: Map<Int, Private>) -> Bool {
+  claim if result {
+    every key, from in before { after.get(key) is some(to) and to.owner == from.owner }
+  }
+
+  var check = Check(before, after)
+  check.allows(check.number("balance", account => account.balance))
+  check.report().passed()
+}
+
+pub type Entity { id: Int, balance: Int, owner: Text }
+
+Entity is Equal {
+  fn equals(self, other: Entity) -> Bool { @id == other.id }
+}
+
+pub data Holder { inner: Entity }
+
+// A change of balance fails the check, since == can't say whether the owner changed with it.
+pub fn passes_nested(before: Map<Int, Holder>, after: Map<Int, Holder>) -> Bool {
+  claim if result {
+    every key, from in before {
+      after.get(key) is some(to) and to.inner.balance == from.inner.balance
+    }
+  }
+
+  var check = Check(before, after)
+  check.allows(check.number("inner.balance", row => row.inner.balance))
+  report = check.report()
+  prove every key, from in before {
+    if report.passed() and after.get(key) is some(to) { to.inner.balance == from.inner.balance }
+  } by {
+    if after.get(key) is some(to) { inner_is_found_or_blind(from, to) }
+  }
+
+  report.passed()
+}
+
+proof fn inner_is_found_or_blind(a: Holder, b: Holder) {
+  claim if a.inner.id == b.inner.id {
+    Compared.differences(a, b).is_empty() and Compared.has_blind_spot(a, b)
+  } else {
+    Compared.differences(a, b).has("inner")
+  }
+}
+
+// Generic code is proved for the types and closures that it's given, so this gives some to the
+// calls that the checks above don't make.
+pub fn verify_the_rest(before: [Account], after: [Account]) {
+  var check = Check.of_lists(before, after, account => account.owner)
+  balance = check.field("balance", account => account.balance)
+  ends = [check.added().now(account => account.balance > 0), check.removed()]
+  check.expects_linked("renamed", ends, pair => pair[0].key.size == pair[1].key.size)
+  check.allows(balance.was(account => account.balance < 0))
+  check.allows_record("bank")
+  check.trusts_accessors()
+  check.verify()
+}

@@ -1,0 +1,28 @@
+// The claims would hold of a check that never passed, so these show that the right states do.
+
+fn accounts(balances: [Int]) -> Map<Int, Account> {
+  Map.of_pairs(
+    List.filled_by(balances.size, key => (key, Account { balance: balances[key], owner: "ann" }))
+  )
+}
+
+test "a deposit passes just for its exact amount, however large the balances" (from: Int, to: Int) {
+  amount = to.checked_sub(from) else return
+  expect passes_deposit(accounts([from, 7]), accounts([to, 7]), 0, amount) == (amount != 0)
+  expect not passes_deposit(accounts([from, 7]), accounts([to, 7]), 0, amount ^ 1)
+}
+
+test "a transfer passes if the money arrives" {
+  expect passes_transfer(accounts([9, 0]), accounts([4, 5]), 0, 1)
+  expect not passes_transfer(accounts([9, 0]), accounts([4, 4]), 0, 1)
+}
+
+expect not passes_twice(accounts([0]), accounts([3]), 0)
+
+test "private records pass if they're untouched" {
+  private = Map.of_pairs([(1, Private { balance: 3, owner: "ann" })])
+  expect passes_private(private, private)
+
+  nested = Map.of_pairs([(1, Holder { inner: Entity { id: 1, balance: 3, owner: "ann" } })])
+  expect passes_nested(nested, nested)
+}
