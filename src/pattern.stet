@@ -108,18 +108,6 @@ proof fn one_end_earlier(
     }
 
   claim only_finishes([heads] + tail, chosen, ends, are_related)
-
-  prove every group: Group {
-    if chosen.is_prefix_of(group) and fits(group[chosen.size..], [heads] + tail) {
-      fits(group[chosen.size..], ends) and are_related(group)
-    }
-  } by {
-    head = group[chosen.size]
-    prove heads.has(head)
-    prove (chosen + [head]).is_prefix_of(group)
-    prove fits(group[chosen.size + 1..], tail)
-    prove fits(group[chosen.size + 1..], ends[1..]) and are_related(group)
-  }
 }
 
 // Two changes whose amounts cancel out, given each end's candidates by amount.
