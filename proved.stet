@@ -49,13 +49,7 @@ pub fn passes_deposit(
   prove every other, from in before {
     if after.get(other) is some(to) and to.owner != from.owner { not report.passed() }
   } by {
-    if after.get(other) is some(to) {
-      fields_are_found(from, to)
-      prove Compared.differences(from, to).has("owner")
-      prove any finding in report.findings {
-        finding.change.key == other and finding.change.kind is :unwatched(_)
-      }
-    }
+    if after.get(other) is some(to) { fields_are_found(from, to) }
   }
 
   report.passed()

@@ -1,7 +1,7 @@
 // What a tester declares: two states, their fields, and the changes to expect or allow.
 
 import ./assignment { Expectation }
-import ./change { Change, Whole, printed }
+import ./change { Change, Kind, Whole, printed }
 import ./fields { Compared }
 import ./pattern { Group, Pattern, meets }
 import ./report { Report, judge }
@@ -457,6 +457,17 @@ pub fn Check.report(self) -> Report<K, Row> {
   claim result.findings.size >= @changes.size
     and every id, change in @changes { identical(result.findings[id].change, change.value) }
 
+  // No field that differs is left out.
+  claim every key, before in @states.before {
+    if @states.after.get(key) is some(after) {
+      every path in before.differences(after) {
+        any finding in result.findings {
+          finding.change.key == key and stands_for(finding.change.kind, path)
+        }
+      }
+    }
+  }
+
   // The other findings are just the differences that no accessor saw, and the doubts.
   spec rest = result.findings[@changes.size..].map(finding => finding.change)
 
@@ -482,12 +493,20 @@ pub fn Check.report(self) -> Report<K, Row> {
     outcome.label == @expectations[index].label and outcome.expected == @expectations[index].times
   }
 
-  claim result.is_backed_by(@expectations) and result.shows_a_group_for(@expectations)
+  claim result.is_backed_by(@expectations) and result.shows_groups_for(@expectations)
 
   changes = @changes.map(change => change.value) + @states.unwatched(@changes, @is_covered)
   is_allowed =
     List.filled_by(changes.size, id => @allowed_ids.has(id) or @allowed_keys.has(changes[id].key))
   judge(changes, is_allowed, @expectations)
+}
+
+spec fn stands_for(kind: Kind, path: Str) -> Bool {
+  match kind {
+    :number(name, _, _) | :value(name, _, _) => path == "" or fields.is_part_of(path, name)
+    :unwatched(listed) => listed == path
+    :added | :removed | :hidden => false
+  }
 }
 
 // Fails unless every expectation is met and there's no side effect.

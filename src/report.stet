@@ -41,13 +41,7 @@ pub fn judge<K: Copy, Row: Copy>(
   }
 
   claim result.is_backed_by(expectations)
-  claim every id, finding in result.findings {
-    if finding.fate is :claimed(index) {
-      any group: Group { meets(group, expectations[index].pattern) and group.has(id) }
-    }
-  }
-
-  claim result.shows_a_group_for(expectations)
+  claim result.shows_groups_for(expectations)
 
   claims = assignment.assign(expectations, is_allowed)
   claimants = audit.claimants(expectations, claims, changes.size)
@@ -82,14 +76,21 @@ pub fn judge<K: Copy, Row: Copy>(
   report
 }
 
-// Whether each expectation that found anything has a whole group to show for it. That follows from
-// `is_backed_by`, and is easier for a caller's proof to use.
-internal spec fn Report.shows_a_group_for(self, expectations: [Expectation]) -> Bool {
-  every index, expectation in expectations {
-    if @outcomes.get(index) is some(outcome) and outcome.found > 0 {
-      any group: Group { meets(group, expectation.pattern) and @gives(group, index) }
+// Whether each claimed change is in a group that meets its expectation, and each expectation that
+// found anything has a whole group to show for it. That follows from `is_backed_by`, and is easier
+// for a caller's proof to use.
+internal spec fn Report.shows_groups_for(self, expectations: [Expectation]) -> Bool {
+  (every id, finding in @findings {
+    if finding.fate is :claimed(index) {
+      expectations.get(index) is some(expectation)
+        and any group: Group { meets(group, expectation.pattern) and group.has(id) }
     }
-  }
+  })
+    and every index, expectation in expectations {
+      if @outcomes.get(index) is some(outcome) and outcome.found > 0 {
+        any group: Group { meets(group, expectation.pattern) and @gives(group, index) }
+      }
+    }
 }
 
 spec fn Report.gives(self, group: [Int], index: Int) -> Bool {
