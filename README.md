@@ -139,22 +139,44 @@ their records need no search. Where broad links had to choose among pairs that o
 also wanted, the worst case tried took 50 ms for 50 pairs, 1 s for 100, and 45 s for 200.
 
 ## What's proved
-The proofs of generic code are for the key and row types that this project gives it.
-- A number's amount is exactly its new value less its old one, with no rounding or overflow, and
-  `by(n)` keeps just the changes whose amount is `n`.
-- The records found as added or removed are exactly those that are in only one state.
-- Every change that's handed to the report appears in it once, as claimed, allowed or a side effect.
-  An unclaimed one is a side effect just when it wasn't marked as allowed.
-- A report passes just when every expectation found its full count and there's no side effect.
+These are about the report that `check.report()` returns, in calls that don't panic. Generic code is
+proved for the keys, rows and closures that this project gives it. Those include a public row, a
+private one, and a public one that holds a private record whose `==` looks only at its id.
 
-**Checked on every call,** by a proved audit of the search's answer: no change is claimed twice, and
-an expectation claims only changes that were listed as meeting it, and no more than it asked for.
+- **No change slips by.** The report has every added or removed record, every change that an
+  accessor sees, and every other field in which the package's comparison finds a difference. Each is
+  claimed, allowed or a side effect. `of_lists` loses no row, and fails just for a duplicate key.
+- **An unclaimed change is allowed just when you allowed it,** by a selection that has it or by its
+  record. A selection has just the changes that pass its conditions.
+- **Hidden fields are doubted.** Unless you trust the accessors, a record gets the line about hidden
+  fields if an accessor saw a change in it, and the comparison says that the row hides its fields,
+  or that an inner `==` may have missed that change. That line, and a change that no accessor saw,
+  is a side effect unless the whole record is allowed.
+- **Nothing is seen twice.** No two of a record's changes come from accessors that name the same
+  field, or a field and a part of it. That's kept by refusing the second accessor.
+- **Amounts are exact.** A number's amount is its new value less its old one, with no rounding or
+  overflow, and `by(n)` keeps just the changes whose amount is `n`.
+- **A report passes, and `verify` succeeds,** just when every expectation found its full count and
+  there's no side effect.
 
-**Only tested:** that a passing assignment is found whenever there is one, that the order of
-declaration makes no difference, and that the right things are blamed. A model that tries every
-assignment agrees on thousands of small checks. Also only tested: finding changed fields, working
-out which changes an allowance or a condition covers (including pairing opposite amounts), and
-copying the audited claims and counts into the report.
+**Checked on every call,** by a proved audit that panics at a wrong answer from the search: each
+expectation's count is made up of changes that are shown as its own, and none counts twice, even
+within a link. They come from its selections, opposite amounts cancel exactly, and a link's changes
+pass your test. That the report gives the audited answer is proved.
 
-That damage to a field fails the check is only tested too, on every way to change, watch and permit
-three fields, in 17 sorts of row, public and private.
+proved.stet puts all that together for five fixed checks, on any two states. For instance, if a check
+that expects only one deposit passes, then that balance rose by exactly that amount, and no other
+record or field changed.
+
+**Only tested:**
+- That a passing assignment is found whenever there is one, which includes finding every pair or
+  group that meets a link. So the proofs say what a pass means, and not that a good check passes.
+  Likewise that the order of declaration makes no difference, and that the right things are blamed.
+  Two models that try every assignment agree on thousands of small checks. One has crowded links, and
+  the other has added, removed, hidden and allowed rows, with several fields, watched or not.
+- The comparison itself, which says where two values differ and what they hide, apart from what those
+  five checks need of their three rows. It's tested on every way to change, watch and permit three
+  fields, in 41 sorts of row: public, private, and with a record inside.
+- That the comparison of rows tells another check's selection from your own, and the report's text.
+
+**Taken on trust:** that an accessor reads the field that it names, and `trusts_accessors()`.

@@ -182,7 +182,7 @@ fn accessor_names_by_key<K: Key + Copy + Owned, Row: Owned>(
   names_by_key
 }
 
-// The same for one record, in which the accessors with these names saw a change.
+// What `unwatched` finds in one record, in which the accessors with these names saw a change.
 fn unseen<Row: Compared>(before: Row, after: Row, names: [Text], is_covered: Bool) -> List<Kind> {
   claim every path in before.differences(after) {
     (any name in names { path == "" or fields.is_part_of(path, name) })
