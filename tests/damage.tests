@@ -63,6 +63,7 @@ type Opened { a: Int, b: Int, c: Int }
 type Private { a: Int, b: Int, c: Int }
 type Mixed { pub a: Int, pub b: Int, c: Int }
 type AlwaysEqual { values: List<Int> }
+type OpenedEqual { a: Int, b: Int, c: Int }
 type Distinct = distinct Private
 type Slot = vacant | taken(Private)
 data Holder<Inner> { id: Int = 1, inner: Inner }
@@ -72,6 +73,12 @@ Opened is Compared { may read }
 
 AlwaysEqual is Equal {
   fn equals(self, _other: AlwaysEqual) -> Bool { true }
+}
+
+OpenedEqual is Compared { may read }
+
+OpenedEqual is Equal {
+  fn equals(self, _other: OpenedEqual) -> Bool { true }
 }
 
 fn public(values: [Int]) -> Public { Public { a: values[0], b: values[1], c: values[2] } }
@@ -127,6 +134,7 @@ fn Plan.hidden_verdicts(self) -> List<(Str, Bool)> {
     ("case", @passes(v => Slot.taken(private(v)), (row, at) => row.get(at))),
     ("list", @passes(v => v.list(), (row, at) => row[at])),
     ("array", @passes(v => [v[0], v[1], v[2]], (row, at) => row[at])),
+    ("deque", @passes(v => Deque.of(v.list()), (row, at) => row[at])),
     ("map", @passes(v => Map.of([0, 1, 2], at => (at, v[at])), (row, at) => row[at])),
   ]
 }
@@ -159,6 +167,7 @@ fn Plan.nested_verdicts<R: Compared + Copy + Owned>(
     ),
     ("list", @passes_inside(v => [record_of(v)].list(), (inner, at) => get(inner[0], at))),
     ("array", @passes_inside(v => [record_of(v)], (inner, at) => get(inner[0], at))),
+    ("deque", @passes_inside(v => Deque.of([record_of(v)]), (inner, at) => get(inner[0], at))),
     (
       "map",
       @passes_inside(v => Map.of_pairs([(0, record_of(v))]), (inner, at) => get(inner[0], at)),
@@ -236,4 +245,16 @@ test "if its == misses everything, it passes just when no accessor saw a change,
   should_pass = (not plan.has_watched_change() or is_vouched_for) and not plan.has_unmet()
   expect exceptions(plan.nested_verdicts(blind, AlwaysEqual.get), should_pass) == ""
   expect exceptions(plan.blind_verdicts(), should_pass) == ""
+}
+
+test "damage to an opened record fails the check wherever it's held, though its == misses it" {
+  plan = each_plan()
+  if plan.has_damage() {
+    verdicts = plan.nested_verdicts(
+      v => OpenedEqual { a: v[0], b: v[1], c: v[2] },
+      (row, at) => [row.a, row.b, row.c][at],
+    )
+
+    expect exceptions(verdicts, should_pass: false) == ""
+  }
 }
