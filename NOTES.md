@@ -41,11 +41,12 @@
   type, an optional, or a case whose one unnamed value it is. As a field of a visible row, it's one
   field, so an accessor with that field's name stands for all of it, if its `==` sees the change.
 - A visible row gets the line about hidden fields if an accessor sees a change that matches no field
-  that differs, and the row holds a private record or an array that its own `==` calls unchanged.
+  that differs, and the row holds a private record that its own `==` calls unchanged.
   That includes an accessor for a computed value, since the package can't tell what it read.
 - A number that becomes none, or stops being none, has changed, but has no amount.
-- A NaN that stays NaN hasn't changed, except in an array or behind private fields, where `==`
-  decides. The order of a Map's or a Set's entries isn't a change.
+- A NaN that stays NaN hasn't changed, except behind private fields, where `==` decides. The order
+  of a Map's or a Set's entries isn't a change.
+- A List, an array, a Deque or a Map is one field, and its items are compared as rows are.
 - These mistakes in a test panic: two accessors with one name, or for a field and a part of it, even
   if it didn't change; a selection from another check; a link with no ends; and `amount()` of a
   change that has none.

@@ -1,6 +1,8 @@
 // Finds the fields in which two values differ, without accessors. It's the safety net for a field
 // that the tester didn't think of.
 
+import type_parts { Array, Slice }
+
 // The path for a variant that moved to another case. It isn't "", which any accessor accounts for,
 // and it only shows where no field holds the variant.
 const other_case = "(case)"
@@ -162,15 +164,43 @@ F32 is Compared {
   fn hides_fields(self, _other: F32) -> Bool { false }
 }
 
+// A sequence is compared item by item. Its == would go by theirs, which misses what an opened
+// record ignores, and calls a NaN changed.
 List<T: Compared> is Compared {
-  fn differences(self, other: List<T>) -> List<Text> {
-    whole_unless(@size == other.size and every at, item in self { are_same(item, other[at]) })
+  fn differences(self, other: List<T>) -> List<Text> { whole_unless(have_same_items(self, other)) }
+  fn hides_fields(self, _other: List<T>) -> Bool { true }
+  fn has_blind_spot(self, other: List<T>) -> Bool { have_blind_item(self, other) }
+}
+
+Array<T: Compared, n> is Compared {
+  fn differences(self, other: [T; n]) -> List<Text> { whole_unless(have_same_items(self, other)) }
+  fn hides_fields(self, _other: [T; n]) -> Bool { true }
+  fn has_blind_spot(self, other: [T; n]) -> Bool { have_blind_item(self, other) }
+}
+
+Slice<T: Compared> is Compared {
+  fn differences(self, other: [T]) -> List<Text> { whole_unless(have_same_items(self, other)) }
+  fn hides_fields(self, _other: [T]) -> Bool { true }
+  fn has_blind_spot(self, other: [T]) -> Bool { have_blind_item(self, other) }
+}
+
+fn have_same_items<T: Compared>(a: [T], b: [T]) -> Bool {
+  a.size == b.size and every at, item in a { are_same(item, b[at]) }
+}
+
+fn have_blind_item<T: Compared>(a: [T], b: [T]) -> Bool {
+  have_same_items(a, b) and any at, item in a { item.has_blind_spot(b[at]) }
+}
+
+Deque<T: Compared> is Compared {
+  fn differences(self, other: Deque<T>) -> List<Text> {
+    whole_unless(@size == other.size and every at in 0..@size { are_same(self[at], other[at]) })
   }
 
-  fn hides_fields(self, _other: List<T>) -> Bool { true }
+  fn hides_fields(self, _other: Deque<T>) -> Bool { true }
 
-  fn has_blind_spot(self, other: List<T>) -> Bool {
-    are_same(self, other) and any at, item in self { item.has_blind_spot(other[at]) }
+  fn has_blind_spot(self, other: Deque<T>) -> Bool {
+    are_same(self, other) and any at in 0..@size { self[at].has_blind_spot(other[at]) }
   }
 }
 
