@@ -111,3 +111,17 @@ test "a row that lists its own differences is in doubt only if it can't name the
   check.allows(check.number("shown", row => row.shown))
   expect check.report().passed() == (hidden == 0)
 }
+
+type Status = active | frozen | closed
+
+test "a change of status can be expected, where the row is just that" {
+  var check = one_row(Status.active, Status.frozen)
+  check.expects("it's frozen", check.field("status", status => status))
+  expect "{check.report()}" == "only the expected things changed"
+}
+
+test "so can a number's becoming none" {
+  var check = one_row<Int?>(3, none)
+  check.expects("it's cleared", check.number("limit", limit => limit))
+  expect "{check.report()}" == "only the expected things changed"
+}
