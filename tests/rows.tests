@@ -125,3 +125,74 @@ test "so can a number's becoming none" {
   check.expects("it's cleared", check.number("limit", limit => limit))
   expect "{check.report()}" == "only the expected things changed"
 }
+
+// For any two of the values, the change is reported once, and expecting it is all that's needed.
+fn expect_one_change<Row: Compared + Copy + Owned>(values: [Row]) {
+  from = each(0..values.size)
+  to = each(0..values.size)
+  times: Size = if from == to { 0 } else { 1 }
+  var check = one_row(values[from], values[to])
+  expect check.report().side_effects().size == times
+  check.expects("it changes", check.number("value", row => values.find(row)), times)
+  expect check.report().passed()
+}
+
+fn expect_one_change_however_held<T: Compared + Copy + Owned>(values: [T]) {
+  match each("bare", "frozen", "optional", "optional box") {
+    "bare" => expect_one_change(values)
+    "frozen" => expect_one_change(values.map(value => Frozen.of(value)))
+    "optional" => expect_one_change<T?>(values.map(value => some(value)) + [none])
+    else => expect_one_change<Box<T>?>(values.map(value => some(Box.of(value))) + [none])
+  }
+}
+
+test "any move of a row that's a single value, or none, is one change" {
+  match each(0..8) {
+    0 => expect_one_change_however_held(Status.all)
+    1 => expect_one_change_however_held([false, true])
+    2 => expect_one_change_however_held([0, 3])
+    3 => expect_one_change_however_held<Text>(["", "a"])
+    4 => expect_one_change_however_held([0.0, 0.5])
+    5 => expect_one_change_however_held<F32>([0.0, 0.5])
+    6 => expect_one_change_however_held<Usd>([0.10, 0.30])
+    else => expect_one_change_however_held([Name("a"), Name("b")])
+  }
+}
+
+type Funds = held(Int) | owed(Int) | gone
+
+fn Funds.amount(self) -> Int {
+  if self is :held(amount) | :owed(amount) { amount } else { 0 }
+}
+
+fn allows_only<Row: Compared + Copy + Owned>(
+  take before: Row,
+  take after: Row,
+  name: Str,
+  number_of: fn(Row) -> Int,
+) -> Text {
+  var check = one_row(before, after)
+  check.allows(check.number(name, row => number_of(row)))
+  "{check.report()}"
+}
+
+test "where there's more to a row than one value, a change of number doesn't excuse one of case" {
+  moved = "side effect: 1: (case) changed, unseen by any accessor"
+  after = each(Funds.owed(3), Funds.gone)
+  expect allows_only(Funds.held(5), after, "amount", Funds.amount) == moved
+  expect allows_only<Funds?>(:held(5), none, "amount", row => row?.amount() else 0) == moved
+  expect allows_only<(Int, Int)?>((5, 6), none, "0", row => row?.0 else 0) == moved
+  expect allows_only<List<Int>?>([5, 6], none, "size", row => row?.size else 0) == moved
+  expect allows_only<Closed?>(
+    Closed { shown: 5, hidden: 6 },
+    none,
+    "shown",
+    row => row?.shown else 0,
+  ) == moved
+}
+
+test "an accessor that's named (case) stands for a move to another case" {
+  var check = one_row(Funds.held(5), each(Funds.owed(3), Funds.gone))
+  check.expects("it moves", check.field("(case)", funds => funds))
+  expect check.report().passed()
+}
