@@ -8,8 +8,8 @@
   sees the change? Here it doesn't, since public rows were to stay as they are. So expecting
   "inner.balance" still leaves `inner changed, unseen by any accessor`.
 - Is a row that's a collection one that "can only be compared as a whole"? Here it is, so a List, a
-  Map, a Set or an array gets the line about hidden fields. A float, a Decimal, a Bool, a Char or a
-  time doesn't, since like a whole number it has no parts to hide.
+  Map, a Set or an array gets the line about hidden fields. A float, a Decimal, a Bool, a Char, a
+  time or a variant whose cases hold nothing doesn't, since like a whole number it has no parts.
 - A module that opens its row can leave a field out, with `skip` in its line for Compared. Should
   that row be in doubt too? Here it counts as opened, so only an accessor sees that field.
 

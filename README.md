@@ -84,6 +84,10 @@ change would count as two. Watch each part, or watch the whole and narrow it wit
 names are taken on trust: the package can't tell that two accessors with unrelated names read the
 same field, or that one reads a field other than the one it names.
 
+A row that's a single value, such as a number, a text or a status whose cases hold nothing, has no
+fields, so its accessor can have any name. That goes for an optional one too. In any other row that's
+a variant or an optional, a move to another case is a change to the field `"(case)"`.
+
 Looking into rows uses a feature that Stet still calls experimental.
 
 ### Rows with private fields

@@ -1,7 +1,7 @@
 // Finds the fields in which two values differ, without accessors. It's the safety net for a field
 // that the tester didn't think of.
 
-import type_parts { Array, Slice }
+import type_parts { Array, Optional, Slice }
 
 // The path for a variant that moved to another case. It isn't "", which any accessor accounts for,
 // and it only shows where no field holds the variant.
@@ -23,9 +23,13 @@ pub trait Compared: Equal reads {
   has_blind_spot(self, other: Self) -> Bool uses nothing {
     @hides_fields(other) and @differences(other).is_empty()
   }
+
+  // Whether no value of this type has parts, so an accessor that sees a change has seen all there
+  // is.
+  is_single_value(self) -> Bool uses nothing { false }
 }
 
-// A value that has no parts, so an accessor that sees it change has seen all there is.
+// A single value that == compares exactly.
 trait Scalar: Equal {}
 
 Bool is Scalar
@@ -50,6 +54,7 @@ every Index is Scalar {}
 every Scalar is Compared {
   fn differences(self, other: Self) -> List<Text> { whole_unless(self == other) }
   fn hides_fields(self, _other: Self) -> Bool { false }
+  fn is_single_value(self) -> Bool { true }
 }
 
 every record of Compared is Compared {
@@ -75,13 +80,13 @@ every record of Compared is Compared {
   }
 }
 
-// A case's name isn't part of a path, so `address: Address?` still has "address.city".
+// A case's name isn't part of a path.
 every variant of Compared is Compared {
   fn differences(self, other: Self) -> List<Text> {
     var paths = List<Text>()
     match self {
       for case(values) => {
-        case(others) = other else return [other_case]
+        case(others) = other else return [path_of_new_case(self)]
         for part in case {
           name: Text = if part.name == "" and case.size > 1 { "{part.index}" } else { part.name }
           for path in values[part].differences(others[part]) { paths.push(join(name, path)) }
@@ -118,6 +123,38 @@ every variant of Compared is Compared {
 
     false
   }
+
+  fn is_single_value(self) -> Bool {
+    for case in Self {
+      if case.size > 0 { return false }
+    }
+
+    true
+  }
+}
+
+// An optional adds nothing to a path, so `address: Address?` still has "address.city". A single
+// value that comes or goes is one change.
+Optional<T: Compared> is Compared {
+  fn differences(self, other: T?) -> List<Text> {
+    if self is some(value) {
+      if other is some(found) { value.differences(found) } else { [path_of_new_case(value)] }
+    } else {
+      if other is some(found) { [path_of_new_case(found)] } else { [] }
+    }
+  }
+
+  fn hides_fields(self, other: T?) -> Bool {
+    self is some(value) and other is some(found) and value.hides_fields(found)
+  }
+
+  fn has_blind_spot(self, other: T?) -> Bool {
+    self is some(value) and other is some(found) and value.has_blind_spot(found)
+  }
+}
+
+fn path_of_new_case<T: Compared>(value: T) -> Text {
+  if value.is_single_value() { "" } else { other_case }
 }
 
 every wrapper of Compared is Compared {
@@ -142,6 +179,14 @@ every wrapper of Compared is Compared {
 
     false
   }
+
+  fn is_single_value(self) -> Bool {
+    for part in Self {
+      if not self[part].is_single_value() { return false }
+    }
+
+    true
+  }
 }
 
 // Its own == may ignore a field, so it hides its fields even where the two are equal.
@@ -157,11 +202,13 @@ F64 is Compared {
   }
 
   fn hides_fields(self, _other: F64) -> Bool { false }
+  fn is_single_value(self) -> Bool { true }
 }
 
 F32 is Compared {
   fn differences(self, other: F32) -> List<Text> { F64(self).differences(F64(other)) }
   fn hides_fields(self, _other: F32) -> Bool { false }
+  fn is_single_value(self) -> Bool { true }
 }
 
 // A sequence is compared item by item. Its == would go by theirs, which misses what an opened
