@@ -72,6 +72,13 @@ test "a row can be a bare u64" {
   check.verify()
 }
 
+test "a rise of three is seen in an i128 that no u64 could hold" {
+  wei: i128 = 20_000_000_000_000_000_000
+  var check = Check(Map.of_pairs([(1, wei)]), Map.of_pairs([(1, wei + 3)]))
+  check.expects("gains 3", check.number("balance", balance => balance).by(3))
+  expect check.report().passed()
+}
+
 test "a field with no accessor is still watched, unless its whole record is allowed" {
   before = Account { id: "a", balance: 0 }
   after = Account { id: "a", balance: 3, owner: "thief" }
