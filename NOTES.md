@@ -49,6 +49,7 @@
 - A List, an array, a Deque or a Map is one field, and its items are compared as rows are.
 - These mistakes in a test panic: two accessors with one name, or for a field and a part of it, even
   if it didn't change; a selection from another check; a link with no ends; and `amount()` of a
-  change that has none.
+  change that has none, or whose amount doesn't fit an i128. The package's own conditions have no
+  such limit.
 - Another check's selection is accepted only if this check has each of its changes in the same
   position, with rows that it can't tell apart, as a copy of a check does.

@@ -48,7 +48,7 @@ with `Check(before, after)` for two Maps. Then select changes:
 |-|-|
 | `check.added()`, `check.removed()` | Records that came or went |
 | `check.field(name, accessor)` | Changes to a field, which may be optional |
-| `check.number(name, accessor)` | The same for a whole number, with amounts. For a Decimal, return its `units` |
+| `check.number(name, accessor)` | The same for a whole number of any integer type, with amounts. For a Decimal, return its `units` |
 | `.at(key)` | Just the change to that record |
 | `.by(n)`, `.rose()`, `.fell()` | Numbers that moved by exactly `n`, up, or down |
 | `.was(row => …)`, `.now(row => …)` | Changes whose row passes a test before, or after |

@@ -1,7 +1,9 @@
 // One difference between the two states.
 
-// Any Int or u64. It's wider than both, so the difference of two never overflows.
-pub type Whole = i128 where -(1 << 63) <= it < 1 << 64
+import big { Integer }
+
+// Every integer type widens to this. The difference of two may not fit in it.
+pub type Whole = i128
 
 pub type Kind =
   | added
@@ -21,8 +23,11 @@ pub fn Change.row(self) -> read Row {
   @before else panic("a change has at least one row")
 }
 
-// How much a whole number rose, which is negative if it fell.
+// How much a whole number rose, which is negative if it fell. It panics if that doesn't fit an
+// i128.
 pub fn Change.amount(self) -> i128 {
+  claim @kind is :number(_, before, after) and before + result == after
+
   @kind.amount() else panic("only a change from one whole number to another has an amount")
 }
 
@@ -33,7 +38,15 @@ pub fn Kind.amount(self) -> i128? {
     result is none
   }
 
-  if self is :number(_, before, after) { after - before } else { none }
+  :number(_, before, after) = self else return none
+  after.checked_sub(before) else panic("the amount doesn't fit an i128, so compare the two numbers")
+}
+
+// Like `amount`, however large that is.
+internal fn difference(before: Whole, after: Whole) -> Integer {
+  claim before + result.value() == after
+
+  Integer.from_i128(after).sub(Integer.from_i128(before))
 }
 
 // The name of the accessor that saw the change, if one did.
@@ -52,7 +65,8 @@ Kind is Shown {
       :added => "added"
       :removed => "removed"
       :number(field, before, after) => {
-        "{field} {before} -> {after} ({if after > before { "+" } else { "" }}{after - before})"
+        sign = if after > before { "+" } else { "" }
+        "{field} {before} -> {after} ({sign}{difference(before, after)})"
       }
       :value(field, before, after) => "{field} {before} -> {after}"
       :unwatched("") => "changed, unseen by any accessor"

@@ -1,7 +1,8 @@
 // What a tester declares: two states, their fields, and the changes to expect or allow.
 
+import big { Integer }
 import ./assignment { Expectation }
-import ./change { Change, Kind, Whole, printed }
+import ./change { Change, Kind, Whole, difference, printed }
 import ./fields { Compared }
 import ./pattern { Group, Pattern, meets }
 import ./report { Report, judge }
@@ -437,16 +438,21 @@ fn are_alike<K: Equal, Row: Compared>(ours: Change<K, Row>, theirs: Change<K, Ro
     and fields.may_be_copy(ours.after, theirs.after)
 }
 
-fn Check.ids_by_amount(self, selection: Selection<K, Row>) -> Map<i128, List<Int>> {
+fn Check.ids_by_amount(self, selection: Selection<K, Row>) -> Map<Integer, List<Int>> {
   claim every amount, ids in result {
     every id in ids {
-      selection.has(id) and 0 <= id < @changes.size and @changes[id].kind.amount() == amount
+      selection.has(id)
+        and 0 <= id < @changes.size
+        and @changes[id].kind is :number(_, before, after)
+        and before + amount.value() == after
     }
   }
 
-  var by_amount = Map<i128, List<Int>>()
+  var by_amount = Map<Integer, List<Int>>()
   for id in @ids(selection) {
-    if @changes[id].kind.amount() is some(amount) { by_amount.get_or_insert(amount, []).push(id) }
+    if @changes[id].kind is :number(_, before, after) {
+      by_amount.get_or_insert(difference(before, after), []).push(id)
+    }
   }
 
   by_amount

@@ -1,5 +1,7 @@
 // An expectation's condition, reduced to the combinations of changes that meet it.
 
+import big { Integer }
+
 // Changes that meet a condition together: one for a plain expectation, and several for a link.
 pub type Group = List<Int>
 
@@ -111,18 +113,20 @@ proof fn one_end_earlier(
 }
 
 // Two changes whose amounts cancel out, given each end's candidates by amount.
-pub fn opposite(first: Map<i128, List<Int>>, second: Map<i128, List<Int>>) -> Pattern {
+pub fn opposite(first: Map<Integer, List<Int>>, second: Map<Integer, List<Int>>) -> Pattern {
   claim every group: Group {
     if meets(group, result) {
       group is [a, b] and any amount, changes in first {
-        changes.has(a) and any other, partners in second { partners.has(b) and amount + other == 0 }
+        changes.has(a) and any other, partners in second {
+          partners.has(b) and amount.value() + other.value() == 0
+        }
       }
     }
   }
 
   var ways = Pattern()
   for amount, changes in first {
-    if second.get(-amount) is some(partners) { ways.push([changes, partners]) }
+    if second.get(amount.neg()) is some(partners) { ways.push([changes, partners]) }
   }
 
   without_reorderings(ways)

@@ -14,6 +14,7 @@ test "a link can have three ends" {
 test "a link with an empty end can't be met" { expect linked([[1], []], _ => true).is_empty() }
 
 test "opposite amounts are paired once, when both ends have the same candidates" {
-  by_amount = Map<i128, List<Int>>.of_pairs([(5, [0, 1]), (-5, [2]), (7, [3])])
+  amounts: List<(Int, List<Int>)> = [(5, [0, 1]), (-5, [2]), (7, [3])]
+  by_amount = Map.of(amounts, ((amount, changes)) => (Integer.from_int(amount), changes))
   expect opposite(by_amount, by_amount) is [[[0, 1], [2]]]
 }

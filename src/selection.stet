@@ -66,21 +66,23 @@ pub fn Selection.by(self, amount: i128) -> Selection<K, Row> {
     change => change.kind is :number(_, before, after) and before + amount == after,
   )
 
-  @matching(change => change.kind.amount() == amount)
+  @matching(
+    change => change.kind is :number(_, before, after) and after.checked_sub(before) == amount
+  )
 }
 
 // The whole numbers that rose.
 pub fn Selection.rose(self) -> Selection<K, Row> {
   claim result.narrows(self, change => change.kind is :number(_, before, after) and after > before)
 
-  @matching(change => change.kind.amount() is some(amount) and amount > 0)
+  @matching(change => change.kind is :number(_, before, after) and after > before)
 }
 
 // The whole numbers that fell.
 pub fn Selection.fell(self) -> Selection<K, Row> {
   claim result.narrows(self, change => change.kind is :number(_, before, after) and after < before)
 
-  @matching(change => change.kind.amount() is some(amount) and amount < 0)
+  @matching(change => change.kind is :number(_, before, after) and after < before)
 }
 
 // Those that pass a test of your own, which sees the key and both rows.

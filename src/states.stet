@@ -234,7 +234,7 @@ pub fn compare_numbers(name: Str, before: Whole?, after: Whole?) -> Kind? {
   claim (result is none) == (before == after)
   claim if result is some(kind) { kind.accessor_name() == name }
   claim if before is some(from) and after is some(to) and from != to {
-    result is some(kind) and kind.amount() is some(amount) and from + amount == to
+    result is some(:number(_, first, second)) and first == from and second == to
   }
 
   if before == after { return none }
