@@ -3,12 +3,15 @@
 // With links this is NP-hard, so it's a branch and bound. Each step pools a pattern's ways, as if
 // any candidate for one end went with any for another, which leaves a plain matching. If even that
 // has no answer, or none better than the best so far, the branch is dead. If the changes that it
-// picks do form groups, the branch is solved. Otherwise one pool is split, and each division of its
-// groups between the halves is tried. Without links, the first step settles it.
+// picks do form groups, the branch is solved. If a pool of pairs falls short, the step is tried
+// again with that pool's real pairs. Failing that, one pool is split, and each division of its
+// groups between the halves is tried. With no links, or just one that has two ends, the first step
+// settles it.
 
 part prices
 
 import ./matching { Demand }
+import ./pairing
 import ./pattern { Group, Pattern, Way }
 
 // The groups that each pattern gets.
@@ -102,26 +105,26 @@ fn Problem.explore(self, edit search: Search, take starting_prices: Prices) {
 // Takes one step, and returns none if that settles the branch.
 fn Problem.solve_pooled(self, edit search: Search) -> Branch? {
   shares = try matching.fill(search.pools.flat_map(pool => @demands(pool)), @is_allowed)
-  cost = shares.sum(share => share.count(change => @is_allowed[change]))
+  var groups = @groups_by_pool(search.pools, shares), cost = @cost(shares)
   if cost >= search.cost_to_beat { return none }
 
+  if search.next_to_split(groups) is some(index) and @ways(search.pools[index])[0].size == 2 {
+    pool = search.pools[index]
+    var others = copy search.pools
+    others[index].count = 0
+    demands = others.flat_map(other => @demands(other))
+    paired = try pairing.fill(@ways(pool), pool.count, demands, @is_allowed)
+    cost = @cost(paired.pairs) + @cost(paired.shares)
+    if cost >= search.cost_to_beat { return none }
+
+    groups = @groups_by_pool(others, paired.shares)
+    groups[index] = paired.pairs
+  }
+
+  if search.next_to_split(groups) is some(pool) { return Branch { pool, least_cost: cost } }
+
   var solution: Solution = List.filled(@patterns.size, List<Group>())
-  var ungrouped = List<Size>(), next_share = 0
-  for index, pool in search.pools {
-    if pool.count == 0 { continue }
-    end_count = @ways(pool)[0].size
-    groups = form_groups(@ways(pool), shares[next_share..next_share + end_count])
-    next_share += end_count
-    if groups.size < pool.count { ungrouped.push(index) }
-    solution[pool.pattern].append(groups)
-  }
-
-  // Splitting the most troublesome pattern first keeps a conflict between a few links from being
-  // found again for every choice that the others could make.
-  if ungrouped.max_by(index => search.dead_ends[search.pools[index].pattern]) is some(pool) {
-    return Branch { pool, least_cost: cost }
-  }
-
+  for index, found in take groups { solution[search.pools[index].pattern].append(found) }
   search.best = solution
   search.cost_to_beat = match search.aim {
     :any_solution => 0  // Nothing beats this, so the search ends.
@@ -129,6 +132,31 @@ fn Problem.solve_pooled(self, edit search: Search) -> Branch? {
   }
 
   none
+}
+
+fn Problem.cost(self, claims: [List<Int>]) -> Int {
+  claims.sum(changes => changes.count(change => @is_allowed[change]))
+}
+
+// The groups that each pool can form, given a share for each of the pools' demands.
+fn Problem.groups_by_pool(self, pools: [Pool], shares: [List<Int>]) -> List<List<Group>> {
+  var next_share = 0
+  pools.map(pool => {
+    if pool.count == 0 { return List<Group>() }
+    first_share = next_share
+    next_share += @ways(pool)[0].size
+    form_groups(@ways(pool), shares[first_share..next_share])
+  })
+}
+
+// The index of a pool that has too few groups, if any does. Taking the most troublesome pattern
+// first keeps a conflict between a few links from being found again for every choice that the
+// others could make.
+fn Search.next_to_split(self, groups: [List<Group>]) -> Size? {
+  List
+    .filled_by(@pools.size, index => Size(index))
+    .filter(index => groups[index].size < @pools[index].count)
+    .max_by(index => @dead_ends[@pools[index].pattern])
 }
 
 // A demand for each end of the pool's groups.

@@ -48,6 +48,19 @@ fn crowded_world(edit rng: Rng) -> World {
   World { amounts: List.filled(14, 1), allowed: rng.below(masks), rules }
 }
 
+// One link with two ends competes with plain expectations, and many changes are allowed.
+fn one_link_world(edit rng: Rng) -> World {
+  masks = 1 << 12
+  var rules = List.filled_by(rng.below(3), index => {
+    ends: List<Int> = [rng.below(masks) & rng.below(masks)]
+    Rule { label: "rule {index}", relation: :alone, ends, times: 1 + rng.below(2) }
+  })
+
+  ends = List.filled_by(2, _ => rng.below(masks) | rng.below(masks) | rng.below(masks))
+  rules.push(Rule { label: "link", relation: :scattered, ends, times: 1 + rng.below(5) })
+  World { amounts: List.filled(12, 1), allowed: rng.below(masks) | rng.below(masks), rules }
+}
+
 fn World.report(self) -> Report<Int, Int> {
   before = Map.of_pairs(List.filled_by(@amounts.size, record => (record, 0)))
   after = Map.of_pairs(List.filled_by(@amounts.size, record => (record, @amounts[record])))
@@ -130,6 +143,16 @@ test "it agrees on 1,000 crowded worlds" {
   }
 
   expect 50 < passes < 950
+}
+
+test "it agrees on 2,000 worlds with one link" {
+  set_time_limit(120s)
+  var rng = random.new(3), passes = 0
+  for _ in 0..2000 {
+    if one_link_world(edit rng).expect_agreement() { passes += 1 }
+  }
+
+  expect 100 < passes < 1900
 }
 
 test "the order of declaration changes nothing but the order of the report's lines" (seed: u64) {
