@@ -1,7 +1,7 @@
-// One link between two changes, on more records than the exhaustive models can take.
+// Links between two changes, on more records than the exhaustive models can take.
 
 import graph { Network }
-import onlychanged { Check }
+import onlychanged { Change, Check }
 import random { Rng }
 
 // Records 0 to `size` - 1 each gain 1.
@@ -10,17 +10,24 @@ fn gains(size: Size) -> Check<Int, Int> {
   Check(Map.of(keys, key => (key, 0)), Map.of(keys, key => (key, 1)))
 }
 
+fn have_one_owner(pair: [Frozen<Change<Int, Int>>]) -> Bool {
+  pair[0].key != pair[1].key and pair[0].key % 8 == pair[1].key % 8
+}
+
 test "eight owners of three accounts each can't make nine pairs" {
   var check = gains(24)
   balance = check.number("balance", balance => balance)
-  check.expects_linked(
-    "two accounts of one owner",
-    [balance, balance],
-    pair => pair[0].key != pair[1].key and pair[0].key % 8 == pair[1].key % 8,
-    times: 9,
-  )
-
+  check.expects_linked("any two accounts", [balance, balance], have_one_owner, times: 9)
   expect check.report().unmet().map(outcome => outcome.found) == [8]
+}
+
+test "nor can they for two links between them" {
+  var check = gains(24)
+  balance = check.number("balance", balance => balance)
+  newer = balance.matching(change => change.key > 0)
+  check.expects_linked("any two accounts", [balance, balance], have_one_owner, times: 5)
+  check.expects_linked("two newer accounts", [newer, newer], have_one_owner, times: 4)
+  expect check.report().outcomes.map(outcome => outcome.found) == [4, 4]
 }
 
 // Which records go together. It's made of small rings, joined here and there.
