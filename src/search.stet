@@ -121,7 +121,11 @@ fn Problem.solve_pooled(self, edit search: Search) -> Branch? {
     groups[index] = paired.pairs
   }
 
-  if search.next_to_split(groups) is some(pool) { return Branch { pool, least_cost: cost } }
+  if search.next_to_split(groups) is some(pool) {
+    // Links that each have enough pairs may not have enough between them.
+    least_cost = max(cost, try @cost_as_one_link(search.pools))
+    return if least_cost < search.cost_to_beat { Branch { pool, least_cost } } else { none }
+  }
 
   var solution: Solution = List.filled(@patterns.size, List<Group>())
   for index, found in take groups { solution[search.pools[index].pattern].append(found) }
@@ -132,6 +136,23 @@ fn Problem.solve_pooled(self, edit search: Search) -> Branch? {
   }
 
   none
+}
+
+// The least cost if all the pools that have a choice of pairs could use each other's ways, or none
+// if even that has no answer.
+fn Problem.cost_as_one_link(self, pools: [Pool]) -> Int? {
+  var ways = List<Way>(), count = 0, demands = List<Demand>()
+  for pool in pools {
+    if pool.count > 0 and @ways(pool).size > 1 and @ways(pool)[0].size == 2 {
+      ways.extend(@ways(pool))
+      count += pool.count
+    } else {
+      demands.append(@demands(pool))
+    }
+  }
+
+  paired = try pairing.fill(ways, count, demands, @is_allowed)
+  @cost(paired.pairs) + @cost(paired.shares)
 }
 
 fn Problem.cost(self, claims: [List<Int>]) -> Int {
