@@ -63,3 +63,21 @@ test "thirty of fifty pairs can leave 32 marked changes, and no more" {
   expect solve([fifty_pairs(), marked], [30, 32], [false; 100]) is not none
   expect solve([fifty_pairs(), marked], [30, 33], [false; 100]) is none
 }
+
+// The same, with an unmarked third change for each pair. No matching settles those, so it takes
+// prices.
+fn fifty_triples() -> Pattern {
+  List.filled_by(50, pair => [[2 * pair], [2 * pair + 1], [100 + pair]])
+}
+
+test "the best thirty of fifty triples are found without trying every choice" {
+  is_allowed = List.filled_by(150, change => change >= 100 or not is_marked(change))
+  solution = try solve([fifty_triples()], [30], is_allowed)
+  expect solution[0].flatten().count(change => not is_allowed[change]) == 12 * 2 + 18
+}
+
+test "thirty of fifty triples can leave 32 marked changes, and no more" {
+  marked = pattern.single(List.filled_by(100, change => change).filter(is_marked))
+  expect solve([fifty_triples(), marked], [30, 32], [false; 150]) is not none
+  expect solve([fifty_triples(), marked], [30, 33], [false; 150]) is none
+}
