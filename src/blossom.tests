@@ -14,6 +14,13 @@ test "a path is found that has to go the long way around a ring" {
   expect grown(6, sides, 3).mates == [some(4), some(5), some(3), some(2), some(0), some(1)]
 }
 
+// Drawn graphs hardly ever need this.
+test "a ring is closed by a node that isn't the first of its side to be reached" {
+  first: List<List<Int>> = [[2], [4], [4], [1], [6], [3], [7, 1], [0, 6], [2], [2, 6]]
+  rest: List<List<Int>> = [[3], [3], [7], [4, 7], [4], [7], [3], [7], [4], [5]]
+  expect grown(8, first + rest, 4).pair_count == 4
+}
+
 test "a node isn't its own neighbor" { expect grown(1, [[0], [0]], 1).pair_count == 0 }
 
 fn expect_agreement(edit rng: Rng) {

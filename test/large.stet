@@ -60,6 +60,18 @@ fn one_link_for_all() {
   confirm("one link for all", check, unmet: 1, side_effects: 2)
 }
 
+// The link has to choose the pairs that leave the fewest side effects. Of the transfers, a third
+// have no end that's allowed, a third have one, and a third have two.
+fn one_link_with_allowances() {
+  var check = payday()
+  balance = check.number("balance", account => account.balance)
+  check.allows(balance.matching(change => change.key % 6 < 3))
+  check.expects_opposite("transfers", balance, balance, transfers / 2)
+
+  // It claims all 16,666 of the first sort, and 8,334 of the second sort's 16,667.
+  confirm("one link with allowances", check, unmet: 0, side_effects: 8_333)
+}
+
 type PrivateAccount { balance: Int, owner: Text = "someone" }
 
 fn hidden_fields() {
@@ -81,5 +93,6 @@ fn main() {
   overlapping_counts()
   a_link_for_each_transfer()
   one_link_for_all()
+  one_link_with_allowances()
   hidden_fields()
 }
