@@ -11,7 +11,16 @@
   Map, a Set or an array gets the line about hidden fields. A float, a Decimal, a Bool, a Char, a
   time or a variant whose cases hold nothing doesn't, since like a whole number it has no parts.
 - A module that opens its row can leave a field out, with `skip` in its line for Compared. Should
-  that row be in doubt too? Here it counts as opened, so only an accessor sees that field.
+  that row be in doubt too? Here it counts as opened, so only an accessor sees that field, and damage
+  to it passes even if the row's `==` sees it. That's an exception to rule 6. Going by `==` as well
+  would fail every check in which a skipped cache was filled.
+- Should a check insist on its own selections? Here another check's is accepted if the rows differ
+  only where their `==` can't tell, so a condition that's false of this check's rows can be met.
+  Telling them apart would take a name or a random id for each check.
+- Should the search have a limit? Here it has none, because of rule 3, so two broad links or one with
+  three ends can hold a test up for a very long time. With a limit, it would fail as "undecided".
+- Should a report print long values in full? Here a key or a value is cut at about 2 KB, so two long
+  texts that differ only after that look the same. The change is still reported.
 
 ## Rules that must always hold
 1. No change slips by. Each is claimed by one expectation, covered by an allowance or reported.
@@ -32,6 +41,7 @@
 - An unmet expectation still claims as many changes, or whole linked groups, as it can, so those
   aren't listed as side effects. Half of a link is never claimed.
 - Given what each expectation found, a report lists as few side effects as possible.
+- A link's test may be called with the same change at two ends, though no such group is claimed.
 - `times: 0` is always met. It doesn't forbid a change that an allowance covers.
 - Two numbers that didn't move aren't "opposite", and `by(0)` selects nothing, since there's no
   change to claim.

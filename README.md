@@ -91,8 +91,9 @@ a variant or an optional, a move to another case is a change to the field `"(cas
 Looking into rows uses a feature that Stet still calls experimental.
 
 ### Rows with private fields
-A row that has even one private field can only be compared as a whole. If an accessor sees a change
-in such a row, the package can't tell what else changed, so the record gets one more side effect:
+A row that has even one private field can only be compared as a whole. So can one that skips a field
+for another trait, such as Json, until it has a line for Compared. If an accessor sees a change in
+such a row, the package can't tell what else changed, so the record gets one more side effect:
 
     side effect: 1: may have other changes, since its fields are hidden
 
@@ -138,9 +139,18 @@ The limits:
 A check of a million changed records takes about six seconds and 1 GB. `expects_linked` calls your
 test on every combination from its selections, so keep those narrow.
 
-Assigning overlapping links is NP-hard, and the search never gives up or guesses. Links that name
-their records need no search. Where broad links had to choose among pairs that other expectations
-also wanted, the worst case tried took 50 ms for 50 pairs, 1 s for 100, and 45 s for 200.
+`.at(key)` takes no time to speak of, but every other way to select goes through all the changes
+that it starts from. So in a loop over many records, call `check.added()` once beforehand, and put
+`.at(key)` first.
+
+Links that name their records need no search. Nor does one broad link with two ends, whatever plain
+expectations and allowances it competes with. It took half a second for 50,000 transfers, and in the
+worst case tried, against a broad rival, 0.4 s for 1,000 and 50 s for 10,000.
+
+Anything more is NP-hard, and the search never gives up or guesses, so **it can run for minutes or
+much longer on a few dozen changes.** Two broad links that wanted the same changes took 1 s for 50
+pairs and 45 s for 100. One with three ends took 7 s for 56 changes. Narrow such links with
+`.at(key)`.
 
 ## What's proved
 These are about the report that `check.report()` returns, in calls that don't panic. Generic code is
@@ -159,7 +169,8 @@ private one, and a public one that holds a private record whose `==` looks only 
 - **Nothing is seen twice.** No two of a record's changes come from accessors that name the same
   field, or a field and a part of it. That's kept by refusing the second accessor.
 - **Amounts are exact.** A number's amount is its new value less its old one, with no rounding or
-  overflow, and `by(n)` keeps just the changes whose amount is `n`.
+  overflow, and `by(n)` keeps just the changes whose amount is `n`. If an amount doesn't fit an i128,
+  `amount()` panics.
 - **A report passes, and `verify` succeeds,** just when every expectation found its full count and
   there's no side effect.
 
@@ -177,10 +188,11 @@ record or field changed.
   group that meets a link. So the proofs say what a pass means, and not that a good check passes.
   Likewise that the order of declaration makes no difference, and that the right things are blamed.
   Two models that try every assignment agree on thousands of small checks. One has crowded links, and
-  the other has added, removed, hidden and allowed rows, with several fields, watched or not.
+  the other has added, removed, hidden and allowed rows, with several fields, watched or not. Larger
+  checks with one link are built around a known answer, or compared with another matching algorithm.
 - The comparison itself, which says where two values differ and what they hide, apart from what those
   five checks need of their three rows. It's tested on every way to change, watch and permit three
-  fields, in 41 sorts of row: public, private, and with a record inside.
+  fields, in 56 sorts of row: public, private, and with a record inside.
 - That the comparison of rows tells another check's selection from your own, and the report's text.
 
 **Taken on trust:** that an accessor reads the field that it names, and `trusts_accessors()`.
