@@ -1,24 +1,9 @@
 # Notes
 
 ## Open questions
-- Should one check be able to watch both "place" and "place.city"? Here that panics, as two accessors
-  with one name do. To allow it, you'd have to say whether a change of city and zip together is one
-  change of place or two, and whether expecting the place uses up the city.
 - Should `trusts_accessors()` cover a private record inside a public row, when that record's `==`
   sees the change? Here it doesn't, since public rows were to stay as they are. So expecting
   "inner.balance" still leaves `inner changed, unseen by any accessor`.
-- Is a row that's a collection one that "can only be compared as a whole"? Here it is, so a List, a
-  Map, a Set or an array gets the line about hidden fields. A float, a Decimal, a Bool, a Char, a
-  time or a variant whose cases hold nothing doesn't, since like a whole number it has no parts.
-- A module that opens its row can leave a field out, with `skip` in its line for Compared. Should
-  that row be in doubt too? Here it counts as opened, so only an accessor sees that field, and damage
-  to it passes even if the row's `==` sees it. That's an exception to rule 6. Going by `==` as well
-  would fail every check in which a skipped cache was filled.
-- Should a check insist on its own selections? Here another check's is accepted if the rows differ
-  only where their `==` can't tell, so a condition that's false of this check's rows can be met.
-  Telling them apart would take a name or a random id for each check.
-- Should the search have a limit? Here it has none, because of rule 3, so two broad links or one with
-  three ends can hold a test up for a very long time. With a limit, it would fail as "undecided".
 - Should a report print long values in full? Here a key or a value is cut at about 2 KB, so two long
   texts that differ only after that look the same. The change is still reported.
 
@@ -33,6 +18,7 @@
    limits of what can be seen.
 
 ## Other rules
+- The search has no limit of its own, since a check that can pass must pass.
 - If every assignment that meets all the expectations leaves a side effect, the check fails with
   side effects, and no expectation is called unmet.
 - An expectation is called unmet only if it can't be met together with those that are met. Where two
@@ -47,6 +33,10 @@
   change to claim.
 - An added or removed record is one change, and its fields aren't changes. A changed key is a
   removal and an addition.
+- A field that's left out with `skip` is seen only by an accessor, even if the row's `==` sees it.
+  Its module chose that.
+- A row that's a collection is compared as a whole, so it gets the line about hidden fields. A float,
+  a Decimal, a Bool, a Char, a time or a variant whose cases hold nothing has no parts, and doesn't.
 - A record with private fields is still a hidden row inside a Box, a Frozen, a refined or distinct
   type, an optional, or a case whose one unnamed value it is. As a field of a visible row, it's one
   field, so an accessor with that field's name stands for all of it, if its `==` sees the change.
@@ -57,9 +47,9 @@
 - A NaN that stays NaN hasn't changed, except behind private fields, where `==` decides. The order
   of a Map's or a Set's entries isn't a change.
 - A List, an array, a Deque or a Map is one field, and its items are compared as rows are.
-- These mistakes in a test panic: two accessors with one name, or for a field and a part of it, even
-  if it didn't change; a selection from another check; a link with no ends; and `amount()` of a
-  change that has none, or whose amount doesn't fit an i128. The package's own conditions have no
-  such limit.
-- Another check's selection is accepted only if this check has each of its changes in the same
-  position, with rows that it can't tell apart, as a copy of a check does.
+- Watching both a field and a part of it panics, even if it didn't change.
+- So do these mistakes in a test: two accessors with one name; a selection from another check; a link
+  with no ends; and `amount()` of a change that has none, or whose amount doesn't fit an i128. The
+  package's own conditions have no such limit.
+- Another check's selection is recognized by its rows alone. It's accepted if this check has each of
+  its changes in the same position, with rows that it can't tell apart, as a copy of a check does.

@@ -131,7 +131,7 @@ The limits:
 - **A change is invisible if neither an accessor nor the row's own `==` sees it.** If `==` looks only
   at the id, and only an unwatched private field changes, the check passes.
 - A field that the row's module leaves out, with `skip` in its line for Compared, is seen only by an
-  accessor.
+  accessor. Without one, damage to it passes, even if the row's `==` sees it.
 - Using a selection in a check that it didn't come from panics, but it's recognized by its rows. If
   they differ only where the row's own `==` can't tell, the mix-up goes unnoticed.
 

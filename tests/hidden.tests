@@ -103,6 +103,20 @@ test "opening a row's fields settles the doubt, and trust excuses none of them" 
   expect opened_report("ann", is_trusted) == "only the expected things changed"
 }
 
+type Cached { id: Int = 1, total: Int = 0 }
+
+Cached is Compared {
+  may read
+  skip total
+}
+
+test "a field that's left out with skip is seen only by an accessor" {
+  var check = Check.of_lists([Cached {}], [Cached { total: 3 }], row => row.id)
+  check.verify()
+  _ = check.number("total", row => row.total)
+  expect "{check.report()}" == "side effect: 1: total 0 -> 3 (+3)"
+}
+
 type Mixed { pub id: Int = 1, pub balance: Int = 0, pub owner: Text = "ann", pin: Int = 0 }
 
 test "one private field hides the public ones too" {
@@ -121,6 +135,13 @@ test "a row is in doubt even if its own == sees no change" {
   var check = Check.of_lists([Entity {}], [Entity { balance: 3, owner: "thief" }], row => row.id)
   expect_rise(edit check, row => row.balance)
   expect "{check.report()}" == doubt
+}
+
+test "another check's selection is recognized by its rows alone" {
+  var ours = Check.of_lists([], [Entity {}], row => row.id)
+  theirs = Check.of_lists([], [Entity { owner: "bob" }], row => row.id)
+  ours.expects("it's Bob's", theirs.added().now(row => row.owner == "bob"))
+  ours.verify()
 }
 
 type Declaration = rise | watch_owner | allow_third | trust
