@@ -14,6 +14,8 @@ fn each_plan() -> Plan {
   Plan { fields, is_trusted: each(false, true), has_neighbors: each(false, true) }
 }
 
+fn Plan.is_unchanged(self) -> Bool { @fields.all(field => not field.is_changed) }
+
 fn Plan.has_damage(self) -> Bool {
   @fields.any(field => field.is_changed and field.treatment is :unwatched | :watched)
 }
@@ -28,6 +30,12 @@ fn Plan.has_watched_change(self) -> Bool {
 
 fn Plan.has_watched_damage(self) -> Bool {
   @fields.any(field => field.is_changed and field.treatment is :watched)
+}
+
+// The verdict on a value that's compared as a whole, if the accessors are named for its parts.
+fn Plan.should_pass_as_whole(self) -> Bool {
+  is_vouched_for = @is_trusted and @has_watched_change() and not @has_watched_damage()
+  (@is_unchanged() or is_vouched_for) and not @has_unmet()
 }
 
 // Carries the plan out on one row, which `row_of` builds from its fields' values. The fields are at
@@ -227,16 +235,20 @@ test "damage that == misses fails the check, if an accessor saw any change in th
 
 test "a hidden row passes just when it's unchanged, or trusted accessors saw only permitted changes" {
   plan = each_plan()
-  is_unchanged = plan.fields.all(field => not field.is_changed)
-  is_vouched_for = plan.is_trusted and plan.has_watched_change() and not plan.has_watched_damage()
-  should_pass = (is_unchanged or is_vouched_for) and not plan.has_unmet()
-  expect exceptions(plan.hidden_verdicts(), should_pass) == ""
+  expect exceptions(plan.hidden_verdicts(), plan.should_pass_as_whole()) == ""
 }
 
-test "a private record inside a row passes just when it's unchanged" {
+test "so does a private record inside a row, but only accessors of its parts can vouch for it" {
   plan = each_plan()
-  should_pass = plan.fields.all(field => not field.is_changed) and not plan.has_unmet()
-  expect exceptions(plan.nested_verdicts(private, Private.get), should_pass) == ""
+  for (place, passed) in plan.nested_verdicts(private, Private.get) {
+    should_pass = if place == "misnamed" {
+      plan.is_unchanged() and not plan.has_unmet()
+    } else {
+      plan.should_pass_as_whole()
+    }
+
+    expect (place, passed) == (place, should_pass)
+  }
 }
 
 test "if its == misses everything, it passes just when no accessor saw a change, or they're trusted" {
@@ -256,5 +268,13 @@ test "damage to an opened record fails the check wherever it's held, though its 
     )
 
     expect exceptions(verdicts, should_pass: false) == ""
+  }
+}
+
+test "with trust, a public record in a collection gets the verdict that it would in a field" {
+  plan = each_plan()
+  if plan.is_trusted {
+    verdicts = plan.nested_verdicts(public, Public.get).filter(verdict => verdict.0 != "misnamed")
+    expect exceptions(verdicts, not plan.has_damage() and not plan.has_unmet()) == ""
   }
 }

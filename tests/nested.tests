@@ -42,11 +42,12 @@ test "a change to a public field casts no doubt on the record beside it" {
   check.verify()
 }
 
-test "a record whose == sees the change is reported by its field's name" {
+test "a record whose == sees the change is reported by its field's name, until it's trusted" {
   var check = compare(Row { inner: Private {} }, Row { inner: Private { balance: 3 } })
   check.allows(check.number("inner.balance", row => row.inner.balance))
-  if each(true, false) { check.trusts_accessors() }
   expect "{check.report()}" == "side effect: 1: inner changed, unseen by any accessor"
+  check.trusts_accessors()
+  check.verify()
 }
 
 test "an accessor that's named after the record stands for all of it, if its == sees the change" {

@@ -7,11 +7,12 @@ import random { Rng }
 import ./exhaustive { Demand, Puzzle }
 
 // Every row has three fields. Accessors watch the first two as numbers, and the third as a value.
-type Sort = public | private | nested
+type Sort = public | private | nested | nested_private
 
 data Public { a: Int, b: Int, c: Int }
 type Private { a: Int, b: Int, c: Int }
-data Nested { a: Int, inner: Blind }
+data Nested<Inner> { a: Int, inner: Inner }
+type Pair { b: Int, c: Int }
 type Blind { b: Int, c: Int }
 
 Blind is Equal {
@@ -19,8 +20,8 @@ Blind is Equal {
 }
 
 table Sort.names(self) -> List<Text> {
-  :public or :private => ["a", "b", "c"]
-  :nested             => ["a", "inner.b", "inner.c"]
+  :public or :private        => ["a", "b", "c"]
+  :nested or :nested_private => ["a", "inner.b", "inner.c"]
 }
 
 // A record's key is its position.
@@ -76,6 +77,11 @@ fn World.what_happened(self, record: Record) -> List<What> {
     :nested => {
       unseen.filter(field => field == 0).map(What.unseen)
         + if seen.any(field => field > 0) { doubt } else { [] }
+    }
+    :nested_private => {
+      is_vouched_for = @steps.has(:trust) and seen.any(field => field > 0)
+      unseen.filter(field => field == 0).map(What.unseen)
+        + if changed.any(field => field > 0) and not is_vouched_for { [:unseen_whole] } else { [] }
     }
   }
 
@@ -208,7 +214,8 @@ fn World.number_of<Row>(self, change: Change<Int, Row>) -> Int {
     :removed => :removed
     :number(name, _, _) | :value(name, _, _) =>
       :seen(@sort.names().find(name) else panic("no such field"))
-    :unwatched("") => :unseen_whole
+    :unwatched("") if @sort is :private => :unseen_whole
+    :unwatched("inner") if @sort is :nested_private => :unseen_whole
     :unwatched(name) => :unseen(@sort.names().find(name) else panic("no such field"))
     :hidden => :doubt
   }
@@ -233,6 +240,12 @@ fn World.expect_agreement(self) -> Text {
     :nested => @judged(
       @report(
         v => Nested { a: v[0], inner: Blind { b: v[1], c: v[2] } },
+        (row, at) => [row.a, row.inner.b, row.inner.c][at],
+      )
+    )
+    :nested_private => @judged(
+      @report(
+        v => Nested { a: v[0], inner: Pair { b: v[1], c: v[2] } },
         (row, at) => [row.a, row.inner.b, row.inner.c][at],
       )
     )
@@ -268,7 +281,7 @@ fn World.random_pick(self, edit rng: Rng, event: Event) -> Pick {
 // Its steps are drawn from what happened, or hardly any check would pass.
 fn random_world(edit rng: Rng) -> World {
   var world = World {
-    sort: Sort.all[rng.below(3)],
+    sort: Sort.all[rng.below(Sort.all.size)],
     records: List.filled_by(rng.below(6), _ => random_record(edit rng)),
     steps: [0, 1, 2].filter(_ => rng.below(4) > 0).map(Step.watch),
   }
@@ -304,10 +317,10 @@ test "a whole check agrees with the model, in any order of declaration" (seed: u
   expect world.expect_agreement().lines().sorted() == declared.lines().sorted()
 }
 
-test "it agrees on 3,000 fixed worlds, which have every sort of verdict" {
+test "it agrees on 4,000 fixed worlds, which have every sort of verdict" {
   set_time_limit(120s)
   var rng = random.new(3), reports = List<Text>()
-  for _ in 0..3000 {
+  for _ in 0..4000 {
     var world = random_world(edit rng)
     declared = world.expect_agreement()
     rng.shuffle(edit world.steps)
@@ -317,6 +330,7 @@ test "it agrees on 3,000 fixed worlds, which have every sort of verdict" {
 
   for words in [
     "only the expected", "unmet", "added", "removed", " -> ", "a changed", ": changed", "hidden",
+    "inner changed",
   ] {
     expect reports.count(report => report.contains(words)) > 50
   }
