@@ -1,9 +1,10 @@
 # Notes
 
 ## Open questions
-- Should `trusts_accessors()` cover a private record inside a public row, when that record's `==`
-  sees the change? Here it doesn't, since public rows were to stay as they are. So expecting
-  "inner.balance" still leaves `inner changed, unseen by any accessor`.
+- Should trust excuse a public field of an item in a field's collection? Rule 7 says that it mustn't,
+  so here "lines.size" or "lines.total" doesn't excuse a changed price, and "lines.price" does. The
+  cost is that public records which only changed places in a List are still reported. The alternative
+  is to excuse all of the collection, as when it's the whole row, and let such damage pass.
 - Should a report print long values in full? Here a key or a value is cut at about 2 KB, so two long
   texts that differ only after that look the same. The change is still reported.
 
@@ -16,6 +17,9 @@
 6. If a row differs in a field that I neither expected nor allowed, my check fails, whether its
    fields are private or public, unless I declared that my accessors cover it. README.md gives the
    limits of what can be seen.
+7. Declaring that my accessors cover the row never excuses a difference that the package can see
+   field by field, or one that it sees in a private record where no accessor of its parts saw a
+   change.
 
 ## Other rules
 - The search has no limit of its own, since a check that can pass must pass.
@@ -40,6 +44,11 @@
 - A record with private fields is still a hidden row inside a Box, a Frozen, a refined or distinct
   type, an optional, or a case whose one unnamed value it is. As a field of a visible row, it's one
   field, so an accessor with that field's name stands for all of it, if its `==` sees the change.
+- With trust, an accessor for a part of a field's collection excuses items that come or go, records
+  included, and changes to items that are single values. A text isn't a collection, so "note.size"
+  never excuses the note.
+- Trust pairs a Map's items by key. It pairs a sequence's by position, unless items only came, or
+  only went.
 - A visible row gets the line about hidden fields if an accessor sees a change that matches no field
   that differs, and the row holds a private record that its own `==` calls unchanged.
   That includes an accessor for a computed value, since the package can't tell what it read.

@@ -63,7 +63,7 @@ And say what should happen to them:
 | `expects_linked(label, [a, b, …], test)` | A change from each selection, together passing your test, such as `legs => legs.sum(leg => leg.amount()) == 0` |
 | `allows(selection)` | Any number of these may have happened |
 | `allows_record(key)` | Anything may have happened to this record |
-| `trusts_accessors()` | The accessors cover the whole of a row with private fields (see below) |
+| `trusts_accessors()` | The accessors cover what the package can't look into (see below) |
 
 Each expectation takes an optional `times: n`. It claims that many changes or linked groups, and no
 more, so a second new row is a side effect unless something else claims or allows it.
@@ -124,10 +124,21 @@ _ = check.field("owner", account => account.owner())
 check.trusts_accessors()
 ```
 
+That also covers a private record or a collection in a field, at any depth, in each row where an
+accessor that's named for a part of it saw a change. So `"inner.balance"` vouches for `inner`, and
+`"tags.size"` for `tags`. What the package can see for itself is still reported: a public or opened
+field, an optional record that appears or vanishes, and a move to another case. That includes the
+fields of a collection's items, so if a price in `lines` is meant to change, name its accessor
+`"lines.price"`.
+
 The limits:
-- **The declaration is taken on trust.** If a field has no accessor after all, a change to it goes
-  unnoticed in any record where an accessor saw a change. Elsewhere it's still reported, as
-  `changed, unseen by any accessor`.
+- **The declaration is taken on trust.** If a private field has no accessor after all, a change to it
+  goes unnoticed in any record where an accessor of that record's parts saw a change. Elsewhere it's
+  still reported, as `changed, unseen by any accessor`.
+- A row that's itself a collection is compared as a whole, so with the declaration, any accessor that
+  sees a change in it excuses all its items.
+- In a field, a sequence's items are paired by position, unless items only came or only went. So
+  public records that changed places look changed. Watch the whole field instead.
 - **A change is invisible if neither an accessor nor the row's own `==` sees it.** If `==` looks only
   at the id, and only an unwatched private field changes, the check passes.
 - A field that the row's module leaves out, with `skip` in its line for Compared, is seen only by an
@@ -158,8 +169,12 @@ proved for the keys, rows and closures that this project gives it. Those include
 private one, and a public one that holds a private record whose `==` looks only at its id.
 
 - **No change slips by.** The report has every added or removed record, every change that an
-  accessor sees, and every other field in which the package's comparison finds a difference. Each is
-  claimed, allowed or a side effect. `of_lists` loses no row, and fails just for a duplicate key.
+  accessor sees, and every other field in which the package's comparison finds a difference, unless
+  trusted accessors vouch for it. Each is claimed, allowed or a side effect. `of_lists` loses no row,
+  and fails just for a duplicate key.
+- **Trust excuses a field just when** the comparison says that it's compared as a whole, and for each
+  difference that it finds there, an accessor saw a change in that row. That accessor is named for
+  the field that differs or one that holds it, or for a part of it if its parts are hidden.
 - **An unclaimed change is allowed just when you allowed it,** by a selection that has it or by its
   record. A selection has just the changes that pass its conditions.
 - **Hidden fields are doubted.** Unless you trust the accessors, a record gets the line about hidden

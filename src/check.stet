@@ -7,7 +7,7 @@ import ./fields { Compared }
 import ./pattern { Group, Pattern, meets }
 import ./report { Report, judge }
 import ./selection { Entry, Selection }
-import ./states { States, compare_numbers, compare_values, have_distinct_keys }
+import ./states { States, compare_numbers, compare_values, have_distinct_keys, is_vouched_for }
 
 // Closures can't be stored, so a check holds both states, and runs each accessor and condition as
 // soon as it's given one.
@@ -402,8 +402,9 @@ pub fn Check.allows_record(edit self, key: K) {
 }
 
 // Declares that the accessors cover the whole row, so a row with private fields isn't suspected of
-// changes beyond those that they see. That's taken on trust. It holds for the whole check, wherever
-// it comes before the report.
+// changes beyond those that they see. Nor is a private record or a collection in a field, where an
+// accessor for a part of it saw a change. That's taken on trust. It holds for the whole check,
+// wherever it comes before the report.
 pub fn Check.trusts_accessors(edit self) {
   claim identical(self, Check { ..old self, is_covered: true })
 
@@ -463,13 +464,14 @@ pub fn Check.report(self) -> Report<K, Row> {
   claim result.findings.size >= @changes.size
     and every id, change in @changes { identical(result.findings[id].change, change.value) }
 
-  // No field that differs is left out.
+  // No field that differs is left out, unless trusted accessors vouch for it.
   claim every key, before in @states.before {
     if @states.after.get(key) is some(after) {
       every path in before.differences(after) {
-        any finding in result.findings {
-          finding.change.key == key and stands_for(finding.change.kind, path)
-        }
+        (@is_covered and is_vouched_for(@changes, key, path, before.details(after)))
+          or any finding in result.findings {
+            finding.change.key == key and stands_for(finding.change.kind, path)
+          }
       }
     }
   }

@@ -7,6 +7,10 @@ import type_parts { Array, Optional, Slice }
 // and it only shows where no field holds the variant.
 const other_case = "(case)"
 
+// A place where two values differ. It's hidden if what's there has parts, but is compared as a
+// whole.
+internal data Detail { path: Text, is_hidden: Bool }
+
 // Any type that has == meets this. One with private fields is compared as a whole, unless its
 // module says `pub T is onlychanged.Compared { may read }`.
 pub trait Compared: Equal reads {
@@ -27,6 +31,12 @@ pub trait Compared: Equal reads {
   // Whether no value of this type has parts, so an accessor that sees a change has seen all there
   // is.
   is_single_value(self) -> Bool uses nothing { false }
+
+  // Like `differences`, but says which are hidden, and adds the fields that differ in a
+  // collection's items, as "lines.price". It's what trusted accessors have to vouch for.
+  internal details(self, other: Self) -> List<Detail> uses nothing {
+    @differences(other).map(path => Detail { path, is_hidden: path == "" and @hides_fields(other) })
+  }
 }
 
 // A single value that == compares exactly.
@@ -77,6 +87,16 @@ every record of Compared is Compared {
     }
 
     false
+  }
+
+  fn details(self, other: Self) -> List<Detail> {
+    var found = List<Detail>()
+    for part in Self {
+      name: Text = if part.name == "" { "{part.index}" } else { part.name }
+      found.append(inside(name, self[part].details(other[part])))
+    }
+
+    found
   }
 }
 
@@ -131,6 +151,21 @@ every variant of Compared is Compared {
 
     true
   }
+
+  fn details(self, other: Self) -> List<Detail> {
+    var found = List<Detail>()
+    match self {
+      for case(values) => {
+        case(others) = other else return visible(@differences(other))
+        for part in case {
+          name: Text = if part.name == "" and case.size > 1 { "{part.index}" } else { part.name }
+          found.append(inside(name, values[part].details(others[part])))
+        }
+      }
+    }
+
+    found
+  }
 }
 
 // An optional adds nothing to a path, so `address: Address?` still has "address.city". A single
@@ -150,6 +185,11 @@ Optional<T: Compared> is Compared {
 
   fn has_blind_spot(self, other: T?) -> Bool {
     self is some(value) and other is some(found) and value.has_blind_spot(found)
+  }
+
+  fn details(self, other: T?) -> List<Detail> {
+    if self is some(value) and other is some(found) { return value.details(found) }
+    visible(Compared.differences(self, other))
   }
 }
 
@@ -187,6 +227,12 @@ every wrapper of Compared is Compared {
 
     true
   }
+
+  fn details(self, other: Self) -> List<Detail> {
+    var found = List<Detail>()
+    for part in Self { found.append(self[part].details(other[part])) }
+    found
+  }
 }
 
 // Its own == may ignore a field, so it hides its fields even where the two are equal.
@@ -217,18 +263,21 @@ List<T: Compared> is Compared {
   fn differences(self, other: List<T>) -> List<Text> { whole_unless(have_same_items(self, other)) }
   fn hides_fields(self, _other: List<T>) -> Bool { true }
   fn has_blind_spot(self, other: List<T>) -> Bool { have_blind_item(self, other) }
+  fn details(self, other: List<T>) -> List<Detail> { slice_details(self, other) }
 }
 
 Array<T: Compared, n> is Compared {
   fn differences(self, other: [T; n]) -> List<Text> { whole_unless(have_same_items(self, other)) }
   fn hides_fields(self, _other: [T; n]) -> Bool { true }
   fn has_blind_spot(self, other: [T; n]) -> Bool { have_blind_item(self, other) }
+  fn details(self, other: [T; n]) -> List<Detail> { slice_details(self, other) }
 }
 
 Slice<T: Compared> is Compared {
   fn differences(self, other: [T]) -> List<Text> { whole_unless(have_same_items(self, other)) }
   fn hides_fields(self, _other: [T]) -> Bool { true }
   fn has_blind_spot(self, other: [T]) -> Bool { have_blind_item(self, other) }
+  fn details(self, other: [T]) -> List<Detail> { slice_details(self, other) }
 }
 
 fn have_same_items<T: Compared>(a: [T], b: [T]) -> Bool {
@@ -237,6 +286,39 @@ fn have_same_items<T: Compared>(a: [T], b: [T]) -> Bool {
 
 fn have_blind_item<T: Compared>(a: [T], b: [T]) -> Bool {
   have_same_items(a, b) and any at, item in a { item.has_blind_spot(b[at]) }
+}
+
+fn slice_details<T: Compared>(a: [T], b: [T]) -> List<Detail> {
+  if have_same_items(a, b) { return [] }
+  sequence_details(a.size, b.size, (at, other_at) => a[at].details(b[other_at]))
+}
+
+// The details of two sequences that differ, given those `between` an item of each. An item that
+// comes or goes shifts the rest, so they're only paired by position if more than that happened.
+fn sequence_details(
+  size: Size,
+  other_size: Size,
+  between: fn(Int, Int) -> List<Detail>,
+) -> List<Detail> {
+  shorter = min(size, other_size)
+  var kept = 0
+  for at in 0..max(size, other_size) {
+    if kept == shorter { break }
+    found = if size > other_size { between(at, kept) } else { between(kept, at) }
+    if found.is_empty() { kept += 1 }
+  }
+
+  var of_items = List<Detail>()
+  if kept < shorter {
+    for at in 0..shorter { of_items.append(between(at, at)) }
+  }
+
+  collection_details(of_items)
+}
+
+// A collection that differs is hidden, which stands for each item that has no field to name.
+fn collection_details(of_items: [Detail]) -> List<Detail> {
+  of_items.filter(detail => detail.path != "") + [Detail { path: "", is_hidden: true }]
 }
 
 Deque<T: Compared> is Compared {
@@ -248,6 +330,11 @@ Deque<T: Compared> is Compared {
 
   fn has_blind_spot(self, other: Deque<T>) -> Bool {
     are_same(self, other) and any at in 0..@size { self[at].has_blind_spot(other[at]) }
+  }
+
+  fn details(self, other: Deque<T>) -> List<Detail> {
+    if are_same(self, other) { return [] }
+    sequence_details(@size, other.size, (at, other_at) => self[at].details(other[other_at]))
   }
 }
 
@@ -263,6 +350,16 @@ Map<K: Key, V: Compared> is Compared {
 
   fn has_blind_spot(self, other: Map<K, V>) -> Bool {
     are_same(self, other) and @any((key, value) => value.has_blind_spot(other[key]))
+  }
+
+  fn details(self, other: Map<K, V>) -> List<Detail> {
+    if are_same(self, other) { return [] }
+    var of_items = List<Detail>()
+    for key, value in self {
+      if other.get(key) is some(found) { of_items.append(value.details(found)) }
+    }
+
+    collection_details(of_items)
   }
 }
 
@@ -290,6 +387,17 @@ pub fn accounts_for(name: Str, path: Str) -> Bool {
   path == "" or is_within(path, name)
 }
 
+// Whether trusted accessors with these names, each of which saw a change, excuse the difference at
+// `path`. It has to be hidden, and all that differs there needs an accessor: one for that field, or
+// if it's hidden, for a part of it.
+internal fn vouch_for(names: [Text], path: Str, details: [Detail]) -> Bool {
+  details.any(detail => detail.path == path and detail.is_hidden) and details.all(detail => {
+    not is_within(detail.path, path) or names.any(name => {
+      is_within(detail.path, name) or (detail.is_hidden and is_within(name, detail.path))
+    })
+  })
+}
+
 // Whether two paths name the same field, or one names a part of the other.
 pub fn overlap(a: Str, b: Str) -> Bool {
   claim result == (is_part_of(a, b) or is_part_of(b, a))
@@ -310,6 +418,12 @@ fn is_within(path: Str, outer: Str) -> Bool {
 
 fn whole_unless(is_same: Bool) -> List<Text> {
   if is_same { [] } else { [""] }
+}
+
+fn visible(paths: [Text]) -> List<Detail> { paths.map(path => Detail { path, is_hidden: false }) }
+
+fn inside(field: Str, details: [Detail]) -> List<Detail> {
+  details.map(detail => Detail { ..detail, path: join(field, detail.path) })
 }
 
 fn join(outer: Str, inner: Str) -> Text {

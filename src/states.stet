@@ -1,7 +1,7 @@
 // The records before and after an action, and the changes that can be seen between them.
 
 import ./change { Change, Kind, Whole, printed }
-import ./fields { Compared }
+import ./fields { Compared, Detail }
 
 pub data States<K: Key + Copy + Owned, Row: Compared + Copy + Owned> {
   before: Map<K, Row>,
@@ -61,7 +61,8 @@ pub fn States.updates(self, compare: fn(Row, Row) -> Kind?) -> List<Change<K, Ro
 }
 
 // The differences that none of the changes in `seen` accounts for, and those that they could be
-// masking, unless the row `is_covered` by its accessors.
+// masking. If the row `is_covered` by its accessors, they mask nothing, and also vouch for the
+// private records and collections that they look into.
 pub fn States.unwatched(
   self,
   seen: [Frozen<Change<K, Row>>],
@@ -86,7 +87,8 @@ pub fn States.unwatched(
 }
 
 // Whether each field of this record that differs was seen by an accessor or is listed in `rest`. If
-// an accessor's change may mask others, that's listed too, unless the row `is_covered`.
+// an accessor's change may mask others, that's listed too. If the row `is_covered`, it needn't be,
+// and nor need a field that's vouched for.
 pub spec fn States.miss_nothing_in(
   self,
   key: K,
@@ -97,9 +99,11 @@ pub spec fn States.miss_nothing_in(
   before = @before.get(key) else return true
   after = @after.get(key) else return true
   (every path in before.differences(after) {
-    was_seen(seen, key, path) or any change in rest {
-      change.key == key and change.kind is :unwatched(listed) and listed == path
-    }
+    was_seen(seen, key, path)
+      or (is_covered and is_vouched_for(seen, key, path, before.details(after)))
+      or any change in rest {
+        change.key == key and change.kind is :unwatched(listed) and listed == path
+      }
   })
     and if not is_covered and is_in_doubt(seen, key, before, after) {
       any change in rest { change.key == key and change.kind is :hidden }
@@ -117,8 +121,9 @@ pub spec fn States.is_unwatched(
     and @before.get(change.key) is some(before)
     and @after.get(change.key) is some(after)
     and match change.kind {
-      :unwatched(path) =>
-        before.differences(after).has(path) and not was_seen(seen, change.key, path)
+      :unwatched(path) => before.differences(after).has(path)
+        and not was_seen(seen, change.key, path)
+        and not (is_covered and is_vouched_for(seen, change.key, path, before.details(after)))
       :hidden => not is_covered and is_in_doubt(seen, change.key, before, after)
       :added | :removed | :number(_, _, _) | :value(_, _, _) => false
     }
@@ -133,6 +138,26 @@ spec fn was_seen<K: Equal + Owned, Row: Owned>(
     change.key == key
       and change.kind.accessor_name() is some(name)
       and (path == "" or fields.is_part_of(path, name))
+  }
+}
+
+// Whether what's at `path` is compared as a whole, and accessors saw a change in each part of it
+// that the package knows to differ.
+internal spec fn is_vouched_for<K: Equal + Owned, Row: Owned>(
+  seen: [Frozen<Change<K, Row>>],
+  key: K,
+  path: Str,
+  details: [Detail],
+) -> Bool {
+  (any detail in details { detail.path == path and detail.is_hidden }) and every detail in details {
+    if fields.is_part_of(detail.path, path) {
+      any change in seen {
+        change.key == key
+          and change.kind.accessor_name() is some(name)
+          and (fields.is_part_of(detail.path, name)
+            or (detail.is_hidden and fields.is_part_of(name, detail.path)))
+      }
+    }
   }
 }
 
@@ -186,6 +211,7 @@ fn accessor_names_by_key<K: Key + Copy + Owned, Row: Owned>(
 fn unseen<Row: Compared>(before: Row, after: Row, names: [Text], is_covered: Bool) -> List<Kind> {
   claim every path in before.differences(after) {
     (any name in names { path == "" or fields.is_part_of(path, name) })
+      or (is_covered and fields.vouch_for(names, path, before.details(after)))
       or any kind in result { kind is :unwatched(listed) and listed == path }
   }
 
@@ -196,15 +222,21 @@ fn unseen<Row: Compared>(before: Row, after: Row, names: [Text], is_covered: Boo
   claim every kind in result {
     match kind {
       :unwatched(path) => before.differences(after).has(path)
-        and every name in names { path != "" and not fields.is_part_of(path, name) }
+        and (every name in names { path != "" and not fields.is_part_of(path, name) })
+        and not (is_covered and fields.vouch_for(names, path, before.details(after)))
       :hidden => not is_covered and any name in names { is_among_hidden(name, before, after) }
       else => false
     }
   }
 
   paths = before.differences(after)
-  var kinds =
-    paths.filter(path => not names.any(name => fields.accounts_for(name, path))).map(Kind.unwatched)
+  var rest = paths.filter(path => not names.any(name => fields.accounts_for(name, path)))
+  if is_covered and not rest.is_empty() {
+    details = before.details(after)
+    rest.retain(path => not fields.vouch_for(names, path, details))
+  }
+
+  var kinds = rest.map(Kind.unwatched)
   if not is_covered and names.any(name => may_mask(name, before, after, paths)) {
     kinds.push(:hidden)
   }

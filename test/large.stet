@@ -89,10 +89,31 @@ fn hidden_fields() {
   confirm("trusted accessors", check, unmet: 0, side_effects: 0)
 }
 
+data Order { payer: PrivateAccount, lines: List<Account> }
+
+// Each payer gains 3, and each order loses its first line. One order has 100,000 lines, and in one
+// other, the line that stays is damaged.
+fn trusted_parts() {
+  var before = Map<Int, Order>(), after = Map<Int, Order>()
+  for key in 0..2 * transfers {
+    lines = List.filled_by(if key == 0 { 2 * transfers } else { 2 }, balance => Account { balance })
+    before[key] = Order { payer: PrivateAccount { balance: 0 }, lines }
+    after[key] = Order { payer: PrivateAccount { balance: 3 }, lines: copy lines[1..] }
+  }
+
+  after[1].lines[0].owner = "thief"
+  var check = Check(before, after)
+  check.allows(check.number("payer.balance", order => order.payer.balance))
+  check.allows(check.number("lines.size", order => order.lines.size))
+  check.trusts_accessors()
+  confirm("trusted parts", check, unmet: 0, side_effects: 1)
+}
+
 fn main() {
   overlapping_counts()
   a_link_for_each_transfer()
   one_link_for_all()
   one_link_with_allowances()
   hidden_fields()
+  trusted_parts()
 }
