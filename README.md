@@ -166,7 +166,8 @@ pairs and 45 s for 100. One with three ends took 7 s for 56 changes. Narrow such
 ## What's proved
 These are about the report that `check.report()` returns, in calls that don't panic. Generic code is
 proved for the keys, rows and closures that this project gives it. Those include a public row, a
-private one, and a public one that holds a private record whose `==` looks only at its id.
+private one, a public one that holds two private records, and one that holds a private record whose
+`==` looks only at its id. None holds a collection.
 
 - **No change slips by.** The report has every added or removed record, every change that an
   accessor sees, and every other field in which the package's comparison finds a difference, unless
@@ -194,9 +195,10 @@ expectation's count is made up of changes that are shown as its own, and none co
 within a link. They come from its selections, opposite amounts cancel exactly, and a link's changes
 pass your test. That the report gives the audited answer is proved.
 
-proved.stet puts all that together for five fixed checks, on any two states. For instance, if a check
+proved.stet puts all that together for six fixed checks, on any two states. For instance, if a check
 that expects only one deposit passes, then that balance rose by exactly that amount, and no other
-record or field changed.
+record or field changed. And if one that trusts and allows only `"inner.balance"` passes, then no
+other field changed, and `inner` kept its owner in each row where it kept its balance.
 
 **Only tested:**
 - That a passing assignment is found whenever there is one, which includes finding every pair or
@@ -205,9 +207,10 @@ record or field changed.
   Two models that try every assignment agree on thousands of small checks. One has crowded links, and
   the other has added, removed, hidden and allowed rows, with several fields, watched or not. Larger
   checks with one link are built around a known answer, or compared with another matching algorithm.
-- The comparison itself, which says where two values differ and what they hide, apart from what those
-  five checks need of their three rows. It's tested on every way to change, watch and permit three
-  fields, in 56 sorts of row: public, private, and with a record inside.
+- The comparison itself, which says where two values differ, what they hide and how a collection's
+  items are paired, apart from what those six checks need of their four rows. It's tested on every way
+  to change, watch and permit three fields, in 56 sorts of row: public, private, and with a record
+  inside.
 - That the comparison of rows tells another check's selection from your own, and the report's text.
 
 **Taken on trust:** that an accessor reads the field that it names, and `trusts_accessors()`.

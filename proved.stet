@@ -174,6 +174,72 @@ proof fn inner_is_found_or_blind(a: Holder, b: Holder) {
   }
 }
 
+pub data Wallet { note: Text, inner: Private, other: Private }
+
+// Trusting an accessor of one private record excuses no public field and no other record. It only
+// excuses that one in a row where it saw a change.
+pub fn passes_trusted(before: Map<Int, Wallet>, after: Map<Int, Wallet>) -> Bool {
+  claim if result {
+    every key, from in before {
+      after.get(key) is some(to)
+        and to.note == from.note
+        and to.other == from.other
+        and (to.inner.balance != from.inner.balance or to.inner.owner == from.inner.owner)
+    }
+  }
+
+  var check = Check(before, after)
+  check.allows(check.number("inner.balance", row => row.inner.balance))
+  check.trusts_accessors()
+  report = check.report()
+  prove if report.passed() {
+    every finding in report.findings { finding.change.kind is :number("inner.balance", _, _) }
+  }
+
+  prove if report.passed() {
+    every finding in report.findings {
+      before.get(finding.change.key) is some(from)
+        and after.get(finding.change.key) is some(to)
+        and to.inner.balance != from.inner.balance
+    }
+  }
+
+  prove every key, from in before {
+    if report.passed() and after.get(key) is some(to) {
+      every path in Compared.differences(from, to) {
+        any finding in report.findings {
+          finding.change.key == key
+            and (path == ""
+              or fields.is_part_of(path, "inner.balance")
+              or fields.is_part_of("inner.balance", path))
+        }
+      }
+    }
+  }
+
+  prove every key, from in before {
+    if report.passed() and after.get(key) is some(to) {
+      to.note == from.note
+        and to.other == from.other
+        and (to.inner.balance != from.inner.balance or to.inner.owner == from.inner.owner)
+    }
+  } by {
+    if after.get(key) is some(to) { wallet_fields_are_found(from, to) }
+  }
+
+  report.passed()
+}
+
+proof fn wallet_fields_are_found(a: Wallet, b: Wallet) {
+  claim if a.note != b.note { Compared.differences(a, b).has("note") }
+  claim if a.inner != b.inner { Compared.differences(a, b).has("inner") }
+  claim if a.other != b.other { Compared.differences(a, b).has("other") }
+  claim not fields.is_part_of("note", "inner.balance")
+    and not fields.is_part_of("inner.balance", "note")
+  claim not fields.is_part_of("other", "inner.balance")
+    and not fields.is_part_of("inner.balance", "other")
+}
+
 // Generic code is proved for the types and closures that it's given, so this gives some to the
 // calls that the checks above don't make.
 pub fn verify_the_rest(before: [Account], after: [Account]) {

@@ -26,3 +26,10 @@ test "private records pass if they're untouched" {
   nested = Map.of_pairs([(1, Holder { inner: Entity { id: 1, balance: 3, owner: "ann" } })])
   expect passes_nested(nested, nested)
 }
+
+test "trusted accessors pass a change to the record that they look into" {
+  empty = Private { balance: 0, owner: "ann" }
+  wallet = Wallet { note: "", inner: empty, other: empty }
+  paid = Wallet { ..wallet, inner: Private { balance: 3, owner: "ann" } }
+  expect passes_trusted(Map.of_pairs([(1, wallet)]), Map.of_pairs([(1, paid)]))
+}

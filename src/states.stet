@@ -78,8 +78,16 @@ pub fn States.unwatched(
       _rest.has(done) or @miss_nothing_in(done, seen, is_covered, changes)
     }
 
+    invariant every change in changes { @is_unwatched(change, seen, is_covered) }
+
     after = @after.get(key) else continue
-    kinds = unseen(before, after, names_by_key.get(key) else [], is_covered)
+    names = names_by_key.get(key) else []
+    prove every path in before.differences(after) {
+      fields.vouch_for(names, path, before.details(after))
+        == is_vouched_for(seen, key, path, before.details(after))
+    }
+
+    kinds = unseen(before, after, names, is_covered)
     changes.append(kinds.map(kind => Change { key, kind, before, after }))
   }
 
