@@ -5,8 +5,6 @@
   so here "lines.size" or "lines.total" doesn't excuse a changed price, and "lines.price" does. The
   cost is that public records which only changed places in a List are still reported. The alternative
   is to excuse all of the collection, as when it's the whole row, and let such damage pass.
-- Should a report print long values in full? Here a key or a value is cut at about 2 KB, so two long
-  texts that differ only after that look the same. The change is still reported.
 
 ## Rules that must always hold
 1. No change slips by. Each is claimed by one expectation, covered by an allowance or reported.
@@ -20,6 +18,7 @@
 7. Declaring that my accessors cover the row never excuses a difference that the package can see
    field by field, or one that it sees in a private record where no accessor of its parts saw a
    change.
+8. A report never cuts a key or a value short, and nor does the message about a duplicate key.
 
 ## Other rules
 - The search has no limit of its own, since a check that can pass must pass.
@@ -56,6 +55,10 @@
 - A NaN that stays NaN hasn't changed, except behind private fields, where `==` decides. The order
   of a Map's or a Set's entries isn't a change.
 - A List, an array, a Deque or a Map is one field, and its items are compared as rows are.
+- In a printed text, a quote, a backslash and a line break are `\"`, `\\` and `\n`. Each byte of any
+  other character that's unsafe to print is `\xhh`.
+- Inside a value that holds a text or a record of over 1,000 bytes, a Char is in single quotes, and a
+  type with a `text` of its own has none.
 - Watching both a field and a part of it panics, even if it didn't change.
 - So do these mistakes in a test: two accessors with one name; a selection from another check; a link
   with no ends; and `amount()` of a change that has none, or whose amount doesn't fit an i128. The

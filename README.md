@@ -74,6 +74,11 @@ them out that meets every expectation and leaves only allowed changes, the check
 `check.report()` returns the result as data, without failing. It has `passed()`, `unmet()`,
 `side_effects()`, and `findings`, which gives the fate of every change.
 
+Keys and values are printed in full, with text in quotes and escaped, so a side effect is one line.
+Stet itself shortens a long failure that ends a test or a program, so to see all of a long report,
+print it with `Console.print("{check.report()}")`. A type whose own `text` returns a LogLine has cut
+its long texts before the package gets them.
+
 ### Fields with no accessor
 A field that you gave no accessor is still compared, and a change to it is a side effect. So name
 each accessor after its field, as in `"balance"` or `"address.city"`, and return the whole field.

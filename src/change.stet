@@ -1,6 +1,7 @@
 // One difference between the two states.
 
 import big { Integer }
+import ./printing { printed }
 
 // Every integer type widens to this. The difference of two may not fit in it.
 pub type Whole = i128
@@ -78,10 +79,4 @@ Kind is Shown {
 
 Change<K: Shown, Row> is Shown {
   fn text(self) -> Text { "{printed(@key)}: {@kind}" }
-}
-
-// Quotes and escapes text, so that "" and a stray space can be seen.
-pub fn printed<T: Shown>(value: T) -> Text {
-  line: LogLine = "{value}"
-  "{line}"
 }

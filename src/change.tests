@@ -10,7 +10,6 @@ test "amounts are exact at the ends of the range" {
 expect "{updated(:number("balance", 10, 13))}" == `"ann": balance 10 -> 13 (+3)`
 expect "{updated(:number("balance", 10, 7))}" == `"ann": balance 10 -> 7 (-3)`
 expect "{updated(:unwatched("owner"))}" == `"ann": owner changed, unseen by any accessor`
-expect printed("a\n") == `"a\x0a"`
 
 expect updated(:unwatched("")).row() == 2
 expect Change<Int, Int> { key: 0, kind: :removed, before: 1, after: none }.row() == 1

@@ -2,9 +2,10 @@
 
 import big { Integer }
 import ./assignment { Expectation }
-import ./change { Change, Kind, Whole, difference, printed }
+import ./change { Change, Kind, Whole, difference }
 import ./fields { Compared }
 import ./pattern { Group, Pattern, meets }
+import ./printing { printed }
 import ./report { Report, judge }
 import ./selection { Entry, Selection }
 import ./states { States, compare_numbers, compare_values, have_distinct_keys, is_vouched_for }

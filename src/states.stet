@@ -1,7 +1,8 @@
 // The records before and after an action, and the changes that can be seen between them.
 
-import ./change { Change, Kind, Whole, printed }
+import ./change { Change, Kind, Whole }
 import ./fields { Compared, Detail }
+import ./printing { printed }
 
 pub data States<K: Key + Copy + Owned, Row: Compared + Copy + Owned> {
   before: Map<K, Row>,

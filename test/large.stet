@@ -109,6 +109,24 @@ fn trusted_parts() {
   confirm("trusted parts", check, unmet: 0, side_effects: 1)
 }
 
+data Page { lines: List<Text> }
+data CutReport { size: Size }
+
+// Reports 10,000 new keys of 1 KB, and a change from one value of 10 MB to another.
+fn long_values() {
+  line = "a".repeat(10_000)
+  var before = Map<Text, Page>(), after = Map<Text, Page>()
+  for number in 0..10_000 { after[number.zero_pad(1024)] = Page { lines: [] } }
+  before["page"] = Page { lines: List.filled(1000, line + "cat") }
+  after["page"] = Page { lines: List.filled(1000, line + "dog") }
+  var check = Check(before, after)
+  _ = check.field("lines", page => page.lines)
+  text = "{check.report()}"
+  if text.count("cat") != 1000 or text.count("dog") != 1000 or text.contains("...") {
+    fail CutReport { size: text.size }
+  }
+}
+
 fn main() {
   overlapping_counts()
   a_link_for_each_transfer()
@@ -116,4 +134,5 @@ fn main() {
   one_link_with_allowances()
   hidden_fields()
   trusted_parts()
+  long_values()
 }

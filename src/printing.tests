@@ -1,0 +1,1 @@
+expect printed("a\n") == `"a\n"`
