@@ -44,8 +44,8 @@
   type, an optional, or a case whose one unnamed value it is. As a field of a visible row, it's one
   field, so an accessor with that field's name stands for all of it, if its `==` sees the change.
 - With trust, an accessor for a part of a field's collection excuses items that come or go, records
-  included, and changes to items that are single values. A text isn't a collection, so "note.size"
-  never excuses the note.
+  included, and changes to items that are single values or private records. A text isn't a
+  collection, so "note.size" never excuses the note.
 - Trust pairs a Map's items by key. It pairs a sequence's by position, unless items only came, or
   only went.
 - A visible row gets the line about hidden fields if an accessor sees a change that matches no field

@@ -142,6 +142,8 @@ The limits:
   still reported, as `changed, unseen by any accessor`.
 - A row that's itself a collection is compared as a whole, so with the declaration, any accessor that
   sees a change in it excuses all its items.
+- If a field's collection holds private records, any accessor of its parts vouches for all of them,
+  even `"accounts.size"`, since a name doesn't say which items were read.
 - In a field, a sequence's items are paired by position, unless items only came or only went. So
   public records that changed places look changed. Watch the whole field instead.
 - **A change is invisible if neither an accessor nor the row's own `==` sees it.** If `==` looks only
@@ -172,7 +174,7 @@ pairs and 45 s for 100. One with three ends took 7 s for 56 changes. Narrow such
 These are about the report that `check.report()` returns, in calls that don't panic. Generic code is
 proved for the keys, rows and closures that this project gives it. Those include a public row, a
 private one, a public one that holds two private records, and one that holds a private record whose
-`==` looks only at its id. None holds a collection.
+`==` looks only at its id.
 
 - **No change slips by.** The report has every added or removed record, every change that an
   accessor sees, and every other field in which the package's comparison finds a difference, unless
