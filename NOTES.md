@@ -1,14 +1,14 @@
 # Notes
 
 ## Open questions
-- Should trust excuse a public field of an item in a field's collection? Rule 7 says that it mustn't,
-  so here "lines.size" or "lines.total" doesn't excuse a changed price, and "lines.price" does. The
-  cost is that public records which only changed places in a List are still reported. The alternative
-  is to excuse all of the collection, as when it's the whole row, and let such damage pass.
+- Should a total give way to an expectation that's unmet anyway? Here it doesn't, since an expectation
+  is only called unmet if it can't be met together with those that are. So if two rises balance the
+  books and I expect three, the books are met and the rises "found 0 of 3". The alternative is
+  "found 2 of 3", with the books blamed too.
 
 ## Rules that must always hold
 1. No change slips by. Each is claimed by one expectation, covered by an allowance or reported.
-2. One change never satisfies two expectations, or both ends of a link.
+2. One change never satisfies two expectations, totals included, or both ends of a link.
 3. If the changes can be shared out so that my check passes, it passes.
 4. The order of my declarations never changes the answer.
 5. A rise of three means exactly three, however large the numbers are.
@@ -19,6 +19,8 @@
    field by field, or one that it sees in a private record where no accessor of its parts saw a
    change.
 8. A report never cuts a key or a value short, and nor does the message about a duplicate key.
+9. A total never passes by leaving out an amount that it selects. Each is counted in it exactly once,
+   or claimed by another expectation. Its sum is exact, however large it gets.
 
 ## Other rules
 - The search has no limit of its own, since a check that can pass must pass.
@@ -27,13 +29,22 @@
 - An expectation is called unmet only if it can't be met together with those that are met. Where two
   compete, the one with more candidates is blamed, and after that the one whose label sorts later.
   If their labels and counts are the same too, it's the one whose fields' names sort later.
+- Where a total and another kind of expectation can't both be met, the total is blamed. Between two
+  totals, the candidates are the selected changes that have amounts, and the count is the number.
 - An unmet expectation still claims as many changes, or whole linked groups, as it can, so those
-  aren't listed as side effects. Half of a link is never claimed.
-- Given what each expectation found, a report lists as few side effects as possible.
+  aren't listed as side effects. Half of a link is never claimed. It takes nothing that a total needs
+  in order to be met, and a total doesn't count what it does take.
+- An unmet total claims each group that adds up, and nothing of one that's off. A change that nothing
+  claims is in the sum shown for every total that selects it.
+- Given what each expectation found, a report lists as few side effects as possible. For a total,
+  that's given whether it's met. After that, it leaves as few of a total's groups off as it can.
+- A total's groups are told apart by `==`, so two that print alike are still two.
 - A link's test may be called with the same change at two ends, though no such group is claimed.
 - `times: 0` is always met. It doesn't forbid a change that an allowance covers.
-- Two numbers that didn't move aren't "opposite", and `by(0)` selects nothing, since there's no
-  change to claim.
+- Two numbers that didn't move aren't "opposite", since there's no change to claim. A record that's
+  worth 0 is nothing's opposite either, but it has an amount, and it's all that `by(0)` selects.
+- A record has an amount only in the selection that gave it one, and in those narrowed from that. A
+  total counts it if any of its selections gives it one. A record that's worth none has no amount.
 - An added or removed record is one change, and its fields aren't changes. A changed key is a
   removal and an addition.
 - A field that's left out with `skip` is seen only by an accessor, even if the row's `==` sees it.
@@ -46,6 +57,8 @@
 - With trust, an accessor for a part of a field's collection excuses items that come or go, records
   included, and changes to items that are single values or private records. A text isn't a
   collection, so "note.size" never excuses the note.
+- Trust doesn't excuse a public field of a collection's item, so "lines.size" doesn't excuse a changed
+  price.
 - Trust pairs a Map's items by key. It pairs a sequence's by position, unless items only came, or
   only went.
 - A visible row gets the line about hidden fields if an accessor sees a change that matches no field
@@ -61,7 +74,8 @@
   type with a `text` of its own has none.
 - Watching both a field and a part of it panics, even if it didn't change.
 - So do these mistakes in a test: two accessors with one name; a selection from another check; a link
-  with no ends; and `amount()` of a change that has none, or whose amount doesn't fit an i128. The
-  package's own conditions have no such limit.
+  with no ends; a total with no selections, or whose selections give a record two different amounts;
+  `worth` on a change to a field; and `amount()` of a change that has none, or whose amount doesn't
+  fit an i128. The package's own conditions have no such limit.
 - Another check's selection is recognized by its rows alone. It's accepted if this check has each of
   its changes in the same position, with rows that it can't tell apart, as a copy of a check does.
