@@ -49,17 +49,18 @@ with `Check(before, after)` for two Maps. Then select changes:
 | `check.added()`, `check.removed()` | Records that came or went |
 | `check.field(name, accessor)` | Changes to a field, which may be optional |
 | `check.number(name, accessor)` | The same for a whole number of any integer type, with amounts. For a Decimal, return its `units` |
+| `.worth(accessor)` | The same added or removed records, with amounts. A new one rises from 0 to its number, and a removed one falls from it to 0 |
 | `.at(key)` | Just the change to that record |
-| `.by(n)`, `.rose()`, `.fell()` | Numbers that moved by exactly `n`, up, or down |
+| `.by(n)`, `.rose()`, `.fell()` | Amounts that moved by exactly `n`, up, or down |
 | `.was(row => …)`, `.now(row => …)` | Changes whose row passes a test before, or after |
-| `.matching(change => …)` | Any test of `key`, `before`, `after`, `row()` and a number's `amount()` |
+| `.matching(change => …)` | Any test of `key`, `before`, `after`, `row()` and, if it has one, `amount()` |
 
 And say what should happen to them:
 
 | Call | Means |
 |-|-|
 | `expects(label, selection)` | One of these changes happened |
-| `expects_opposite(label, a, b)` | Two numbers moved equally, in opposite directions |
+| `expects_opposite(label, a, b)` | Two amounts moved equally, in opposite directions |
 | `expects_linked(label, [a, b, …], test)` | A change from each selection, together passing your test, such as `legs => legs.sum(leg => leg.amount()) == 0` |
 | `allows(selection)` | Any number of these may have happened |
 | `allows_record(key)` | Anything may have happened to this record |

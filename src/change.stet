@@ -14,8 +14,9 @@ pub type Kind =
   | unwatched(field: Text)  // No accessor saw it. The field is "" if the row hides its fields.
   | hidden  // An accessor saw a change among hidden fields, so there may be others.
 
-// `before` is none if the record was added, and `after` if it was removed.
-pub data Change<K, Row> { key: K, kind: Kind, before: Row?, after: Row? }
+// `before` is none if the record was added, and `after` if it was removed. Such a record has a
+// `worth` only in a selection that gave it one.
+pub data Change<K, Row> { key: K, kind: Kind, before: Row?, after: Row?, worth: Whole? = none }
   where before is not none or after is not none
 
 // The row as it is now, or as it last was if it's been removed.
@@ -24,12 +25,31 @@ pub fn Change.row(self) -> read Row {
   @before else panic("a change has at least one row")
 }
 
-// How much a whole number rose, which is negative if it fell. It panics if that doesn't fit an
-// i128.
-pub fn Change.amount(self) -> i128 {
-  claim @kind is :number(_, before, after) and before + result == after
+// The numbers that it went from and to, if it has an amount.
+internal fn Change.movement(self) -> (Whole, Whole)? {
+  claim match @kind {
+    :number(_, before, after) => result is some((from, to)) and from == before and to == after
+    :added if @worth is some(worth) => result is some((0, to)) and to == worth
+    :removed if @worth is some(worth) => result is some((from, 0)) and from == worth
+    else => result is none
+  }
 
-  @kind.amount() else panic("only a change from one whole number to another has an amount")
+  match @kind {
+    :number(_, before, after) => (before, after)
+    :added => (0, try @worth)
+    :removed => (try @worth, 0)
+    :value(_, _, _) | :unwatched(_) | :hidden => none
+  }
+}
+
+// How much a whole number or a record's worth rose, which is negative if it fell. It panics if that
+// doesn't fit an i128.
+pub fn Change.amount(self) -> i128 {
+  claim @movement() is some((before, after)) and before + result == after
+
+  (before, after) =
+    @movement() else panic("only a whole number, or a record with a worth, has an amount")
+  rise(before, after)
 }
 
 pub fn Kind.amount(self) -> i128? {
@@ -40,6 +60,10 @@ pub fn Kind.amount(self) -> i128? {
   }
 
   :number(_, before, after) = self else return none
+  rise(before, after)
+}
+
+fn rise(before: Whole, after: Whole) -> i128 {
   after.checked_sub(before) else panic("the amount doesn't fit an i128, so compare the two numbers")
 }
 

@@ -296,7 +296,7 @@ pub fn Check.expects(edit self, label: Str, selection: Selection<K, Row>, times:
   @add_expectation(label, pattern.single(@ids(selection)), times)
 }
 
-// Expects a number from each selection to move by the same amount, in opposite directions. To say
+// Expects a change from each selection to move by the same amount, in opposite directions. To say
 // which one falls, narrow it with `fell`.
 pub fn Check.expects_opposite(
   edit self,
@@ -308,12 +308,9 @@ pub fn Check.expects_opposite(
   claim @also_expects(old self, label, times)
   claim every group: Group {
     if @meets_newest(group) {
-      group is [a, b]
-        and first.has(a)
-        and second.has(b)
-        and @changes[a].kind is :number(_, a_before, a_after)
-        and @changes[b].kind is :number(_, b_before, b_after)
-        and a_after + b_after == a_before + b_before
+      group is [a, b] and any amount: Int {
+        amount != 0 and first.gives(a, amount) and second.gives(b, -amount)
+      }
     }
   }
 
@@ -337,18 +334,26 @@ pub fn Check.expects_linked(
     if @meets_newest(group) {
       group.size == ends.size
         and (every end, id in group { ends[end].has(id) and 0 <= id < @changes.size })
-        and are_related((old self).changes_at(group))
+        and are_related((old self).legs(group, ends.map(end => end.valued())))
     }
   }
 
-  ways = pattern.linked(ends.map(end => @ids(end)), ids => are_related(@changes_at(ids)))
+  valued = ends.map(end => end.valued())
+  ways = pattern.linked(ends.map(end => @ids(end)), ids => are_related(@legs(ids, valued)))
   @add_expectation(label, ways, times)
 }
 
-fn Check.changes_at(self, ids: [Int]) -> List<Frozen<Change<K, Row>>> {
-  claim result.size == ids.size and every at, id in ids { identical(result[at], @changes[id]) }
+// The changes with these ids, each with the worth that its own end of the link gives it.
+fn Check.legs(
+  self,
+  ids: [Int],
+  valued: [Map<Int, Frozen<Change<K, Row>>>],
+) -> List<Frozen<Change<K, Row>>> {
+  claim result.size == ids.size and every end, id in ids {
+    identical(result[end], valued[end].get(id) else @changes[id])
+  }
 
-  ids.map(id => @changes[id])
+  List.filled_by(ids.size, end => valued[end].get(ids[end]) else @changes[ids[end]])
 }
 
 // Whether this is the `earlier` check with one more expectation.
@@ -414,21 +419,30 @@ pub fn Check.trusts_accessors(edit self) {
 
 fn Check.ids(self, selection: Selection<K, Row>) -> List<Int> {
   claim every id: Int { result.has(id) == selection.has(id) }
+  claim @owns(selection)
 
-  // What the selection's conditions were judged on is this check's own change.
-  claim every _, entry in selection.entries {
+  @confirm_own(selection)
+  selection.entries.map((_, entry) => entry.id)
+}
+
+// Whether the selection's conditions were judged on this check's own changes.
+spec fn Check.owns(self, selection: Selection<K, Row>) -> Bool {
+  every _, entry in selection.entries {
     0 <= entry.id < @changes.size
       and @changes[entry.id].key == entry.change.key
       and @changes[entry.id].kind == entry.change.kind
       and fields.may_be_copy(@changes[entry.id].before, entry.change.before)
       and fields.may_be_copy(@changes[entry.id].after, entry.change.after)
   }
+}
 
-  selection.entries.map((_, entry) => {
+fn Check.confirm_own(self, selection: Selection<K, Row>) {
+  claim @owns(selection)
+
+  for _, entry in selection.entries {
     is_ours = @changes.get(entry.id) is some(ours) and are_alike(ours.value, entry.change.value)
     if not is_ours { panic("the selection comes from another check") }
-    entry.id
-  })
+  }
 }
 
 // A check has no identity, so its changes are known by what they hold. That includes the rows,
@@ -440,20 +454,19 @@ fn are_alike<K: Equal, Row: Compared>(ours: Change<K, Row>, theirs: Change<K, Ro
     and fields.may_be_copy(ours.after, theirs.after)
 }
 
+// It leaves out a record that's worth 0, which is nothing's opposite.
 fn Check.ids_by_amount(self, selection: Selection<K, Row>) -> Map<Integer, List<Int>> {
   claim every amount, ids in result {
     every id in ids {
-      selection.has(id)
-        and 0 <= id < @changes.size
-        and @changes[id].kind is :number(_, before, after)
-        and before + amount.value() == after
+      0 <= id < @changes.size and amount.value() != 0 and selection.gives(id, amount.value())
     }
   }
 
   var by_amount = Map<Integer, List<Int>>()
-  for id in @ids(selection) {
-    if @changes[id].kind is :number(_, before, after) {
-      by_amount.get_or_insert(difference(before, after), []).push(id)
+  @confirm_own(selection)
+  for _, entry in selection.entries {
+    if entry.change.movement() is some((before, after)) and before != after {
+      by_amount.get_or_insert(difference(before, after), []).push(entry.id)
     }
   }
 

@@ -1,17 +1,24 @@
 // Picks out the changes that an expectation or an allowance is about.
 
-import ./change { Change }
+import ./change { Change, Whole }
 
 // A change, and its position among all those that its check has seen.
 internal data Entry<K: Owned, Row: Owned> { id: Int, change: Frozen<Change<K, Row>> }
 
-// Some changes of one sort: additions, removals, or changes to one field. Each method returns a
-// narrower selection.
+// Some changes of one sort: additions, removals, or changes to one field. Each method but `worth`
+// returns a narrower selection.
 pub type Selection<K: Key + Copy + Owned, Row: Owned> { internal entries: Map<K, Entry<K, Row>> }
 
 // Whether it has the change with this id.
 internal spec fn Selection.has(self, id: Int) -> Bool {
   any _, entry in @entries { entry.id == id }
+}
+
+// Whether it has the change with this id, and gives it this amount.
+internal spec fn Selection.gives(self, id: Int, amount: Int) -> Bool {
+  any _, entry in @entries {
+    entry.id == id and entry.change.movement() is some((before, after)) and before + amount == after
+  }
 }
 
 // Whether it has just those of the `wider` selection's changes that pass.
@@ -26,6 +33,31 @@ spec fn Selection.narrows(
     and every key, entry in wider.entries {
       if passes(entry.change.value) { @entries.has(key) }
     }
+}
+
+// Gives amounts to added or removed records. A new one rises from 0 to its number, and a removed
+// one falls from it to 0. They have those amounts only in this selection, and those narrowed from
+// it.
+pub fn Selection.worth<K, Row: Copy + Owned>(
+  self,
+  number_of: fn(Row) -> Whole?,
+) -> Selection<K, Row> {
+  claim every key: K { result.entries.has(key) == @entries.has(key) }
+  claim every key, entry in result.entries {
+    change = @entries[key].change.value
+    entry.id == @entries[key].id
+      and identical(entry.change.value, Change { ..change, worth: number_of(change.row()) })
+  }
+
+  var entries = Map<K, Entry<K, Row>>()
+  for key, entry in @entries {
+    change = entry.change.value
+    if change.kind is not :added | :removed { panic("only an added or removed record has a worth") }
+    valued = Change { ..change, worth: number_of(change.row()) }
+    entries[key] = Entry { id: entry.id, change: Frozen.of(valued) }
+  }
+
+  Selection { entries }
 }
 
 // The change to the record with this key.
@@ -52,37 +84,43 @@ pub fn Selection.now(self, passes: fn(Row) -> Bool) -> Selection<K, Row> {
   @matching(change => change.after is some(row) and passes(row))
 }
 
-// The whole numbers that rose by exactly this amount, or fell if it's negative.
+// Those that rose by exactly this amount, or fell if it's negative.
 pub fn Selection.by(self, amount: i128) -> Selection<K, Row> {
   claim every key: K {
     result.entries.has(key)
       == (@entries.get(key) is some(entry)
-        and entry.change.kind is :number(_, before, after)
+        and entry.change.movement() is some((before, after))
         and before + amount == after)
   }
 
   claim result.narrows(
     self,
-    change => change.kind is :number(_, before, after) and before + amount == after,
+    change => change.movement() is some((before, after)) and before + amount == after,
   )
 
   @matching(
-    change => change.kind is :number(_, before, after) and after.checked_sub(before) == amount
+    change => change.movement() is some((before, after)) and after.checked_sub(before) == amount
   )
 }
 
-// The whole numbers that rose.
+// Those whose amount is a rise.
 pub fn Selection.rose(self) -> Selection<K, Row> {
-  claim result.narrows(self, change => change.kind is :number(_, before, after) and after > before)
+  claim result.narrows(
+    self,
+    change => change.movement() is some((before, after)) and after > before,
+  )
 
-  @matching(change => change.kind is :number(_, before, after) and after > before)
+  @matching(change => change.movement() is some((before, after)) and after > before)
 }
 
-// The whole numbers that fell.
+// Those whose amount is a fall.
 pub fn Selection.fell(self) -> Selection<K, Row> {
-  claim result.narrows(self, change => change.kind is :number(_, before, after) and after < before)
+  claim result.narrows(
+    self,
+    change => change.movement() is some((before, after)) and after < before,
+  )
 
-  @matching(change => change.kind is :number(_, before, after) and after < before)
+  @matching(change => change.movement() is some((before, after)) and after < before)
 }
 
 // Those that pass a test of your own, which sees the key and both rows.
@@ -90,4 +128,19 @@ pub fn Selection.matching(self, passes: fn(Change<K, Row>) -> Bool) -> Selection
   claim result.narrows(self, passes)
 
   Selection { entries: @entries.filter((_, entry) => passes(entry.change.value)) }
+}
+
+// The records that it gives a worth, by id.
+internal fn Selection.valued(self) -> Map<Int, Frozen<Change<K, Row>>> {
+  claim every _, entry in @entries { entry.change.worth is none or result.has(entry.id) }
+  claim every id, change in result {
+    any _, entry in @entries { entry.id == id and identical(entry.change, change) }
+  }
+
+  var valued = Map<Int, Frozen<Change<K, Row>>>()
+  for _, entry in @entries {
+    if entry.change.worth is not none { valued[entry.id] = entry.change }
+  }
+
+  valued
 }

@@ -1,7 +1,5 @@
 import onlychanged { Check, DuplicateKey, Mismatch }
-import sim
-import tasks
-import ./accounts { Account, compare }
+import ./accounts { Account, compare, expect_panic }
 
 test "nothing expected and nothing changed passes, whatever the order of the rows" {
   compare([("a", 1), ("b", 2)], [("b", 2), ("a", 1)]).verify()
@@ -96,11 +94,6 @@ test "a field with no accessor is still watched, unless its whole record is allo
 test "a duplicate key is refused" {
   expect compare([("a", 1), ("a", 1)], []) fails DuplicateKey { state: :before, .. }
   expect compare([], [("a", 1), ("a", 2)]) fails DuplicateKey { state: :after, key: `"a"` }
-}
-
-fn expect_panic(misuse: concurrent fn() fails DuplicateKey) {
-  sim.allow_panics(1)
-  expect tasks.isolated(misuse) fails tasks.StopReport { .. }
 }
 
 test "a field can't be watched twice" {
