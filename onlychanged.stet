@@ -29,6 +29,7 @@ pub type Whole = change.Whole
 // What became of every change and every expectation.
 pub type Report<K, Row> = report.Report<K, Row>
 pub type Outcome = report.Outcome
+pub type Sum = report.Sum
 pub type Finding<K, Row> = report.Finding<K, Row>
 pub type Fate = report.Fate
 

@@ -4,13 +4,23 @@
 import graph { UnionFind }
 import ./pattern { Group, Pattern }
 import ./search { Problem }
+import ./total { Total }
 
 // It's met by `times` groups that fit the pattern. `fields` names the field at each end of a group.
-pub data Expectation { label: Text, pattern: Pattern, times: Size, fields: List<Text> = [] }
+//
+// A total is met just once, however many changes it claims. Its pattern is any one of its terms,
+// and `fields` names the field of each.
+pub data Expectation {
+  label: Text,
+  pattern: Pattern,
+  times: Size,
+  fields: List<Text> = [],
+  total: Total? = none,
+}
 
 // Returns the groups that each expectation claims. One falls short only if it can't have another
 // group while the rest keep as many as they have. For those numbers of groups, no other choice
-// leaves fewer side effects.
+// leaves fewer side effects. Totals get nothing here.
 pub fn assign(expectations: [Expectation], is_allowed: [Bool]) -> List<List<Group>> {
   var claims = List.filled(expectations.size, List<Group>())
   for rivals in sets_of_rivals(expectations) {
@@ -35,29 +45,36 @@ pub fn assign(expectations: [Expectation], is_allowed: [Bool]) -> List<List<Grou
 }
 
 // Divides the expectations' indexes into sets that have no candidate in common, and so can be
-// solved apart. In each set the narrowest come first, so that a vague expectation is blamed before
-// a precise one. Only exact duplicates tie, so the order of declaration has no effect.
+// solved apart. Each set is in order of favor.
 fn sets_of_rivals(expectations: [Expectation]) -> List<List<Int>> {
-  var sets = UnionFind.new(), first_to_want = Map<Int, Int>(), breadths = List<Int>()
-  for index, expectation in expectations {
-    candidates = pattern.candidates(expectation.pattern)
-    breadths.push(candidates.size)
-    for change in candidates {
+  var sets = UnionFind.new(), first_to_want = Map<Int, Int>()
+  order = in_order_of_favor(expectations).filter(index => expectations[index].total is none)
+  for index in order {
+    for change in expectations[index].pattern.flatten().flatten() {
       _ = sets.union(index, first_to_want.get_or_insert(change, index))
     }
   }
 
+  order.group_by(index => sets.find(index)).values()
+}
+
+// The expectations' indexes. The narrowest come first, so that a vague expectation is blamed before
+// a precise one. Only exact duplicates tie, so the order of declaration has no effect.
+pub fn in_order_of_favor(expectations: [Expectation]) -> List<Int> {
+  breadths = expectations.map(expectation => pattern.candidates(expectation.pattern).size)
+  details = expectations.map(expectation => expectation.total.map(total => total.details()) else [])
   var order = List.filled_by(expectations.size, index => index)
   order.sort_by(index => {
     expectation = expectations[index]
 
     // The accessors' order decides the numbers in a pattern, so only those of one field are
     // compared.
-    changes = (expectation.fields[..], expectation.pattern[..])
-    (breadths[index], expectation.label[..], expectation.times, changes)
+    changes = (expectation.fields[..], expectation.pattern[..], details[index][..])
+    count: i128 = expectation.total?.target else expectation.times
+    (breadths[index], expectation.label[..], count, changes)
   })
 
-  order.group_by(index => sets.find(index)).values()
+  order
 }
 
 // An expectation, by the index of its pattern in a Problem.

@@ -1,8 +1,10 @@
 // Checks the search's answer without trusting any of its steps, so that a bug there can't make a
 // check pass.
 
+import big { Integer }
 import ./assignment { Expectation }
 import ./pattern { Group, Way, fits }
+import ./total { Total }
 
 // Returns the expectation that claims each change, by its index. It returns none if a change is
 // claimed twice, or an expectation claims too many groups or one that doesn't meet its condition.
@@ -32,15 +34,32 @@ pub fn claimants(
     invariant owners.size == change_count and are_all_below(owners, index)
 
     expectation = expectations[index]
-    if groups.size > expectation.times or not all_fit(groups, expectation.pattern) { return none }
+    if expectation.total is none and groups.size > expectation.times { return none }
+    if not all_fit(groups, expectation.pattern) { return none }
     if not give(edit owners, index, groups.flatten()) { return none }
   }
 
   owners
 }
 
+// Whether the total with this index claims just the groups that add up, and leaves nothing of
+// those.
+pub fn adds_up(total: Total, index: Size, owners: [Size?]) -> Bool {
+  target = Integer.from_i128(total.target)
+  unclaimed = total.sums(owners, none)
+  for group, claimed in total.sums(owners, index) {
+    if claimed is some(sum) {
+      if sum != target or unclaimed[group] is not none { return false }
+    } else if unclaimed[group] == target {
+      return false
+    }
+  }
+
+  true
+}
+
 pub spec fn are_acceptable(groups: [Group], expectation: Expectation) -> Bool {
-  groups.size <= expectation.times and every group in groups {
+  (expectation.total is not none or groups.size <= expectation.times) and every group in groups {
     any way in expectation.pattern { fits(group, way) }
   }
 }

@@ -1,3 +1,5 @@
+import ./total { Term }
+
 // The link is met by 0 with 1, by 2 with 3, or by 3 with itself, and the other by 0 or 2.
 fn audit(link: [Group], plain: [Group]) -> List<Size?>? {
   expectations = [
@@ -27,3 +29,23 @@ test "a group has to fit one way, at every end" {
 }
 
 test "an expectation can't claim more than it asked for" { expect audit([], [[0], [2]]) is none }
+
+// A total of 0, in which changes 0 and 1 are one group and change 2 is another.
+fn is_accepted(amounts: [Int], owners: [Size?]) -> Bool {
+  terms = List.filled_by(3, change => {
+    Term { change, amount: Integer.from_int(amounts[change]), group: change / 2 }
+  })
+
+  adds_up(Total { target: 0, terms, groups: [some("a"), some("b")] }, 0, owners)
+}
+
+test "a total claims a group just if it adds up" {
+  expect is_accepted([5, -5, 1], [some(0), some(0), none])
+  expect not is_accepted([5, -5, 1], [some(0), some(0), some(0)])
+  expect not is_accepted([5, -5, 1], [none, none, none])
+}
+
+test "a total can only leave out what another expectation claims" {
+  expect is_accepted([0, 7, 1], [some(0), some(1), none])
+  expect not is_accepted([0, 7, 1], [some(0), none, none])
+}

@@ -9,6 +9,7 @@ import ./printing { printed }
 import ./report { Report, judge }
 import ./selection { Entry, Selection }
 import ./states { States, compare_numbers, compare_values, have_distinct_keys, is_vouched_for }
+import ./total { Term, Total }
 
 // Closures can't be stored, so a check holds both states, and runs each accessor and condition as
 // soon as it's given one.
@@ -354,6 +355,70 @@ fn Check.legs(
   }
 
   List.filled_by(ids.size, end => valued[end].get(ids[end]) else @changes[ids[end]])
+}
+
+// Expects the amounts of the selected changes to add up to `target`. It counts each one that no
+// other expectation claims, even if it's allowed, and has to count at least one.
+pub fn Check.expects_total(edit self, label: Str, selections: [Selection<K, Row>], target: Whole) {
+  require not selections.is_empty()
+
+  claim @also_expects(old self, label, 1)
+
+  @add_total(label, Total { target, terms: @terms(selections), groups: [none] })
+}
+
+// Like `expects_total`, but each group in which it counts a change has to add up on its own.
+// `group_of` reads a row as it is now, or as it last was if it's been removed.
+pub fn Check.expects_total_by<K, Row, G: Key + Copy + Owned + Shown>(
+  edit self,
+  label: Str,
+  selections: [Selection<K, Row>],
+  target: Whole,
+  group_of: fn(Row) -> G,
+) {
+  require not selections.is_empty()
+
+  claim @also_expects(old self, label, 1)
+
+  var indexes = Map<G, Size>()
+  terms = @terms(selections).map(term => {
+    next = indexes.size
+    Term { ..term, group: indexes.get_or_insert(group_of(@changes[term.change].row()), next) }
+  })
+
+  @add_total(label, Total {
+    target,
+    terms,
+    groups: indexes.map((group, _) => some(printed(group))),
+  })
+}
+
+// A term in the first group for each selected change that has an amount. Neither the order of the
+// selections nor that of the accessors decides their order.
+fn Check.terms(self, selections: [Selection<K, Row>]) -> List<Term> {
+  var amounts = Map<Int, Integer>()
+  for selection in selections {
+    @confirm_own(selection)
+    for _, entry in selection.entries {
+      (before, after) = entry.change.movement() else continue
+      amount = difference(before, after)
+      if amounts.get_or_insert(entry.id, amount) != amount {
+        panic("a total's selections give a record two different amounts")
+      }
+    }
+  }
+
+  terms = amounts.map((change, amount) => Term { change, amount, group: 0 })
+  terms.sorted_by(term => (@changes[term.change].kind.accessor_name() else "", term.change))
+}
+
+fn Check.add_total(edit self, label: Str, take total: Total) {
+  claim @also_expects(old self, label, 1)
+
+  ids = total.terms.map(term => term.change)
+  names = ids.map(id => Text(@changes[id].kind.accessor_name() else ""))
+  ways = pattern.single(ids)
+  @expectations.push(Expectation { label, pattern: ways, times: 1, fields: names, total })
 }
 
 // Whether this is the `earlier` check with one more expectation.

@@ -1,8 +1,10 @@
 // What a check found.
 
+import big { Integer }
 import ./assignment { Expectation }
 import ./audit
-import ./change { Change }
+import ./balancing
+import ./change { Change, Whole }
 import ./pattern { Group, meets }
 
 // A claimed change has the index of its expectation in the report's outcomes.
@@ -11,7 +13,18 @@ pub type Fate = claimed(Size) | allowed | side_effect
 pub data Finding<K, Row> { change: Change<K, Row>, fate: Fate }
 
 // How many changes an expectation asked for and got. For a link, these count groups of changes.
-pub data Outcome { label: Text, expected: Size, found: Size }
+// A total is expected once, and found once if it's met.
+pub data Outcome {
+  label: Text,
+  expected: Size,
+  found: Size,
+  target: Whole? = none,  // What it should add up to, if it's a total.
+  sums: List<Sum> = [],   // A total's groups that are off, sorted by `group`.
+}
+
+// The sum of a total's changes that nothing claimed, in one group. The group is as it's printed, or
+// none if the total has no groups.
+pub data Sum { group: Text?, amount: Integer }
 
 pub data Report<K: Copy, Row: Copy> {
   outcomes: List<Outcome>,  // One for each expectation, in the order that they were declared.
@@ -43,13 +56,12 @@ pub fn judge<K: Copy, Row: Copy>(
   claim result.is_backed_by(expectations)
   claim result.shows_groups_for(expectations)
 
-  claims = assignment.assign(expectations, is_allowed)
+  claims = balancing.balance(expectations, assignment.assign(expectations, is_allowed), is_allowed)
   claimants = audit.claimants(expectations, claims, changes.size)
     else panic("the search made an invalid assignment")
 
   outcomes = List.filled_by(expectations.size, index => {
-    expectation = expectations[index]
-    Outcome { label: expectation.label, expected: expectation.times, found: claims[index].size }
+    outcome_of(expectations[index], index, claims[index].size, claimants)
   })
 
   findings = List.filled_by(changes.size, id => {
@@ -74,6 +86,33 @@ pub fn judge<K: Copy, Row: Copy>(
   }
 
   report
+}
+
+fn outcome_of(
+  expectation: Expectation,
+  index: Size,
+  group_count: Size,
+  owners: [Size?],
+) -> Outcome {
+  var outcome = Outcome {
+    label: expectation.label,
+    expected: expectation.times,
+    found: group_count,
+  }
+
+  total = expectation.total else return outcome
+  if not audit.adds_up(total, index, owners) { panic("the search made an invalid total") }
+
+  outcome.found = if total.is_met(owners, index) { 1 } else { 0 }
+  outcome.target = total.target
+  for group, sum in total.sums(owners, none) {
+    if sum is some(amount) {
+      outcome.sums.push(Sum { group: total.groups[group], amount })
+    }
+  }
+
+  outcome.sums.sort_by(sum => sum.group else "")
+  outcome
 }
 
 // Whether each claimed change is in a group that meets its expectation, and each expectation that
@@ -157,14 +196,24 @@ pub fn Report.side_effects(self) -> List<Change<K, Row>> {
   @findings.filter(finding => finding.fate is :side_effect).map(finding => finding.change)
 }
 
+fn Outcome.lines(self) -> List<Text> {
+  target = @target else return ["{@label} (found {@found} of {@expected})"]
+  if @found == @expected { return ["{@label} (total is {target})"] }
+  if @sums.is_empty() { return ["{@label} (found no changes)"] }
+  @sums.map(sum => {
+    group = if sum.group is some(name) { " for {name}" } else { "" }
+    "{@label} (total{group} is {sum.amount}, expected {target})"
+  })
+}
+
 Outcome is Shown {
-  fn text(self) -> Text { "{@label} (found {@found} of {@expected})" }
+  fn text(self) -> Text { @lines().join("\n") }
 }
 
 Report<K: Copy + Shown, Row: Copy> is Shown {
   fn text(self) -> Text {
     if @passed() { return "only the expected things changed" }
-    unmet = @unmet().map(outcome => "unmet: {outcome}")
+    unmet = @unmet().flat_map(outcome => outcome.lines()).map(line => "unmet: {line}")
     (unmet + @side_effects().map(change => "side effect: {change}")).join("\n")
   }
 }

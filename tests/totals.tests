@@ -1,0 +1,189 @@
+// Totals over any number of changes.
+
+import big { Integer }
+import onlychanged { Check, Selection, Sum }
+import ./accounts { expect_panic }
+
+data Account { id: Text, balance: Int, currency: Text }
+
+const opening: List<Account> = [
+  Account { id: "ann", balance: 100, currency: "EUR" },
+  Account { id: "bob", balance: 20, currency: "EUR" },
+  Account { id: "cat", balance: 0, currency: "USD" },
+  Account { id: "dan", balance: 0, currency: "USD" },
+]
+
+type Ledger = (Check<Text, Account>, Selection<Text, Account>)
+
+// A check of the opening accounts against these, and the changes to their balances.
+fn ledger(after: [Account]) -> Ledger {
+  var check = Check.of_lists(opening, after, account => account.id)
+  balance = check.number("balance", account => account.balance)
+  (check, balance)
+}
+
+// The same, where only the balances of Ann, Bob, Cat and Dan change.
+fn closing(balances: [Int]) -> Ledger {
+  ledger(List.filled_by(4, at => Account { ..opening[at], balance: balances[at] }))
+}
+
+fn books(balances: [Int]) -> Text {
+  var (check, balance) = closing(balances)
+  check.expects_total("books", [balance], 0)
+  "{check.report()}"
+}
+
+const passes = "only the expected things changed"
+
+test "a payment can be split any number of ways" {
+  expect books([70, 40, 10, 0]) == passes
+  expect books([100, 20, 0, 0]) == "unmet: books (found no changes)"
+  expect books([70, 40, 9, 0]) == """
+    unmet: books (total is -1, expected 0)
+    side effect: "ann": balance 100 -> 70 (-30)
+    side effect: "bob": balance 20 -> 40 (+20)
+    side effect: "cat": balance 0 -> 9 (+9)
+    """
+}
+
+test "a total counts a change that's allowed" {
+  var (check, balance) = closing([70, 50, 7, 0])
+  check.expects_total("books", [balance], 0)
+  check.allows(balance)
+  expect "{check.report()}" == "unmet: books (total is 7, expected 0)"
+}
+
+test "it doesn't count one that another expectation claims" {
+  var (check, balance) = closing([70, 50, 7, 0])
+  check.expects_total("books", [balance], 0)
+  check.expects("interest", balance.at("cat"))
+  expect check.report().findings.map(finding => finding.fate)
+    is [:claimed(0), :claimed(0), :claimed(1)]
+  expect check.report().outcomes.map(outcome => "{outcome}")
+    == ["books (total is 0)", "interest (found 1 of 1)"]
+}
+
+// Bob's account is closed, Eve's is opened with 15, and Ann gains 5.
+fn turnover() -> Ledger {
+  eve = Account { id: "eve", balance: 15, currency: "EUR" }
+  ledger([Account { ..opening[0], balance: 105 }, opening[2], opening[3], eve])
+}
+
+test "records that come and go count once each, by their worth" {
+  var (check, balance) = turnover()
+  opened = check.added().worth(account => account.balance)
+  closed = check.removed().worth(account => account.balance)
+  again = each(balance.at("nobody"), balance, opened, check.added())
+  check.expects_total("books", [again, balance, opened, closed], 0)
+  check.verify()
+}
+
+test "a record with no amount is neither counted nor claimed" {
+  var (check, balance) = turnover()
+  closed = check.removed().worth(account => account.balance)
+  check.expects_total("books", [balance, check.added(), closed], 0)
+  expect "{check.report()}" == """
+    unmet: books (total is -15, expected 0)
+    side effect: "eve": added
+    side effect: "bob": removed
+    side effect: "ann": balance 100 -> 105 (+5)
+    """
+}
+
+data Meter { reading: Int? }
+
+test "nor is a number that becomes none" {
+  before = Map.of_pairs([(1, Meter { reading: 5 }), (2, Meter { reading: 5 })])
+  after = Map.of_pairs([(1, Meter { reading: 8 }), (2, Meter { reading: none })])
+  var check = Check(before, after)
+  check.expects_total("used", [check.number("reading", meter => meter.reading)], 3)
+  expect "{check.report()}" == "side effect: 2: reading 5 -> none"
+}
+
+test "a record that's worth 0 is counted" {
+  var (check, _) = turnover()
+  check.expects_total("empty", [check.added().worth(_ => 0)], 0)
+  expect check.report().unmet().is_empty() and check.report().findings[0].fate is :claimed(0)
+}
+
+type Misuse = two_amounts | no_selections | foreign_selection
+
+test "a total that's declared wrongly panics" {
+  misuse = each(Misuse.all)
+  expect_panic(() => {
+    var (check, _) = turnover()
+    selections: List<Selection<Text, Account>> = match misuse {
+      :two_amounts => [check.added().worth(_ => 1), check.added().worth(_ => 2)]
+      :no_selections => []
+      :foreign_selection => [closing([1, 2, 3, 4]).1]
+    }
+
+    check.expects_total("books", selections, 0)
+  })
+}
+
+fn books_by_currency(balances: [Int]) -> Text {
+  var (check, balance) = closing(balances)
+  check.expects_total_by("books", [balance], 0, account => account.currency)
+  "{check.report()}"
+}
+
+test "each group adds up on its own, and is claimed if it does" {
+  expect books_by_currency([70, 50, -5, 5]) == passes
+  expect books_by_currency([100, 20, 0, 0]) == "unmet: books (found no changes)"
+  expect books_by_currency([70, 49, -5, 6]) == """
+    unmet: books (total for "EUR" is -1, expected 0)
+    unmet: books (total for "USD" is 1, expected 0)
+    side effect: "ann": balance 100 -> 70 (-30)
+    side effect: "bob": balance 20 -> 49 (+29)
+    side effect: "cat": balance 0 -> -5 (-5)
+    side effect: "dan": balance 0 -> 6 (+6)
+    """
+  expect books_by_currency([70, 50, -5, 6]) == """
+    unmet: books (total for "USD" is 1, expected 0)
+    side effect: "cat": balance 0 -> -5 (-5)
+    side effect: "dan": balance 0 -> 6 (+6)
+    """
+}
+
+test "a group in which it counts nothing needn't add up" {
+  var (check, balance) = closing([103, 24, 9, 0])
+  check.expects_total_by("interest", [balance], 7, account => account.currency)
+  check.expects("gift", balance.at("cat"))
+  check.verify()
+}
+
+test "a row is grouped as it is now, or as it last was" {
+  moved = Account { id: "cat", balance: 20, currency: "EUR" }
+  var (check, balance) = ledger([opening[0], moved, opening[3]])
+  closed = check.removed().worth(account => account.balance)
+  check.allows(check.field("currency", account => account.currency))
+  check.expects_total_by("books", [balance, closed], 0, account => account.currency)
+  check.verify()
+}
+
+test "the sums are data too, sorted by the group as it's printed" {
+  var (check, balance) = closing([9, 10, 100, 0])
+  check.expects_total_by("books", [balance], 100, account => account.balance)
+  outcome = check.report().unmet()[0]
+  expect outcome.target == 100
+  expect outcome.sums == [
+    Sum { group: "10", amount: Integer.from_int(-10) },
+    Sum { group: "9", amount: Integer.from_int(-91) },
+  ]
+}
+
+test "a sum is exact, however large it gets" {
+  most = i128.max_value()
+  size = each(3, 6)
+  keys = List.filled_by(size, key => key)
+  before = Map.of(keys, key => (key, if key < 3 { 0 } else { most }))
+  var check = Check(before, Map.of(keys, key => (key, most - before[key])))
+  check.expects_total("books", [check.number("balance", n => n)], 0)
+  expect "{check.report()}".lines()[0]
+    == if size == 6 {
+      passes
+    } else {
+      "unmet: books (total is 510423550381407695195061911147652317181, expected 0)"
+    }
+}
