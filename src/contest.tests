@@ -1,0 +1,59 @@
+// A pot over changes 0, 1 and so on, which have these amounts.
+fn pot_of(total: Size, target: Int, amounts: [Int], stance: Stance = :needed) -> Pot {
+  terms = List.filled_by(amounts.size, change => {
+    Term { change, amount: Integer.from_int(amounts[change]), group: 0 }
+  })
+
+  Pot { total, target: Integer.from_int(target), terms, stance }
+}
+
+fn one_of(candidates: [Int]) -> Quota {
+  Quota { ways: pattern.single(candidates), least: 1, most: 1 }
+}
+
+test "a quota takes the change that lets a pot add up" {
+  (target, taken) = each((-20, 1), (-10, 2))
+  var contest = Contest { pots: [pot_of(0, target, [-30, 20, 10])], quotas: [one_of([1, 2])] }
+  expect contest.reshare()
+  expect contest.quotas[0].groups == [[taken]]
+  expect contest.pots[0].claimed.sorted() == [0, 3 - taken]
+}
+
+test "a pot that can't add up claims nothing, unless it's needed, when there's no sharing" {
+  var contest = Contest { pots: [pot_of(0, 0, [-30, 20, 10])], quotas: [one_of([1, 2])] }
+  expect not contest.reshare() and contest.claimed().is_empty()
+  contest.pots[0].stance = :optional
+  expect contest.reshare() and contest.claimed().size == 1
+}
+
+test "two pots divide the changes between them" {
+  var contest = Contest {
+    pots: [pot_of(0, -10, [-30, 20, 10, 5]), pot_of(1, 15, [-30, 20, 10, 5])],
+  }
+
+  expect contest.reshare()
+  expect contest.pots.map(pot => pot.claimed.sorted()) == [[0, 1], [2, 3]]
+}
+
+test "a whole total has to claim something" {
+  var contest = Contest { pots: [pot_of(0, 0, [4])], quotas: [one_of([0])] }
+  expect contest.reshare()
+  contest.whole_totals.add(0)
+  expect not contest.reshare()
+}
+
+test "a link takes both its ends or neither" {
+  link = Quota { ways: [[[0], [1]], [[2], [3]]], least: 0, most: 1 }
+  target = each(3, 7, 9, 10)
+  var contest = Contest { pots: [pot_of(0, target, [1, 2, 3, 4])], quotas: [link] }
+  expect contest.reshare() == (target != 9)
+}
+
+test "tidying leaves the fewest side effects, and then the fewest pots that are off" {
+  quota = Quota { ..one_of([0, 1, 2]), groups: [[0]] }
+  var contest = Contest { pots: [pot_of(0, 5, [5, 1], :optional)], quotas: [quota] }
+  contest.tidy([true, true, true])
+  expect contest.quotas[0].groups == [[1]] and contest.pots[0].claimed == [0]
+  contest.tidy([true, true, false])
+  expect contest.quotas[0].groups == [[2]] and contest.pots[0].claimed.is_empty()
+}

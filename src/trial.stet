@@ -1,0 +1,147 @@
+// Tries every taker for each lot in turn, and turns back as soon as a pot or a quota is hopeless.
+// That's a subset sum, so it's NP-hard.
+
+part of contest
+
+// What it costs to leave each lot unclaimed, and to leave a pot off.
+type Costs { by_lot: List<Int>, per_pot: Int }
+
+// `excess` is how far a pot would be over its target if it got all its remaining lots.
+type Tally { excess: Integer, taken: Int = 0, left: Int = 0 }
+
+// For each end of a way, how many changes it has, and how many it could come to have.
+type Bench { filled: List<Int>, possible: List<Int> }
+
+// The fewest and the most groups that a quota can end up with.
+type Benches { by_way: List<Bench>, fewest: Int = 0, most: Int }
+
+// Where things stand, once some of the lots have been given away.
+type Trial {
+  tallies: List<Tally>,    // By pot.
+  benches: List<Benches>,  // By quota.
+  taken_by_total: Map<Size, Int> = Map(),
+  free_seats: Int,  // How many more changes the quotas may take.
+  cost: Int = 0,
+}
+
+// Returns each lot's taker in the cheapest sharing, if that costs less than `limit`.
+fn Contest.search(self, lots: [Lot], costs: Costs, limit: Int) -> List<Taker>? {
+  var trial = @start(), cost_to_beat = limit, best: List<Size>? = none
+
+  // There may be too many lots for a recursion, so this keeps its own stack.
+  var choices = List<Size>(), next: Size = 0
+  while cost_to_beat > 0 {
+    at = choices.size
+    if lots.get(at) is some(lot) and lot.taker(next) is some(taker) {
+      @give(edit trial, lot, taker, costs.by_lot[at], costs.per_pot, 1)
+      choices.push(next)
+      next = 0
+      if trial.cost < cost_to_beat and @is_hopeful(trial, lot) { continue }
+    } else if at == lots.size {
+      best = choices
+      cost_to_beat = trial.cost
+    }
+
+    choice = choices.pop() else break
+    last = choices.size
+    @give(edit trial, lots[last], lots[last].chosen(choice), costs.by_lot[last], costs.per_pot, -1)
+    next = choice + 1
+  }
+
+  found = try best
+  List.filled_by(lots.size, at => lots[at].chosen(found[at]))
+}
+
+fn Lot.chosen(self, choice: Size) -> Taker { @taker(choice) else panic("only a taker is chosen") }
+
+fn Contest.start(self) -> Trial {
+  tallies = @pots.map(pot => {
+    var excess = pot.target.neg()
+    for term in pot.terms { excess = excess.add(term.amount) }
+    Tally { excess }
+  })
+
+  benches = @quotas.map(quota => {
+    by_way = quota.ways.map(way => {
+      Bench { filled: List.filled(way.size, 0), possible: way.map(end => Int(end.size)) }
+    })
+
+    Benches { by_way, most: by_way.sum(bench => bench.most()) }
+  })
+
+  Trial { tallies, benches, free_seats: @quotas.sum(quota => quota.most * quota.ways[0].size) }
+}
+
+fn Bench.fewest(self) -> Int { @filled.max() else panic("a way has an end") }
+fn Bench.most(self) -> Int { @possible.min() else panic("a way has an end") }
+
+// Gives a lot away if `step` is 1, and takes that back if it's -1.
+fn Contest.give(
+  self,
+  edit trial: Trial,
+  lot: Lot,
+  taker: Taker,
+  lot_cost: Int,
+  pot_cost: Int,
+  step: Int,
+) {
+  if taker is :nobody { trial.cost += step * lot_cost }
+  if taker is :seat(_) { trial.free_seats -= step }
+
+  for stake in lot.stakes {
+    edit tally = trial.tallies[stake.pot]
+    if taker == :pot(stake.pot) {
+      tally.taken += step
+      trial.taken_by_total.get_or_insert(@pots[stake.pot].total, 0) += step
+      continue
+    }
+
+    tally.excess = if step > 0 {
+      tally.excess.sub(stake.amount)
+    } else {
+      tally.excess.add(stake.amount)
+    }
+
+    if taker is :nobody {
+      was_off = tally.left > 0
+      tally.left += step
+      if was_off != (tally.left > 0) { trial.cost += step * pot_cost }
+    }
+  }
+
+  for seat in lot.seats {
+    edit benches = trial.benches[seat.quota]
+    edit bench = benches.by_way[seat.way]
+    (fewest, most) = (bench.fewest(), bench.most())
+    if taker == :seat(seat) {
+      bench.filled[seat.end] += step
+    } else {
+      bench.possible[seat.end] -= step
+    }
+
+    benches.fewest += bench.fewest() - fewest
+    benches.most += bench.most() - most
+  }
+}
+
+// Whether all that wanted this lot could still be satisfied. After their last lot, that's exact.
+fn Contest.is_hopeful(self, trial: Trial, lot: Lot) -> Bool {
+  lot.stakes.all(stake => {
+    tally = trial.tallies[stake.pot]
+    if tally.left > 0 {
+      return tally.taken == 0 and @pots[stake.pot].stance is not :needed
+    }
+
+    reach = if trial.free_seats > 0 { stake.by_any } else { stake.by_pots }
+    tally.taken == 0 or reach.has(tally.excess)
+  })
+    and lot.ends_totals.all(total => trial.taken_by_total.get(total) is some(count) and count > 0)
+    and lot.seats.all(seat => {
+      benches = trial.benches[seat.quota]
+      bench = benches.by_way[seat.way]
+      quota = @quotas[seat.quota]
+      bench.fewest() <= bench.most()
+        and benches.fewest <= quota.most
+        and benches.most >= quota.least
+    })
+}
