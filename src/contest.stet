@@ -20,7 +20,13 @@ pub data Pot {
 }
 
 // The expectations that have one pattern, and how many groups they may get between them.
-pub data Quota { ways: Pattern, least: Size, most: Size, groups: List<Group> = [] }
+pub data Quota {
+  members: List<Int> = [],
+  ways: Pattern,
+  least: Size,
+  most: Size,
+  groups: List<Group> = [],
+}
 
 // The pots and quotas hold the claims of one way to share their changes out.
 pub data Contest {
@@ -29,11 +35,47 @@ pub data Contest {
 
   // Totals that have all their pots here, and have to claim a change if those are needed.
   whole_totals: Set<Size> = Set(),
+  claimed: Set<Int> = Set(),  // By any pot or quota.
+}
+
+// Lets each pot in turn claim what the quotas and the earlier pots leave it, if that adds up.
+pub fn Contest.claim_leftovers(edit self) {
+  @recount()
+  for edit pot in @pots {
+    left = pot.terms.filter(term => not @claimed.has(term.change))
+    if sum(left) == pot.target {
+      pot.claimed = left.map(term => term.change)
+      @claimed.extend(pot.claimed)
+    }
+  }
+}
+
+fn sum(terms: [Term]) -> Integer {
+  var sum = Integer.from_int(0)
+  for term in terms { sum = sum.add(term.amount) }
+  sum
+}
+
+// Makes these pots needed, which are all that one total has here. It returns whether they can be.
+pub fn Contest.meet(edit self, pots: [Int]) -> Bool {
+  for pot in pots { @pots[pot].stance = :needed }
+
+  lacks_a_claim =
+    @whole_totals.has(@pots[pots[0]].total) and pots.all(pot => @pots[pot].claimed.is_empty())
+  (pots.all(pot => @is_clear(@pots[pot])) and not lacks_a_claim) or @reshare()
+}
+
+// Promises a quota one more group, if it can have one.
+pub fn Contest.raise(edit self, quota: Size) -> Bool {
+  @quotas[quota].least += 1
+  if @quotas[quota].groups.size >= @quotas[quota].least or @reshare() { return true }
+  @quotas[quota].least -= 1
+  false
 }
 
 // Shares the changes out afresh, so that every stance and quota is kept. If there's no way to, it
 // returns false and changes nothing.
-pub fn Contest.reshare(edit self) -> Bool {
+fn Contest.reshare(edit self) -> Bool {
   lots = @lots()
   costs = Costs { by_lot: List.filled(lots.size, 0), per_pot: 0 }
   takers = @search(lots, costs, 1) else return false
@@ -44,25 +86,27 @@ pub fn Contest.reshare(edit self) -> Bool {
 // Moves to the sharing that leaves the fewest side effects, and after that the fewest pots that are
 // off. The present one has to keep every stance and quota.
 pub fn Contest.tidy(edit self, is_allowed: [Bool]) {
+  // With no pot in play, the quotas still have the best groups that they could find alone.
+  if @pots.all(pot => pot.stance is :out) { return }
+
   lots = @lots()
   weight = @pots.size + 1
   by_lot = lots.map(lot => weight * lot.changes.count(change => not is_allowed[change]))
-  claimed = @claimed()
-  var cost = @pots.count(pot => pot.stance is not :out and not pot.is_clear(claimed))
+  var cost = @pots.count(pot => pot.stance is not :out and not @is_clear(pot))
   for at, lot in lots {
-    if not claimed.has(lot.changes[0]) { cost += by_lot[at] }
+    if not @claimed.has(lot.changes[0]) { cost += by_lot[at] }
   }
 
   if @search(lots, Costs { by_lot, per_pot: 1 }, cost) is some(takers) { @adopt(lots, takers) }
 }
 
-pub fn Contest.claimed(self) -> Set<Int> {
-  Set.of(@pots.flat_map(pot => pot.claimed) + @quotas.flat_map(quota => quota.groups.flatten()))
-}
+// Whether none of the pot's changes is left unclaimed.
+fn Contest.is_clear(self, pot: Pot) -> Bool { pot.terms.all(term => @claimed.has(term.change)) }
 
-// Whether it leaves no change unclaimed.
-pub fn Pot.is_clear(self, claimed: Set<Int>) -> Bool {
-  @terms.all(term => claimed.has(term.change))
+// Works out `claimed` from what the pots and quotas have.
+fn Contest.recount(edit self) {
+  @claimed =
+    Set.of(@pots.flat_map(pot => pot.claimed) + @quotas.flat_map(quota => quota.groups.flatten()))
 }
 
 fn Contest.adopt(edit self, lots: [Lot], takers: [Taker]) {
@@ -81,4 +125,6 @@ fn Contest.adopt(edit self, lots: [Lot], takers: [Taker]) {
     @quotas[index].groups =
       ways.flat_map(ends => List.filled_by(ends[0].size, rank => ends.map(end => end[rank])))
   }
+
+  @recount()
 }

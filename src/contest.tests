@@ -21,9 +21,9 @@ test "a quota takes the change that lets a pot add up" {
 
 test "a pot that can't add up claims nothing, unless it's needed, when there's no sharing" {
   var contest = Contest { pots: [pot_of(0, 0, [-30, 20, 10])], quotas: [one_of([1, 2])] }
-  expect not contest.reshare() and contest.claimed().is_empty()
+  expect not contest.reshare() and contest.claimed.is_empty()
   contest.pots[0].stance = :optional
-  expect contest.reshare() and contest.claimed().size == 1
+  expect contest.reshare() and contest.claimed.size == 1
 }
 
 test "two pots divide the changes between them" {
@@ -52,6 +52,7 @@ test "a link takes both its ends or neither" {
 test "tidying leaves the fewest side effects, and then the fewest pots that are off" {
   quota = Quota { ..one_of([0, 1, 2]), groups: [[0]] }
   var contest = Contest { pots: [pot_of(0, 5, [5, 1], :optional)], quotas: [quota] }
+  contest.claim_leftovers()
   contest.tidy([true, true, true])
   expect contest.quotas[0].groups == [[1]] and contest.pots[0].claimed == [0]
   contest.tidy([true, true, false])

@@ -141,5 +141,12 @@ fn without_reorderings(take ways: Pattern) -> Pattern {
   ways
 }
 
+// The ways that are left once these changes are taken.
+pub fn without(ways: [Way], taken: Set<Int>) -> Pattern {
+  ways
+    .map(way => way.map(end => end.filter(change => not taken.has(change))))
+    .filter(way => way.all(end => not end.is_empty()))
+}
+
 // Each change that's a candidate for some end.
 pub fn candidates(ways: [Way]) -> Set<Int> { Set.of(ways.flatten().flatten()) }

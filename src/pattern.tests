@@ -18,3 +18,5 @@ test "opposite amounts are paired once, when both ends have the same candidates"
   by_amount = Map.of(amounts, ((amount, changes)) => (Integer.from_int(amount), changes))
   expect opposite(by_amount, by_amount) is [[[0, 1], [2]]]
 }
+
+expect without([[[0, 1], [2]], [[3], [1]]], Set.of([1])) is [[[0], [2]]]

@@ -55,12 +55,7 @@ fn Contest.search(self, lots: [Lot], costs: Costs, limit: Int) -> List<Taker>? {
 fn Lot.chosen(self, choice: Size) -> Taker { @taker(choice) else panic("only a taker is chosen") }
 
 fn Contest.start(self) -> Trial {
-  tallies = @pots.map(pot => {
-    var excess = pot.target.neg()
-    for term in pot.terms { excess = excess.add(term.amount) }
-    Tally { excess }
-  })
-
+  tallies = @pots.map(pot => Tally { excess: sum(pot.terms).sub(pot.target) })
   benches = @quotas.map(quota => {
     by_way = quota.ways.map(way => {
       Bench { filled: List.filled(way.size, 0), possible: way.map(end => Int(end.size)) }

@@ -1,7 +1,7 @@
 // Totals over any number of changes.
 
 import big { Integer }
-import onlychanged { Check, Selection, Sum }
+import onlychanged { Check, Report, Selection, Sum }
 import ./accounts { expect_panic }
 
 data Account { id: Text, balance: Int, currency: Text }
@@ -186,4 +186,71 @@ test "a sum is exact, however large it gets" {
     } else {
       "unmet: books (total is 510423550381407695195061911147652317181, expected 0)"
     }
+}
+
+// Expects a total and a rise of one balance, in each order.
+fn books_and_a_rise(target: Int) -> Report<Text, Account> {
+  var (check, balance) = closing([70, 40, 10, 0])
+  for label in each(["books", "a rise"], ["a rise", "books"]) {
+    if label == "books" {
+      check.expects_total(label, [balance], target)
+    } else {
+      check.expects(label, balance.rose())
+    }
+  }
+
+  check.report()
+}
+
+test "a rival takes the change that lets a total add up" {
+  (target, taken) = each((-20, "bob"), (-10, "cat"))
+  report = books_and_a_rise(target)
+  expect report.passed()
+  for finding in report.findings {
+    expect finding.fate is :claimed(index)
+      and (report.outcomes[index].label == "a rise") == (finding.change.key == taken)
+  }
+}
+
+test "where a total and another expectation can't both be met, the total is blamed" {
+  expect books_and_a_rise(0).unmet().map(outcome => outcome.label) == ["books"]
+
+  // That goes even for one that's narrower, and whose label sorts first.
+  var (check, balance) = closing([100, 40, 10, 0])
+  check.expects_total("books", [balance.at("bob")], 20)
+  check.expects("rises", balance, times: 2)
+  expect "{check.report()}" == "unmet: books (found no changes)"
+}
+
+fn two_totals(first: Int, second: Int) -> Text {
+  var (check, balance) = closing([70, 40, 10, 5])
+  for label in each(["first", "second"], ["second", "first"]) {
+    check.expects_total(label, [balance], if label == "first" { first } else { second })
+  }
+
+  "{check.report()}"
+}
+
+test "two totals can be met together, though neither could be alone" {
+  expect two_totals(-10, 15) == passes
+}
+
+test "of two totals that want the same changes, the later label is blamed" {
+  expect two_totals(5, 5) == "unmet: second (found no changes)"
+}
+
+test "an expectation that's unmet anyway takes just what lets a total be met" {
+  (target, found) = each((0, 0), (-20, 1), (-30, 2))
+  var (check, balance) = closing([70, 40, 10, 0])
+  check.expects_total("books", [balance], target)
+  check.expects("rises", balance.rose(), times: 3)
+  expect "{check.report()}" == "unmet: rises (found {found} of 3)"
+}
+
+test "a rival takes the change that leaves the fewest groups off" {
+  var (check, balance) = closing([107, 20, -5, 6])
+  check.expects_total_by("books", [balance], 0, account => account.currency)
+  check.expects("a change", balance)
+  check.allows(balance)
+  expect "{check.report()}" == `unmet: books (total for "USD" is 1, expected 0)`
 }
