@@ -1,6 +1,6 @@
 // Totals, and the expectations that compete with them for changes.
 
-part lots, trial
+part lots, trial, visits
 
 import big { Integer }
 import ./pattern { Group, Pattern }
@@ -98,6 +98,11 @@ pub fn Contest.tidy(edit self, is_allowed: [Bool]) {
   }
 
   if @search(lots, Costs { by_lot, per_pot: 1 }, cost) is some(takers) { @adopt(lots, takers) }
+}
+
+// Whether the pot's total has to claim a change here.
+fn Contest.must_claim(self, pot: Pot) -> Bool {
+  pot.stance is :needed and @whole_totals.has(pot.total)
 }
 
 // Whether none of the pot's changes is left unclaimed.

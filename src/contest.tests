@@ -58,3 +58,11 @@ test "tidying leaves the fewest side effects, and then the fewest pots that are 
   contest.tidy([true, true, false])
   expect contest.quotas[0].groups == [[2]] and contest.pots[0].claimed.is_empty()
 }
+
+test "no 30 of 60 even amounts make an odd sum, which is found without trying every choice" {
+  amounts = List.filled_by(60, change => 2 * change)
+  half = Quota { ways: pattern.single(List.filled_by(60, change => change)), least: 30, most: 30 }
+  target = each(1770, 1771)
+  var contest = Contest { pots: [pot_of(0, target, amounts)], quotas: [half] }
+  expect contest.reshare() == (target == 1770)
+}

@@ -116,9 +116,7 @@ fn Contest.look_ahead(self, edit lots: List<Lot>) {
       if is_shared { by_pots[stake.pot].add(stake.amount) }
 
       pot = @pots[stake.pot]
-      if pot.stance is :needed and @whole_totals.has(pot.total) and seen_totals.put(pot.total) {
-        lot.ends_totals.push(pot.total)
-      }
+      if @must_claim(pot) and seen_totals.put(pot.total) { lot.ends_totals.push(pot.total) }
     }
   }
 }

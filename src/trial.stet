@@ -29,14 +29,16 @@ fn Contest.search(self, lots: [Lot], costs: Costs, limit: Int) -> List<Taker>? {
   var trial = @start(), cost_to_beat = limit, best: List<Size>? = none
 
   // There may be too many lots for a recursion, so this keeps its own stack.
-  var choices = List<Size>(), next: Size = 0
+  var choices = List<Size>(), next: Size = 0, visits = @no_visits(lots)
   while cost_to_beat > 0 {
     at = choices.size
     if lots.get(at) is some(lot) and lot.taker(next) is some(taker) {
       @give(edit trial, lot, taker, costs.by_lot[at], costs.per_pot, 1)
       choices.push(next)
       next = 0
-      if trial.cost < cost_to_beat and @is_hopeful(trial, lot) { continue }
+      if trial.cost < cost_to_beat and @is_hopeful(trial, lot) and visits.enter(at, trial) {
+        continue
+      }
     } else if at == lots.size {
       best = choices
       cost_to_beat = trial.cost
@@ -65,6 +67,10 @@ fn Contest.start(self) -> Trial {
   })
 
   Trial { tallies, benches, free_seats: @quotas.sum(quota => quota.most * quota.ways[0].size) }
+}
+
+fn Trial.has_claimed(self, total: Size) -> Bool {
+  @taken_by_total.get(total) is some(count) and count > 0
 }
 
 fn Bench.fewest(self) -> Int { @filled.max() else panic("a way has an end") }
@@ -130,7 +136,7 @@ fn Contest.is_hopeful(self, trial: Trial, lot: Lot) -> Bool {
     reach = if trial.free_seats > 0 { stake.by_any } else { stake.by_pots }
     tally.taken == 0 or reach.has(tally.excess)
   })
-    and lot.ends_totals.all(total => trial.taken_by_total.get(total) is some(count) and count > 0)
+    and lot.ends_totals.all(total => trial.has_claimed(total))
     and lot.seats.all(seat => {
       benches = trial.benches[seat.quota]
       bench = benches.by_way[seat.way]
