@@ -20,9 +20,11 @@ pub fn balance(
   if expectations.all(expectation => expectation.total is none) { return others }
 
   order = assignment.in_order_of_favor(expectations)
-  var claims = others, contests = split(whole_contest(expectations, order, claims))
-  for edit contest in contests { contest.claim_leftovers() }
-  meet_totals(edit contests, order)
+  var claims = others, whole = whole_contest(expectations, order, claims)
+  whole.claim_leftovers()
+  lost = whole.drop_hopeless()
+  var contests = split(whole)
+  meet_totals(edit contests, order.filter(index => not lost.has(index)))
   var counts = claims.map(groups => Size(groups.size))
   grant_in_part(edit contests, expectations, order, edit counts)
   for edit contest in contests {
@@ -122,6 +124,7 @@ fn split(take whole: Contest) -> List<Contest> {
     }
   }
 
+  for _, edit contest in contests { contest.recount() }
   contests.values()
 }
 

@@ -1,6 +1,6 @@
 // Totals, and the expectations that compete with them for changes.
 
-part lots, trial, visits
+part hopeless, lots, trial, visits
 
 import big { Integer }
 import ./pattern { Group, Pattern }
@@ -109,7 +109,7 @@ fn Contest.must_claim(self, pot: Pot) -> Bool {
 fn Contest.is_clear(self, pot: Pot) -> Bool { pot.terms.all(term => @claimed.has(term.change)) }
 
 // Works out `claimed` from what the pots and quotas have.
-fn Contest.recount(edit self) {
+pub fn Contest.recount(edit self) {
   @claimed =
     Set.of(@pots.flat_map(pot => pot.claimed) + @quotas.flat_map(quota => quota.groups.flatten()))
 }

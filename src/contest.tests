@@ -66,3 +66,22 @@ test "no 30 of 60 even amounts make an odd sum, which is found without trying ev
   var contest = Contest { pots: [pot_of(0, target, amounts)], quotas: [half] }
   expect contest.reshare() == (target == 1770)
 }
+
+test "a small pot is dropped just if no choice of its changes adds up" {
+  (target, is_hopeless) = each((0, false), (-30, false), (-10, false), (20, true), (1, true))
+  var contest = Contest { pots: [pot_of(7, target, [-30, 20, 10])], quotas: [one_of([1, 2])] }
+  expect contest.drop_hopeless().has(7) == is_hopeless
+  expect contest.pots.is_empty() == is_hopeless
+}
+
+test "a large pot that's off is dropped if its rivals only take what cancels out" {
+  amounts = List.filled_by(20, change => if change % 2 == 0 { 5 } else { -5 })
+  (target, last_partner, other_target) = each((1, 19, 0), (0, 19, 0), (1, 18, 0), (1, 19, 5))
+  link = Quota { ways: [[[0, 2, 4, 6, 8, 10], [1, 3, 5, 7, 9, last_partner]]], least: 1, most: 1 }
+  var contest = Contest {
+    pots: [pot_of(0, target, amounts), pot_of(1, other_target, [5, -5])],
+    quotas: [link],
+  }
+
+  expect contest.drop_hopeless().has(0) == ((target, last_partner, other_target) == (1, 19, 0))
+}

@@ -1,0 +1,85 @@
+// Finds pots that can't add up whatever their rivals do, where that needs no search. They're what
+// a failing check mostly has, and the search would be slow to give up on them.
+
+part of contest
+
+// Every choice of a pot's contested changes is tried if it has no more than this. With more, the
+// search decides.
+const few = 10
+
+// Drops pots that can't add up and so keep their totals from being met, and returns those totals.
+pub fn Contest.drop_hopeless(edit self) -> Set<Size> {
+  var parties = Map<Int, List<Party>>(), pot_counts = Map<Size, Int>()
+  for index, pot in @pots {
+    pot_counts.increment(pot.total)
+    for term in pot.terms { parties.get_or_insert(term.change, []).push(:pot(index)) }
+  }
+
+  for quota, Quota { ways, .. } in @quotas {
+    for way, ends in ways {
+      for change in ends.flatten() { parties.get_or_insert(change, []).push(:way(quota, way)) }
+    }
+  }
+
+  var lost = Set<Size>()
+  for index in 0..@pots.size {
+    pot = @pots[index]
+    if not pot.claimed.is_empty() { continue }
+
+    // If rivals could take all its changes, the total's other pots might still meet it.
+    own = pot.terms.filter(term => parties[term.change].size == 1)
+    if (own.is_empty() and pot_counts[pot.total] > 1) or @may_add_up(index, own, parties) {
+      continue
+    }
+
+    lost.add(pot.total)
+    for term in pot.terms { parties[term.change].retain(party => party != :pot(index)) }
+    @pots[index].stance = :out
+  }
+
+  @pots.retain(pot => pot.stance is not :out)
+  lost
+}
+
+// `own` has the pot's terms that nothing else wants, and `parties` all that want each change.
+fn Contest.may_add_up(self, index: Size, own: [Term], parties: Map<Int, List<Party>>) -> Bool {
+  pot = @pots[index]
+  contested = pot.terms.filter(term => parties[term.change].size > 1)
+  if contested.size <= few { return possible_sums(own, contested).has(pot.target) }
+
+  amounts = Map.of(pot.terms, term => (term.change, term.amount))
+  rivals = Set.of(contested.flat_map(term => parties[term.change]))
+  sum(pot.terms) == pot.target
+    or rivals.any(rival => rival != :pot(index) and not @takes_zero(rival, amounts))
+}
+
+// The sums of all of `own` and any of `contested`, with at least one term.
+fn possible_sums(own: [Term], contested: [Term]) -> List<Integer> {
+  var sums: List<Integer> = if own.is_empty() { [] } else { [sum(own)] }
+  for term in contested {
+    sums.append(sums.map(earlier => earlier.add(term.amount)))
+    if own.is_empty() { sums.push(term.amount) }
+  }
+
+  sums
+}
+
+// Whether all that a rival may take is among these amounts, and plainly cancels out, as a transfer
+// does.
+fn Contest.takes_zero(self, rival: Party, amounts: Map<Int, Integer>) -> Bool {
+  match rival {
+    :pot(pot) => @pots[pot].target.is_zero()
+      and @pots[pot].terms.all(term => amounts.get(term.change) == term.amount)
+    :way(quota, way) => {
+      var net = Integer.from_int(0)
+      for end in @quotas[quota].ways[way] {
+        amount = amounts.get(end[0]) else return false
+        if end.any(change => amounts.get(change) != amount) { return false }
+        net = net.add(amount)
+      }
+
+      net.is_zero()
+    }
+    :total(_) | :quota(_) => false
+  }
+}
