@@ -125,6 +125,26 @@ pub fn passes_twice(before: Map<Int, Account>, after: Map<Int, Account>, key: In
   report.passed()
 }
 
+// Books that balance never let money appear from nowhere, even if every balance is allowed to
+// change.
+pub fn passes_books(before: Map<Int, Account>, after: Map<Int, Account>) -> Bool {
+  claim if result {
+    any key, from in before { after.get(key) is some(to) and to.balance < from.balance }
+  }
+
+  var check = Check(before, after)
+  balance = check.number("balance", account => account.balance)
+  check.expects_total("books", [balance], 0)
+  check.allows(balance)
+  report = check.report()
+  prove if report.passed() { report.outcomes[0].found == 1 }
+  prove if report.passed() {
+    any finding in report.findings { finding.change.kind is :number(_, from, to) and to <= from }
+  }
+
+  report.passed()
+}
+
 pub type Private { balance: Int, owner: Text }
 
 // With private fields and no declaration, allowing the balance never lets the owner's change by.
@@ -248,6 +268,8 @@ pub fn verify_the_rest(before: [Account], after: [Account]) {
   ends = [check.added().now(account => account.balance > 0), check.removed()]
   check.expects_linked("renamed", ends, pair => pair[0].key.size == pair[1].key.size)
   check.allows(balance.was(account => account.balance < 0))
+  opened = check.added().worth(account => account.balance)
+  check.expects_total_by("by owner", [opened], 0, account => account.owner.size)
   check.allows_record("bank")
   check.trusts_accessors()
   check.verify()

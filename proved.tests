@@ -17,6 +17,11 @@ test "a transfer passes if the money arrives" {
   expect not passes_transfer(accounts([9, 0]), accounts([4, 4]), 0, 1)
 }
 
+test "books pass if a split payment arrives in full" {
+  expect passes_books(accounts([9, 0, 0]), accounts([4, 2, 3]))
+  expect not passes_books(accounts([9, 0, 0]), accounts([4, 2, 4]))
+}
+
 expect not passes_twice(accounts([0]), accounts([3]), 0)
 
 test "private records pass if they're untouched" {

@@ -4,7 +4,7 @@
 import big { Integer }
 import ./assignment { Expectation }
 import ./pattern { Group, Way, fits }
-import ./total { Total }
+import ./total { Total, share }
 
 // Returns the expectation that claims each change, by its index. It returns none if a change is
 // claimed twice, or an expectation claims too many groups or one that doesn't meet its condition.
@@ -45,6 +45,8 @@ pub fn claimants(
 // Whether the total with this index claims just the groups that add up, and leaves nothing of
 // those.
 pub fn adds_up(total: Total, index: Size, owners: [Size?]) -> Bool {
+  claim if result { is_balanced(total, index, owners) }
+
   target = Integer.from_i128(total.target)
   unclaimed = total.sums(owners, none)
   for group, claimed in total.sums(owners, index) {
@@ -56,6 +58,18 @@ pub fn adds_up(total: Total, index: Size, owners: [Size?]) -> Bool {
   }
 
   true
+}
+
+// Whether each group in which the total claims a change has no change that nothing claims, and adds
+// up.
+pub spec fn is_balanced(total: Total, index: Size, owners: [Size?]) -> Bool {
+  (every term in total.terms { 0 <= term.change < owners.size }) and every term in total.terms {
+    if is_owner(owners[term.change], index) {
+      share(total.terms, term.group, owners, index) == total.target and every other in total.terms {
+        if other.group == term.group { owners[other.change] is not none }
+      }
+    }
+  }
 }
 
 pub spec fn are_acceptable(groups: [Group], expectation: Expectation) -> Bool {
@@ -77,7 +91,7 @@ pub spec fn owns_all(owners: [Size?], index: Int, changes: [Int]) -> Bool {
   }
 }
 
-spec fn is_owner(owner: Size?, index: Int) -> Bool { owner is some(found) and found == index }
+pub spec fn is_owner(owner: Size?, index: Int) -> Bool { owner is some(found) and found == index }
 
 pub spec fn are_all_below(owners: [Size?], limit: Int) -> Bool {
   every owner in owners {

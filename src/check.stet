@@ -9,7 +9,7 @@ import ./printing { printed }
 import ./report { Report, judge }
 import ./selection { Entry, Selection }
 import ./states { States, compare_numbers, compare_values, have_distinct_keys, is_vouched_for }
-import ./total { Term, Total }
+import ./total { Term, Total, are_distinct, without_repeats }
 
 // Closures can't be stored, so a check holds both states, and runs each accessor and condition as
 // soon as it's given one.
@@ -45,6 +45,8 @@ pub type Check<K: Key + Copy + Owned + Shown, Row: Compared + Copy + Owned> {
   // No field's allowance, and no expectation, reaches a change that's only found for the report.
   claim every id in @allowed_ids { 0 <= id < @changes.size }
   claim every expectation in @expectations { is_drawn_below(expectation.pattern, @changes.size) }
+
+  claim every expectation in @expectations { expectation.total is none or expectation.times == 1 }
 
 spec fn is_drawn_below(ways: Pattern, limit: Int) -> Bool {
   every group: Group {
@@ -289,7 +291,7 @@ fn Check.select(self, first_id: Size, passes: fn(Change<K, Row>) -> Bool) -> Sel
 // Expects `times` of the selected changes. It claims no more than that, so any others need an
 // expectation or an allowance of their own.
 pub fn Check.expects(edit self, label: Str, selection: Selection<K, Row>, times: Size = 1) {
-  claim @also_expects(old self, label, times)
+  claim @also_expects(old self, label, times, false)
   claim every group: Group {
     @meets_newest(group) == (group is [id] and selection.has(id))
   }
@@ -306,11 +308,14 @@ pub fn Check.expects_opposite(
   second: Selection<K, Row>,
   times: Size = 1,
 ) {
-  claim @also_expects(old self, label, times)
+  claim @also_expects(old self, label, times, false)
   claim every group: Group {
     if @meets_newest(group) {
-      group is [a, b] and any amount: Int {
-        amount != 0 and first.gives(a, amount) and second.gives(b, -amount)
+      group is [a, b] and any _, entry in first.entries {
+        entry.id == a
+          and entry.change.movement() is some((before, after))
+          and before != after
+          and second.gives(b, before - after)
       }
     }
   }
@@ -330,31 +335,55 @@ pub fn Check.expects_linked(
 ) {
   require not ends.is_empty()
 
-  claim @also_expects(old self, label, times)
+  claim @also_expects(old self, label, times, false)
   claim every group: Group {
     if @meets_newest(group) {
       group.size == ends.size
         and (every end, id in group { ends[end].has(id) and 0 <= id < @changes.size })
-        and are_related((old self).legs(group, ends.map(end => end.valued())))
+        and any valued: List<Bool> {
+          valued.size == ends.size
+            and (every end, selection in ends { valued[end] == selection.has_worths() })
+            and are_related((old self).legs(group, ends, valued))
+        }
     }
   }
 
-  valued = ends.map(end => end.valued())
-  ways = pattern.linked(ends.map(end => @ids(end)), ids => are_related(@legs(ids, valued)))
+  has_worths = ends.map(end => end.has_worths())
+  ways =
+    pattern.linked(ends.map(end => @ids(end)), ids => are_related(@legs(ids, ends, has_worths)))
+  prove every group: Group {
+    if meets(group, ways) {
+      group.size == ends.size
+        and every end, id in group { ends[end].has(id) and 0 <= id < @changes.size }
+    }
+  }
+
+  prove every group: Group {
+    if meets(group, ways) { are_related(@legs(group, ends, has_worths)) }
+  }
+
   @add_expectation(label, ways, times)
 }
 
-// The changes with these ids, each with the worth that its own end of the link gives it.
+// The changes with these ids, each with any worth that its own end of the link gives it. It's only
+// looked up in an end that `has_worths`, since a link calls this for every combination.
 fn Check.legs(
   self,
   ids: [Int],
-  valued: [Map<Int, Frozen<Change<K, Row>>>],
+  ends: [Selection<K, Row>],
+  has_worths: [Bool],
 ) -> List<Frozen<Change<K, Row>>> {
   claim result.size == ids.size and every end, id in ids {
-    identical(result[end], valued[end].get(id) else @changes[id])
+    identical(
+      result[end],
+      if has_worths[end] { ends[end].entries[@changes[id].key].change } else { @changes[id] },
+    )
   }
 
-  List.filled_by(ids.size, end => valued[end].get(ids[end]) else @changes[ids[end]])
+  List.filled_by(ids.size, end => {
+    change = @changes[ids[end]]
+    if has_worths[end] { ends[end].entries[change.key].change } else { change }
+  })
 }
 
 // Expects the amounts of the selected changes to add up to `target`. It counts each one that no
@@ -362,7 +391,13 @@ fn Check.legs(
 pub fn Check.expects_total(edit self, label: Str, selections: [Selection<K, Row>], target: Whole) {
   require not selections.is_empty()
 
-  claim @also_expects(old self, label, 1)
+  claim @also_expects(old self, label, 1, true)
+  claim @newest_total() is some(total)
+    and total.target == target
+    and have_amounts_of(total.terms, selections)
+    and are_distinct(total.terms)
+    and every term in total.terms { term.group == 0 }
+  claim @claims_only_terms()
 
   @add_total(label, Total { target, terms: @terms(selections), groups: [none] })
 }
@@ -378,42 +413,101 @@ pub fn Check.expects_total_by<K, Row, G: Key + Copy + Owned + Shown>(
 ) {
   require not selections.is_empty()
 
-  claim @also_expects(old self, label, 1)
+  claim @also_expects(old self, label, 1, true)
+  claim @newest_total() is some(total)
+    and total.target == target
+    and have_amounts_of(total.terms, selections)
+    and are_distinct(total.terms)
+    and every term in total.terms {
+      every other in total.terms {
+        (term.group == other.group)
+          == (group_of(@changes[term.change].row()) == group_of(@changes[other.change].row()))
+      }
+    }
 
-  var indexes = Map<G, Size>()
-  terms = @terms(selections).map(term => {
+  claim @claims_only_terms()
+
+  var terms = @terms(selections), indexes = Map<G, Size>()
+  spec ungrouped = terms
+
+  for at in 0..terms.size {
+    invariant terms.size == ungrouped.size and every rank, term in terms {
+      term.change == ungrouped[rank].change and term.amount == ungrouped[rank].amount
+    }
+
+    invariant every rank in 0..at {
+      indexes.get(group_of(@changes[terms[rank].change].row())) == terms[rank].group
+    }
+
+    invariant every group, index in indexes {
+      index < indexes.size
+        and every other, other_index in indexes { group == other or index != other_index }
+    }
+
     next = indexes.size
-    Term { ..term, group: indexes.get_or_insert(group_of(@changes[term.change].row()), next) }
-  })
+    terms[at].group = indexes.get_or_insert(group_of(@changes[terms[at].change].row()), next)
+  }
 
-  @add_total(label, Total {
-    target,
-    terms,
-    groups: indexes.map((group, _) => some(printed(group))),
+  groups = indexes.map((group, _) => some(printed(group)))
+  @add_total(label, Total { target, terms, groups })
+}
+
+spec fn Check.newest_total(self) -> Total? { (try @expectations.last()).total }
+
+// Whether the newest expectation is a total that can claim its terms, and nothing else.
+spec fn Check.claims_only_terms(self) -> Bool {
+  @newest_total() is some(total) and every group: Group {
+    @meets_newest(group) == (group is [id] and any term in total.terms { term.change == id })
+  }
+}
+
+// Whether each selected change that has an amount has a term with that amount, and there's no
+// other.
+spec fn have_amounts_of<K: Key + Copy + Owned, Row: Owned>(
+  terms: [Term],
+  selections: [Selection<K, Row>],
+) -> Bool {
+  (every selection in selections {
+    every _, entry in selection.entries {
+      if entry.change.movement() is some((before, after)) {
+        any term in terms {
+          term.change == entry.id and before + term.amount.value() == after
+        }
+      }
+    }
   })
+    and (every term in terms {
+      any selection in selections { selection.gives(term.change, term.amount.value()) }
+    })
 }
 
 // A term in the first group for each selected change that has an amount. Neither the order of the
 // selections nor that of the accessors decides their order.
 fn Check.terms(self, selections: [Selection<K, Row>]) -> List<Term> {
-  var amounts = Map<Int, Integer>()
-  for selection in selections {
+  claim have_amounts_of(result, selections) and are_distinct(result)
+  claim every term in result { 0 <= term.change < @changes.size and term.group == 0 }
+
+  var all = List<Term>()
+  for at, selection in selections {
+    invariant have_amounts_of(all, selections[..at])
+    invariant every term in all { 0 <= term.change < @changes.size and term.group == 0 }
+
     @confirm_own(selection)
-    for _, entry in selection.entries {
-      (before, after) = entry.change.movement() else continue
-      amount = difference(before, after)
-      if amounts.get_or_insert(entry.id, amount) != amount {
-        panic("a total's selections give a record two different amounts")
-      }
-    }
+    all.append(selection.terms())
   }
 
-  terms = amounts.map((change, amount) => Term { change, amount, group: 0 })
-  terms.sorted_by(term => (@changes[term.change].kind.accessor_name() else "", term.change))
+  terms = without_repeats(all)
+    .sorted_by(term => (@changes[term.change].kind.accessor_name() else "", term.change))
+  prove every term in all { terms.has(term) }
+  prove every term in terms { all.has(term) }
+  terms
 }
 
 fn Check.add_total(edit self, label: Str, take total: Total) {
-  claim @also_expects(old self, label, 1)
+  proved require every term in total.terms { 0 <= term.change < @changes.size }
+
+  claim @also_expects(old self, label, 1, true)
+  claim @newest_total() == total and @claims_only_terms()
 
   ids = total.terms.map(term => term.change)
   names = ids.map(id => Text(@changes[id].kind.accessor_name() else ""))
@@ -422,7 +516,13 @@ fn Check.add_total(edit self, label: Str, take total: Total) {
 }
 
 // Whether this is the `earlier` check with one more expectation.
-spec fn Check.also_expects(self, earlier: Check<K, Row>, label: Str, times: Size) -> Bool {
+spec fn Check.also_expects(
+  self,
+  earlier: Check<K, Row>,
+  label: Str,
+  times: Size,
+  is_total: Bool,
+) -> Bool {
   identical(@states, earlier.states)
     and identical(@changes, earlier.changes)
     and identical(@allowed_ids, earlier.allowed_ids)
@@ -432,6 +532,7 @@ spec fn Check.also_expects(self, earlier: Check<K, Row>, label: Str, times: Size
     and @expectations == earlier.expectations + [newest]
     and newest.label == label
     and newest.times == times
+    and (newest.total is not none) == is_total
 }
 
 spec fn Check.meets_newest(self, group: Group) -> Bool {
@@ -441,7 +542,7 @@ spec fn Check.meets_newest(self, group: Group) -> Bool {
 fn Check.add_expectation(edit self, label: Str, take ways: Pattern, times: Size) {
   proved require is_drawn_below(ways, @changes.size)
 
-  claim @also_expects(old self, label, times)
+  claim @also_expects(old self, label, times, false)
   claim @expectations.last() is some(newest) and newest.pattern == ways
 
   // All the candidates for one end come from one selection, so any of them gives its field.
@@ -581,6 +682,16 @@ pub fn Check.report(self) -> Report<K, Row> {
   }
 
   claim result.is_backed_by(@expectations) and result.shows_groups_for(@expectations)
+  claim result.balances(@expectations)
+
+  // Rises alone never meet a total of 0.
+  claim every index, expectation in @expectations {
+    if expectation.total is some(total)
+        and total.target == 0
+        and result.outcomes[index].found == 1 {
+      any term in total.terms { term.amount.value() <= 0 }
+    }
+  }
 
   changes = @changes.map(change => change.value) + @states.unwatched(@changes, @is_covered)
   is_allowed =

@@ -6,6 +6,7 @@ import ./audit
 import ./balancing
 import ./change { Change, Whole }
 import ./pattern { Group, meets }
+import ./total { Total }
 
 // A claimed change has the index of its expectation in the report's outcomes.
 pub type Fate = claimed(Size) | allowed | side_effect
@@ -38,6 +39,9 @@ pub fn judge<K: Copy, Row: Copy>(
   expectations: [Expectation],
 ) -> Report<K, Row> {
   require is_allowed.size == changes.size
+  proved require every expectation in expectations {
+    expectation.total is none or expectation.times == 1
+  }
 
   claim result.findings.size == changes.size and every id, finding in result.findings {
     identical(finding.change, changes[id]) and match finding.fate {
@@ -55,6 +59,7 @@ pub fn judge<K: Copy, Row: Copy>(
 
   claim result.is_backed_by(expectations)
   claim result.shows_groups_for(expectations)
+  claim result.balances(expectations)
 
   claims = balancing.balance(expectations, assignment.assign(expectations, is_allowed), is_allowed)
   claimants = audit.claimants(expectations, claims, changes.size)
@@ -81,6 +86,7 @@ pub fn judge<K: Copy, Row: Copy>(
     if finding.fate is :claimed(index) { prove claims[index].flatten().has(id) }
   }
 
+  prove report.owners() == claimants
   prove every index, groups in claims {
     if groups.size > 0 { report.gives(groups[0], index) }
   }
@@ -94,6 +100,14 @@ fn outcome_of(
   group_count: Size,
   owners: [Size?],
 ) -> Outcome {
+  claim result.label == expectation.label and result.expected == expectation.times
+  claim if expectation.total is some(total) {
+    audit.is_balanced(total, index, owners)
+      and result.found == if is_met(total, index, owners) { 1 } else { 0 }
+  } else {
+    result.found == group_count
+  }
+
   var outcome = Outcome {
     label: expectation.label,
     expected: expectation.times,
@@ -113,6 +127,30 @@ fn outcome_of(
 
   outcome.sums.sort_by(sum => sum.group else "")
   outcome
+}
+
+// Whether each total claims only whole groups that add up, and is shown as met just if it claims a
+// change and leaves none of its terms unclaimed.
+internal spec fn Report.balances(self, expectations: [Expectation]) -> Bool {
+  every index, expectation in expectations {
+    if expectation.total is some(total) {
+      audit.is_balanced(total, index, @owners())
+        and @outcomes.get(index) is some(outcome)
+        and outcome.found == if is_met(total, index, @owners()) { 1 } else { 0 }
+    }
+  }
+}
+
+spec fn is_met(total: Total, index: Int, owners: [Size?]) -> Bool {
+  (every term in total.terms { owners.get(term.change) is some(some(_)) })
+    and any term in total.terms {
+      owners.get(term.change) is some(some(owner)) and owner == index
+    }
+}
+
+// The expectation that claims each change, if one does.
+internal spec fn Report.owners(self) -> [Size?] {
+  @findings.map(finding => if finding.fate is :claimed(index) { some(index) } else { none })
 }
 
 // Whether each claimed change is in a group that meets its expectation, and each expectation that
@@ -154,7 +192,7 @@ internal spec fn Report.counts(
   expectation: Expectation,
 ) -> Bool {
   0 <= index < @outcomes.size
-    and @outcomes[index].found == groups.size
+    and (expectation.total is not none or @outcomes[index].found == groups.size)
     and audit.are_acceptable(groups, expectation)
     and (every id in groups.flatten() { 0 <= id < @findings.size })
     and every id, finding in @findings {

@@ -1,6 +1,7 @@
 // Picks out the changes that an expectation or an allowance is about.
 
-import ./change { Change, Whole }
+import ./change { Change, Whole, difference }
+import ./total { Term }
 
 // A change, and its position among all those that its check has seen.
 internal data Entry<K: Owned, Row: Owned> { id: Int, change: Frozen<Change<K, Row>> }
@@ -130,17 +131,27 @@ pub fn Selection.matching(self, passes: fn(Change<K, Row>) -> Bool) -> Selection
   Selection { entries: @entries.filter((_, entry) => passes(entry.change.value)) }
 }
 
-// The records that it gives a worth, by id.
-internal fn Selection.valued(self) -> Map<Int, Frozen<Change<K, Row>>> {
-  claim every _, entry in @entries { entry.change.worth is none or result.has(entry.id) }
-  claim every id, change in result {
-    any _, entry in @entries { entry.id == id and identical(entry.change, change) }
+// Whether it gives any record a worth.
+internal fn Selection.has_worths(self) -> Bool {
+  claim result == any _, entry in @entries { entry.change.worth is not none }
+
+  @entries.any((_, entry) => entry.change.worth is not none)
+}
+
+// A term in the first group for each change that has an amount.
+internal fn Selection.terms(self) -> List<Term> {
+  claim every _, entry in @entries {
+    if entry.change.movement() is some((before, after)) {
+      any term in result {
+        term.change == entry.id and before + term.amount.value() == after
+      }
+    }
   }
 
-  var valued = Map<Int, Frozen<Change<K, Row>>>()
-  for _, entry in @entries {
-    if entry.change.worth is not none { valued[entry.id] = entry.change }
-  }
+  claim every term in result { term.group == 0 and @gives(term.change, term.amount.value()) }
 
-  valued
+  @entries.filter_map((_, entry) => {
+    (before, after) = try entry.change.movement()
+    Term { change: entry.id, amount: difference(before, after), group: 0 }
+  })
 }
