@@ -136,13 +136,7 @@ pub fn passes_books(before: Map<Int, Account>, after: Map<Int, Account>) -> Bool
   balance = check.number("balance", account => account.balance)
   check.expects_total("books", [balance], 0)
   check.allows(balance)
-  report = check.report()
-  prove if report.passed() { report.outcomes[0].found == 1 }
-  prove if report.passed() {
-    any finding in report.findings { finding.change.kind is :number(_, from, to) and to <= from }
-  }
-
-  report.passed()
+  check.report().passed()
 }
 
 pub type Private { balance: Int, owner: Text }

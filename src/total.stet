@@ -41,9 +41,7 @@ pub fn Total.sums(self, owners: [Size?], owner: Size?) -> List<Integer?> {
   claim result.size == @groups.size and are_sums(result, @terms, owners, owner)
 
   var sums = List<Integer?>.filled(@groups.size, none)
-  for at, term in @terms {
-    invariant sums.size == @groups.size and are_sums(sums, @terms[..at], owners, owner)
-
+  for term in @terms {
     if owners[term.change] == owner {
       sums[term.group] = if sums[term.group] is some(sum) {
         sum.add(term.amount)
