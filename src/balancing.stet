@@ -23,6 +23,7 @@ pub fn balance(
   var claims = others, whole = whole_contest(expectations, order, claims)
   whole.claim_leftovers()
   lost = whole.drop_hopeless()
+  whole.reserve(lost)
   var contests = split(whole)
   meet_totals(edit contests, order.filter(index => not lost.has(index)))
   var counts = claims.map(groups => Size(groups.size))
@@ -69,8 +70,7 @@ fn whole_contest(expectations: [Expectation], order: [Int], claims: [List<Group>
     }
   }
 
-  for edit quota in contest.quotas { quota.ways = pattern.without(quota.ways, settled) }
-  contest.quotas.retain(quota => not quota.ways.is_empty())
+  contest.deny_quotas(settled)
 
   for index in order {
     total = expectations[index].total else continue

@@ -1,6 +1,6 @@
 // Totals, and the expectations that compete with them for changes.
 
-part hopeless, lots, trial, visits
+part lots, shortcuts, trial, visits
 
 import big { Integer }
 import ./pattern { Group, Pattern }
@@ -36,6 +36,12 @@ pub data Contest {
   // Totals that have all their pots here, and have to claim a change if those are needed.
   whole_totals: Set<Size> = Set(),
   claimed: Set<Int> = Set(),  // By any pot or quota.
+}
+
+// Takes these changes out of the quotas' ways, and drops any quota that has no way left.
+pub fn Contest.deny_quotas(edit self, taken: Set<Int>) {
+  for edit quota in @quotas { quota.ways = pattern.without(quota.ways, taken) }
+  @quotas.retain(quota => not quota.ways.is_empty())
 }
 
 // Lets each pot in turn claim what the quotas and the earlier pots leave it, if that adds up.

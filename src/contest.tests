@@ -85,3 +85,12 @@ test "a large pot that's off is dropped if its rivals only take what cancels out
 
   expect contest.drop_hopeless().has(0) == ((target, last_partner, other_target) == (1, 19, 0))
 }
+
+test "a small total's changes are reserved just if it has no other way to add up" {
+  size = each(2, 4)
+  amounts = [5, -5, 3, -3, 1]
+  var contest = Contest { pots: [pot_of(0, 0, amounts[..size]), pot_of(1, 0, amounts)] }
+  contest.claim_leftovers()
+  contest.reserve(Set())
+  expect contest.pots.map(pot => pot.terms.size) == if size == 2 { [2, 3] } else { [4, 5] }
+}

@@ -14,6 +14,7 @@ type Rival =
   | named_links
   | clashing_names
   | named_totals
+  | totals_across_books
   | half_the_books
   | any_transfers
   | any_rise
@@ -49,6 +50,12 @@ fn declare(edit check: Check<Int, Account>, balance: Selection<Int, Account>, ri
     :named_totals => {
       for key in 0..half by legs {
         check.expects_total("{key}", List.filled_by(legs, leg => balance.at(key + leg)), 0)
+      }
+    }
+    :totals_across_books => {
+      // Each has the second transfer's payee in one payment, and the first's payer in the next.
+      for key in legs - 1..half by legs {
+        check.expects_total("{key}", [balance.at(key), balance.at(key + 1)], -10)
       }
     }
     :half_the_books =>
@@ -88,12 +95,13 @@ fn confirm(
 }
 
 fn main() {
-  // Of the last book's five payments, two are in the first half.
   confirm(:nothing, 1, true, unmet: 0, side_effects: 0)
   confirm(:nothing, 1, false, unmet: 1, side_effects: 100_000)
   confirm(:nothing, 5000, true, unmet: 0, side_effects: 0)
   confirm(:nothing, 5000, false, unmet: 1, side_effects: 20)
   confirm(:nothing, 5000, true, unmet: 1, side_effects: 100_000, target: 1)
+
+  // Of the last book's five payments, two are in the first half.
   for rival in [Rival.named_records, :named_links, :clashing_names, :named_totals] {
     clashes: Size = if rival is :clashing_names { 25_000 } else { 0 }
     confirm(rival, 1, true, unmet: clashes, side_effects: 0)
@@ -101,6 +109,9 @@ fn main() {
     confirm(rival, 5000, true, unmet: clashes, side_effects: 0)
     confirm(rival, 5000, false, unmet: clashes + 1, side_effects: 12)
   }
+
+  // That leaves every book off, with three quarters of the changes.
+  confirm(:totals_across_books, 5000, true, unmet: 1, side_effects: 75_000)
 
   // These are broad, but take nothing from the sum, or just one change.
   for rival in [Rival.half_the_books, :any_transfers] {

@@ -254,3 +254,15 @@ test "a rival takes the change that leaves the fewest groups off" {
   check.allows(balance)
   expect "{check.report()}" == `unmet: books (total for "USD" is 1, expected 0)`
 }
+
+test "a total that can be met takes a group from one that's unmet anyway" {
+  var (check, balance) = closing([107, 21, 0, 6])
+  check.expects_total_by(
+    "books",
+    [balance.at("ann"), balance.at("dan")],
+    7,
+    account => account.currency,
+  )
+  check.expects_total("deposits", [balance.at("ann"), balance.at("bob")], 8)
+  expect check.report().unmet().map(outcome => outcome.label) == ["books"]
+}

@@ -1,5 +1,5 @@
-// Finds pots that can't add up whatever their rivals do, where that needs no search. They're what
-// a failing check mostly has, and the search would be slow to give up on them.
+// Settles the pots that need no search: those that can't add up whatever their rivals do, and those
+// that have no choice. That's most of them in most checks, and it keeps the contests small.
 
 part of contest
 
@@ -9,9 +9,9 @@ const few = 10
 
 // Drops pots that can't add up and so keep their totals from being met, and returns those totals.
 pub fn Contest.drop_hopeless(edit self) -> Set<Size> {
-  var parties = Map<Int, List<Party>>(), pot_counts = Map<Size, Int>()
+  var parties = Map<Int, List<Party>>()
+  pot_counts = @pot_counts()
   for index, pot in @pots {
-    pot_counts.increment(pot.total)
     for term in pot.terms { parties.get_or_insert(term.change, []).push(:pot(index)) }
   }
 
@@ -39,6 +39,37 @@ pub fn Contest.drop_hopeless(edit self) -> Set<Size> {
 
   @pots.retain(pot => pot.stance is not :out)
   lost
+}
+
+// Takes a small total's changes from its rivals, if it's sure to be met and needs them all for
+// that. It's sure to be if `claim_leftovers` satisfied it and every pot before it, apart from those
+// of the totals that are `lost`.
+pub fn Contest.reserve(edit self, lost: Set<Size>) {
+  pot_counts = @pot_counts()
+  var reserved = Set<Int>(), owners = Set<Size>()
+  for pot in @pots {
+    if lost.has(pot.total) { continue }
+    if pot.claimed.is_empty() { break }
+    if pot_counts[pot.total] == 1
+        and pot.claimed.size == pot.terms.size <= few
+        and possible_sums([], pot.terms).count(sum => sum == pot.target) == 1 {
+      reserved.extend(pot.claimed)
+      owners.add(pot.total)
+    }
+  }
+
+  for edit pot in @pots {
+    if not owners.has(pot.total) { pot.terms.retain(term => not reserved.has(term.change)) }
+  }
+
+  @pots.retain(pot => not pot.terms.is_empty())
+  @deny_quotas(reserved)
+}
+
+fn Contest.pot_counts(self) -> Map<Size, Int> {
+  var counts = Map<Size, Int>()
+  for pot in @pots { counts.increment(pot.total) }
+  counts
 }
 
 // `own` has the pot's terms that nothing else wants, and `parties` all that want each change.
