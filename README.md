@@ -62,12 +62,14 @@ And say what should happen to them:
 | `expects(label, selection)` | One of these changes happened |
 | `expects_opposite(label, a, b)` | Two amounts moved equally, in opposite directions |
 | `expects_linked(label, [a, b, …], test)` | A change from each selection, together passing your test, such as `legs => legs.sum(leg => leg.amount()) == 0` |
+| `expects_total(label, [a, b, …], n)` | The selected amounts add up to `n`, however many there are (see below) |
+| `expects_total_by(label, [a, b, …], n, row => …)` | The same for each group of rows, such as each currency |
 | `allows(selection)` | Any number of these may have happened |
 | `allows_record(key)` | Anything may have happened to this record |
 | `trusts_accessors()` | The accessors cover what the package can't look into (see below) |
 
-Each expectation takes an optional `times: n`. It claims that many changes or linked groups, and no
-more, so a second new row is a side effect unless something else claims or allows it.
+Each expectation but a total takes an optional `times: n`. It claims that many changes or linked
+groups, and no more, so a second new row is a side effect unless something else claims or allows it.
 
 Conditions may overlap. Each change goes to at most one expectation, and if there's any way to share
 them out that meets every expectation and leaves only allowed changes, the check passes.
@@ -79,6 +81,34 @@ Keys and values are printed in full, with text in quotes and escaped, so a side 
 Stet itself shortens a long failure that ends a test or a program, so to see all of a long report,
 print it with `Console.print("{check.report()}")`. A type whose own `text` returns a LogLine has cut
 its long texts before the package gets them.
+
+### Totals
+A payment may touch any number of accounts, and open or close some. To say that the books balance:
+
+```stet
+balance = check.number("balance", account => account.balance)
+opened = check.added().worth(account => account.balance)
+closed = check.removed().worth(account => account.balance)
+check.expects_total_by("books", [balance, opened, closed], 0, account => account.currency)
+```
+
+A total counts each selected change that has an amount and that no other expectation claims, even one
+that's allowed, and even if two of its selections hold it, just once. It's met if it counts at least
+one, and they add up exactly. It ignores a change with no amount, such as a number that becomes none,
+or a new record without `worth`. Giving one record two different amounts in a total panics.
+
+With groups, each one in which it counts a change has to add up on its own. A row is grouped as it is
+now, or as it last was if it was removed. An unmet total has a line for each group that's off, with the
+sum of its changes that nothing claimed:
+
+    unmet: books (total is -1, expected 0)
+    unmet: books (total for "EUR" is -1, expected 0)
+    unmet: books (found no changes)
+
+It still claims each group that adds up, and the changes in the others are side effects unless they're
+allowed. Its outcome in the report has the `target`, and those `sums`, each with its `group` as printed
+and its `amount` as a `big.Integer`. Where a total and another kind of expectation can't both be met,
+the total is blamed.
 
 ### Fields with no accessor
 A field that you gave no accessor is still compared, and a change to it is a side effect. So name
@@ -171,6 +201,27 @@ much longer on a few dozen changes.** Two broad links that wanted the same chang
 pairs and 45 s for 100. One with three ends took 7 s for 56 changes. Narrow such links with
 `.at(key)`.
 
+A total over 100,000 changes takes under a second, right or wrong, in one group or in thousands, and
+also beside tens of thousands of expectations or links that name their records with `.at(key)`. In the
+cases tried, so did one beside a total of 0 for each payment, one broad link of opposites, or one
+broad expectation of a single change.
+
+Where a rival has a choice of a total's changes, and the first choice doesn't add up, the total needs
+a search for a subset sum. That's NP-hard too, and is slowest when the amounts are large and there's no
+answer. **It can run for minutes or much longer on a few dozen changes,** so narrow the rival.
+
+| A total that can't be met, beside | Took |
+|-|-|
+| Any 2 rises | 0.2 s for 1,000 changes, and 23 s for 10,000 |
+| Any 5, 8 or 10 of 40 rises | 0.1 s, 11 s and 85 s |
+| Another total over the same changes, with amounts in the millions | 0.4 s for 24 changes, 5 s for 28 and 38 s for 32 |
+| The same, with amounts of about 1,000 | 0.5 s for 60 changes, and over 100 s for 200 |
+
+Two rivals have such a choice even if they name their records. One is an expectation that falls short
+of its `times`, since it gives up whatever lets a total be met. A hundred of those took 5 s among
+100,000 changes. The other is a small total that could add up with only some of its changes. Among
+20,000 totals of a number other than 0, with a seventh of them wrong, that took over 15 s.
+
 ## What's proved
 These are about the report that `check.report()` returns, in calls that don't panic. Generic code is
 proved for the keys, rows and closures that this project gives it. Those include a public row, a
@@ -194,19 +245,24 @@ private one, a public one that holds two private records, and one that holds a p
   field, or a field and a part of it. That's kept by refusing the second accessor.
 - **Amounts are exact.** A number's amount is its new value less its old one, with no rounding or
   overflow, and `by(n)` keeps just the changes whose amount is `n`. If an amount doesn't fit an i128,
-  `amount()` panics.
+  `amount()` panics. A new record goes from 0 to its `worth`, and a removed one from that to 0.
+- **A total leaves nothing out.** It has each selected change that has an amount just once, with that
+  amount, and no other change. Two are in one group just when your accessor says so. It's shown as met
+  just when it claims one of them, and each of the rest is claimed by it or by another expectation.
 - **A report passes, and `verify` succeeds,** just when every expectation found its full count and
   there's no side effect.
 
 **Checked on every call,** by a proved audit that panics at a wrong answer from the search: each
 expectation's count is made up of changes that are shown as its own, and none counts twice, even
 within a link. They come from its selections, opposite amounts cancel exactly, and a link's changes
-pass your test. That the report gives the audited answer is proved.
+pass your test. Each group in which a total claims a change adds up exactly, and has no change that
+nothing claims. That the report gives the audited answer is proved.
 
-proved.stet puts all that together for six fixed checks, on any two states. For instance, if a check
+proved.stet puts all that together for seven fixed checks, on any two states. For instance, if a check
 that expects only one deposit passes, then that balance rose by exactly that amount, and no other
 record or field changed. And if one that trusts and allows only `"inner.balance"` passes, then no
-other field changed, and `inner` kept its owner in each row where it kept its balance.
+other field changed, and `inner` kept its owner in each row where it kept its balance. Books that
+balance had an account that fell, even if every balance is allowed to change.
 
 **Only tested:**
 - That a passing assignment is found whenever there is one, which includes finding every pair or
@@ -215,8 +271,10 @@ other field changed, and `inner` kept its owner in each row where it kept its ba
   Two models that try every assignment agree on thousands of small checks. One has crowded links, and
   the other has added, removed, hidden and allowed rows, with several fields, watched or not. Larger
   checks with one link are built around a known answer, or compared with another matching algorithm.
+  A third model tries every sharing of checks with totals, groups and records that have a worth.
+- The sums that an unmet total shows, and that it claims each group that adds up.
 - The comparison itself, which says where two values differ, what they hide and how a collection's
-  items are paired, apart from what those six checks need of their four rows. It's tested on every way
+  items are paired, apart from what those seven checks need of their four rows. It's tested on every way
   to change, watch and permit three fields, in 56 sorts of row: public, private, and with a record
   inside.
 - That the comparison of rows tells another check's selection from your own, and the report's text.
