@@ -218,9 +218,9 @@ answer. **It can run for minutes or much longer on a few dozen changes,** so nar
 | The same, with amounts of about 1,000 | 0.5 s for 60 changes, and over 100 s for 200 |
 
 Two rivals have such a choice even if they name their records. One is an expectation that falls short
-of its `times`, since it gives up whatever lets a total be met. A hundred of those took 5 s among
+of its `times`, since it gives up whatever lets a total be met. A hundred of those took 6 s among
 100,000 changes. The other is a small total that could add up with only some of its changes. Among
-20,000 totals of a number other than 0, with a seventh of them wrong, that took over 15 s.
+20,000 totals of a number other than 0, with a seventh of them wrong, that took over a minute.
 
 ## What's proved
 These are about the report that `check.report()` returns, in calls that don't panic. Generic code is
