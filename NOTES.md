@@ -1,10 +1,10 @@
 # Notes
 
 ## Open questions
-- Should a total give way to an expectation that's unmet anyway? Here it doesn't, since an expectation
-  is only called unmet if it can't be met together with those that are. So if two rises balance the
-  books and I expect three, the books are met and the rises "found 0 of 3". The alternative is
-  "found 2 of 3", with the books blamed too.
+- Where two limited allowances select the same change, which one's "first" changes are covered? Here
+  they share the changes out, since a check that can pass must pass. So with one removal allowed, and
+  also one removal of a, removing a and b passes. It follows that limits add up: two allowances of 2 on
+  one selection cover 4. The alternative is for every limit to cap its selection, whatever else has one.
 
 ## Rules that must always hold
 1. No change slips by. Each is claimed by one expectation, covered by an allowance or reported.
@@ -21,23 +21,31 @@
 8. A report never cuts a key or a value short, and nor does the message about a duplicate key.
 9. A total never passes by leaving out an amount that it selects. Each is counted in it exactly once,
    or claimed by another expectation. Its sum is exact, however large it gets.
+10. An allowance never covers more changes than its limit.
 
 ## Other rules
 - The search has no limit of its own, since a check that can pass must pass.
 - If every assignment that meets all the expectations leaves a side effect, the check fails with
   side effects, and no expectation is called unmet.
-- An expectation is called unmet only if it can't be met together with those that are met. Where two
-  compete, the one with more candidates is blamed, and after that the one whose label sorts later.
-  If their labels and counts are the same too, it's the one whose fields' names sort later.
-- Where a total and another kind of expectation can't both be met, the total is blamed. Between two
-  totals, the candidates are the selected changes that have amounts, and the count is the number.
+- An expectation that isn't a total is called unmet only if it can't be met together with the others
+  of those that are met. Where two compete, the one with more candidates is blamed, and after that the
+  one whose label sorts later. If their labels and counts are the same too, it's the one whose fields'
+  names sort later.
+- An expectation that isn't a total finds as many as it would if the check had no totals, even when
+  it's unmet. A total is blamed if it can't be met beside those finds and the totals that are met.
+  Between two totals, the candidates are the selected changes that have amounts, and the count is the
+  number.
 - An unmet expectation still claims as many changes, or whole linked groups, as it can, so those
-  aren't listed as side effects. Half of a link is never claimed. It takes nothing that a total needs
-  in order to be met, and a total doesn't count what it does take.
+  aren't listed as side effects. Half of a link is never claimed. A total doesn't count what it takes.
 - An unmet total claims each group that adds up, and nothing of one that's off. A change that nothing
   claims is in the sum shown for every total that selects it.
 - Given what each expectation found, a report lists as few side effects as possible. For a total,
   that's given whether it's met. After that, it leaves as few of a total's groups off as it can.
+- A limit never changes how many an expectation finds, or whether a total is met. It can change which
+  changes they claim, since they take those that leave the fewest side effects.
+- A change counts toward one limit at most, and toward none if it's claimed, or allowed without a
+  limit. Of those that are left, each in the report's order is covered if it can be together with the
+  earlier ones that are. A limit of 0 covers nothing, and forbids nothing.
 - A total's groups are told apart by `==`, so two that print alike are still two.
 - A link's test may be called with the same change at two ends, though no such group is claimed.
 - `times: 0` is always met. It doesn't forbid a change that an allowance covers.
@@ -75,7 +83,7 @@
 - Watching both a field and a part of it panics, even if it didn't change.
 - So do these mistakes in a test: two accessors with one name; a selection from another check; a link
   with no ends; a total with no selections, or whose selections give a record two different amounts;
-  `worth` on a change to a field; and `amount()` of a change that has none, or whose amount doesn't
-  fit an i128. The package's own conditions have no such limit.
+  a negative limit; `worth` on a change to a field; and `amount()` of a change that has none, or whose
+  amount doesn't fit an i128. The package's own conditions have no such limit.
 - Another check's selection is recognized by its rows alone. It's accepted if this check has each of
   its changes in the same position, with rows that it can't tell apart, as a copy of a check does.
