@@ -107,8 +107,8 @@ sum of its changes that nothing claimed:
 
 It still claims each group that adds up, and the changes in the others are side effects unless they're
 allowed. Its outcome in the report has the `target`, and those `sums`, each with its `group` as printed
-and its `amount` as a `big.Integer`. Where a total and another kind of expectation can't both be met,
-the total is blamed.
+and its `amount` as a `big.Integer`. Any other expectation finds as many as it would if the check had no
+totals, even when it's unmet, and a total that then can't be met is blamed.
 
 ### Fields with no accessor
 A field that you gave no accessor is still compared, and a change to it is a side effect. So name
@@ -217,10 +217,9 @@ answer. **It can run for minutes or much longer on a few dozen changes,** so nar
 | Another total over the same changes, with amounts in the millions | 0.4 s for 24 changes, 5 s for 28 and 38 s for 32 |
 | The same, with amounts of about 1,000 | 0.5 s for 60 changes, and over 100 s for 200 |
 
-Two rivals have such a choice even if they name their records. One is an expectation that falls short
-of its `times`, since it gives up whatever lets a total be met. A hundred of those took 6 s among
-100,000 changes. The other is a small total that could add up with only some of its changes. Among
-20,000 totals of a number other than 0, with a seventh of them wrong, that took over a minute.
+A small total has such a choice even if it names its records, if it could add up with only some of its
+changes. Among 20,000 totals of a number other than 0, with a seventh of them wrong, that took over a
+minute.
 
 ## What's proved
 These are about the report that `check.report()` returns, in calls that don't panic. Generic code is

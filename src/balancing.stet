@@ -1,8 +1,8 @@
 // Decides which changes each total claims, and which totals to blame.
 //
-// The other expectations are settled first, as if there were no totals, and those that are met stay
-// met. The totals take what's left. Only where that isn't good enough does a search share the
-// changes out again, among just the rivals that are involved.
+// The other expectations are settled first, as if there were no totals, and each keeps as many
+// groups as it found. The totals take what's left. Only where that isn't good enough does a search
+// share the changes out again, among just the rivals that are involved.
 
 import big { Integer }
 import graph { UnionFind }
@@ -26,13 +26,11 @@ pub fn balance(
   whole.reserve(lost)
   var contests = split(whole)
   meet_totals(edit contests, order.filter(index => not lost.has(index)))
-  var counts = claims.map(groups => Size(groups.size))
-  grant_in_part(edit contests, expectations, order, edit counts)
   for edit contest in contests {
     contest.tidy(is_allowed)
     for edit quota in contest.quotas {
       for index in quota.members {
-        claims[index] = quota.groups.split_off(quota.groups.size - counts[index])
+        claims[index] = quota.groups.split_off(quota.groups.size - claims[index].size)
       }
     }
 
@@ -50,7 +48,7 @@ pub fn balance(
 fn whole_contest(expectations: [Expectation], order: [Int], claims: [List<Group>]) -> Contest {
   var by_pattern = Map<Pattern, List<Int>>()
   for index in order {
-    if expectations[index].total is none and expectations[index].times > 0 {
+    if not claims[index].is_empty() {
       by_pattern.get_or_insert(expectations[index].pattern, []).push(index)
     }
   }
@@ -58,19 +56,23 @@ fn whole_contest(expectations: [Expectation], order: [Int], claims: [List<Group>
   var contest = Contest {}, settled = Set<Int>()
   for ways, members in by_pattern {
     candidates = pattern.candidates(ways)
-    granted = members
-      .filter(index => claims[index].size == expectations[index].times)
-      .flat_map(index => claims[index])
-    if granted.flatten().size == candidates.size {
+    groups = members.flat_map(index => claims[index])
+    if groups.flatten().size == candidates.size {
       settled.add_all(candidates)
     } else {
-      most = members.sum(index => min(Int(expectations[index].times), candidates.size))
-      groups = members.flat_map(index => claims[index])
-      contest.quotas.push(Quota { members, ways, least: granted.size, most, groups })
+      contest.quotas.push(Quota { members, ways, count: groups.size, groups })
     }
   }
 
   contest.deny_quotas(settled)
+
+  // A plain expectation that falls short would take any candidate that its rivals left, so none of
+  // those can go to a total.
+  for index, Expectation { pattern: ways, times, total, .. } in expectations {
+    if total is none and claims[index].size < times and ways.all(way => way.size == 1) {
+      settled.add_all(pattern.candidates(ways))
+    }
+  }
 
   for index in order {
     total = expectations[index].total else continue
@@ -149,34 +151,5 @@ fn meet_totals(edit contests: List<Contest>, order: [Int]) {
         contests[at].pots[pot].stance = if is_single { :out } else { :optional }
       }
     }
-  }
-}
-
-// Raises the quotas by as much as each unmet expectation can still have. `counts` begins with how
-// many groups each got with no totals, and ends with how many it gets now.
-fn grant_in_part(
-  edit contests: List<Contest>,
-  expectations: [Expectation],
-  order: [Int],
-  edit counts: List<Size>,
-) {
-  var places = Map<Int, (Int, Int)>()
-  for at, contest in contests {
-    for rank, quota in contest.quotas {
-      for index in quota.members { places[index] = (at, rank) }
-    }
-  }
-
-  // One can only get more than it had if a rival has had to settle for less.
-  var has_loser = List.filled(contests.size, false)
-  for index in order {
-    (at, quota) = places.get(index) else continue
-    times = expectations[index].times
-    if counts[index] == times { continue }
-
-    had = replace(edit counts[index], 0)
-    ceiling = if has_loser[at] { times } else { had }
-    while counts[index] < ceiling and contests[at].raise(quota) { counts[index] += 1 }
-    if counts[index] < had { has_loser[at] = true }
   }
 }

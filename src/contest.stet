@@ -19,14 +19,8 @@ pub data Pot {
   claimed: List<Int> = [],
 }
 
-// The expectations that have one pattern, and how many groups they may get between them.
-pub data Quota {
-  members: List<Int> = [],
-  ways: Pattern,
-  least: Size,
-  most: Size,
-  groups: List<Group> = [],
-}
+// The expectations that have one pattern, and how many groups they get between them.
+pub data Quota { members: List<Int> = [], ways: Pattern, count: Size, groups: List<Group> = [] }
 
 // The pots and quotas hold the claims of one way to share their changes out.
 pub data Contest {
@@ -69,14 +63,6 @@ pub fn Contest.meet(edit self, pots: [Int]) -> Bool {
   lacks_a_claim =
     @whole_totals.has(@pots[pots[0]].total) and pots.all(pot => @pots[pot].claimed.is_empty())
   (pots.all(pot => @is_clear(@pots[pot])) and not lacks_a_claim) or @reshare()
-}
-
-// Promises a quota one more group, if it can have one.
-pub fn Contest.raise(edit self, quota: Size) -> Bool {
-  @quotas[quota].least += 1
-  if @quotas[quota].groups.size >= @quotas[quota].least or @reshare() { return true }
-  @quotas[quota].least -= 1
-  false
 }
 
 // Shares the changes out afresh, so that every stance and quota is kept. If there's no way to, it

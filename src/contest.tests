@@ -7,9 +7,7 @@ fn pot_of(total: Size, target: Int, amounts: [Int], stance: Stance = :needed) ->
   Pot { total, target: Integer.from_int(target), terms, stance }
 }
 
-fn one_of(candidates: [Int]) -> Quota {
-  Quota { ways: pattern.single(candidates), least: 1, most: 1 }
-}
+fn one_of(candidates: [Int]) -> Quota { Quota { ways: pattern.single(candidates), count: 1 } }
 
 test "a quota takes the change that lets a pot add up" {
   (target, taken) = each((-20, 1), (-10, 2))
@@ -43,10 +41,10 @@ test "a whole total has to claim something" {
 }
 
 test "a link takes both its ends or neither" {
-  link = Quota { ways: [[[0], [1]], [[2], [3]]], least: 0, most: 1 }
+  link = Quota { ways: [[[0], [1]], [[2], [3]]], count: each(0, 1) }
   target = each(3, 7, 9, 10)
   var contest = Contest { pots: [pot_of(0, target, [1, 2, 3, 4])], quotas: [link] }
-  expect contest.reshare() == (target != 9)
+  expect contest.reshare() == if link.count == 0 { target == 10 } else { target is 3 | 7 }
 }
 
 test "tidying leaves the fewest side effects, and then the fewest pots that are off" {
@@ -61,7 +59,7 @@ test "tidying leaves the fewest side effects, and then the fewest pots that are 
 
 test "no 30 of 60 even amounts make an odd sum, which is found without trying every choice" {
   amounts = List.filled_by(60, change => 2 * change)
-  half = Quota { ways: pattern.single(List.filled_by(60, change => change)), least: 30, most: 30 }
+  half = Quota { ways: pattern.single(List.filled_by(60, change => change)), count: 30 }
   target = each(1770, 1771)
   var contest = Contest { pots: [pot_of(0, target, amounts)], quotas: [half] }
   expect contest.reshare() == (target == 1770)
@@ -77,7 +75,7 @@ test "a small pot is dropped just if no choice of its changes adds up" {
 test "a large pot that's off is dropped if its rivals only take what cancels out" {
   amounts = List.filled_by(20, change => if change % 2 == 0 { 5 } else { -5 })
   (target, last_partner, other_target) = each((1, 19, 0), (0, 19, 0), (1, 18, 0), (1, 19, 5))
-  link = Quota { ways: [[[0, 2, 4, 6, 8, 10], [1, 3, 5, 7, 9, last_partner]]], least: 1, most: 1 }
+  link = Quota { ways: [[[0, 2, 4, 6, 8, 10], [1, 3, 5, 7, 9, last_partner]]], count: 1 }
   var contest = Contest {
     pots: [pot_of(0, target, amounts), pot_of(1, other_target, [5, -5])],
     quotas: [link],

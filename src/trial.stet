@@ -20,7 +20,7 @@ type Trial {
   tallies: List<Tally>,    // By pot.
   benches: List<Benches>,  // By quota.
   taken_by_total: Map<Size, Int> = Map(),
-  free_seats: Int,  // How many more changes the quotas may take.
+  free_seats: Int,  // How many more changes the quotas have to take.
   cost: Int = 0,
 }
 
@@ -66,7 +66,7 @@ fn Contest.start(self) -> Trial {
     Benches { by_way, most: by_way.sum(bench => bench.most()) }
   })
 
-  Trial { tallies, benches, free_seats: @quotas.sum(quota => quota.most * quota.ways[0].size) }
+  Trial { tallies, benches, free_seats: @quotas.sum(quota => quota.count * quota.ways[0].size) }
 }
 
 fn Trial.has_claimed(self, total: Size) -> Bool {
@@ -140,9 +140,6 @@ fn Contest.is_hopeful(self, trial: Trial, lot: Lot) -> Bool {
     and lot.seats.all(seat => {
       benches = trial.benches[seat.quota]
       bench = benches.by_way[seat.way]
-      quota = @quotas[seat.quota]
-      bench.fewest() <= bench.most()
-        and benches.fewest <= quota.most
-        and benches.most >= quota.least
+      bench.fewest() <= bench.most() and benches.fewest <= @quotas[seat.quota].count <= benches.most
     })
 }

@@ -13,6 +13,8 @@ type Rival =
   | named_records
   | named_links
   | clashing_names
+  | short_names
+  | short_of_rises
   | named_totals
   | totals_across_books
   | half_the_books
@@ -39,6 +41,8 @@ fn declare(edit check: Check<Int, Account>, balance: Selection<Int, Account>, ri
   match rival {
     :nothing => {}
     :named_records => for key in 0..half { check.expects("{key}", balance.at(key)) }
+    :short_names => for key in 0..half { check.expects("{key}", balance.at(key), times: 2) }
+    :short_of_rises => check.expects("rises", balance.rose(), half + 1)
     :named_links | :clashing_names => {
       for key in 0..half by 2 {
         check.expects_opposite("{key}", balance.at(key), balance.at(key + 1))
@@ -109,6 +113,11 @@ fn main() {
     confirm(rival, 5000, true, unmet: clashes, side_effects: 0)
     confirm(rival, 5000, false, unmet: clashes + 1, side_effects: 12)
   }
+
+  // These fall short, and keep what they found.
+  confirm(:short_names, 1, true, unmet: 50_000, side_effects: 0)
+  confirm(:short_names, 1, false, unmet: 50_001, side_effects: 50_000)
+  confirm(:short_of_rises, 1, true, unmet: 2, side_effects: 50_000)
 
   // That leaves every book off, with three quarters of the changes.
   confirm(:totals_across_books, 5000, true, unmet: 1, side_effects: 75_000)

@@ -129,9 +129,12 @@ fn World.sharings(self) -> Map<List<Int>, Verdict> {
 
   terms = @rules.map(rule => @terms(rule))
   changes = @changes()
-  order = List.filled_by(@rules.size, index => index).sorted_by(index => {
-    (@rules[index].is_total(), @breadth(@rules[index]), @rules[index].label[..])
-  })
+  order = List
+    .filled_by(@rules.size, index => index)
+    .sorted_by(index => { (@breadth(@rules[index]), @rules[index].label[..]) })
+
+  totals = order.filter(index => @rules[index].is_total())
+  others = order.filter(index => not @rules[index].is_total())
 
   Map.of_pairs(sharings.filter_map(masks => {
     unclaimed = ~masks.sum()
@@ -142,8 +145,10 @@ fn World.sharings(self) -> Map<List<Int>, Verdict> {
       lines.push(try rule.lines(terms[index], masks[index], found, unclaimed))
     }
 
-    rank = order.map(index => min(lines[index].size, 1))
-      + order.map(index => shortfalls[index])
+    // The others find what they would with no totals, before any total is considered.
+    rank = others.map(index => min(lines[index].size, 1))
+      + others.map(index => shortfalls[index])
+      + totals.map(index => min(lines[index].size, 1))
       + [changes.count(change => has(unclaimed & ~@allowed, change))]
     (masks, Verdict { rank, lines: lines.flatten() })
   }))

@@ -239,12 +239,53 @@ test "of two totals that want the same changes, the later label is blamed" {
   expect two_totals(5, 5) == "unmet: second (found no changes)"
 }
 
-test "an expectation that's unmet anyway takes just what lets a total be met" {
-  (target, found) = each((0, 0), (-20, 1), (-30, 2))
+test "an expectation that's unmet anyway finds as many as it would with no total" {
+  target = each(0, -20, -30)
   var (check, balance) = closing([70, 40, 10, 0])
   check.expects_total("books", [balance], target)
   check.expects("rises", balance.rose(), times: 3)
-  expect "{check.report()}" == "unmet: rises (found {found} of 3)"
+  check.allows(balance)
+  blame = if target == -30 { "" } else { "unmet: books (total is -30, expected {target})\n" }
+  expect "{check.report()}" == "{blame}unmet: rises (found 2 of 3)"
+}
+
+fn short_of_a_rise(target: Int) -> Text {
+  before = Map<Text, Int>.of_pairs([("a", 5), ("b", 5), ("c", 5), ("d", 5)])
+  var check = Check(before, Map<Text, Int>.of_pairs([("a", 2), ("b", 7), ("c", 6), ("d", 5)]))
+  count = check.number("count", n => n)
+  check.expects_total("books", [count], target)
+  check.expects("rises", count.rose(), times: 3)
+  "{check.report()}"
+}
+
+test "a total that then can't be met is blamed too" {
+  expect short_of_a_rise(-3) == "unmet: rises (found 2 of 3)"
+  expect short_of_a_rise(0) == """
+    unmet: books (total is -3, expected 0)
+    unmet: rises (found 2 of 3)
+    side effect: "a": count 5 -> 2 (-3)
+    """
+}
+
+test "a payroll that's one rise short needs no search, even if a rival takes some of the rises" {
+  before = Map.of_pairs(List.filled_by(101, id => (id, 0)))
+  var after = Map.of_pairs(List.filled_by(101, id => (id, id * id * id)))
+  after[0] = -36_000_000
+  after[100] = 0
+  var check = Check(before, after)
+  count = check.number("count", n => n)
+  check.expects_total("books", [count], -24_502_500)
+  check.expects("rises", count.rose(), times: 100)
+  bonuses: Size = each(0, 20)
+  if bonuses > 0 {
+    check.expects("bonuses", count.matching(rise => rise.key > 40), bonuses)
+  }
+
+  expect "{check.report()}" == """
+    unmet: books (total is -36000000, expected -24502500)
+    unmet: rises (found {99 - bonuses} of 100)
+    side effect: 0: count 0 -> -36000000 (-36000000)
+    """
 }
 
 test "a rival takes the change that leaves the fewest groups off" {
