@@ -3,6 +3,7 @@
 
 import big { Integer }
 import ./assignment { Expectation }
+import ./coverage { Limit }
 import ./pattern { Group, Way, fits }
 import ./total { Total, share }
 
@@ -70,6 +71,34 @@ pub spec fn is_balanced(total: Total, index: Size, owners: [Size?]) -> Bool {
       }
     }
   }
+}
+
+// Returns the changes that the limits cover, given the share of each. It returns none if a change
+// is in two shares, or one of them isn't fair.
+pub fn covered(limits: [Limit], shares: [List<Int>], is_left: [Bool]) -> Set<Int>? {
+  require shares.size == limits.size
+
+  var all = Set<Int>()
+  for change in shares.flatten() {
+    if is_left.get(change) != true or not all.put(change) { return none }
+  }
+
+  for index, limit in limits {
+    if not is_fair(shares[index], limit, is_left, all) { return none }
+  }
+
+  all
+}
+
+// Whether the share is within its limit, and is full of earlier changes if the limit has one that's
+// left and isn't covered.
+fn is_fair(share: [Int], limit: Limit, is_left: [Bool], covered: Set<Int>) -> Bool {
+  selected = Set.of(limit.changes)
+  if share.size > limit.most or not share.all(change => selected.has(change)) { return false }
+
+  missed = limit.changes.filter(change => is_left[change] and not covered.has(change))
+  first_missed = missed.min() else return true
+  share.size == limit.most and share.all(change => change < first_missed)
 }
 
 pub spec fn are_acceptable(groups: [Group], expectation: Expectation) -> Bool {

@@ -49,3 +49,22 @@ test "a total can only leave out what another expectation claims" {
   expect is_accepted([0, 7, 1], [some(0), some(1), none])
   expect not is_accepted([0, 7, 1], [some(0), none, none])
 }
+
+// One limit has room for two of changes 0 to 3, and another for change 0. Change 1 isn't left.
+fn is_covering(first: [Int], second: [Int]) -> Bool {
+  limits = [Limit { changes: [0, 1, 2, 3], most: 2 }, Limit { changes: [0, 5], most: 1 }]
+  covered(limits, [copy first, copy second], [true, false, true, true, true, true]) is not none
+}
+
+test "a limit covers no more than it may, and only its own changes that are left" {
+  expect is_covering([2, 3], [0]) and is_covering([0, 2], [5])
+  expect not is_covering([0, 2, 3], [5])
+  expect not is_covering([0, 1], [5])
+  expect not is_covering([0, 2], [4])
+}
+
+test "a limit turns a change away only if it's full of earlier ones, which no other covers" {
+  expect not is_covering([2], [0])
+  expect not is_covering([0, 3], [5])
+  expect not is_covering([0, 2], [0])
+}

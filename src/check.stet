@@ -3,6 +3,7 @@
 import big { Integer }
 import ./assignment { Expectation }
 import ./change { Change, Kind, Whole, difference }
+import ./coverage { Limit }
 import ./fields { Compared }
 import ./pattern { Group, Pattern, meets }
 import ./printing { printed }
@@ -20,6 +21,7 @@ pub type Check<K: Key + Copy + Owned + Shown, Row: Compared + Copy + Owned> {
   expectations: List<Expectation> = [],
   allowed_ids: Set<Int> = Set(),
   allowed_keys: Set<K> = Set(),
+  limits: List<Limit> = [],
   is_covered: Bool = false,  // Whether the tester says that the accessors cover the whole row.
 }
   // Every record that came or went has its change, and every change is true to the states.
@@ -44,6 +46,9 @@ pub type Check<K: Key + Copy + Owned + Shown, Row: Compared + Copy + Owned> {
 
   // No field's allowance, and no expectation, reaches a change that's only found for the report.
   claim every id in @allowed_ids { 0 <= id < @changes.size }
+  claim every limit in @limits {
+    every id in limit.changes { 0 <= id < @changes.size }
+  }
   claim every expectation in @expectations { is_drawn_below(expectation.pattern, @changes.size) }
 
   claim every expectation in @expectations { expectation.total is none or expectation.times == 1 }
@@ -215,6 +220,7 @@ spec fn Check.has_added(
     and identical(@expectations, earlier.expectations)
     and identical(@allowed_ids, earlier.allowed_ids)
     and identical(@allowed_keys, earlier.allowed_keys)
+    and identical(@limits, earlier.limits)
     and @is_covered == earlier.is_covered
     and @changes.size >= earlier.changes.size
     and (every id, change in earlier.changes { identical(@changes[id], change) })
@@ -527,6 +533,7 @@ spec fn Check.also_expects(
     and identical(@changes, earlier.changes)
     and identical(@allowed_ids, earlier.allowed_ids)
     and identical(@allowed_keys, earlier.allowed_keys)
+    and identical(@limits, earlier.limits)
     and @is_covered == earlier.is_covered
     and @expectations.last() is some(newest)
     and @expectations == earlier.expectations + [newest]
@@ -552,14 +559,31 @@ fn Check.add_expectation(edit self, label: Str, take ways: Pattern, times: Size)
 }
 
 // Permits the selected changes, without requiring any. An expectation can still claim one.
-pub fn Check.allows(edit self, selection: Selection<K, Row>) {
+//
+// With a `limit`, it covers at most that many, which are the first of those that nothing claims and
+// that aren't allowed without a limit.
+pub fn Check.allows(edit self, selection: Selection<K, Row>, limit: Size? = none) {
   claim every id: Int {
-    @allowed_ids.has(id) == ((old @allowed_ids).has(id) or selection.has(id))
+    @allowed_ids.has(id) == ((old @allowed_ids).has(id) or (limit is none and selection.has(id)))
   }
 
-  claim identical(self, Check { ..old self, allowed_ids: @allowed_ids })
+  claim if limit is some(most) {
+    @limits.last() is some(newest)
+      and @limits == old @limits + [newest]
+      and newest.most == most
+      and every id: Int { newest.changes.has(id) == selection.has(id) }
+  } else {
+    identical(@limits, old @limits)
+  }
 
-  @allowed_ids.extend(@ids(selection))
+  claim identical(self, Check { ..old self, allowed_ids: @allowed_ids, limits: @limits })
+
+  ids = @ids(selection)
+  if limit is some(most) {
+    @limits.push(Limit { changes: ids, most })
+  } else {
+    @allowed_ids.extend(ids)
+  }
 }
 
 // Permits anything at all to happen to one record.
@@ -672,7 +696,7 @@ pub fn Check.report(self) -> Report<K, Row> {
     is_permitted = @allowed_ids.has(id) or @allowed_keys.has(finding.change.key)
     match finding.fate {
       :claimed(index) => index < @expectations.size
-      :allowed => is_permitted
+      :allowed => is_permitted or any limit in @limits { limit.changes.has(id) }
       :side_effect => not is_permitted
     }
   }
@@ -696,7 +720,7 @@ pub fn Check.report(self) -> Report<K, Row> {
   changes = @changes.map(change => change.value) + @states.unwatched(@changes, @is_covered)
   is_allowed =
     List.filled_by(changes.size, id => @allowed_ids.has(id) or @allowed_keys.has(changes[id].key))
-  judge(changes, is_allowed, @expectations)
+  judge(changes, is_allowed, @limits, @expectations)
 }
 
 spec fn stands_for(kind: Kind, path: Str) -> Bool {

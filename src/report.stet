@@ -5,6 +5,7 @@ import ./assignment { Expectation }
 import ./audit
 import ./balancing
 import ./change { Change, Whole }
+import ./coverage { Limit }
 import ./pattern { Group, meets }
 import ./total { Total }
 
@@ -32,10 +33,12 @@ pub data Report<K: Copy, Row: Copy> {
   findings: List<Finding<K, Row>>,  // One for each change.
 }
 
-// Shares the changes out among the expectations, and settles the fate of each.
+// Shares the changes out among the expectations, and settles the fate of each. `is_allowed` says
+// which are allowed without a limit.
 pub fn judge<K: Copy, Row: Copy>(
   changes: [Change<K, Row>],
   is_allowed: [Bool],
+  limits: [Limit],
   expectations: [Expectation],
 ) -> Report<K, Row> {
   require is_allowed.size == changes.size
@@ -46,7 +49,7 @@ pub fn judge<K: Copy, Row: Copy>(
   claim result.findings.size == changes.size and every id, finding in result.findings {
     identical(finding.change, changes[id]) and match finding.fate {
       :claimed(index) => index < expectations.size
-      :allowed => is_allowed[id]
+      :allowed => is_allowed[id] or any limit in limits { limit.changes.has(id) }
       :side_effect => not is_allowed[id]
     }
   }
@@ -69,8 +72,12 @@ pub fn judge<K: Copy, Row: Copy>(
     outcome_of(expectations[index], index, claims[index].size, claimants)
   })
 
+  is_left = List.filled_by(changes.size, id => claimants[id] is none and not is_allowed[id])
+  shares = coverage.share_out(limits, is_left)
+  covered = audit.covered(limits, shares, is_left) else panic("a limit covered the wrong changes")
+
   findings = List.filled_by(changes.size, id => {
-    Finding { change: changes[id], fate: fate(claimants[id], is_allowed[id]) }
+    Finding { change: changes[id], fate: fate(claimants[id], is_allowed[id] or covered.has(id)) }
   })
 
   report = Report { outcomes, findings }

@@ -4,7 +4,7 @@ import ./pattern
 fn judged(times: Size, candidates: [Int]) -> Report<Int, Int> {
   changes = List.filled_by(3, key => Change<Int, Int> { key, kind: :added, before: none, after: 0 })
   expectation = Expectation { label: "new rows", pattern: pattern.single(candidates), times }
-  judge(changes, [false, false, true], [expectation])
+  judge(changes, [false, false, true], [], [expectation])
 }
 
 test "each change has one fate" {

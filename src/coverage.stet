@@ -1,0 +1,109 @@
+// Decides which of the changes that are left each limited allowance covers.
+//
+// Limits may overlap, so it's a matching that grows by one change at a time. A change that's
+// covered stays covered, but may move to another limit to make room.
+
+// An allowance for at most `most` of these changes.
+pub data Limit { changes: List<Int>, most: Size }
+
+// Changes that have the same limits can stand in for each other, so they're only counted.
+type Class { limits: List<Int> }
+
+// How many more changes a limit can cover, and how many of each class it has.
+type Holder { room: Int, held: Map<Int, Int> = Map() }
+
+// One change of a class goes to a limit, from another if it was covered already.
+type Move { class: Int, from: Int? }
+
+pub type Coverage {
+  class_of: Map<Int, Int>,  // By change, for those that have a limit.
+  classes: List<Class>,
+  holders: List<Holder>,    // By limit.
+  stuck: Set<Int> = Set(),  // Limits that have turned a change away, and can't make room.
+}
+
+// Returns the changes that each limit covers. Of those that are left, each in turn is covered if it
+// can be together with the earlier ones, which also covers as many as any choice could.
+pub fn share_out(limits: [Limit], is_left: [Bool]) -> List<List<Int>> {
+  var coverage = Coverage.new(limits), covered = List.filled(coverage.classes.size, List<Int>())
+  for change, left in is_left {
+    if left and coverage.cover(change) { covered[coverage.class_of[change]].push(change) }
+  }
+
+  coverage.holders.map(holder => {
+    var share = List<Int>()
+    for class, count in holder.held {
+      share.append(covered[class].split_off(covered[class].size - count))
+    }
+
+    share
+  })
+}
+
+pub fn Coverage.new(limits: [Limit]) -> Coverage {
+  // A change tries its narrowest limit first, so that it seldom has to move.
+  var by_change = Map<Int, List<Int>>(), numbers = Map<List<Int>, Int>()
+  for index in List.filled_by(limits.size, at => at).sorted_by(at => limits[at].changes.size) {
+    for change in limits[index].changes { by_change.get_or_insert(change, []).push(index) }
+  }
+
+  class_of = Map.of_pairs(by_change.map((change, own) => {
+    next = numbers.size
+    (change, numbers.get_or_insert(own, next))
+  }))
+
+  Coverage {
+    class_of,
+    classes: numbers.map((own, _) => Class { limits: own }),
+    holders: limits.map(limit => Holder { room: limit.most }),
+  }
+}
+
+// Covers one more change, and returns false if no limit has room for it or can make any.
+pub fn Coverage.cover(edit self, change: Int) -> Bool {
+  class = @class_of.get(change) else return false
+  var moves = Map<Int, Move>()
+  var to = @find_room(class, edit moves) else {
+    @stuck.extend(moves.keys())
+    return false
+  }
+
+  @holders[to].room -= 1
+  loop {
+    move = moves[to]
+    @holders[to].held.increment(move.class)
+    to = move.from else return true
+    @holders[to].release(move.class)
+  }
+}
+
+// Looks for the nearest limit that has room, and records the move that leads to each one it tries.
+fn Coverage.find_room(self, class: Int, edit moves: Map<Int, Move>) -> Int? {
+  if @try_limits(Move { class, from: none }, edit moves) is some(found) { return found }
+
+  var next = 0
+  while next < moves.size {
+    from = moves.key_at(next)
+    next += 1
+    for held, _ in @holders[from].held {
+      if @try_limits(Move { class: held, from }, edit moves) is some(found) { return found }
+    }
+  }
+
+  none
+}
+
+fn Coverage.try_limits(self, move: Move, edit moves: Map<Int, Move>) -> Int? {
+  for limit in @classes[move.class].limits {
+    if @stuck.has(limit) or moves.has(limit) { continue }
+    moves[limit] = move
+    if @holders[limit].room > 0 { return limit }
+  }
+
+  none
+}
+
+fn Holder.release(edit self, class: Int) {
+  @held[class] -= 1
+  if @held[class] == 0 { @held.swap_remove(class) }
+}
