@@ -2,12 +2,14 @@
 //
 // The other expectations are settled first, as if there were no totals, and each keeps as many
 // groups as it found. The totals take what's left. Only where that isn't good enough does a search
-// share the changes out again, among just the rivals that are involved.
+// share the changes out again, among just the rivals that are involved. The same goes for making
+// room in the limited allowances, which comes last and changes no count.
 
 import big { Integer }
 import graph { UnionFind }
 import ./assignment { Expectation }
 import ./contest { Contest, Pot, Quota }
+import ./coverage { Limit }
 import ./pattern { Group, Pattern }
 
 // Takes what `assignment.assign` gave each expectation, and returns the claims with totals too.
@@ -16,18 +18,26 @@ pub fn balance(
   expectations: [Expectation],
   take others: List<List<Group>>,
   is_allowed: [Bool],
+  limits: [Limit],
 ) -> List<List<Group>> {
-  if expectations.all(expectation => expectation.total is none) { return others }
+  if limits.is_empty() and expectations.all(expectation => expectation.total is none) {
+    return others
+  }
 
   order = assignment.in_order_of_favor(expectations)
-  var claims = others, whole = whole_contest(expectations, order, claims)
+  var claims = others
+  var (whole, settled) = whole_contest(expectations, order, claims)
   whole.claim_leftovers()
   lost = whole.drop_hopeless()
   whole.reserve(lost)
-  var contests = split(whole)
+  var contests = split(whole, keeps_all: not limits.is_empty())
   meet_totals(edit contests, order.filter(index => not lost.has(index)))
+  for edit contest in contests { contest.tidy(is_allowed) }
+  if not limits.is_empty() {
+    contests = contest.make_room(contests, in_play(limits, settled, is_allowed), is_allowed)
+  }
+
   for edit contest in contests {
-    contest.tidy(is_allowed)
     for edit quota in contest.quotas {
       for index in quota.members {
         claims[index] = quota.groups.split_off(quota.groups.size - claims[index].size)
@@ -42,10 +52,25 @@ pub fn balance(
   claims
 }
 
+// The limits, without the changes that need none. Neither their own order nor that of the accessors
+// decides their order.
+fn in_play(limits: [Limit], take settled: Set<Int>, is_allowed: [Bool]) -> List<Limit> {
+  for change, allowed in is_allowed {
+    if allowed { settled.add(change) }
+  }
+
+  coverage.without(limits, settled)
+    .sorted_by(limit => (limit.field[..], limit.changes[..], limit.most))
+}
+
 // Every pot and quota that has a choice to make, in order of favor. An expectation that needs all
 // its candidates has none, as when it names its records, so it's left out, along with those
-// changes.
-fn whole_contest(expectations: [Expectation], order: [Int], claims: [List<Group>]) -> Contest {
+// changes. It also returns the changes that are sure to be claimed.
+fn whole_contest(
+  expectations: [Expectation],
+  order: [Int],
+  claims: [List<Group>],
+) -> (Contest, Set<Int>) {
   var by_pattern = Map<Pattern, List<Int>>()
   for index in order {
     if not claims[index].is_empty() {
@@ -82,11 +107,12 @@ fn whole_contest(expectations: [Expectation], order: [Int], claims: [List<Group>
     }
   }
 
-  contest
+  (contest, settled)
 }
 
-// Divides a contest into those that have no change in common, and drops any that has no pot.
-fn split(take whole: Contest) -> List<Contest> {
+// Divides a contest into those that have no change in common. Unless it `keeps_all`, it drops any
+// that has no pot.
+fn split(take whole: Contest, keeps_all: Bool) -> List<Contest> {
   // The pots are numbered first, and then the quotas.
   wants = whole.pots.map(pot => pot.terms.map(term => term.change))
     + whole.quotas.map(quota => pattern.candidates(quota.ways).into_list())
@@ -121,9 +147,8 @@ fn split(take whole: Contest) -> List<Contest> {
   }
 
   for rank, quota in take whole.quotas {
-    if edit contests.get(sets.find(pot_count + rank)) is some(contest) {
-      contest.quotas.push(quota)
-    }
+    set = sets.find(pot_count + rank)
+    if keeps_all or contests.has(set) { contests.get_or_insert(set, Contest {}).quotas.push(quota) }
   }
 
   for _, edit contest in contests { contest.recount() }

@@ -580,7 +580,8 @@ pub fn Check.allows(edit self, selection: Selection<K, Row>, limit: Size? = none
 
   ids = @ids(selection)
   if limit is some(most) {
-    @limits.push(Limit { changes: ids, most })
+    field = if ids.first() is some(id) { @changes[id].kind.accessor_name() else "" } else { "" }
+    @limits.push(Limit { changes: ids, most, field })
   } else {
     @allowed_ids.extend(ids)
   }

@@ -1,9 +1,12 @@
 // Totals, and the expectations that compete with them for changes.
 
-part lots, shortcuts, trial, visits
+part lots, room, shortcuts, trial, visits
 
 import big { Integer }
+import graph { UnionFind }
+import ./coverage { Coverage, Limit }
 import ./pattern { Group, Pattern }
+import ./search { Problem }
 import ./total { Term }
 
 // A pot that's `needed` may leave none of its changes unclaimed. One that's `out` can't add up, and
@@ -79,7 +82,7 @@ fn Contest.reshare(edit self) -> Bool {
 // off. The present one has to keep every stance and quota.
 pub fn Contest.tidy(edit self, is_allowed: [Bool]) {
   // With no pot in play, the quotas still have the best groups that they could find alone.
-  if @pots.all(pot => pot.stance is :out) { return }
+  if not @has_pots() { return }
 
   lots = @lots()
   weight = @pots.size + 1
@@ -91,6 +94,9 @@ pub fn Contest.tidy(edit self, is_allowed: [Bool]) {
 
   if @search(lots, Costs { by_lot, per_pot: 1 }, cost) is some(takers) { @adopt(lots, takers) }
 }
+
+// Whether any pot is in play.
+fn Contest.has_pots(self) -> Bool { @pots.any(pot => pot.stance is not :out) }
 
 // Whether the pot's total has to claim a change here.
 fn Contest.must_claim(self, pot: Pot) -> Bool {

@@ -3,8 +3,18 @@
 // Limits may overlap, so it's a matching that grows by one change at a time. A change that's
 // covered stays covered, but may move to another limit to make room.
 
-// An allowance for at most `most` of these changes.
-pub data Limit { changes: List<Int>, most: Size }
+// An allowance for at most `most` of these changes, which are all to one field.
+pub data Limit { changes: List<Int>, most: Size, field: Text = "" }
+
+// How many changes it could come to cover.
+pub fn Limit.usable(self) -> Size { min(@most, @changes.size) }
+
+// The limits that could still cover something if these changes didn't need them.
+pub fn without(limits: [Limit], taken: Set<Int>) -> List<Limit> {
+  limits
+    .map(limit => Limit { ..limit, changes: limit.changes.filter(change => not taken.has(change)) })
+    .filter(limit => limit.usable() > 0)
+}
 
 // Changes that have the same limits can stand in for each other, so they're only counted.
 type Class { limits: List<Int> }
@@ -58,6 +68,9 @@ pub fn Coverage.new(limits: [Limit]) -> Coverage {
     holders: limits.map(limit => Holder { room: limit.most }),
   }
 }
+
+// It's the same for two changes that have the same limits, and none for one that has no limit.
+pub fn Coverage.class(self, change: Int) -> Int? { @class_of.get(change) }
 
 // Covers one more change, and returns false if no limit has room for it or can make any.
 pub fn Coverage.cover(edit self, change: Int) -> Bool {

@@ -64,7 +64,8 @@ pub fn judge<K: Copy, Row: Copy>(
   claim result.shows_groups_for(expectations)
   claim result.balances(expectations)
 
-  claims = balancing.balance(expectations, assignment.assign(expectations, is_allowed), is_allowed)
+  others = assignment.assign(expectations, is_allowed)
+  claims = balancing.balance(expectations, others, is_allowed, limits)
   claimants = audit.claimants(expectations, claims, changes.size)
     else panic("the search made an invalid assignment")
 

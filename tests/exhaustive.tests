@@ -6,7 +6,10 @@ import onlychanged { Change, Report }
 // An expectation, with every set of changes that meets it once.
 pub data Demand { groups: Set<Int>, times: Size }
 
-pub data Puzzle { changes: List<Int>, allowed: Int, demands: List<Demand> }
+// An allowance for at most `most` of the changes in a mask.
+pub data Cap { mask: Int, most: Size }
+
+pub data Puzzle { changes: List<Int>, allowed: Int, caps: List<Cap>, demands: List<Demand> }
 
 pub fn has(mask: Int, change: Int) -> Bool { ((mask >> change) & 1) == 1 }
 
@@ -26,6 +29,41 @@ pub fn groups(ends: [List<Int>], are_related: fn([Int]) -> Bool) -> Set<Int> {
 
   tuples.retain(tuple => are_related(tuple))
   Set.of(tuples.map(tuple => tuple.sum(change => 1 << change)))
+}
+
+// Every set of these changes that the caps can cover between them.
+pub fn coverable(changes: [Int], caps: [Cap]) -> Set<Int> {
+  var sets = Set.of([0])
+  for cap in caps {
+    own = changes.filter(change => has(cap.mask, change))
+    for _ in 0..cap.most {
+      for set in sets.keys() { sets.extend(own.map(change => set | (1 << change))) }
+    }
+  }
+
+  sets
+}
+
+// How many of the changes that are `left` go uncovered at best, given what's `coverable`.
+pub fn fewest_uncovered(left: Int, coverable: Set<Int>) -> Int {
+  coverable.map(set => u64(left & ~set).count_ones()).min() else panic("the empty set is coverable")
+}
+
+// Expects the allowed changes to be those with no limit, and the first that the caps can cover.
+pub fn expect_first_covered<Row: Copy>(
+  report: Report<Int, Row>,
+  allowed: Int,
+  caps: [Cap],
+  number_of: fn(Change<Int, Row>) -> Int,
+) {
+  unclaimed = report.findings.filter(finding => finding.fate is not :claimed(_))
+  numbers = unclaimed.map(finding => number_of(finding.change))
+  best = coverable(numbers.filter(change => not has(allowed, change)), caps)
+      .keys()
+      .max_by(set => (u64(set).count_ones(), numbers.map(change => has(set, change))))
+    else panic("the empty set is coverable")
+  expect unclaimed.map(finding => finding.fate is :allowed)
+    == numbers.map(change => has(allowed | best, change))
 }
 
 // Every set of changes that can be claimed by meeting each demand the given number of times.
@@ -49,9 +87,10 @@ fn Puzzle.assignments(self, counts: [Size]) -> Set<Int> {
 
 // It's none if the demands can't be met that many times.
 fn Puzzle.fewest_side_effects(self, counts: [Size]) -> Int? {
-  @assignments(counts)
-    .map(claimed => @changes.count(change => not has(claimed | @allowed, change)))
-    .min()
+  needed = @changes.filter(change => not has(@allowed, change))
+  all = needed.sum(change => 1 << change)
+  sets = coverable(needed, @caps)
+  @assignments(counts).map(claimed => fewest_uncovered(all & ~claimed, sets)).min()
 }
 
 fn Puzzle.expect_valid_claims<Row: Copy>(
@@ -60,10 +99,7 @@ fn Puzzle.expect_valid_claims<Row: Copy>(
   number_of: fn(Change<Int, Row>) -> Int,
 ) {
   expect report.findings.map(finding => number_of(finding.change)).sorted() == @changes.sorted()
-  for finding in report.findings {
-    expect finding.fate is :claimed(_)
-      or (finding.fate is :allowed) == has(@allowed, number_of(finding.change))
-  }
+  expect_first_covered(report, @allowed, @caps, number_of)
 
   for index, outcome in report.outcomes {
     claimed = report.findings.filter(finding => finding.fate == :claimed(index))

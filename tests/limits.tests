@@ -113,6 +113,26 @@ test "two limits on one selection add up" {
   expect "{check.report()}" == blaming("d")
 }
 
+test "an expectation claims the change that leaves a limit enough room" {
+  var check = evicting("abcd")
+  (first, second) = each((1, 2), (2, 1))
+  check.expects("one goes", check.removed())
+  check.allows(check.removed().was(entry => entry.id <= "b"), first)
+  check.allows(check.removed().was(entry => entry.id > "b"), second)
+  check.verify()
+}
+
+test "expectations that have no change in common still share a limit" {
+  var check = evicting("abcd")
+  limited = each("abc", "abd", "acd", "bcd", "ac", "bd")
+  check.expects("a or b goes", check.removed().was(entry => entry.id <= "b"))
+  check.expects("c or d goes", check.removed().was(entry => entry.id > "b"))
+  check.allows(check.removed().was(entry => limited.contains(entry.id)), limit: 1)
+  expect check.report().side_effects().size == 1
+  check.allows(check.removed().was(entry => limited.contains(entry.id)), limit: 1)
+  check.verify()
+}
+
 test "a negative limit, or another check's selection, panics" {
   (limit, ids) = each((-1, "a"), (1, "b"))
   expect_panic(() => {

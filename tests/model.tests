@@ -3,10 +3,10 @@
 
 import onlychanged { Check, Report }
 import random { Rng }
-import ./exhaustive { Demand, Puzzle, has }
+import ./exhaustive { Cap, Demand, Puzzle, has }
 
 // Record i moves by `amounts[i]`, and a set of records is a bit mask.
-type World { amounts: List<Int>, allowed: Int, rules: List<Rule> }
+type World { amounts: List<Int>, allowed: Int, rules: List<Rule>, caps: List<Cap> = [] }
 type Rule { label: Text, relation: Relation, ends: List<Int>, times: Size }
 type Relation = alone | opposite | ascending | scattered
 
@@ -61,12 +61,29 @@ fn one_link_world(edit rng: Rng) -> World {
   World { amounts: List.filled(12, 1), allowed: rng.below(masks) | rng.below(masks), rules }
 }
 
+// The same world, with limited allowances in place of some of what it allowed.
+fn World.limited(self, edit rng: Rng) -> World {
+  masks = 1 << @amounts.size
+  caps = List.filled_by(1 + rng.below(3), _ => {
+    Cap {
+      mask: [masks - 1, rng.below(masks), rng.below(masks), rng.below(masks)][rng.below(4)],
+      most: rng.below(3),
+    }
+  })
+
+  World { ..self, allowed: @allowed & rng.below(masks), caps }
+}
+
 fn World.report(self) -> Report<Int, Int> {
   before = Map.of_pairs(List.filled_by(@amounts.size, record => (record, 0)))
   after = Map.of_pairs(List.filled_by(@amounts.size, record => (record, @amounts[record])))
   var check = Check(before, after)
   moves = check.number("n", n => n)
   check.allows(moves.matching(move => has(@allowed, move.key)))
+  for cap in @caps {
+    check.allows(moves.matching(move => has(cap.mask, move.key)), cap.most)
+  }
+
   for rule in @rules {
     ends = rule.ends.map(mask => moves.matching(move => has(mask, move.key)))
     match rule.relation {
@@ -108,7 +125,7 @@ fn World.puzzle(self) -> Puzzle {
     Demand { groups, times: rule.times }
   })
 
-  Puzzle { changes, allowed: @allowed, demands }
+  Puzzle { changes, allowed: @allowed, caps: @caps, demands }
 }
 
 // Returns whether the check passed.
@@ -153,6 +170,28 @@ test "it agrees on 2,000 worlds with one link" {
   }
 
   expect 100 < passes < 1900
+}
+
+test "it agrees on 6,000 worlds with limits, in any order of declaration" {
+  set_time_limit(120s)
+  var rng = random.new(4), passes = 0
+  for round in 0..6000 {
+    plain = match round % 20 {
+      0 => crowded_world(edit rng)
+      1..=4 => one_link_world(edit rng)
+      else => random_world(edit rng)
+    }
+
+    var world = plain.limited(edit rng)
+    if world.expect_agreement() { passes += 1 }
+
+    declared = "{world.report()}"
+    rng.shuffle(edit world.rules)
+    rng.shuffle(edit world.caps)
+    expect "{world.report()}".lines().sorted() == declared.lines().sorted()
+  }
+
+  expect 300 < passes < 5700
 }
 
 test "the order of declaration changes nothing but the order of the report's lines" (seed: u64) {

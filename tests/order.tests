@@ -21,7 +21,7 @@ fn random_row(edit rng: Rng) -> Row {
 }
 
 // The report's lines for the check that `seed` draws, with its accessors declared in this order.
-fn lines(seed: u64, order: [Int]) -> List<Text> {
+fn lines(seed: u64, order: [Int], has_limits: Bool) -> List<Text> {
   var rng = random.new(seed)
   size = 2 + rng.below(4)
   before = Map.of_pairs(List.filled_by(size, key => (key, Row {})))
@@ -48,12 +48,22 @@ fn lines(seed: u64, order: [Int]) -> List<Text> {
     }
   }
 
+  if has_limits {
+    for at in order {
+      var own = random.new(seed * 3 + u64(at))
+      for _ in 0..2 {
+        check.allows(fields[at].matching(_ => own.below(3) > 0), own.below(2))
+      }
+    }
+  }
+
   "{check.report()}".lines().map(line => Text(line)).sorted()
 }
 
 test "the order of the accessors changes nothing but the order of the report's lines" {
   set_time_limit(120s)
+  has_limits = each(false, true)
   for seed in 0..3000 {
-    expect lines(u64(seed), [2, 1, 0]) == lines(u64(seed), [0, 1, 2])
+    expect lines(u64(seed), [2, 1, 0], has_limits) == lines(u64(seed), [0, 1, 2], has_limits)
   }
 }

@@ -4,7 +4,7 @@
 
 import onlychanged { Change, Check, Compared, Report, Selection }
 import random { Rng }
-import ./exhaustive { Demand, Puzzle }
+import ./exhaustive { Cap, Demand, Puzzle }
 
 // Every row has three fields. Accessors watch the first two as numbers, and the third as a value.
 type Sort = public | private | nested | nested_private
@@ -29,7 +29,7 @@ type World { sort: Sort, records: List<Record>, steps: List<Step> }
 type Record { before: List<Int>?, after: List<Int>? }
 
 // A field is also watched once another step uses it.
-type Step = watch(Int) | allow(Pick) | allow_record(Int) | trust | want(Rule)
+type Step = watch(Int) | allow(Pick) | limit(Pick, Size) | allow_record(Int) | trust | want(Rule)
 type Rule { label: Text, relation: Relation, ends: List<Pick>, times: Size }
 type Relation = alone | opposite | same_record
 type Pick { what: What, filter: Filter }
@@ -53,7 +53,7 @@ fn Event.number(self) -> Int {
 fn Step.picks(self) -> List<Pick> {
   match self {
     :watch(field) => [Pick { what: :seen(field), filter: :all }]
-    :allow(pick) => [pick]
+    :allow(pick) | :limit(pick, _) => [pick]
     :want(rule) => rule.ends
     :allow_record(_) | :trust => []
   }
@@ -139,9 +139,18 @@ fn World.puzzle(self) -> Puzzle {
     )
   })
 
+  caps = @steps.filter_map(step => {
+    :limit(pick, most) = step else return none
+    Cap {
+      mask: events.filter(event => @selects(pick, event)).sum(event => 1 << event.number()),
+      most,
+    }
+  })
+
   Puzzle {
     changes: events.map(Event.number),
     allowed: allowed.sum(event => 1 << event.number()),
+    caps,
     demands,
   }
 }
@@ -178,6 +187,7 @@ fn World.report<Row: Compared + Copy + Owned>(
     match step {
       :watch(_) => {}
       :allow(_) => check.allows(ends[0])
+      :limit(_, most) => check.allows(ends[0], most)
       :allow_record(key) => check.allows_record(key)
       :trust => check.trusts_accessors()
       :want(rule) => match rule.relation {
@@ -315,6 +325,21 @@ test "a whole check agrees with the model, in any order of declaration" (seed: u
   declared = world.expect_agreement()
   rng.shuffle(edit world.steps)
   expect world.expect_agreement().lines().sorted() == declared.lines().sorted()
+}
+
+test "it agrees on 3,000 worlds in which most allowances have limits" {
+  set_time_limit(120s)
+  var rng = random.new(4)
+  for _ in 0..3000 {
+    var world = random_world(edit rng)
+    for edit step in world.steps {
+      if step is :allow(pick) and rng.below(4) > 0 { step = :limit(pick, rng.below(3)) }
+    }
+
+    declared = world.expect_agreement()
+    rng.shuffle(edit world.steps)
+    expect world.expect_agreement().lines().sorted() == declared.lines().sorted()
+  }
 }
 
 test "it agrees on 4,000 fixed worlds, which have every sort of verdict" {

@@ -1,0 +1,100 @@
+// Chooses the contests' claims so that the limited allowances cover as much as they can of the
+// rest. A limit ties together contests that have no change in common, since they compete for its
+// room.
+
+part of contest
+
+// Returns the same pots and quotas, with the claims that leave the fewest side effects. The limits
+// have no change that's allowed anyway, or that's claimed outside these contests.
+pub fn make_room(
+  take contests: List<Contest>,
+  limits: [Limit],
+  is_allowed: [Bool],
+) -> List<Contest> {
+  covering = Coverage.new(limits)
+  var done = List<Contest>(), open = List<Contest>()
+  for contest in take contests {
+    at_stake = contest.changes().filter(change => not is_allowed[change])
+    classes = Set.of(at_stake.map(change => covering.class(change)))
+
+    // If its changes are all alike to the limits, the quotas do best to claim as many as they can,
+    // which they have.
+    if contest.has_pots() or classes.size <= 1 { done.push(contest) } else { open.push(contest) }
+  }
+
+  remaining = coverage.without(limits, Set.of(done.flat_map(contest => contest.claimed.keys())))
+  with_spares = is_allowed + List.filled(remaining.sum(limit => limit.usable()), true)
+  for cluster in take clusters(open, remaining) {
+    var whole = merged(cluster.contests)
+    whole.regroup_beside(cluster.limits, with_spares, is_allowed.size)
+    done.push(whole)
+  }
+
+  done
+}
+
+// The changes that may be claimed here.
+fn Contest.changes(self) -> List<Int> {
+  @pots.filter(pot => pot.stance is not :out).flat_map(pot => pot.terms.map(term => term.change))
+    + @quotas.flat_map(quota => quota.ways.flatten().flatten())
+}
+
+// Contests, and the limits that they compete for.
+type Cluster { contests: List<Contest> = [], limits: List<Limit> = [] }
+
+// Divides the contests and limits into clusters that have no change in common, and drops any that
+// has no contest.
+fn clusters(take contests: List<Contest>, limits: [Limit]) -> List<Cluster> {
+  wants = contests.map(contest => contest.changes()) + limits.map(limit => limit.changes)
+  var sets = UnionFind.new(), first_to_want = Map<Int, Int>()
+  for party, changes in wants {
+    for change in changes {
+      _ = sets.union(party, first_to_want.get_or_insert(change, party))
+    }
+  }
+
+  contest_count = contests.size
+  var by_set = Map<Size, Cluster>()
+  for party, contest in take contests {
+    by_set.get_or_insert(sets.find(party), Cluster {}).contests.push(contest)
+  }
+
+  for rank, limit in limits {
+    if edit by_set.get(sets.find(contest_count + rank)) is some(cluster) {
+      cluster.limits.push(limit)
+    }
+  }
+
+  by_set.values()
+}
+
+fn merged(contests: [Contest]) -> Contest {
+  var whole = Contest {}
+  for contest in contests {
+    whole.pots.extend(contest.pots)
+    whole.quotas.extend(contest.quotas)
+    whole.whole_totals.add_all(contest.whole_totals)
+    whole.claimed.add_all(contest.claimed)
+  }
+
+  whole
+}
+
+// Finds the best groups for the quotas, by searching as if each limit were one more. To be sure of
+// its count, a limit gets that many spare changes, numbered from `first_spare`. Those are allowed,
+// so it takes as few as it can.
+fn Contest.regroup_beside(edit self, limits: [Limit], is_allowed: [Bool], first_spare: Int) {
+  var patterns = @quotas.map(quota => quota.ways), counts = @quotas.map(quota => quota.count)
+  var next_spare = first_spare
+  for limit in limits {
+    spares = List.filled_by(limit.usable(), rank => next_spare + rank)
+    next_spare += spares.size
+    patterns.push(pattern.single(limit.changes + spares))
+    counts.push(spares.size)
+  }
+
+  solution = Problem.new(patterns, is_allowed).best_solution(counts)
+    else panic("the quotas have groups already")
+  for index in 0..@quotas.size { @quotas[index].groups = solution[index] }
+  @recount()
+}
