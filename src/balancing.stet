@@ -32,8 +32,9 @@ pub fn balance(
   whole.reserve(lost)
   var contests = split(whole, keeps_all: not limits.is_empty())
   meet_totals(edit contests, order.filter(index => not lost.has(index)))
-  for edit contest in contests { contest.tidy(is_allowed) }
-  if not limits.is_empty() {
+  if limits.is_empty() {
+    for edit contest in contests { contest.tidy(is_allowed) }
+  } else {
     contests = contest.make_room(contests, in_play(limits, settled, is_allowed), is_allowed)
   }
 

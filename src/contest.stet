@@ -72,27 +72,36 @@ pub fn Contest.meet(edit self, pots: [Int]) -> Bool {
 // returns false and changes nothing.
 fn Contest.reshare(edit self) -> Bool {
   lots = @lots()
-  costs = Costs { by_lot: List.filled(lots.size, 0), per_pot: 0 }
-  takers = @search(lots, costs, 1) else return false
+  takers = @search(lots, Costs { by_lot: List.filled(lots.size, Stray {}) }, 1) else return false
   @adopt(lots, takers)
   true
 }
 
 // Moves to the sharing that leaves the fewest side effects, and after that the fewest pots that are
-// off. The present one has to keep every stance and quota.
-pub fn Contest.tidy(edit self, is_allowed: [Bool]) {
+// off. The present one has to keep every stance and quota. The limits have no change that's allowed
+// anyway, or that's claimed outside this contest.
+pub fn Contest.tidy(edit self, is_allowed: [Bool], limits: [Limit] = []) {
   // With no pot in play, the quotas still have the best groups that they could find alone.
   if not @has_pots() { return }
 
   lots = @lots()
-  weight = @pots.size + 1
-  by_lot = lots.map(lot => weight * lot.changes.count(change => not is_allowed[change]))
-  var cost = @pots.count(pot => pot.stance is not :out and not @is_clear(pot))
+  coverage = Coverage.of_all_but(limits, if limits.is_empty() { Set() } else { Set.of(@changes()) })
+  by_lot = lots.map(lot => {
+    // A needed pot's changes are never left, so no limit has to keep track of them.
+    can_be_left = lot.stakes.all(stake => @pots[stake.pot].stance is not :needed)
+    Stray {
+      count: lot.changes.count(change => not is_allowed[change]),
+      limited: lot.changes.filter(change => can_be_left and coverage.class(change) is not none),
+    }
+  })
+
+  costs = Costs { by_lot, per_change: @pots.size + 1, per_pot: 1, coverage }
+  var cost = @pots.count(pot => pot.stance is not :out and not @is_clear(pot)), present = coverage
   for at, lot in lots {
-    if not @claimed.has(lot.changes[0]) { cost += by_lot[at] }
+    if not @claimed.has(lot.changes[0]) { cost += costs.leave(at, edit present, 1) }
   }
 
-  if @search(lots, Costs { by_lot, per_pot: 1 }, cost) is some(takers) { @adopt(lots, takers) }
+  if @search(lots, costs, cost) is some(takers) { @adopt(lots, takers) }
 }
 
 // Whether any pot is in play.

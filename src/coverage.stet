@@ -3,6 +3,8 @@
 // Limits may overlap, so it's a matching that grows by one change at a time. A change that's
 // covered stays covered, but may move to another limit to make room.
 
+import graph { UnionFind }
+
 // An allowance for at most `most` of these changes, which are all to one field.
 pub data Limit { changes: List<Int>, most: Size, field: Text = "" }
 
@@ -17,7 +19,7 @@ pub fn without(limits: [Limit], taken: Set<Int>) -> List<Limit> {
 }
 
 // Changes that have the same limits can stand in for each other, so they're only counted.
-type Class { limits: List<Int> }
+type Class { limits: List<Int>, covered: Int = 0, refused: Int = 0 }
 
 // How many more changes a limit can cover, and how many of each class it has.
 type Holder { room: Int, held: Map<Int, Int> = Map() }
@@ -69,6 +71,16 @@ pub fn Coverage.new(limits: [Limit]) -> Coverage {
   }
 }
 
+// Begins by covering what it can of the limits' changes, other than these.
+pub fn Coverage.of_all_but(limits: [Limit], others: Set<Int>) -> Coverage {
+  var coverage = Coverage.new(limits)
+  for change in coverage.class_of.keys() {
+    if not others.has(change) { _ = coverage.cover(change) }
+  }
+
+  coverage
+}
+
 // It's the same for two changes that have the same limits, and none for one that has no limit.
 pub fn Coverage.class(self, change: Int) -> Int? { @class_of.get(change) }
 
@@ -78,9 +90,11 @@ pub fn Coverage.cover(edit self, change: Int) -> Bool {
   var moves = Map<Int, Move>()
   var to = @find_room(class, edit moves) else {
     @stuck.extend(moves.keys())
+    @classes[class].refused += 1
     return false
   }
 
+  @classes[class].covered += 1
   @holders[to].room -= 1
   loop {
     move = moves[to]
@@ -88,6 +102,40 @@ pub fn Coverage.cover(edit self, change: Int) -> Bool {
     to = move.from else return true
     @holders[to].release(move.class)
   }
+}
+
+// Undoes the latest `cover` of this change's class, and returns what that did. Any later calls have
+// to be undone too, before the next `cover`.
+pub fn Coverage.take_back(edit self, change: Int) -> Bool {
+  number = @class_of.get(change) else return false
+  edit class = @classes[number]
+
+  // Once one of a class is refused, so is every later one.
+  if class.refused > 0 {
+    class.refused -= 1
+    return false
+  }
+
+  limit = class.limits.first_where(limit => @holders[limit].held.has(number))
+    else panic("a covered change has a holder")
+  class.covered -= 1
+  @holders[limit].release(number)
+  @holders[limit].room += 1
+  @stuck.clear()
+  true
+}
+
+// How many changes of a class are covered. These counts decide what else can be.
+pub fn Coverage.covered(self, class: Int) -> Int { @classes[class].covered }
+
+// For each class, a number that it shares with those that it competes with, however indirectly.
+pub fn Coverage.circles(self) -> List<Size> {
+  var sets = UnionFind.new()
+  for class in @classes {
+    for limit in class.limits { _ = sets.union(class.limits[0], limit) }
+  }
+
+  @classes.map(class => sets.find(class.limits[0]))
 }
 
 // Looks for the nearest limit that has room, and records the move that leads to each one it tries.

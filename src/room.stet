@@ -19,18 +19,38 @@ pub fn make_room(
 
     // If its changes are all alike to the limits, the quotas do best to claim as many as they can,
     // which they have.
-    if contest.has_pots() or classes.size <= 1 { done.push(contest) } else { open.push(contest) }
+    if contest.is_flawless(is_allowed) or (not contest.has_pots() and classes.size <= 1) {
+      done.push(contest)
+    } else {
+      open.push(contest)
+    }
   }
 
-  remaining = coverage.without(limits, Set.of(done.flat_map(contest => contest.claimed.keys())))
+  remaining = coverage.without(limits, merged(done).claimed)
   with_spares = is_allowed + List.filled(remaining.sum(limit => limit.usable()), true)
   for cluster in take clusters(open, remaining) {
-    var whole = merged(cluster.contests)
-    whole.regroup_beside(cluster.limits, with_spares, is_allowed.size)
+    // Contests with no pot have a far quicker search, which may leave nothing for the slow one to
+    // improve.
+    with_pots = merged(cluster.contests.filter(contest => contest.has_pots()))
+    var others = merged(cluster.contests.filter(contest => not contest.has_pots()))
+    others.regroup_beside(
+      coverage.without(cluster.limits, with_pots.claimed),
+      with_spares,
+      is_allowed.size,
+    )
+
+    var whole = merged([with_pots, others])
+    whole.tidy(is_allowed, cluster.limits)
     done.push(whole)
   }
 
   done
+}
+
+// Whether it leaves no pot off, and no change that isn't allowed.
+fn Contest.is_flawless(self, is_allowed: [Bool]) -> Bool {
+  @pots.all(pot => pot.stance is :out or @is_clear(pot))
+    and @changes().all(change => is_allowed[change] or @claimed.has(change))
 }
 
 // The changes that may be claimed here.
@@ -84,6 +104,8 @@ fn merged(contests: [Contest]) -> Contest {
 // its count, a limit gets that many spare changes, numbered from `first_spare`. Those are allowed,
 // so it takes as few as it can.
 fn Contest.regroup_beside(edit self, limits: [Limit], is_allowed: [Bool], first_spare: Int) {
+  if @quotas.is_empty() { return }
+
   var patterns = @quotas.map(quota => quota.ways), counts = @quotas.map(quota => quota.count)
   var next_spare = first_spare
   for limit in limits {

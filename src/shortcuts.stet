@@ -111,6 +111,6 @@ fn Contest.takes_zero(self, rival: Party, amounts: Map<Int, Integer>) -> Bool {
 
       net.is_zero()
     }
-    :total(_) | :quota(_) => false
+    :total(_) | :quota(_) | :class(_) => false
   }
 }

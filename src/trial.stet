@@ -3,8 +3,30 @@
 
 part of contest
 
-// What it costs to leave each lot unclaimed, and to leave a pot off.
-type Costs { by_lot: List<Int>, per_pot: Int }
+// What it costs to have a side effect, and to leave a pot off. `coverage` has what the limits cover
+// before any lot is left unclaimed.
+type Costs {
+  by_lot: List<Stray>,
+  per_change: Int = 0,
+  per_pot: Int = 0,
+  coverage: Coverage = Coverage.new([]),
+}
+
+// How many of a lot's changes aren't allowed outright, and those of them that a limit might cover.
+type Stray { count: Int = 0, limited: List<Int> = [] }
+
+// Leaves a lot unclaimed if `step` is 1, and takes that back if it's -1. Returns what that adds to
+// the cost.
+fn Costs.leave(self, at: Size, edit coverage: Coverage, step: Int) -> Int {
+  Stray { count, limited } = @by_lot[at]
+  var side_effects = count
+  for change in limited {
+    is_covered = if step > 0 { coverage.cover(change) } else { coverage.take_back(change) }
+    if is_covered { side_effects -= 1 }
+  }
+
+  step * side_effects * @per_change
+}
 
 // `excess` is how far a pot would be over its target if it got all its remaining lots.
 type Tally { excess: Integer, taken: Int = 0, left: Int = 0 }
@@ -21,19 +43,20 @@ type Trial {
   benches: List<Benches>,  // By quota.
   taken_by_total: Map<Size, Int> = Map(),
   free_seats: Int,  // How many more changes the quotas have to take.
+  coverage: Coverage,
   cost: Int = 0,
 }
 
 // Returns each lot's taker in the cheapest sharing, if that costs less than `limit`.
 fn Contest.search(self, lots: [Lot], costs: Costs, limit: Int) -> List<Taker>? {
-  var trial = @start(), cost_to_beat = limit, best: List<Size>? = none
+  var trial = @start(costs.coverage), cost_to_beat = limit, best: List<Size>? = none
 
   // There may be too many lots for a recursion, so this keeps its own stack.
-  var choices = List<Size>(), next: Size = 0, visits = @no_visits(lots)
+  var choices = List<Size>(), next: Size = 0, visits = @no_visits(lots, costs)
   while cost_to_beat > 0 {
     at = choices.size
     if lots.get(at) is some(lot) and lot.taker(next) is some(taker) {
-      @give(edit trial, lot, taker, costs.by_lot[at], costs.per_pot, 1)
+      @give(edit trial, lot, at, taker, costs, 1)
       choices.push(next)
       next = 0
       if trial.cost < cost_to_beat and @is_hopeful(trial, lot) and visits.enter(at, trial) {
@@ -46,7 +69,7 @@ fn Contest.search(self, lots: [Lot], costs: Costs, limit: Int) -> List<Taker>? {
 
     choice = choices.pop() else break
     last = choices.size
-    @give(edit trial, lots[last], lots[last].chosen(choice), costs.by_lot[last], costs.per_pot, -1)
+    @give(edit trial, lots[last], last, lots[last].chosen(choice), costs, -1)
     next = choice + 1
   }
 
@@ -56,7 +79,7 @@ fn Contest.search(self, lots: [Lot], costs: Costs, limit: Int) -> List<Taker>? {
 
 fn Lot.chosen(self, choice: Size) -> Taker { @taker(choice) else panic("only a taker is chosen") }
 
-fn Contest.start(self) -> Trial {
+fn Contest.start(self, take coverage: Coverage) -> Trial {
   tallies = @pots.map(pot => Tally { excess: sum(pot.terms).sub(pot.target) })
   benches = @quotas.map(quota => {
     by_way = quota.ways.map(way => {
@@ -66,7 +89,8 @@ fn Contest.start(self) -> Trial {
     Benches { by_way, most: by_way.sum(bench => bench.most()) }
   })
 
-  Trial { tallies, benches, free_seats: @quotas.sum(quota => quota.count * quota.ways[0].size) }
+  free_seats = @quotas.sum(quota => quota.count * quota.ways[0].size)
+  Trial { tallies, benches, free_seats, coverage }
 }
 
 fn Trial.has_claimed(self, total: Size) -> Bool {
@@ -81,12 +105,12 @@ fn Contest.give(
   self,
   edit trial: Trial,
   lot: Lot,
+  at: Size,
   taker: Taker,
-  lot_cost: Int,
-  pot_cost: Int,
+  costs: Costs,
   step: Int,
 ) {
-  if taker is :nobody { trial.cost += step * lot_cost }
+  if taker is :nobody { trial.cost += costs.leave(at, edit trial.coverage, step) }
   if taker is :seat(_) { trial.free_seats -= step }
 
   for stake in lot.stakes {
@@ -106,7 +130,7 @@ fn Contest.give(
     if taker is :nobody {
       was_off = tally.left > 0
       tally.left += step
-      if was_off != (tally.left > 0) { trial.cost += step * pot_cost }
+      if was_off != (tally.left > 0) { trial.cost += step * costs.per_pot }
     }
   }
 

@@ -8,7 +8,7 @@ const most_parties = 32
 const most_visits = 1_000_000
 
 // Something that has a say in who takes a lot.
-type Party = pot(Size) | total(Size) | way(Size, Size) | quota(Size)
+type Party = pot(Size) | total(Size) | way(Size, Size) | quota(Size) | class(Int)
 
 // All that matters to the lots after the one at `at`.
 type Situation { at: Size, counts: List<Int> = [], excesses: List<Integer> = [] }
@@ -19,9 +19,10 @@ type Visits {
   costs: Map<Situation, Int> = Map(),
 }
 
-fn Contest.no_visits(self, lots: [Lot]) -> Visits {
+fn Contest.no_visits(self, lots: [Lot], costs: Costs) -> Visits {
   var last_lots = Map<Party, Int>(), open = Set<Party>()
-  parties = lots.map(lot => @parties(lot))
+  var parties = lots.map(lot => @parties(lot))
+  for at, classes in classes_by_lot(costs) { parties[at].extend(classes.map(Party.class)) }
   for at, own in parties {
     for party in own { last_lots[party] = at }
   }
@@ -35,6 +36,25 @@ fn Contest.no_visits(self, lots: [Lot]) -> Visits {
       if open.size <= most_parties { open.keys() } else { none }
     }),
   }
+}
+
+// The classes of the changes in each lot that a limit might cover. A class matters for as long as
+// any that it competes with does, so it's listed for the last lot of those too.
+fn classes_by_lot(costs: Costs) -> Map<Int, Set<Int>> {
+  circles = costs.coverage.circles()
+  var by_lot = Map<Int, Set<Int>>(), last_lots = Map<Size, Int>()
+  for at, stray in costs.by_lot {
+    for class in stray.limited.filter_map(change => costs.coverage.class(change)) {
+      by_lot.get_or_insert(at, Set()).add(class)
+      last_lots[circles[class]] = at
+    }
+  }
+
+  for class in Set.of(by_lot.values().flat_map(classes => classes.keys())) {
+    by_lot[last_lots[circles[class]]].add(class)
+  }
+
+  by_lot
 }
 
 fn Contest.parties(self, lot: Lot) -> List<Party> {
@@ -65,6 +85,7 @@ fn Visits.enter(edit self, at: Size, trial: Trial) -> Bool {
       :total(total) => situation.counts.push(Int(trial.has_claimed(total)))
       :way(quota, way) => situation.counts.extend(trial.benches[quota].by_way[way].filled)
       :quota(quota) => situation.counts.push(trial.benches[quota].fewest)
+      :class(class) => situation.counts.push(trial.coverage.covered(class))
     }
   }
 

@@ -3,13 +3,13 @@
 
 import onlychanged { Change, Check, Report, Selection }
 import random { Rng }
-import ./exhaustive { has }
+import ./exhaustive { Cap, has }
 
 data Row { a: Int?, b: Int?, currency: Int }
 
 // A record's key is its position. Change 2k is record k's coming or going, or the change to its
 // `a`, and 2k + 1 is the change to its `b`. A set of changes is a bit mask.
-type World { records: List<Record>, allowed: Int, rules: List<Rule> }
+type World { records: List<Record>, allowed: Int, rules: List<Rule>, caps: List<Cap> = [] }
 type Record { before: Row?, after: Row? }
 type Rule { label: Text, sort: Sort, picks: List<Pick>, number: Int }
 type Sort = alone | opposite | triple | total | grouped
@@ -128,7 +128,8 @@ fn World.sharings(self) -> Map<List<Int>, Verdict> {
   }
 
   terms = @rules.map(rule => @terms(rule))
-  changes = @changes()
+  needed = @changes().filter(change => not has(@allowed, change))
+  coverable = exhaustive.coverable(needed, @caps)
   order = List
     .filled_by(@rules.size, index => index)
     .sorted_by(index => { (@breadth(@rules[index]), @rules[index].label[..]) })
@@ -149,7 +150,7 @@ fn World.sharings(self) -> Map<List<Int>, Verdict> {
     rank = others.map(index => min(lines[index].size, 1))
       + others.map(index => shortfalls[index])
       + totals.map(index => min(lines[index].size, 1))
-      + [changes.count(change => has(unclaimed & ~@allowed, change))]
+      + [exhaustive.fewest_uncovered(unclaimed & needed.sum(change => 1 << change), coverable)]
     (masks, Verdict { rank, lines: lines.flatten() })
   }))
 }
@@ -173,6 +174,11 @@ fn number_of(change: Change<Int, Row>) -> Int {
   2 * change.key + if change.kind is :number("b", _, _) | :value("b", _, _) { 1 } else { 0 }
 }
 
+// A cap's changes all have one source.
+fn World.cap_source(self, cap: Cap) -> Source? {
+  @source_of(try @changes().first_where(change => has(cap.mask, change)))
+}
+
 fn World.report(self, accessors: [Source]) -> Report<Int, Row> {
   var before = Map<Int, Row>(), after = Map<Int, Row>()
   for key, record in @records {
@@ -190,6 +196,11 @@ fn World.report(self, accessors: [Source]) -> Report<Int, Row> {
     }
 
     check.allows(sources[source].matching(change => has(@allowed, number_of(change))))
+    for cap in @caps {
+      if @cap_source(cap) == source {
+        check.allows(sources[source].matching(change => has(cap.mask, number_of(change))), cap.most)
+      }
+    }
   }
 
   for rule in @rules {
@@ -226,6 +237,7 @@ fn World.expect_agreement(self) -> Text {
   verdict = sharings.get(masks) else panic("the rules don't allow that sharing")
   expect sharings.all((_, other) => verdict.rank <= other.rank)
   expect report.side_effects().size == verdict.rank.last()
+  exhaustive.expect_first_covered(report, @allowed, @caps, number_of)
   expect report.passed() == verdict.rank.all(fault => fault == 0)
 
   text = "{report}"
@@ -288,6 +300,39 @@ fn random_world(edit rng: Rng) -> World {
   world
 }
 
+// It has limited allowances in place of most of what would be allowed.
+fn limited_world(edit rng: Rng) -> World {
+  var world = random_world(edit rng)
+  masks = 1 << (2 * world.records.size)
+  world.allowed &= rng.below(masks) & rng.below(masks)
+  for _ in 0..1 + rng.below(3) {
+    source: Source = if rng.below(4) > 0 { :a } else { Source.all[rng.below(4)] }
+    selected = world.selected(Pick { source, mask: rng.below(masks) | rng.below(masks), rate: 0 })
+    world.caps.push(Cap { mask: selected.sum(change => 1 << change), most: rng.below(3) })
+  }
+
+  world
+}
+
+// Small totals and their rivals each have a few of ten changes, so it's limits that connect them.
+fn scattered_world(edit rng: Rng) -> World {
+  records = List.filled_by(10, _ => {
+    before = Row { a: 0, b: 0, currency: rng.below(2) }
+    Record { before, after: Row { ..before, a: 1 + rng.below(2) } }
+  })
+
+  rules = List.filled_by(2 + rng.below(4), index => {
+    mask = [0b101, 0b10101, 0b1010101][rng.below(3)] << (2 * rng.below(9))
+    sort = Sort.all[[0, 0, 0, 3, 4][rng.below(5)]]
+    number = if sort is :alone { 1 } else { 1 + rng.below(3) }
+    Rule { label: "rule {index}", sort, picks: [Pick { source: :a, mask, rate: 0 }], number }
+  })
+
+  caps =
+    List.filled_by(1 + rng.below(4), _ => Cap { mask: rng.below(1 << 20), most: 1 + rng.below(3) })
+  World { records, allowed: 0, rules, caps }
+}
+
 test "a check with totals agrees with the model" (seed: u64) {
   var rng = random.new(seed)
   _ = random_world(edit rng).expect_agreement()
@@ -300,6 +345,23 @@ test "it agrees on 4,000 fixed worlds, which have every sort of verdict" {
   for words in ["only the expected", "total is", "total for", "no changes", "found 1 of", "side"] {
     expect reports.count(report => report.contains(words)) > 100
   }
+}
+
+test "it agrees on 8,000 worlds with limits, in any order of declaration" {
+  set_time_limit(120s)
+  is_scattered = each(false, true)
+  var rng = random.new(3), passes = 0
+  for _ in 0..4000 {
+    var world = if is_scattered { scattered_world(edit rng) } else { limited_world(edit rng) }
+    declared = world.expect_agreement()
+    if declared.contains("only the expected") { passes += 1 }
+
+    rng.shuffle(edit world.rules)
+    rng.shuffle(edit world.caps)
+    expect "{world.report(Source.all.reversed())}".lines().sorted() == declared.lines().sorted()
+  }
+
+  expect passes > 40
 }
 
 test "no order of declaration changes a line of the report, even where labels are the same" {

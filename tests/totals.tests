@@ -288,6 +288,22 @@ test "a payroll that's one rise short needs no search, even if a rival takes som
     """
 }
 
+test "a total counts a change that a limit would cover, and then it doesn't use up the limit" {
+  var (check, balance) = closing([70, 50, 7, each(0, 1)])
+  check.expects_total_by("books", [balance], 0, account => account.currency)
+  check.allows(balance, limit: 2)
+  expect check.report().side_effects().is_empty() and check.report().unmet().size == 1
+}
+
+test "a total's rival takes the change that leaves a limit enough room" {
+  var (check, balance) = closing([105, 25, 5, 5])
+  limited = each("cat", "dan")
+  check.expects_total("books", [balance.at("ann"), balance.at("bob")], 5)
+  check.expects("rises", balance, times: 2)
+  check.allows(balance.matching(change => change.key == "ann" or change.key == limited), limit: 1)
+  check.verify()
+}
+
 test "a rival takes the change that leaves the fewest groups off" {
   var (check, balance) = closing([107, 20, -5, 6])
   check.expects_total_by("books", [balance], 0, account => account.currency)
