@@ -33,7 +33,7 @@ pub fn balance(
   var contests = split(whole, keeps_all: not limits.is_empty())
   meet_totals(edit contests, order.filter(index => not lost.has(index)))
   if limits.is_empty() {
-    for edit contest in contests { contest.tidy(is_allowed) }
+    for edit contest in contests { _ = contest.tidy(is_allowed) }
   } else {
     contests = contest.make_room(contests, in_play(limits, settled, is_allowed), is_allowed)
   }

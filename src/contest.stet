@@ -79,10 +79,10 @@ fn Contest.reshare(edit self) -> Bool {
 
 // Moves to the sharing that leaves the fewest side effects, and after that the fewest pots that are
 // off. The present one has to keep every stance and quota. The limits have no change that's allowed
-// anyway, or that's claimed outside this contest.
-pub fn Contest.tidy(edit self, is_allowed: [Bool], limits: [Limit] = []) {
+// anyway, or that's claimed outside this contest. It returns whether it moved.
+pub fn Contest.tidy(edit self, is_allowed: [Bool], limits: [Limit] = []) -> Bool {
   // With no pot in play, the quotas still have the best groups that they could find alone.
-  if not @has_pots() { return }
+  if not @has_pots() { return false }
 
   lots = @lots()
   coverage = Coverage.of_all_but(limits, if limits.is_empty() { Set() } else { Set.of(@changes()) })
@@ -101,7 +101,9 @@ pub fn Contest.tidy(edit self, is_allowed: [Bool], limits: [Limit] = []) {
     if not @claimed.has(lot.changes[0]) { cost += costs.leave(at, edit present, 1) }
   }
 
-  if @search(lots, costs, cost) is some(takers) { @adopt(lots, takers) }
+  takers = @search(lots, costs, cost) else return false
+  @adopt(lots, takers)
+  true
 }
 
 // Whether any pot is in play.

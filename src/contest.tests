@@ -51,9 +51,9 @@ test "tidying leaves the fewest side effects, and then the fewest pots that are 
   quota = Quota { ..one_of([0, 1, 2]), groups: [[0]] }
   var contest = Contest { pots: [pot_of(0, 5, [5, 1], :optional)], quotas: [quota] }
   contest.claim_leftovers()
-  contest.tidy([true, true, true])
+  expect contest.tidy([true, true, true])
   expect contest.quotas[0].groups == [[1]] and contest.pots[0].claimed == [0]
-  contest.tidy([true, true, false])
+  expect contest.tidy([true, true, false])
   expect contest.quotas[0].groups == [[2]] and contest.pots[0].claimed.is_empty()
 }
 

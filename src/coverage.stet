@@ -18,6 +18,18 @@ pub fn without(limits: [Limit], taken: Set<Int>) -> List<Limit> {
     .filter(limit => limit.usable() > 0)
 }
 
+// What remains of the limits once each has covered what it can of the changes that aren't `open`
+// and have no other limit. Nothing would be a better use of that room.
+pub fn narrowed_to(limits: [Limit], open: Set<Int>) -> List<Limit> {
+  var counts = Map<Int, Int>()
+  for change in limits.flat_map(limit => limit.changes) { counts.increment(change) }
+
+  limits.filter_map(limit => {
+    changes = limit.changes.filter(change => open.has(change) or counts[change] > 1)
+    Limit { ..limit, changes, most: try Size.of(limit.most - (limit.changes.size - changes.size)) }
+  })
+}
+
 // Changes that have the same limits can stand in for each other, so they're only counted.
 type Class { limits: List<Int>, covered: Int = 0, refused: Int = 0 }
 
@@ -31,7 +43,7 @@ pub type Coverage {
   class_of: Map<Int, Int>,  // By change, for those that have a limit.
   classes: List<Class>,
   holders: List<Holder>,    // By limit.
-  stuck: Set<Int> = Set(),  // Limits that have turned a change away, and can't make room.
+  stuck: Set<Int> = Set(),  // The full limits where a refused change has looked for room.
 }
 
 // Returns the changes that each limit covers. Of those that are left, each in turn is covered if it
@@ -123,6 +135,11 @@ pub fn Coverage.take_back(edit self, change: Int) -> Bool {
   @holders[limit].room += 1
   @stuck.clear()
   true
+}
+
+// Whether each of this change's limits is stuck.
+pub fn Coverage.is_stuck(self, change: Int) -> Bool {
+  @classes[@class_of[change]].limits.all(limit => @stuck.has(limit))
 }
 
 // How many changes of a class are covered. These counts decide what else can be.

@@ -28,20 +28,14 @@ pub fn make_room(
 
   remaining = coverage.without(limits, merged(done).claimed)
   with_spares = is_allowed + List.filled(remaining.sum(limit => limit.usable()), true)
+  var is_excused = copy is_allowed
   for cluster in take clusters(open, remaining) {
-    // Contests with no pot have a far quicker search, which may leave nothing for the slow one to
-    // improve.
-    with_pots = merged(cluster.contests.filter(contest => contest.has_pots()))
-    var others = merged(cluster.contests.filter(contest => not contest.has_pots()))
-    others.regroup_beside(
-      coverage.without(cluster.limits, with_pots.claimed),
-      with_spares,
-      is_allowed.size,
-    )
-
-    var whole = merged([with_pots, others])
-    whole.tidy(is_allowed, cluster.limits)
-    done.push(whole)
+    var settling = cluster
+    if settling.settle_apart(edit is_excused) {
+      done.append(settling.contests)
+    } else {
+      done.push(settling.settled_together(is_allowed, with_spares))
+    }
   }
 
   done
@@ -88,6 +82,61 @@ fn clusters(take contests: List<Contest>, limits: [Limit]) -> List<Cluster> {
   by_set.values()
 }
 
+// How often a cluster's contests choose alone before they're searched together. It never changes
+// how many side effects there are.
+const rounds = 3
+
+// Lets each contest choose alone, and returns true if that's sure to be best.
+//
+// Suppose that the limits which aren't stuck had no end of room, and that the stuck ones covered
+// their full number whatever was left. No sharing would have more side effects than it really has,
+// and the present one would have just as many. So if no contest could do better then, none can.
+fn Cluster.settle_apart(edit self, edit is_excused: List<Bool>) -> Bool {
+  for _ in 0..rounds {
+    covering = Coverage.of_all_but(@limits, merged(@contests).claimed)
+    for limit in @limits {
+      for change in limit.changes { is_excused[change] = not covering.is_stuck(change) }
+    }
+
+    var is_best = true
+    for edit contest in @contests {
+      if contest.improve(is_excused) { is_best = false }
+    }
+
+    if is_best or @limits.is_empty() { return true }
+  }
+
+  false
+}
+
+// Moves to the best sharing with no limits, and returns whether that's better than the present one.
+fn Contest.improve(edit self, is_allowed: [Bool]) -> Bool {
+  if @is_flawless(is_allowed) { return false }
+  if @has_pots() { return @tidy(is_allowed) }
+
+  var other = copy self
+  other.regroup_beside([], is_allowed, is_allowed.size)
+  is_better =
+    other.claimed.count(change => is_allowed[change]) < @claimed.count(change => is_allowed[change])
+  if is_better { self = other }
+  is_better
+}
+
+// Makes one contest of them all, with the best sharing. `with_spares` goes on from `is_allowed`.
+fn Cluster.settled_together(self, is_allowed: [Bool], with_spares: [Bool]) -> Contest {
+  limits = coverage.narrowed_to(@limits, Set.of(@contests.flat_map(contest => contest.changes())))
+
+  // Contests with no pot have a far quicker search, which may leave nothing for the slow one to
+  // improve.
+  with_pots = merged(@contests.filter(contest => contest.has_pots()))
+  var others = merged(@contests.filter(contest => not contest.has_pots()))
+  others.regroup_beside(coverage.without(limits, with_pots.claimed), with_spares, is_allowed.size)
+
+  var whole = merged([with_pots, others])
+  _ = whole.tidy(is_allowed, limits)
+  whole
+}
+
 fn merged(contests: [Contest]) -> Contest {
   var whole = Contest {}
   for contest in contests {
@@ -108,10 +157,12 @@ fn Contest.regroup_beside(edit self, limits: [Limit], is_allowed: [Bool], first_
 
   var patterns = @quotas.map(quota => quota.ways), counts = @quotas.map(quota => quota.count)
   var next_spare = first_spare
+  places = @places()
   for limit in limits {
     spares = List.filled_by(limit.usable(), rank => next_spare + rank)
     next_spare += spares.size
-    patterns.push(pattern.single(limit.changes + spares))
+    changes = limit.changes.sorted_by(change => places.get(change) else -1)
+    patterns.push(pattern.single(changes + spares))
     counts.push(spares.size)
   }
 
@@ -119,4 +170,15 @@ fn Contest.regroup_beside(edit self, limits: [Limit], is_allowed: [Bool], first_
     else panic("the quotas have groups already")
   for index in 0..@quotas.size { @quotas[index].groups = solution[index] }
   @recount()
+}
+
+// Puts the quotas' candidates in an order that keeps the ends of each likely group together. A
+// limit begins by taking its first changes, and each link that it breaks takes a search to mend.
+fn Contest.places(self) -> Map<Int, Int> {
+  var order = Set<Int>()
+  for way in @quotas.flat_map(quota => quota.ways) {
+    for rank in 0..way.sum(end => end.size) { order.extend(way.filter_map(end => end.get(rank))) }
+  }
+
+  Map.of_pairs(List.filled_by(order.size, place => (order.key_at(place), place)))
 }
