@@ -43,6 +43,7 @@ pub type Coverage {
   class_of: Map<Int, Int>,  // By change, for those that have a limit.
   classes: List<Class>,
   holders: List<Holder>,    // By limit.
+  pub readonly room: Int,   // Of all the limits together.
   stuck: Set<Int> = Set(),  // The full limits where a refused change has looked for room.
 }
 
@@ -79,7 +80,8 @@ pub fn Coverage.new(limits: [Limit]) -> Coverage {
   Coverage {
     class_of,
     classes: numbers.map((own, _) => Class { limits: own }),
-    holders: limits.map(limit => Holder { room: limit.most }),
+    holders: limits.map(limit => Holder { room: limit.usable() }),
+    room: limits.sum(limit => limit.usable()),
   }
 }
 
@@ -108,6 +110,7 @@ pub fn Coverage.cover(edit self, change: Int) -> Bool {
 
   @classes[class].covered += 1
   @holders[to].room -= 1
+  @room -= 1
   loop {
     move = moves[to]
     @holders[to].held.increment(move.class)
@@ -133,6 +136,7 @@ pub fn Coverage.take_back(edit self, change: Int) -> Bool {
   class.covered -= 1
   @holders[limit].release(number)
   @holders[limit].room += 1
+  @room += 1
   @stuck.clear()
   true
 }

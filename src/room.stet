@@ -49,8 +49,11 @@ fn Contest.is_flawless(self, is_allowed: [Bool]) -> Bool {
 
 // The changes that may be claimed here.
 fn Contest.changes(self) -> List<Int> {
+  @pot_changes() + @quotas.flat_map(quota => quota.ways.flatten().flatten())
+}
+
+fn Contest.pot_changes(self) -> List<Int> {
   @pots.filter(pot => pot.stance is not :out).flat_map(pot => pot.terms.map(term => term.change))
-    + @quotas.flat_map(quota => quota.ways.flatten().flatten())
 }
 
 // Contests, and the limits that they compete for.
@@ -112,27 +115,20 @@ fn Cluster.settle_apart(edit self, edit is_excused: List<Bool>) -> Bool {
 // Moves to the best sharing with no limits, and returns whether that's better than the present one.
 fn Contest.improve(edit self, is_allowed: [Bool]) -> Bool {
   if @is_flawless(is_allowed) { return false }
-  if @has_pots() { return @tidy(is_allowed) }
 
   var other = copy self
-  other.regroup_beside([], is_allowed, is_allowed.size)
+  other.regroup([], is_allowed, is_allowed.size)
   is_better =
     other.claimed.count(change => is_allowed[change]) < @claimed.count(change => is_allowed[change])
   if is_better { self = other }
-  is_better
+  @tidy(is_allowed) or is_better
 }
 
 // Makes one contest of them all, with the best sharing. `with_spares` goes on from `is_allowed`.
 fn Cluster.settled_together(self, is_allowed: [Bool], with_spares: [Bool]) -> Contest {
-  limits = coverage.narrowed_to(@limits, Set.of(@contests.flat_map(contest => contest.changes())))
-
-  // Contests with no pot have a far quicker search, which may leave nothing for the slow one to
-  // improve.
-  with_pots = merged(@contests.filter(contest => contest.has_pots()))
-  var others = merged(@contests.filter(contest => not contest.has_pots()))
-  others.regroup_beside(coverage.without(limits, with_pots.claimed), with_spares, is_allowed.size)
-
-  var whole = merged([with_pots, others])
+  var whole = merged(@contests)
+  limits = coverage.narrowed_to(@limits, Set.of(whole.changes()))
+  whole.regroup(limits, with_spares, is_allowed.size)
   _ = whole.tidy(is_allowed, limits)
   whole
 }
@@ -149,16 +145,25 @@ fn merged(contests: [Contest]) -> Contest {
   whole
 }
 
-// Finds the best groups for the quotas, by searching as if each limit were one more. To be sure of
-// its count, a limit gets that many spare changes, numbered from `first_spare`. Those are allowed,
-// so it takes as few as it can.
-fn Contest.regroup_beside(edit self, limits: [Limit], is_allowed: [Bool], first_spare: Int) {
-  if @quotas.is_empty() { return }
+// Chooses again those of the quotas' groups that have nothing to do with a pot. That's far quicker
+// than `tidy`, and may leave it nothing to improve.
+//
+// It searches as if each limit were one more quota. To be sure of its count, a limit gets that many
+// spare changes, numbered from `first_spare`. Those are allowed, so it takes as few as it can.
+fn Contest.regroup(edit self, limits: [Limit], is_allowed: [Bool], first_spare: Int) {
+  terms = Set.of(@pot_changes())
+  for edit quota in @quotas {
+    quota.groups.retain(group => group.any(change => terms.has(change)))
+  }
 
-  var patterns = @quotas.map(quota => quota.ways), counts = @quotas.map(quota => quota.count)
+  @recount()
+
+  taken = terms.union(@claimed)
+  var patterns = @quotas.map(quota => pattern.without(quota.ways, taken))
+  var counts: List<Size> = @quotas.map(quota => quota.count - quota.groups.size)
   var next_spare = first_spare
   places = @places()
-  for limit in limits {
+  for limit in coverage.without(limits, @claimed) {
     spares = List.filled_by(limit.usable(), rank => next_spare + rank)
     next_spare += spares.size
     changes = limit.changes.sorted_by(change => places.get(change) else -1)
@@ -167,8 +172,8 @@ fn Contest.regroup_beside(edit self, limits: [Limit], is_allowed: [Bool], first_
   }
 
   solution = Problem.new(patterns, is_allowed).best_solution(counts)
-    else panic("the quotas have groups already")
-  for index in 0..@quotas.size { @quotas[index].groups = solution[index] }
+    else panic("the quotas had groups before")
+  for index in 0..@quotas.size { @quotas[index].groups.extend(solution[index]) }
   @recount()
 }
 

@@ -51,6 +51,13 @@ type Trial {
 fn Contest.search(self, lots: [Lot], costs: Costs, limit: Int) -> List<Taker>? {
   var trial = @start(costs.coverage), cost_to_beat = limit, best: List<Size>? = none
 
+  // After each lot, how many changes that aren't allowed outright no pot could claim.
+  var potless = List.filled(lots.size, 0)
+  for at in reverse 1..lots.size {
+    potless[at - 1] = potless[at]
+      + if lots[at].stakes.is_empty() { costs.by_lot[at].count } else { 0 }
+  }
+
   // There may be too many lots for a recursion, so this keeps its own stack.
   var choices = List<Size>(), next: Size = 0, visits = @no_visits(lots, costs)
   while cost_to_beat > 0 {
@@ -59,7 +66,10 @@ fn Contest.search(self, lots: [Lot], costs: Costs, limit: Int) -> List<Taker>? {
       @give(edit trial, lot, at, taker, costs, 1)
       choices.push(next)
       next = 0
-      if trial.cost < cost_to_beat and @is_hopeful(trial, lot) and visits.enter(at, trial) {
+      homeless = max(potless[at] - trial.free_seats - trial.coverage.room, 0)
+      if trial.cost + homeless * costs.per_change < cost_to_beat
+          and @is_hopeful(trial, lot)
+          and visits.enter(at, trial) {
         continue
       }
     } else if at == lots.size {

@@ -6,7 +6,13 @@ data WrongReport { rival: Rival, shape: Shape, shortfall: Int, text: Text }
 const size = 100_000
 
 // What's expected. Each claims half of the changes, and may or may not have a choice of which.
-type Rival = named_links | any_changes | any_transfers | total | total_and_a_rise
+type Rival =
+  | named_links
+  | any_changes
+  | any_transfers
+  | total
+  | total_and_a_rise
+  | total_and_any_changes
 
 // The limits on the other half.
 type Shape = one | by_sign | by_transfer | overlapping | one_and_many
@@ -40,6 +46,10 @@ fn declare(edit check: Check<Int, Int>, balance: Balance, rival: Rival) {
     :total_and_a_rise => {
       check.expects_total("books", [first_half], -size / 2)
       check.expects("a rise", balance.rose())
+    }
+    :total_and_any_changes => {
+      check.expects_total("first", [balance.at(0), balance.at(1)], 0)
+      check.expects("changes", balance, size / 2 - 2)
     }
   }
 }
