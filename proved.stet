@@ -139,6 +139,27 @@ pub fn passes_books(before: Map<Int, Account>, after: Map<Int, Account>) -> Bool
   check.report().passed()
 }
 
+// Allowing two evictions never lets a third by, or a new record.
+pub fn passes_evictions(before: Map<Int, Account>, after: Map<Int, Account>) -> Bool {
+  claim if result {
+    every a, _ in before {
+      every b, _ in before {
+        every c, _ in before {
+          if a < b < c { after.has(a) or after.has(b) or after.has(c) }
+        }
+      }
+    }
+  }
+
+  claim if result {
+    every key, _ in after { before.has(key) }
+  }
+
+  var check = Check(before, after)
+  check.allows(check.removed(), limit: 2)
+  check.report().passed()
+}
+
 pub type Private { balance: Int, owner: Text }
 
 // With private fields and no declaration, allowing the balance never lets the owner's change by.

@@ -22,6 +22,11 @@ test "books pass if a split payment arrives in full" {
   expect not passes_books(accounts([9, 0, 0]), accounts([4, 2, 4]))
 }
 
+test "two evictions pass, and three don't" {
+  kept = each(0..5)
+  expect passes_evictions(accounts([7; 4]), accounts(List.filled(kept, 7))) == (kept >= 2)
+}
+
 expect not passes_twice(accounts([0]), accounts([3]), 0)
 
 test "private records pass if they're untouched" {

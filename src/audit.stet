@@ -78,21 +78,60 @@ pub spec fn is_balanced(total: Total, index: Size, owners: [Size?]) -> Bool {
 pub fn covered(limits: [Limit], shares: [List<Int>], is_left: [Bool]) -> Set<Int>? {
   require shares.size == limits.size
 
+  claim if result is some(all) {
+    (every change: Int { all.has(change) == is_in(shares, change) })
+      and (every change in all { is_left.get(change) == true })
+      and has_no_repeats(shares.flatten())
+      and every index, limit in limits { is_fair(shares[index], limit, is_left, all) }
+  }
+
+  changes = shares.flatten()
   var all = Set<Int>()
-  for change in shares.flatten() {
+  for at, change in changes {
+    invariant every other: Int { all.has(other) == changes[..at].has(other) }
+    invariant has_no_repeats(changes[..at])
+
     if is_left.get(change) != true or not all.put(change) { return none }
   }
 
   for index, limit in limits {
-    if not is_fair(shares[index], limit, is_left, all) { return none }
+    if not passes_as_fair(shares[index], limit, is_left, all) { return none }
   }
 
   all
 }
 
+pub spec fn is_in(shares: [List<Int>], change: Int) -> Bool {
+  any share in shares { share.has(change) }
+}
+
+pub spec fn has_no_repeats(changes: [Int]) -> Bool {
+  every at, change in changes {
+    every earlier in 0..at { changes[earlier] != change }
+  }
+}
+
 // Whether the share is within its limit, and is full of earlier changes if the limit has one that's
 // left and isn't covered.
-fn is_fair(share: [Int], limit: Limit, is_left: [Bool], covered: Set<Int>) -> Bool {
+pub spec fn is_fair(share: [Int], limit: Limit, is_left: [Bool], covered: Set<Int>) -> Bool {
+  is_within(share, limit) and every change in limit.changes {
+    if is_left.get(change) == true and not covered.has(change) {
+      is_full_before(share, limit, change)
+    }
+  }
+}
+
+pub spec fn is_within(share: [Int], limit: Limit) -> Bool {
+  share.size <= limit.most and every change in share { limit.changes.has(change) }
+}
+
+pub spec fn is_full_before(share: [Int], limit: Limit, change: Int) -> Bool {
+  share.size == limit.most and every earlier in share { earlier < change }
+}
+
+fn passes_as_fair(share: [Int], limit: Limit, is_left: [Bool], covered: Set<Int>) -> Bool {
+  claim if result { is_fair(share, limit, is_left, covered) }
+
   selected = Set.of(limit.changes)
   if share.size > limit.most or not share.all(change => selected.has(change)) { return false }
 

@@ -11,6 +11,7 @@ import ./report { Report, judge }
 import ./selection { Entry, Selection }
 import ./states { States, compare_numbers, compare_values, have_distinct_keys, is_vouched_for }
 import ./total { Term, Total, are_distinct, without_repeats }
+import ./audit
 
 // Closures can't be stored, so a check holds both states, and runs each accessor and condition as
 // soon as it's given one.
@@ -699,6 +700,15 @@ pub fn Check.report(self) -> Report<K, Row> {
       :claimed(index) => index < @expectations.size
       :allowed => is_permitted or any limit in @limits { limit.changes.has(id) }
       :side_effect => not is_permitted
+    }
+  }
+
+  // Each of the other changes that are shown as allowed counts toward one limit.
+  claim any shares: List<List<Int>> {
+    result.keeps_to(@limits, shares) and every id, finding in result.findings {
+      if finding.fate is :allowed {
+        audit.is_in(shares, id) != (@allowed_ids.has(id) or @allowed_keys.has(finding.change.key))
+      }
     }
   }
 

@@ -63,6 +63,11 @@ pub fn judge<K: Copy, Row: Copy>(
   claim result.is_backed_by(expectations)
   claim result.shows_groups_for(expectations)
   claim result.balances(expectations)
+  claim any shares: List<List<Int>> {
+    result.keeps_to(limits, shares) and every id, finding in result.findings {
+      if finding.fate is :allowed { audit.is_in(shares, id) != is_allowed[id] }
+    }
+  }
 
   others = assignment.assign(expectations, is_allowed)
   claims = balancing.balance(expectations, others, is_allowed, limits)
@@ -94,6 +99,7 @@ pub fn judge<K: Copy, Row: Copy>(
     if finding.fate is :claimed(index) { prove claims[index].flatten().has(id) }
   }
 
+  prove report.keeps_to(limits, shares)
   prove report.owners() == claimants
   prove every index, groups in claims {
     if groups.size > 0 { report.gives(groups[0], index) }
@@ -153,6 +159,25 @@ spec fn is_met(total: Total, index: Int, owners: [Size?]) -> Bool {
   (every term in total.terms { owners.get(term.change) is some(some(_)) })
     and any term in total.terms {
       owners.get(term.change) is some(some(owner)) and owner == index
+    }
+}
+
+// Whether each limit has a share of its own changes that's no larger than it may be, which are
+// shown as allowed and are in no other share. If one of its changes is a side effect, its share is
+// full of earlier ones.
+internal spec fn Report.keeps_to(self, limits: [Limit], shares: [List<Int>]) -> Bool {
+  shares.size == limits.size
+    and audit.has_no_repeats(shares.flatten())
+    and every index, limit in limits {
+      audit.is_within(shares[index], limit)
+        and (every id in shares[index] {
+          @findings.get(id) is some(finding) and finding.fate is :allowed
+        })
+        and every id in limit.changes {
+          if @findings.get(id) is some(finding) and finding.fate is :side_effect {
+            audit.is_full_before(shares[index], limit, id)
+          }
+        }
     }
 }
 
