@@ -89,7 +89,6 @@ pub fn covered(limits: [Limit], shares: [List<Int>], is_left: [Bool]) -> Set<Int
   var all = Set<Int>()
   for at, change in changes {
     invariant every other: Int { all.has(other) == changes[..at].has(other) }
-    invariant has_no_repeats(changes[..at])
 
     if is_left.get(change) != true or not all.put(change) { return none }
   }

@@ -2,6 +2,7 @@
 
 import big { Integer }
 import ./assignment { Expectation }
+import ./audit
 import ./change { Change, Kind, Whole, difference }
 import ./coverage { Limit }
 import ./fields { Compared }
@@ -11,7 +12,6 @@ import ./report { Report, judge }
 import ./selection { Entry, Selection }
 import ./states { States, compare_numbers, compare_values, have_distinct_keys, is_vouched_for }
 import ./total { Term, Total, are_distinct, without_repeats }
-import ./audit
 
 // Closures can't be stored, so a check holds both states, and runs each accessor and condition as
 // soon as it's given one.
