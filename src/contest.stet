@@ -87,11 +87,9 @@ pub fn Contest.tidy(edit self, is_allowed: [Bool], limits: [Limit] = []) -> Bool
   lots = @lots()
   coverage = Coverage.of_all_but(limits, if limits.is_empty() { Set() } else { Set.of(@changes()) })
   by_lot = lots.map(lot => {
-    // A needed pot's changes are never left, so no limit has to keep track of them.
-    can_be_left = lot.stakes.all(stake => @pots[stake.pot].stance is not :needed)
     Stray {
       count: lot.changes.count(change => not is_allowed[change]),
-      limited: lot.changes.filter(change => can_be_left and coverage.class(change) is not none),
+      limited: lot.changes.filter(change => lot.can_be_left and coverage.class(change) is not none),
     }
   })
 

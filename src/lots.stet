@@ -13,6 +13,7 @@ type Lot {
   seats: List<Seat> = [],
   stakes: List<Stake> = [],
   ends_totals: List<Size> = [],  // The whole totals that have no later lot.
+  can_be_left: Bool = true,      // It can't if a needed pot wants it.
 }
 
 // What a lot is worth to a pot, and how much of the pot's later lots its rivals could take.
@@ -31,7 +32,7 @@ fn Reach.has(self, sum: Integer) -> Bool { @low.compare(sum) <= 0 and sum.compar
 fn Lot.taker(self, choice: Size) -> Taker? {
   if @seats.get(choice) is some(seat) { return :seat(seat) }
   if @stakes.get(choice - @seats.size) is some(stake) { return :pot(stake.pot) }
-  if choice == @seats.size + @stakes.size { :nobody } else { none }
+  if @can_be_left and choice == @seats.size + @stakes.size { :nobody } else { none }
 }
 
 fn Lot.is_uncontested(self) -> Bool { @seats.is_empty() and @stakes.size == 1 }
@@ -44,7 +45,9 @@ fn Contest.lots(self) -> List<Lot> {
     if stance is :out { continue }
     runs.push(terms.map(term => term.change))
     for Term { change, amount, .. } in terms {
-      by_change.get_or_insert(change, Lot { changes: [change] }).stakes.push(Stake { pot, amount })
+      edit lot = by_change.get_or_insert(change, Lot { changes: [change] })
+      lot.stakes.push(Stake { pot, amount })
+      if stance is :needed { lot.can_be_left = false }
     }
   }
 

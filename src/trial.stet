@@ -163,9 +163,7 @@ fn Contest.give(
 fn Contest.is_hopeful(self, trial: Trial, lot: Lot) -> Bool {
   lot.stakes.all(stake => {
     tally = trial.tallies[stake.pot]
-    if tally.left > 0 {
-      return tally.taken == 0 and @pots[stake.pot].stance is not :needed
-    }
+    if tally.left > 0 { return tally.taken == 0 }
 
     reach = if trial.free_seats > 0 { stake.by_any } else { stake.by_pots }
     tally.taken == 0 or reach.has(tally.excess)
