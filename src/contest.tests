@@ -1,3 +1,5 @@
+import random
+
 // A pot over changes 0, 1 and so on, which have these amounts.
 fn pot_of(total: Size, target: Int, amounts: [Int], stance: Stance = :needed) -> Pot {
   terms = List.filled_by(amounts.size, change => {
@@ -91,4 +93,34 @@ test "a small total's changes are reserved just if it has no other way to add up
   contest.claim_leftovers()
   contest.reserve(Set())
   expect contest.pots.map(pot => pot.terms.size) == if size == 2 { [2, 3] } else { [4, 5] }
+}
+
+// How many of the changes 0 to 11 are neither claimed nor covered.
+fn side_effects(contest: Contest, limits: [Limit]) -> Int {
+  is_left = List.filled_by(12, change => not contest.claimed.has(change))
+  is_left.count(left => left) - coverage.share_out(limits, is_left).flatten().size
+}
+
+test "beside limits, tidying leaves as few side effects as a matching does" {
+  var rng = random.new(1)
+  changes = List.filled_by(12, change => change)
+  for _ in 0..2000 {
+    quotas = List.filled_by(3, at => {
+      Quota { ..one_of(changes[4 * at..4 * at + 4]), groups: [[4 * at + rng.below(4)]] }
+    })
+
+    limits = List.filled_by(2 + rng.below(4), _ => {
+      Limit { changes: changes.filter(_ => rng.below(3) == 0), most: 1 + rng.below(3) }
+    })
+
+    // The pot only serves to make it search.
+    own = Term { change: 12, amount: Integer.from_int(1), group: 0 }
+    pot = Pot { ..pot_of(0, 1, []), terms: [own], claimed: [12] }
+    var searched = Contest { pots: [pot], quotas }
+    searched.recount()
+    var matched = copy searched
+    _ = searched.tidy([false; 13], limits)
+    matched.regroup(limits, List.filled_by(28, change => change >= 13), 13)
+    expect side_effects(searched, limits) == side_effects(matched, limits)
+  }
 }

@@ -67,3 +67,32 @@ test "the order of the accessors changes nothing but the order of the report's l
     expect lines(u64(seed), [2, 1, 0], has_limits) == lines(u64(seed), [0, 1, 2], has_limits)
   }
 }
+
+// A link has to choose its pairs well to fill the limits, and some side effects are left anyway.
+fn crowded_lines(seed: u64, fields: [Int], limits: [Int]) -> List<Text> {
+  keys = List.filled_by(12, key => key)
+  var check =
+    Check(Map.of(keys, key => (key, Row {})), Map.of(keys, key => (key, Row { a: -1, b: 1 })))
+  var ends = List.filled(2, check.added()), rng = random.new(seed)
+  for at in fields {
+    ends[at] = check.number(["a", "b"][at], row => [row.a, row.b][at])
+  }
+
+  partners = keys.map(_ => rng.below(12))
+  check.expects_linked("link", ends, legs => partners[legs[0].key] == legs[1].key, 4)
+  groups = keys.map(_ => rng.below(3))
+  sizes = List.filled_by(6, _ => Size(1 + rng.below(3)))
+  for at in limits {
+    check.allows(ends[at % 2].matching(change => groups[change.key] == at / 2), sizes[at])
+  }
+
+  "{check.report()}".lines().map(line => Text(line)).sorted()
+}
+
+test "nor does the order of limits that an expectation has to share its claims between" {
+  set_time_limit(120s)
+  for seed in 0..1000 {
+    expect crowded_lines(u64(seed), [1, 0], [5, 4, 3, 2, 1, 0])
+      == crowded_lines(u64(seed), [0, 1], [0, 1, 2, 3, 4, 5])
+  }
+}
