@@ -2,6 +2,7 @@
 
 import onlychanged { Check }
 import random { Rng }
+import ./exhaustive { has }
 
 data Row { a: Int = 0, b: Int = 0, c: Int = 0 }
 
@@ -80,10 +81,10 @@ fn crowded_lines(seed: u64, fields: [Int], limits: [Int]) -> List<Text> {
 
   partners = keys.map(_ => rng.below(12))
   check.expects_linked("link", ends, legs => partners[legs[0].key] == legs[1].key, 4)
-  groups = keys.map(_ => rng.below(3))
-  sizes = List.filled_by(6, _ => Size(1 + rng.below(3)))
+  groups = keys.map(_ => [1, 2, 4, 3, 5, 6, 0][rng.below(7)])
+  sizes = List.filled_by(6, _ => Size(1 + rng.below(4)))
   for at in limits {
-    check.allows(ends[at % 2].matching(change => groups[change.key] == at / 2), sizes[at])
+    check.allows(ends[at % 2].matching(change => has(groups[change.key], at / 2)), sizes[at])
   }
 
   "{check.report()}".lines().map(line => Text(line)).sorted()
@@ -91,7 +92,7 @@ fn crowded_lines(seed: u64, fields: [Int], limits: [Int]) -> List<Text> {
 
 test "nor does the order of limits that an expectation has to share its claims between" {
   set_time_limit(120s)
-  for seed in 0..1000 {
+  for seed in 0..3000 {
     expect crowded_lines(u64(seed), [1, 0], [5, 4, 3, 2, 1, 0])
       == crowded_lines(u64(seed), [0, 1], [0, 1, 2, 3, 4, 5])
   }
