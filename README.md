@@ -65,6 +65,7 @@ And say what should happen to them:
 | `expects_total(label, [a, b, …], n)` | The selected amounts add up to `n`, however many there are (see below) |
 | `expects_total_by(label, [a, b, …], n, row => …)` | The same for each group of rows, such as each currency |
 | `allows(selection)` | Any number of these may have happened |
+| `allows(selection, limit: n)` | At most `n` of these may have happened (see below) |
 | `allows_record(key)` | Anything may have happened to this record |
 | `trusts_accessors()` | The accessors cover what the package can't look into (see below) |
 
@@ -81,6 +82,21 @@ Keys and values are printed in full, with text in quotes and escaped, so a side 
 Stet itself shortens a long failure that ends a test or a program, so to see all of a long report,
 print it with `Console.print("{check.report()}")`. A type whose own `text` returns a LogLine has cut
 its long texts before the package gets them.
+
+### Limits
+A request may evict up to two entries from a cache, or none:
+
+```stet
+check.allows(check.removed(), limit: 2)
+```
+
+If too many changes are left for it, it covers the first in the report's order, and the rest are side
+effects. A change doesn't count toward the limit if an expectation claims it, or if it's allowed
+without a limit, by a selection or by its record. A limit of 0 covers nothing, and forbids nothing.
+
+Expectations claim the changes that leave the limits the most room. A change that several limits
+select counts toward just one, and they share such changes out to cover as many as they can. So limits
+add up, and a second one never tightens the first.
 
 ### Totals
 A payment may touch any number of accounts, and open or close some. To say that the books balance:
@@ -221,6 +237,12 @@ A small total has such a choice even if it names its records, if it could add up
 changes. Among 20,000 totals of a number other than 0, with a seventh of them wrong, that took over a
 minute.
 
+A limit on 100,000 changes takes about a tenth of a second. In the cases tried, anything from one limit
+to 100,000 of them, overlapping or not, took about a second beside named expectations, a broad one, a
+total or a broad link. The worst was 5 s, where a broad link had to choose its pairs to fit five limits
+exactly. Links or totals that have a choice become rivals if they compete for a limit's last places,
+even with no change in common, and then **the search can be as slow as those above.**
+
 ## What's proved
 These are about the report that `check.report()` returns, in calls that don't panic. Generic code is
 proved for the keys, rows and closures that this project gives it. Those include a public row, a
@@ -234,8 +256,9 @@ private one, a public one that holds two private records, and one that holds a p
 - **Trust excuses a field just when** the comparison says that it's compared as a whole, and for each
   difference that it finds there, an accessor saw a change in that row. That accessor is named for
   the field that differs or one that holds it, or for a part of it if its parts are hidden.
-- **An unclaimed change is allowed just when you allowed it,** by a selection that has it or by its
-  record. A selection has just the changes that pass its conditions.
+- **An unclaimed change is allowed only if you allowed it,** by a selection that has it or by its
+  record, and it always is if that has no limit. A selection has just the changes that pass its
+  conditions.
 - **Hidden fields are doubted.** Unless you trust the accessors, a record gets the line about hidden
   fields if an accessor saw a change in it, and the comparison says that the row hides its fields,
   or that an inner `==` may have missed that change. That line, and a change that no accessor saw,
@@ -255,13 +278,17 @@ private one, a public one that holds two private records, and one that holds a p
 expectation's count is made up of changes that are shown as its own, and none counts twice, even
 within a link. They come from its selections, opposite amounts cancel exactly, and a link's changes
 pass your test. Each group in which a total claims a change adds up exactly, and has no change that
-nothing claims. That the report gives the audited answer is proved.
+nothing claims. **An allowance covers no more changes than its limit,** all from its selection, and
+none that's claimed, allowed without a limit or covered by another. If one of its changes is a side
+effect, it has covered its full number of earlier ones. That the report gives the audited answer is
+proved.
 
-proved.stet puts all that together for seven fixed checks, on any two states. For instance, if a check
+proved.stet puts all that together for eight fixed checks, on any two states. For instance, if a check
 that expects only one deposit passes, then that balance rose by exactly that amount, and no other
 record or field changed. And if one that trusts and allows only `"inner.balance"` passes, then no
 other field changed, and `inner` kept its owner in each row where it kept its balance. Books that
-balance had an account that fell, even if every balance is allowed to change.
+balance had an account that fell, even if every balance is allowed to change. A check that allows two
+removals never passes three.
 
 **Only tested:**
 - That a passing assignment is found whenever there is one, which includes finding every pair or
@@ -271,9 +298,12 @@ balance had an account that fell, even if every balance is allowed to change.
   the other has added, removed, hidden and allowed rows, with several fields, watched or not. Larger
   checks with one link are built around a known answer, or compared with another matching algorithm.
   A third model tries every sharing of checks with totals, groups and records that have a worth.
+- That expectations leave the limits the most room, and that limits which overlap cover the most changes
+  and the earliest. All three models have limits too.
+- That an expectation finds as many as it would with no totals.
 - The sums that an unmet total shows, and that it claims each group that adds up.
 - The comparison itself, which says where two values differ, what they hide and how a collection's
-  items are paired, apart from what those seven checks need of their four rows. It's tested on every way
+  items are paired, apart from what those eight checks need of their four rows. It's tested on every way
   to change, watch and permit three fields, in 56 sorts of row: public, private, and with a record
   inside.
 - That the comparison of rows tells another check's selection from your own, and the report's text.
