@@ -238,7 +238,7 @@ changes. Among 20,000 totals of a number other than 0, with a seventh of them wr
 minute.
 
 A limit on 100,000 changes takes about a tenth of a second. In the cases tried, anything from one limit
-to 100,000 of them, overlapping or not, took about a second beside named expectations, a broad one, a
+to 100,000 of them, overlapping or not, took a second or two beside named expectations, a broad one, a
 total or a broad link. The worst was 5 s, where a broad link had to choose its pairs to fit five limits
 exactly. Links or totals that have a choice become rivals if they compete for a limit's last places,
 even with no change in common, and then **the search can be as slow as those above.**
