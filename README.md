@@ -249,13 +249,18 @@ proved for the keys, rows and closures that this project gives it. Those include
 private one, a public one that holds two private records, and one that holds a private record whose
 `==` looks only at its id.
 
+The rules rest on *the comparison*, the code that says where two rows or two values of a field differ.
+It's only tested, and what it misses isn't reported. **When a variant moves to another case, it finds
+just the move,** so damage to the case's fields is seen only by their own accessors.
+
 - **No change slips by.** The report has every added or removed record, every change that an
-  accessor sees, and every other field in which the package's comparison finds a difference, unless
+  accessor sees, and every other field in which the comparison finds a difference, unless
   trusted accessors vouch for it. Each is claimed, allowed or a side effect. `of_lists` loses no row,
   and fails just for a duplicate key.
-- **Trust excuses a field just when** the comparison says that it's compared as a whole, and for each
-  difference that it finds there, an accessor saw a change in that row. That accessor is named for
-  the field that differs or one that holds it, or for a part of it if its parts are hidden.
+- **Trust excuses a field just when** it's compared as a whole, and each difference in it has an
+  accessor that saw a change in that row. The accessor has to be named for what differs, or for a field
+  that holds it. If what differs is a private record or a collection, the name of any one part will do,
+  and excuses the other parts that the comparison can't name.
 - **An unclaimed change is allowed only if you allowed it,** by a selection that has it or by its
   record, and it always is if that has no limit. A selection has just the changes that pass its
   conditions.
@@ -264,31 +269,33 @@ private one, a public one that holds two private records, and one that holds a p
   or that an inner `==` may have missed that change. That line, and a change that no accessor saw,
   is a side effect unless the whole record is allowed.
 - **Nothing is seen twice.** No two of a record's changes come from accessors that name the same
-  field, or a field and a part of it. That's kept by refusing the second accessor.
+  field, or a field and a part of it. That's checked on every call: the second accessor panics.
 - **Amounts are exact.** A number's amount is its new value less its old one, with no rounding or
   overflow, and `by(n)` keeps just the changes whose amount is `n`. If an amount doesn't fit an i128,
   `amount()` panics. A new record goes from 0 to its `worth`, and a removed one from that to 0.
-- **A total leaves nothing out.** It has each selected change that has an amount just once, with that
-  amount, and no other change. Two are in one group just when your accessor says so. It's shown as met
-  just when it claims one of them, and each of the rest is claimed by it or by another expectation.
+- **A total leaves no amount out.** It has each selected change that has an amount, once, and no other.
+  An added or removed record has an amount only if you gave it a `worth`. Two changes are in one group
+  just when your accessor says so. The total is met just when it claims at least one of its changes,
+  and each of the rest is claimed by it or by another expectation.
 - **A report passes, and `verify` succeeds,** just when every expectation found its full count and
   there's no side effect.
 
-**Checked on every call,** by a proved audit that panics at a wrong answer from the search: each
-expectation's count is made up of changes that are shown as its own, and none counts twice, even
-within a link. They come from its selections, opposite amounts cancel exactly, and a link's changes
-pass your test. Each group in which a total claims a change adds up exactly, and has no change that
-nothing claims. **An allowance covers no more changes than its limit,** all from its selection, and
-none that's claimed, allowed without a limit or covered by another. If one of its changes is a side
-effect, it has covered its full number of earlier ones. That the report gives the audited answer is
-proved.
+**Checked on every call.** A proved audit panics if the search's answer breaks one of these rules, and
+the report is proved to give the audited answer.
+- An expectation counts only changes that are shown as its own, and none twice, even within a link.
+  They come from its selections, opposite amounts cancel exactly, and a link's changes pass your test.
+- Each group in which a total claims a change adds up exactly, and has no change that nothing claims.
+- **An allowance covers no more changes than its limit,** all from its selection, and none that's
+  claimed, allowed without a limit or covered by another. If one of its changes is a side effect, it
+  has covered its full number of earlier ones.
 
-proved.stet puts all that together for eight fixed checks, on any two states. For instance, if a check
-that expects only one deposit passes, then that balance rose by exactly that amount, and no other
-record or field changed. And if one that trusts and allows only `"inner.balance"` passes, then no
-other field changed, and `inner` kept its owner in each row where it kept its balance. Books that
-balance had an account that fell, even if every balance is allowed to change. A check that allows two
-removals never passes three.
+proved.stet puts all that together for eight fixed checks. Each has one type of row, and is proved for
+any two states of such rows. For instance, if a check passes, and all that it declares is:
+- one deposit, then that balance rose by exactly that amount, and no other record or field changed.
+- trust, and an allowance for `"inner.balance"`, then no other field changed, and `inner` kept its owner
+  in each row where it kept its balance.
+- a total of 0 over the balances, and an allowance for all of them, then some balance fell.
+- an allowance for two removals, then at most two records went, and none came.
 
 **Only tested:**
 - That a passing assignment is found whenever there is one, which includes finding every pair or
@@ -302,10 +309,10 @@ removals never passes three.
   and the earliest. All three models have limits too.
 - That an expectation finds as many as it would with no totals.
 - The sums that an unmet total shows, and that it claims each group that adds up.
-- The comparison itself, which says where two values differ, what they hide and how a collection's
-  items are paired, apart from what those eight checks need of their four rows. It's tested on every way
-  to change, watch and permit three fields, in 56 sorts of row: public, private, and with a record
-  inside.
+- The comparison, including what a value hides and how a collection's items are paired, apart from
+  what those eight checks need of their four types of row. It's tested on every way to change, watch
+  and permit three fields, in 56 sorts of row: public, private, and with a record inside.
 - That the comparison of rows tells another check's selection from your own, and the report's text.
 
-**Taken on trust:** that an accessor reads the field that it names, and `trusts_accessors()`.
+**Taken on trust:** that an accessor returns the whole of the field that it names, and
+`trusts_accessors()`.
