@@ -82,3 +82,78 @@ README.md or NOTES.md allows each of these. I tried them, and they could hurt a 
   transfers of 1 to 100 in ten currencies, with books of 0 for each currency and any 25,000 transfers
   expected. That gave no answer in 100 s, with no limit at all. With 500 transfers, any 250 expected, a
   total of 0 over two of them, and two limits that just fit the rest, it took 6 s.
+
+## 2027-01-08, a second review, at 664c4a1
+The code is the same as above, so those three bugs are still open. I found two more, both about time,
+and no new wrong answer. I tried these through callers that aren't committed:
+- Checks with thousands of expectations that fail together, with no total or limit.
+- About 25 checks of 100,000 changes, right and wrong, with named or broad links, totals and groups.
+- The package added to another project, with opened and readonly rows from another module, and rows that
+  are a Date, a Timestamp, a Uuid or a big.Integer.
+- Rows that hold a recursive variant, or share a large Frozen value.
+- Printing collections of 200,000 items, values 300 deep, and times to the microsecond. Nothing was cut.
+
+### 1. One broad expectation makes a failing check take minutes, with no link, total or limit
+Each of 20,000 orders should gain two lines, and the action adds only one. A row is its order's number.
+```stet
+lines = Map.of_pairs(List.filled_by(20_001, key => (key, key)))
+var check = Check(Map<Int, Int>(), lines)
+added = check.added()
+for order in 0..20_000 {
+  check.expects("order {order}", added.now(row => row == order), times: 2)
+}
+check.expects("one more line", added)
+```
+**Right:** each order is unmet, with `found 1 of 2`, and there's no side effect, within seconds. Each
+order has one candidate, and one line is left for the last expectation. README.md warns only of links
+and totals.
+
+**It did:** gave that answer after 229 s, and took 12 s for 5,000 orders. Without the last line it takes
+2.5 s. If the action does add two lines to each order, the check passes in 5 s. Nearly all of those
+shorter times go on `.now(…)`. So one mistake that the action makes in every record stalls the test.
+Links that name their records are slowed too: 2,000 that each lose a change to a named expectation took
+0.02 s, and 3.4 s beside one broad expectation.
+
+### 2. One watched change to a linked history of 8,000 entries takes five minutes
+```stet
+type History = start | entry(amount: Int, earlier: History)
+data Account { history: History }
+
+var history = History.start
+for amount in 0..8000 { history = :entry(amount, history) }
+var check = Check(
+  Map.of_pairs([(1, Account { history })]),
+  Map.of_pairs([(1, Account { history: :entry(8000, history) })]),
+)
+check.expects("logged", check.field("history", account => account.history))
+```
+**Right:** it passes, at once. It's one change to one watched field, in a row that prints as 100 KB.
+Building the rows, comparing them with `==` and printing one takes 0.002 s. Unlike bug 3 above, this
+needs no `trusts_accessors()`.
+
+**It did:** passed after 323 s. It took 0.4 s for 1,000 entries, 3 s for 2,000 and 33 s for 4,000.
+
+A recursive field with no accessor also takes a great deal of memory, even if its record is allowed. Take
+one row that holds a balanced `type Tree = leaf | node(left: Tree, value: Int, right: Tree)` of 5,000
+nodes, add 1 to each value, and declare just `allows_record(1)`. That passed, but used **6.2 GB**.
+README.md gives 1 GB for a million changed records.
+
+### For the owner to decide
+README.md or NOTES.md allows each of these. I tried them, and they could hurt a user.
+- **With trust, a price's accessor excuses deleted lines.** An order's three lines become just the first,
+  whose price rose by 3. A check that expects only that of `"lines.price"` passes.
+- **A total misses a balance that becomes none.** With moves of -3 and +3, and 1,000 becoming none, books
+  of 0 pass beside `allows(balance)`.
+- **A total misses money that moves to another group.** If changes of currency are allowed, books of 0
+  for each currency pass when an account of 1,000 goes from EUR to USD, beside a transfer in EUR.
+- **One change can meet two expectations if the row is a single value.** It goes from 0 to 3, and has the
+  accessors `"balance"` and `"bonus"`, each expected to rise by 3. That passes.
+- **There's no way to forbid a change that's allowed.** Beside `allows(check.removed())`, a removal of
+  record 1 passes both `limit: 0` and `times: 0` on that removal, though each reads like a ban.
+- **Grouping a total can hang a check of 60 changes.** Take 30 transfers of 10 to 19 in three currencies,
+  of which one arrives 1 short, with any 15 expected as opposites. With books of 0 for each currency,
+  there was no answer in 200 s. With one total over them all, it takes under 0.001 s. README.md warns of
+  such a search, but also lists a broad link of opposites among the quick cases.
+- **A row that's a Timestamp or a Date isn't a single value,** though NOTES.md says that "a time" has no
+  parts. Expecting `check.field("value", row => row)` fails, with the line about hidden fields for a
+  Timestamp, and `day changed, unseen by any accessor` for a Date. A Uuid and a big.Integer fail too.
