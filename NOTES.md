@@ -1,10 +1,7 @@
 # Notes
 
 ## Open questions
-- Where two limited allowances select the same change, which one's "first" changes are covered? Here
-  they share the changes out, since a check that can pass must pass. So with one removal allowed, and
-  also one removal of a, removing a and b passes. It follows that limits add up: two allowances of 2 on
-  one selection cover 4. The alternative is for every limit to cap its selection, whatever else has one.
+None.
 
 ## Rules that must always hold
 1. No change slips by. Each is claimed by one expectation, covered by an allowance or reported.
@@ -43,6 +40,8 @@
   that's given whether it's met. After that, it leaves as few of a total's groups off as it can.
 - A limit never changes how many an expectation finds, or whether a total is met. It can change which
   changes they claim, since they take those that leave the fewest side effects.
+- Limits that select the same change share their changes out, so they add up. Two allowances of 2 on
+  one selection cover 4.
 - A change counts toward one limit at most, and toward none if it's claimed, or allowed without a
   limit. Of those that are left, each in the report's order is covered if it can be together with the
   earlier ones that are. A limit of 0 covers nothing, and forbids nothing.
