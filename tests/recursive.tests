@@ -1,6 +1,7 @@
 // Rows that hold a value of a recursive type. A slow comparison fails these by their time limit.
 
 import onlychanged { Check }
+import random
 
 fn unseen(field: Str) -> Text { "side effect: 1: {field} changed, unseen by any accessor" }
 
@@ -19,4 +20,68 @@ test "with trust, a like at the end of a long thread is reported" {
   var check = Check.of_lists([thread(size, 0)], [thread(size, 1)], post => post.id)
   check.trusts_accessors()
   expect "{check.report()}" == unseen("comments")
+}
+
+data Node { value: Int, next: Link }
+data Chain { id: Int = 1, first: Node }
+
+// Each way for a node to hold the next.
+type Link =
+  | end
+  | optional(Box<Node>?)
+  | frozen(Frozen<Node>)
+  | list(List<Node>)
+  | array([Box<Node>; 1])
+  | deque(Deque<Node>)
+  | map(Map<Int, Node>)
+
+type Holder = optional | frozen | list | array | deque | map
+
+fn Holder.hold(self, take node: Node) -> Link {
+  match self {
+    :optional => :optional(Box.of(node))
+    :frozen => :frozen(Frozen.of(node))
+    :list => :list([node])
+    :array => :array([Box.of(node)])
+    :deque => :deque(Deque.of([node]))
+    :map => :map(Map.of_pairs([(0, node)]))
+  }
+}
+
+// It has one more node than holders, and `value_at` gives each one's value by its depth.
+fn chain(holders: [Holder], value_at: fn(Int) -> Int) -> Chain {
+  var node = Node { value: value_at(holders.size), next: :end }
+  for depth, holder in reverse holders {
+    node = Node { value: value_at(depth), next: holder.hold(node) }
+  }
+
+  Chain { first: node }
+}
+
+// They're all alike, or else mixed.
+fn each_holders(size: Size) -> List<Holder> {
+  var rng = random.new(1)
+  if each(false, true) { return List.filled(size, each(Holder.all)) }
+  List.filled_by(size, _ => Holder.all[rng.below(Holder.all.size)])
+}
+
+fn path_to(depth: Size, field: Str) -> Text { "first.{"next.".repeat(depth)}{field}" }
+
+// Allows an accessor with this name that sees a change, so that it's the name that decides what's
+// excused.
+fn allow(edit check: Check<Int, Chain>, name: Str, before: Chain) {
+  check.allows(check.field(name, row => row == before))
+}
+
+test "with trust, a deep change is excused just by its own accessor, however it's held" {
+  holders = each_holders(200)
+  before = chain(holders, _ => 0)
+  after = chain(holders, depth => if depth == 200 { 1 } else { 0 })
+  var check = Check.of_lists([before], [after], row => row.id)
+  check.trusts_accessors()
+  expect check.report().side_effects().size == 1
+
+  name = path_to(each(0, 1, 100, 200), each("value", "next.size"))
+  allow(edit check, name, before)
+  expect check.report().side_effects().size == if name == path_to(200, "value") { 0 } else { 1 }
 }
