@@ -290,27 +290,34 @@ fn have_blind_item<T: Compared>(a: [T], b: [T]) -> Bool {
 
 fn slice_details<T: Compared>(a: [T], b: [T]) -> List<Detail> {
   if have_same_items(a, b) { return [] }
-  sequence_details(a.size, b.size, (at, other_at) => a[at].details(b[other_at]))
+  sequence_details(
+    a.size,
+    b.size,
+    (at, other_at) => are_same(a[at], b[other_at]),
+    at => a[at].details(b[at]),
+  )
 }
 
-// The details of two sequences that differ, given those `between` an item of each. An item that
-// comes or goes shifts the rest, so they're only paired by position if more than that happened.
+// The details of two sequences that differ. An item that comes or goes shifts the rest, so they're
+// only paired by position if more than that happened. It asks for an item's details just once, or
+// each level of nesting would double the time.
 fn sequence_details(
   size: Size,
   other_size: Size,
-  between: fn(Int, Int) -> List<Detail>,
+  are_same_at: fn(Int, Int) -> Bool,
+  details_at: fn(Int) -> List<Detail>,
 ) -> List<Detail> {
   shorter = min(size, other_size)
   var kept = 0
   for at in 0..max(size, other_size) {
     if kept == shorter { break }
-    found = if size > other_size { between(at, kept) } else { between(kept, at) }
-    if found.is_empty() { kept += 1 }
+    is_kept = if size > other_size { are_same_at(at, kept) } else { are_same_at(kept, at) }
+    if is_kept { kept += 1 }
   }
 
   var of_items = List<Detail>()
   if kept < shorter {
-    for at in 0..shorter { of_items.append(between(at, at)) }
+    for at in 0..shorter { of_items.append(details_at(at)) }
   }
 
   collection_details(of_items)
@@ -334,7 +341,12 @@ Deque<T: Compared> is Compared {
 
   fn details(self, other: Deque<T>) -> List<Detail> {
     if are_same(self, other) { return [] }
-    sequence_details(@size, other.size, (at, other_at) => self[at].details(other[other_at]))
+    sequence_details(
+      @size,
+      other.size,
+      (at, other_at) => are_same(self[at], other[other_at]),
+      at => self[at].details(other[at]),
+    )
   }
 }
 
