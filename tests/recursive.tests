@@ -22,6 +22,42 @@ test "with trust, a like at the end of a long thread is reported" {
   expect "{check.report()}" == unseen("comments")
 }
 
+type History = start | entry(amount: Int, earlier: History)
+data Account { id: Int = 1, history: History }
+
+fn account(entries: Size) -> Account {
+  var history = History.start
+  for amount in 0..entries { history = :entry(amount, history) }
+  Account { history }
+}
+
+test "one more entry in a long history can be expected" {
+  var check = Check.of_lists([account(8000)], [account(8001)], row => row.id)
+  check.expects("logged", check.field("history", row => row.history))
+  check.verify()
+}
+
+type Tree = leaf | node(left: Tree, value: Int, right: Tree)
+data Index { tree: Tree }
+
+fn tree(from: Int, to: Int, rise: Int) -> Tree {
+  if from == to { return :leaf }
+  middle = (from + to) / 2
+
+  // allow(may-not-terminate): each level halves the range.
+  :node(tree(from, middle, rise), middle + rise, tree(middle + 1, to, rise))
+}
+
+// Each finding holds a copy of both rows, so their number decides the memory.
+test "a tree whose nodes all change doesn't get a finding for each" {
+  (before, after) = (Index { tree: tree(0, 5000, 0) }, Index { tree: tree(0, 5000, 1) })
+  var check = Check.of_lists([before], [after], _ => 1)
+  check.allows_record(1)
+  report = check.report()
+  expect report.passed()
+  expect report.findings.size < 50
+}
+
 data Node { value: Int, next: Link }
 data Chain { id: Int = 1, first: Node }
 
