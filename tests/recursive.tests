@@ -121,3 +121,73 @@ test "with trust, a deep change is excused just by its own accessor, however it'
   allow(edit check, name, before)
   expect check.report().side_effects().size == if name == path_to(200, "value") { 0 } else { 1 }
 }
+
+type Permission = nothing | record | field | near_field
+
+test "a deep value that differs throughout gets a short report, however it's held or watched" {
+  holders = each_holders(1000)
+  before = chain(holders, _ => 0)
+  var check = Check.of_lists([before], [chain(holders, _ => 1)], row => row.id)
+  if each(false, true) { check.trusts_accessors() }
+  permission = each(Permission.all)
+  match permission {
+    :nothing => {}
+    :record => check.allows_record(1)
+    :field => allow(edit check, "first", before)
+    :near_field => allow(edit check, path_to(20, "value"), before)
+  }
+
+  report = check.report()
+  expect report.passed() == (permission is :record | :field)
+  expect report.findings.size < 50 and "{report}".size < 10_000
+}
+
+// A full tree in which the values at these paths are 1, and the rest are 0.
+fn marked(path: Str, depth: Size, marks: [Text]) -> Tree {
+  if depth == 0 { return :leaf }
+
+  // allow(may-not-terminate): each level is shallower.
+  :node(
+    marked("{path}.left", depth - 1, marks),
+    Int(marks.has("{path}.value")),
+    marked("{path}.right", depth - 1, marks),
+  )
+}
+
+fn holds(outer: Str, path: Str) -> Bool { "{path}.".starts_with("{outer}.") }
+
+fn random_node(edit rng: random.Rng, depth: Size) -> Text {
+  "tree" + List.filled_by(depth, _ => [".left", ".right"][rng.below(2)]).join("")
+}
+
+test "the lines about a tree hold all its damage, and nothing that an accessor saw" (seed: u64) {
+  var rng = random.new(seed)
+  marks =
+    Set.of(List.filled_by(1 + rng.below(60), _ => random_node(edit rng, rng.below(6)) + ".value"))
+  before = Index { tree: marked("tree", 6, []) }
+  var check = Check.of_lists([before], [Index { tree: marked("tree", 6, marks.keys()) }], _ => 1)
+  if rng.below(2) == 0 { check.trusts_accessors() }
+
+  // The accessors are for some subtrees, and for none, half or all of the other values that
+  // changed.
+  share = rng.below(3)
+  wanted = List.filled_by(rng.below(4), _ => random_node(edit rng, 1 + rng.below(3)))
+    + marks.keys().filter(_ => rng.below(2) < share)
+  var names = List<Text>()
+  for name in wanted {
+    if names.any(other => holds(other, name) or holds(name, other)) { continue }
+    names.push(name)
+    check.allows(check.field(name, row => row == before))
+  }
+
+  damage = marks.keys().filter(mark => not names.any(name => holds(name, mark)))
+  listed = check.report().side_effects().map(change => {
+    :unwatched(path) = change.kind else panic("every accessor is allowed")
+    path
+  })
+
+  expect damage.all(path => listed.count(line => holds(line, path)) == 1)
+  expect listed.all(line => damage.any(path => holds(line, path)))
+  expect listed.all(line => not names.any(name => holds(line, name)))
+  if damage.size <= 10 { expect listed.sorted() == damage.sorted() }
+}
