@@ -3,7 +3,7 @@
 // mistake with the claims in src/. Users can't import this file.
 
 import ./onlychanged { Check }
-import ./src/fields { Compared }
+import ./src/fields { Compared, paths_between }
 
 pub data Account { balance: Int, owner: Text }
 
@@ -49,15 +49,15 @@ pub fn passes_deposit(
   prove every other, from in before {
     if after.get(other) is some(to) and to.owner != from.owner { not report.passed() }
   } by {
-    if after.get(other) is some(to) { fields_are_found(from, to) }
+    if after.get(other) is some(to) { fields_are_found(from, to, ["balance"]) }
   }
 
   report.passed()
 }
 
-proof fn fields_are_found(a: Account, b: Account) {
-  claim Compared.differences(a, b).has("balance") == (a.balance != b.balance)
-  claim Compared.differences(a, b).has("owner") == (a.owner != b.owner)
+proof fn fields_are_found(a: Account, b: Account, accessors: [Text]) {
+  claim paths_between(a, b, accessors).has("balance") == (a.balance != b.balance)
+  claim paths_between(a, b, accessors).has("owner") == (a.owner != b.owner)
 }
 
 // If it passes, two different accounts changed, and the money that left one reached the other.
@@ -182,17 +182,17 @@ pub fn passes_nested(before: Map<Int, Holder>, after: Map<Int, Holder>) -> Bool 
   prove every key, from in before {
     if report.passed() and after.get(key) is some(to) { to.inner.balance == from.inner.balance }
   } by {
-    if after.get(key) is some(to) { inner_is_found_or_blind(from, to) }
+    if after.get(key) is some(to) { inner_is_found_or_blind(from, to, ["inner.balance"]) }
   }
 
   report.passed()
 }
 
-proof fn inner_is_found_or_blind(a: Holder, b: Holder) {
+proof fn inner_is_found_or_blind(a: Holder, b: Holder, accessors: [Text]) {
   claim if a.inner.id == b.inner.id {
-    Compared.differences(a, b).is_empty() and Compared.has_blind_spot(a, b)
+    paths_between(a, b, accessors).is_empty() and Compared.has_blind_spot(a, b)
   } else {
-    Compared.differences(a, b).has("inner")
+    paths_between(a, b, accessors).has("inner")
   }
 }
 
@@ -228,7 +228,7 @@ pub fn passes_trusted(before: Map<Int, Wallet>, after: Map<Int, Wallet>) -> Bool
 
   prove every key, from in before {
     if report.passed() and after.get(key) is some(to) {
-      every path in Compared.differences(from, to) {
+      every path in paths_between(from, to, ["inner.balance"]) {
         any finding in report.findings {
           finding.change.key == key
             and (path == ""
@@ -246,16 +246,16 @@ pub fn passes_trusted(before: Map<Int, Wallet>, after: Map<Int, Wallet>) -> Bool
         and (to.inner.balance != from.inner.balance or to.inner.owner == from.inner.owner)
     }
   } by {
-    if after.get(key) is some(to) { wallet_fields_are_found(from, to) }
+    if after.get(key) is some(to) { wallet_fields_are_found(from, to, ["inner.balance"]) }
   }
 
   report.passed()
 }
 
-proof fn wallet_fields_are_found(a: Wallet, b: Wallet) {
-  claim if a.note != b.note { Compared.differences(a, b).has("note") }
-  claim if a.inner != b.inner { Compared.differences(a, b).has("inner") }
-  claim if a.other != b.other { Compared.differences(a, b).has("other") }
+proof fn wallet_fields_are_found(a: Wallet, b: Wallet, accessors: [Text]) {
+  claim if a.note != b.note { paths_between(a, b, accessors).has("note") }
+  claim if a.inner != b.inner { paths_between(a, b, accessors).has("inner") }
+  claim if a.other != b.other { paths_between(a, b, accessors).has("other") }
   claim not fields.is_part_of("note", "inner.balance")
     and not fields.is_part_of("inner.balance", "note")
   claim not fields.is_part_of("other", "inner.balance")

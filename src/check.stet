@@ -5,7 +5,7 @@ import ./assignment { Expectation }
 import ./audit
 import ./change { Change, Kind, Whole, difference }
 import ./coverage { Limit }
-import ./fields { Compared }
+import ./fields { Compared, details_between, paths_between }
 import ./pattern { Group, Pattern, meets }
 import ./printing { printed }
 import ./report { Report, judge }
@@ -673,8 +673,14 @@ pub fn Check.report(self) -> Report<K, Row> {
   // No field that differs is left out, unless trusted accessors vouch for it.
   claim every key, before in @states.before {
     if @states.after.get(key) is some(after) {
-      every path in before.differences(after) {
-        (@is_covered and is_vouched_for(@changes, key, path, before.details(after)))
+      every path in paths_between(before, after, @accessor_names) {
+        (@is_covered
+            and is_vouched_for(
+              @changes,
+              key,
+              path,
+              details_between(before, after, @accessor_names),
+            ))
           or any finding in result.findings {
             finding.change.key == key and stands_for(finding.change.kind, path)
           }
@@ -685,8 +691,13 @@ pub fn Check.report(self) -> Report<K, Row> {
   // The other findings are just the differences that no accessor saw, and the doubts.
   spec rest = result.findings[@changes.size..].map(finding => finding.change)
 
-  claim every key, _ in @states.before { @states.miss_nothing_in(key, @changes, @is_covered, rest) }
-  claim every change in rest { @states.is_unwatched(change, @changes, @is_covered) }
+  claim every key, _ in @states.before {
+    @states.miss_nothing_in(key, @changes, @is_covered, @accessor_names, rest)
+  }
+
+  claim every change in rest {
+    @states.is_unwatched(change, @changes, @is_covered, @accessor_names)
+  }
 
   // Only allowing its whole record excuses one of those.
   claim every id in @changes.size..result.findings.size {
@@ -728,7 +739,8 @@ pub fn Check.report(self) -> Report<K, Row> {
     }
   }
 
-  changes = @changes.map(change => change.value) + @states.unwatched(@changes, @is_covered)
+  unwatched = @states.unwatched(@changes, @is_covered, @accessor_names)
+  changes = @changes.map(change => change.value) + unwatched
   is_allowed =
     List.filled_by(changes.size, id => @allowed_ids.has(id) or @allowed_keys.has(changes[id].key))
   judge(changes, is_allowed, @limits, @expectations)

@@ -7,9 +7,39 @@ import type_parts { Array, Optional, Slice }
 // and it only shows where no field holds the variant.
 const other_case = "(case)"
 
+// A recursive value can differ in any number of places, and each would be a change with a long path
+// and its own copy of the rows. So in such a value, a field with more than this is one place,
+// unless an accessor is named for a part of it. That never changes whether a check passes.
+const most_places = 10
+
 // A place where two values differ. It's hidden if what's there has parts, but is compared as a
 // whole.
 internal data Detail { path: Text, is_hidden: Bool }
+
+// The parts of a value that a comparison has to tell apart. Usually that's those that the accessors
+// are named for, and `prefix` is how the names of this value's parts begin.
+internal type Focus = nowhere | along(names: [Text], prefix: Str) | everywhere
+
+// One of a record's or a case's values. If it has no name, it goes by its index, unless it's alone.
+data Field { name: Str, index: Int, is_alone: Bool }
+
+fn Field.path(self) -> Text {
+  if @name == "" and not @is_alone { "{@index}" } else { @name }
+}
+
+// The focus for one of the value's fields.
+fn Focus.within(self, field: Field) -> Focus {
+  :along(names, prefix) = self else return self
+  path: Str = if field.name == "" { field.path() } else { field.name }
+  if path == "" { return self }
+  for name in names {
+    if name.strip_prefix(prefix)?.strip_prefix(path)?.strip_prefix(".") is some(rest) {
+      return :along(names, name[..name.size - rest.size])
+    }
+  }
+
+  :nowhere
+}
 
 // Any type that has == meets this. One with private fields is compared as a whole, unless its
 // module says `pub T is onlychanged.Compared { may read }`.
@@ -32,9 +62,18 @@ pub trait Compared: Equal reads {
   // is.
   is_single_value(self) -> Bool uses nothing { false }
 
+  // Whether there are no differences. It stops at the first.
+  internal is_same(self, other: Self) -> Bool uses nothing { @differences(other).is_empty() }
+
+  // Like `differences`, but keeps to `most_places` outside the focus.
+  internal outline(self, other: Self, _focus: Focus) -> List<Text> uses nothing {
+    @differences(other)
+  }
+
   // Like `differences`, but says which are hidden, and adds the fields that differ in a
-  // collection's items, as "lines.price". It's what trusted accessors have to vouch for.
-  internal details(self, other: Self) -> List<Detail> uses nothing {
+  // collection's items, as "lines.price". It's what trusted accessors have to vouch for. They can't
+  // vouch for a part of a field that's outside the focus, so it doesn't look into one.
+  internal details(self, other: Self, _focus: Focus) -> List<Detail> uses nothing {
     @differences(other).map(path => Detail { path, is_hidden: path == "" and @hides_fields(other) })
   }
 }
@@ -68,12 +107,21 @@ every Scalar is Compared {
 }
 
 every record of Compared is Compared {
-  fn differences(self, other: Self) -> List<Text> {
+  fn differences(self, other: Self) -> List<Text> { @outline(other, :everywhere) }
+
+  fn is_same(self, other: Self) -> Bool {
+    for part in Self {
+      if not self[part].is_same(other[part]) { return false }
+    }
+
+    true
+  }
+
+  fn outline(self, other: Self, focus: Focus) -> List<Text> {
     var paths = List<Text>()
     for part in Self {
-      for path in self[part].differences(other[part]) {
-        paths.push(join(if part.name == "" { "{part.index}" } else { part.name }, path))
-      }
+      field = Field { name: part.name, index: part.index, is_alone: false }
+      add_paths(edit paths, field, self[part], other[part], focus, Self.facts.nests)
     }
 
     paths
@@ -89,11 +137,11 @@ every record of Compared is Compared {
     false
   }
 
-  fn details(self, other: Self) -> List<Detail> {
+  fn details(self, other: Self, focus: Focus) -> List<Detail> {
     var found = List<Detail>()
     for part in Self {
-      name: Text = if part.name == "" { "{part.index}" } else { part.name }
-      found.append(inside(name, self[part].details(other[part])))
+      field = Field { name: part.name, index: part.index, is_alone: false }
+      found.append(field_details(field, self[part], other[part], focus))
     }
 
     found
@@ -102,14 +150,29 @@ every record of Compared is Compared {
 
 // A case's name isn't part of a path.
 every variant of Compared is Compared {
-  fn differences(self, other: Self) -> List<Text> {
+  fn differences(self, other: Self) -> List<Text> { @outline(other, :everywhere) }
+
+  fn is_same(self, other: Self) -> Bool {
+    match self {
+      for case(values) => {
+        case(others) = other else return false
+        for part in case {
+          if not values[part].is_same(others[part]) { return false }
+        }
+      }
+    }
+
+    true
+  }
+
+  fn outline(self, other: Self, focus: Focus) -> List<Text> {
     var paths = List<Text>()
     match self {
       for case(values) => {
         case(others) = other else return [path_of_new_case(self)]
         for part in case {
-          name: Text = if part.name == "" and case.size > 1 { "{part.index}" } else { part.name }
-          for path in values[part].differences(others[part]) { paths.push(join(name, path)) }
+          field = Field { name: part.name, index: part.index, is_alone: case.size == 1 }
+          add_paths(edit paths, field, values[part], others[part], focus, Self.facts.nests)
         }
       }
     }
@@ -152,14 +215,14 @@ every variant of Compared is Compared {
     true
   }
 
-  fn details(self, other: Self) -> List<Detail> {
+  fn details(self, other: Self, focus: Focus) -> List<Detail> {
     var found = List<Detail>()
     match self {
       for case(values) => {
         case(others) = other else return visible(@differences(other))
         for part in case {
-          name: Text = if part.name == "" and case.size > 1 { "{part.index}" } else { part.name }
-          found.append(inside(name, values[part].details(others[part])))
+          field = Field { name: part.name, index: part.index, is_alone: case.size == 1 }
+          found.append(field_details(field, values[part], others[part], focus))
         }
       }
     }
@@ -168,12 +231,47 @@ every variant of Compared is Compared {
   }
 }
 
+fn add_paths<T: Compared>(
+  edit paths: List<Text>,
+  field: Field,
+  a: T,
+  b: T,
+  focus: Focus,
+  is_recursive: Bool,
+) {
+  inner = focus.within(field)
+  found = a.outline(b, inner)
+  if is_recursive and inner is :nowhere and found.size > most_places {
+    paths.push(field.path())
+  } else {
+    for path in found { paths.push(join(field.path(), path)) }
+  }
+}
+
+fn field_details<T: Compared>(field: Field, a: T, b: T, focus: Focus) -> List<Detail> {
+  inner = focus.within(field)
+  found = if inner is :nowhere {
+    visible(whole_unless(are_same(a, b)))
+  } else {
+    a.details(b, inner)
+  }
+
+  found.map(detail => Detail { ..detail, path: join(field.path(), detail.path) })
+}
+
 // An optional adds nothing to a path, so `address: Address?` still has "address.city". A single
 // value that comes or goes is one change.
 Optional<T: Compared> is Compared {
-  fn differences(self, other: T?) -> List<Text> {
+  fn differences(self, other: T?) -> List<Text> { Compared.outline(self, other, :everywhere) }
+
+  fn is_same(self, other: T?) -> Bool {
+    value = self else return other is none
+    other is some(found) and value.is_same(found)
+  }
+
+  fn outline(self, other: T?, focus: Focus) -> List<Text> {
     if self is some(value) {
-      if other is some(found) { value.differences(found) } else { [path_of_new_case(value)] }
+      if other is some(found) { value.outline(found, focus) } else { [path_of_new_case(value)] }
     } else {
       if other is some(found) { [path_of_new_case(found)] } else { [] }
     }
@@ -187,8 +285,8 @@ Optional<T: Compared> is Compared {
     self is some(value) and other is some(found) and value.has_blind_spot(found)
   }
 
-  fn details(self, other: T?) -> List<Detail> {
-    if self is some(value) and other is some(found) { return value.details(found) }
+  fn details(self, other: T?, focus: Focus) -> List<Detail> {
+    if self is some(value) and other is some(found) { return value.details(found, focus) }
     visible(Compared.differences(self, other))
   }
 }
@@ -198,9 +296,19 @@ fn path_of_new_case<T: Compared>(value: T) -> Text {
 }
 
 every wrapper of Compared is Compared {
-  fn differences(self, other: Self) -> List<Text> {
+  fn differences(self, other: Self) -> List<Text> { @outline(other, :everywhere) }
+
+  fn is_same(self, other: Self) -> Bool {
+    for part in Self {
+      if not self[part].is_same(other[part]) { return false }
+    }
+
+    true
+  }
+
+  fn outline(self, other: Self, focus: Focus) -> List<Text> {
     var paths = List<Text>()
-    for part in Self { paths.append(self[part].differences(other[part])) }
+    for part in Self { paths.append(self[part].outline(other[part], focus)) }
     paths
   }
 
@@ -228,9 +336,9 @@ every wrapper of Compared is Compared {
     true
   }
 
-  fn details(self, other: Self) -> List<Detail> {
+  fn details(self, other: Self, focus: Focus) -> List<Detail> {
     var found = List<Detail>()
-    for part in Self { found.append(self[part].details(other[part])) }
+    for part in Self { found.append(self[part].details(other[part], focus)) }
     found
   }
 }
@@ -263,21 +371,25 @@ List<T: Compared> is Compared {
   fn differences(self, other: List<T>) -> List<Text> { whole_unless(have_same_items(self, other)) }
   fn hides_fields(self, _other: List<T>) -> Bool { true }
   fn has_blind_spot(self, other: List<T>) -> Bool { have_blind_item(self, other) }
-  fn details(self, other: List<T>) -> List<Detail> { slice_details(self, other) }
+  fn details(self, other: List<T>, focus: Focus) -> List<Detail> {
+    slice_details(self, other, focus)
+  }
 }
 
 Array<T: Compared, n> is Compared {
   fn differences(self, other: [T; n]) -> List<Text> { whole_unless(have_same_items(self, other)) }
   fn hides_fields(self, _other: [T; n]) -> Bool { true }
   fn has_blind_spot(self, other: [T; n]) -> Bool { have_blind_item(self, other) }
-  fn details(self, other: [T; n]) -> List<Detail> { slice_details(self, other) }
+  fn details(self, other: [T; n], focus: Focus) -> List<Detail> {
+    slice_details(self, other, focus)
+  }
 }
 
 Slice<T: Compared> is Compared {
   fn differences(self, other: [T]) -> List<Text> { whole_unless(have_same_items(self, other)) }
   fn hides_fields(self, _other: [T]) -> Bool { true }
   fn has_blind_spot(self, other: [T]) -> Bool { have_blind_item(self, other) }
-  fn details(self, other: [T]) -> List<Detail> { slice_details(self, other) }
+  fn details(self, other: [T], focus: Focus) -> List<Detail> { slice_details(self, other, focus) }
 }
 
 fn have_same_items<T: Compared>(a: [T], b: [T]) -> Bool {
@@ -288,13 +400,13 @@ fn have_blind_item<T: Compared>(a: [T], b: [T]) -> Bool {
   have_same_items(a, b) and any at, item in a { item.has_blind_spot(b[at]) }
 }
 
-fn slice_details<T: Compared>(a: [T], b: [T]) -> List<Detail> {
+fn slice_details<T: Compared>(a: [T], b: [T], focus: Focus) -> List<Detail> {
   if have_same_items(a, b) { return [] }
   sequence_details(
     a.size,
     b.size,
     (at, other_at) => are_same(a[at], b[other_at]),
-    at => a[at].details(b[at]),
+    at => a[at].details(b[at], focus),
   )
 }
 
@@ -339,13 +451,13 @@ Deque<T: Compared> is Compared {
     are_same(self, other) and any at in 0..@size { self[at].has_blind_spot(other[at]) }
   }
 
-  fn details(self, other: Deque<T>) -> List<Detail> {
+  fn details(self, other: Deque<T>, focus: Focus) -> List<Detail> {
     if are_same(self, other) { return [] }
     sequence_details(
       @size,
       other.size,
       (at, other_at) => are_same(self[at], other[other_at]),
-      at => self[at].details(other[at]),
+      at => self[at].details(other[at], focus),
     )
   }
 }
@@ -364,11 +476,11 @@ Map<K: Key, V: Compared> is Compared {
     are_same(self, other) and @any((key, value) => value.has_blind_spot(other[key]))
   }
 
-  fn details(self, other: Map<K, V>) -> List<Detail> {
+  fn details(self, other: Map<K, V>, focus: Focus) -> List<Detail> {
     if are_same(self, other) { return [] }
     var of_items = List<Detail>()
     for key, value in self {
-      if other.get(key) is some(found) { of_items.append(value.details(found)) }
+      if other.get(key) is some(found) { of_items.append(value.details(found, focus)) }
     }
 
     collection_details(of_items)
@@ -382,12 +494,22 @@ Set<K: Key> is Compared {
   fn has_blind_spot(self, _other: Set<K>) -> Bool { false }
 }
 
-pub fn are_same<T: Compared>(a: T, b: T) -> Bool { a.differences(b).is_empty() }
+pub fn are_same<T: Compared>(a: T, b: T) -> Bool { a.is_same(b) }
+
+// Where two rows differ, in a check that has these accessors.
+pub fn paths_between<T: Compared>(a: T, b: T, accessors: [Text]) -> List<Text> {
+  a.outline(b, :along(accessors, ""))
+}
+
+// The same, in the detail that trusted accessors have to vouch for.
+internal fn details_between<T: Compared>(a: T, b: T, accessors: [Text]) -> List<Detail> {
+  a.details(b, :along(accessors, ""))
+}
 
 // Like `are_same`, but true of any value and its copy, even if a private NaN makes them unequal.
 pub fn may_be_copy<T: Compared>(original: T, other: T) -> Bool {
-  paths = original.differences(other)
-  paths.is_empty() or paths == original.differences(original)
+  are_same(original, other)
+    or original.outline(other, :nowhere) == original.outline(original, :nowhere)
 }
 
 // Whether a change seen by the accessor with this name accounts for a difference at `path`. An
@@ -433,10 +555,6 @@ fn whole_unless(is_same: Bool) -> List<Text> {
 }
 
 fn visible(paths: [Text]) -> List<Detail> { paths.map(path => Detail { path, is_hidden: false }) }
-
-fn inside(field: Str, details: [Detail]) -> List<Detail> {
-  details.map(detail => Detail { ..detail, path: join(field, detail.path) })
-}
 
 fn join(outer: Str, inner: Str) -> Text {
   if outer == "" { return inner }

@@ -1,7 +1,7 @@
 // The records before and after an action, and the changes that can be seen between them.
 
 import ./change { Change, Kind, Whole }
-import ./fields { Compared, Detail }
+import ./fields { Compared, Detail, details_between, paths_between }
 import ./printing { printed }
 
 pub data States<K: Key + Copy + Owned, Row: Compared + Copy + Owned> {
@@ -63,32 +63,34 @@ pub fn States.updates(self, compare: fn(Row, Row) -> Kind?) -> List<Change<K, Ro
 
 // The differences that none of the changes in `seen` accounts for, and those that they could be
 // masking. If the row `is_covered` by its accessors, they mask nothing, and also vouch for the
-// private records and collections that they look into.
+// private records and collections that they look into. `accessors` has the names of them all,
+// whether or not they saw a change.
 pub fn States.unwatched(
   self,
   seen: [Frozen<Change<K, Row>>],
   is_covered: Bool,
+  accessors: [Text],
 ) -> List<Change<K, Row>> {
-  claim every key, _ in @before { @miss_nothing_in(key, seen, is_covered, result) }
-  claim every change in result { @is_unwatched(change, seen, is_covered) }
+  claim every key, _ in @before { @miss_nothing_in(key, seen, is_covered, accessors, result) }
+  claim every change in result { @is_unwatched(change, seen, is_covered, accessors) }
 
   names_by_key = accessor_names_by_key(seen)
   var changes = List<Change<K, Row>>()
   for key, before in @before {
     invariant every done, _ in @before {
-      _rest.has(done) or @miss_nothing_in(done, seen, is_covered, changes)
+      _rest.has(done) or @miss_nothing_in(done, seen, is_covered, accessors, changes)
     }
 
-    invariant every change in changes { @is_unwatched(change, seen, is_covered) }
+    invariant every change in changes { @is_unwatched(change, seen, is_covered, accessors) }
 
     after = @after.get(key) else continue
     names = names_by_key.get(key) else []
-    prove every path in before.differences(after) {
-      fields.vouch_for(names, path, before.details(after))
-        == is_vouched_for(seen, key, path, before.details(after))
+    prove every path in paths_between(before, after, accessors) {
+      fields.vouch_for(names, path, details_between(before, after, accessors))
+        == is_vouched_for(seen, key, path, details_between(before, after, accessors))
     }
 
-    kinds = unseen(before, after, names, is_covered)
+    kinds = unseen(before, after, names, is_covered, accessors)
     changes.append(kinds.map(kind => Change { key, kind, before, after }))
   }
 
@@ -103,18 +105,19 @@ pub spec fn States.miss_nothing_in(
   key: K,
   seen: [Frozen<Change<K, Row>>],
   is_covered: Bool,
+  accessors: [Text],
   rest: [Change<K, Row>],
 ) -> Bool {
   before = @before.get(key) else return true
   after = @after.get(key) else return true
-  (every path in before.differences(after) {
+  (every path in paths_between(before, after, accessors) {
     was_seen(seen, key, path)
-      or (is_covered and is_vouched_for(seen, key, path, before.details(after)))
+      or (is_covered and is_vouched_for(seen, key, path, details_between(before, after, accessors)))
       or any change in rest {
         change.key == key and change.kind is :unwatched(listed) and listed == path
       }
   })
-    and if not is_covered and is_in_doubt(seen, key, before, after) {
+    and if not is_covered and is_in_doubt(seen, key, before, after, accessors) {
       any change in rest { change.key == key and change.kind is :hidden }
     }
 }
@@ -125,15 +128,17 @@ pub spec fn States.is_unwatched(
   change: Change<K, Row>,
   seen: [Frozen<Change<K, Row>>],
   is_covered: Bool,
+  accessors: [Text],
 ) -> Bool {
   @has_rows_of(change)
     and @before.get(change.key) is some(before)
     and @after.get(change.key) is some(after)
     and match change.kind {
-      :unwatched(path) => before.differences(after).has(path)
+      :unwatched(path) => paths_between(before, after, accessors).has(path)
         and not was_seen(seen, change.key, path)
-        and not (is_covered and is_vouched_for(seen, change.key, path, before.details(after)))
-      :hidden => not is_covered and is_in_doubt(seen, change.key, before, after)
+        and not (is_covered
+          and is_vouched_for(seen, change.key, path, details_between(before, after, accessors)))
+      :hidden => not is_covered and is_in_doubt(seen, change.key, before, after, accessors)
       :added | :removed | :number(_, _, _) | :value(_, _, _) => false
     }
 }
@@ -175,18 +180,24 @@ spec fn is_in_doubt<K: Equal + Owned, Row: Compared + Owned>(
   key: K,
   before: Row,
   after: Row,
+  accessors: [Text],
 ) -> Bool {
   any change in seen {
     change.key == key
       and change.kind.accessor_name() is some(name)
-      and is_among_hidden(name, before, after)
+      and is_among_hidden(name, before, after, accessors)
   }
 }
 
 // Whether the row hides its fields, or else has a blind spot, and no difference by this name.
-spec fn is_among_hidden<Row: Compared>(name: Str, before: Row, after: Row) -> Bool {
+spec fn is_among_hidden<Row: Compared>(
+  name: Str,
+  before: Row,
+  after: Row,
+  accessors: [Text],
+) -> Bool {
   before.hides_fields(after)
-    or (before.has_blind_spot(after) and every path in before.differences(after) {
+    or (before.has_blind_spot(after) and every path in paths_between(before, after, accessors) {
       not fields.is_part_of(path, name) and not fields.is_part_of(name, path)
     })
 }
@@ -217,31 +228,40 @@ fn accessor_names_by_key<K: Key + Copy + Owned, Row: Owned>(
 }
 
 // What `unwatched` finds in one record, in which the accessors with these names saw a change.
-fn unseen<Row: Compared>(before: Row, after: Row, names: [Text], is_covered: Bool) -> List<Kind> {
-  claim every path in before.differences(after) {
+fn unseen<Row: Compared>(
+  before: Row,
+  after: Row,
+  names: [Text],
+  is_covered: Bool,
+  accessors: [Text],
+) -> List<Kind> {
+  claim every path in paths_between(before, after, accessors) {
     (any name in names { path == "" or fields.is_part_of(path, name) })
-      or (is_covered and fields.vouch_for(names, path, before.details(after)))
+      or (is_covered and fields.vouch_for(names, path, details_between(before, after, accessors)))
       or any kind in result { kind is :unwatched(listed) and listed == path }
   }
 
-  claim if not is_covered and any name in names { is_among_hidden(name, before, after) } {
+  claim if not is_covered
+      and any name in names { is_among_hidden(name, before, after, accessors) } {
     result.has(:hidden)
   }
 
   claim every kind in result {
     match kind {
-      :unwatched(path) => before.differences(after).has(path)
+      :unwatched(path) => paths_between(before, after, accessors).has(path)
         and (every name in names { path != "" and not fields.is_part_of(path, name) })
-        and not (is_covered and fields.vouch_for(names, path, before.details(after)))
-      :hidden => not is_covered and any name in names { is_among_hidden(name, before, after) }
+        and not (is_covered
+          and fields.vouch_for(names, path, details_between(before, after, accessors)))
+      :hidden => not is_covered
+        and any name in names { is_among_hidden(name, before, after, accessors) }
       else => false
     }
   }
 
-  paths = before.differences(after)
+  paths = paths_between(before, after, accessors)
   var rest = paths.filter(path => not names.any(name => fields.accounts_for(name, path)))
   if is_covered and not rest.is_empty() {
-    details = before.details(after)
+    details = details_between(before, after, accessors)
     rest.retain(path => not fields.vouch_for(names, path, details))
   }
 

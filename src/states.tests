@@ -25,6 +25,7 @@ test "a number that becomes none has no amount" {
 test "one watched field doesn't excuse the others in its row" {
   names = sample().updates((before, after) => compare_values("name", before.name, after.name))
   expect lines(names) == `2: name "bolt" -> ""`
-  expect lines(sample().unwatched(names.map(change => Frozen.of(change)), is_covered: false))
+  seen = names.map(change => Frozen.of(change))
+  expect lines(sample().unwatched(seen, is_covered: false, ["name"]))
     == "2: count changed, unseen by any accessor; 3: count changed, unseen by any accessor"
 }
