@@ -1,7 +1,10 @@
 # Notes
 
 ## Open questions
-None.
+- Should `trusts_accessors()` alone clear the line about hidden fields, when a row with a private
+  record moves to another case and no accessor sees that record change? Here it doesn't, since a move
+  must never hide damage that staying would have shown. The cost is that `open(Private)` to
+  `closed(Private)`, with nothing else changed, passes only if the type is opened or the record allowed.
 
 ## Rules that must always hold
 1. No change slips by. Each is claimed by one expectation, covered by an allowance or reported.
@@ -19,6 +22,7 @@ None.
 9. A total never passes by leaving out an amount that it selects. Each is counted in it exactly once,
    or claimed by another expectation. Its sum is exact, however large it gets.
 10. An allowance never covers more changes than its limit.
+11. A move to another case never hides damage to a named field that the row has both before and after.
 
 ## Other rules
 - The search has no limit of its own, since a check that can pass must pass.
@@ -54,6 +58,9 @@ None.
   total counts it if any of its selections gives it one. A record that's worth none has no amount.
 - An added or removed record is one change, and its fields aren't changes. A changed key is a
   removal and an addition.
+- If a field has a different type in each of two cases, it goes by its value. Whole numbers and Decimals
+  that are equal are the same, and so are a value and an optional of it, and records with the same
+  fields. A text is never the same as a number, and a record with other fields is a change to all of it.
 - A field that's left out with `skip` is seen only by an accessor, even if the row's `==` sees it.
   Its module chose that.
 - A row that's a collection is compared as a whole, so it gets the line about hidden fields. A float,

@@ -140,7 +140,32 @@ A row that's a single value, such as a number, a text or a status whose cases ho
 fields, so its accessor can have any name. That goes for an optional one too. In any other row that's
 a variant or an optional, a move to another case is a change to the field `"(case)"`.
 
-Looking into rows uses a feature that Stet still calls experimental.
+Looking into rows uses a feature that Stet still calls experimental. In generic code, a Map's or a
+Set's key has to be `Compared`, as every actual key is.
+
+### Rows that move to another case
+A named field that the row has both before and after a move is compared as if the row had stayed. So if
+`pending(amount: 100)` becomes `paid(amount: 0)`, expecting `"(case)"` isn't enough:
+
+    side effect: 1: amount changed, unseen by any accessor
+
+That includes the fields of a record that's a case's one unnamed value, as in `open(Account)`. A field
+that only one of the cases has is part of the move, and so is a value with no field's name. Inside a
+field, a variant's move is just a change to that field.
+
+The package can't use a type's own `==` between two cases. So **it can't tell whether a shared field is
+the same** if that is or holds, both before and after, a value that it can't look into:
+- a record with private fields that isn't opened, such as a Uuid, a Timestamp or a big.Integer, even
+  as a key,
+- a type that writes its own `differences`, or
+- any other type that has only `==`, such as a Url.
+
+The record then gets the line about hidden fields, which is described below. It also does if such a
+value is one case's only unnamed value, and the other case has one too, or has any named field.
+
+Opening the type avoids that, and `allows_record` covers it. So does an accessor for the whole field,
+if it sees a change or you trust the accessors. One for a part of the value has to be trusted and see a
+change, and `"(case)"` isn't one.
 
 ### Rows with private fields
 A row that has even one private field can only be compared as a whole. So can one that skips a field
@@ -250,8 +275,8 @@ private one, a public one that holds two private records, and one that holds a p
 `==` looks only at its id.
 
 The rules rest on *the comparison*, the code that says where two rows or two values of a field differ.
-It's only tested, and what it misses isn't reported. **When a variant moves to another case, it finds
-just the move,** so damage to the case's fields is seen only by their own accessors.
+It's only tested, and what it misses isn't reported. That includes finding the fields that two cases
+share, and which of them can't be compared.
 
 - **No change slips by.** The report has every added or removed record, every change that an
   accessor sees, and every other field in which the comparison finds a difference, unless

@@ -1,6 +1,8 @@
 // Finds the fields in which two values differ, without accessors. It's the safety net for a field
 // that the tester didn't think of.
 
+part snapshots
+
 import type_parts { Array, Optional, Slice }
 
 // The path for a variant that moved to another case. It isn't "", which any accessor accounts for,
@@ -21,7 +23,7 @@ internal data Detail { path: Text, is_hidden: Bool }
 internal type Focus = nowhere | along(names: [Text], prefix: Str) | everywhere
 
 // One of a record's or a case's values. If it has no name, it goes by its index, unless it's alone.
-data Field { name: Str, index: Int, is_alone: Bool }
+data Field { name: Str, index: Int = 0, is_alone: Bool = true }
 
 fn Field.path(self) -> Text {
   if @name == "" and not @is_alone { "{@index}" } else { @name }
@@ -76,15 +78,32 @@ pub trait Compared: Equal reads {
   internal details(self, other: Self, _focus: Focus) -> List<Detail> uses nothing {
     @differences(other).map(path => Detail { path, is_hidden: path == "" and @hides_fields(other) })
   }
+
+  // Whether the value itself, and not a field of it, moved between two cases that hold something.
+  internal has_moved(self, _other: Self) -> Bool uses nothing { false }
+
+  internal snapshot(self) -> Snapshot uses nothing { :unknown }
 }
 
 // A single value that == compares exactly.
-trait Scalar: Equal {}
+trait Scalar: Equal + Shown {
+  written(self) -> Snapshot uses nothing { :single("{self}") }
+}
 
 Bool is Scalar
-Char is Scalar
-Text is Scalar
-Literal is Scalar
+
+Char is Scalar {
+  fn written(self) -> Snapshot { :text("{self}") }
+}
+
+Text is Scalar {
+  fn written(self) -> Snapshot { :text(self) }
+}
+
+Literal is Scalar {
+  fn written(self) -> Snapshot { :text("{self}") }
+}
+
 Int is Scalar
 i8 is Scalar
 i16 is Scalar
@@ -96,14 +115,26 @@ u32 is Scalar
 u64 is Scalar
 Duration is Scalar
 Moment is Scalar
-MonotonicTime is Scalar
-every Decimal is Scalar {}
 every Index is Scalar {}
+
+// Its type may have a text of its own, which may round it.
+every Decimal is Scalar {
+  fn written(self) -> Snapshot {
+    var units = @units, places = Self.places
+    while places > 0 and units % 10 == 0 {
+      units /= 10
+      places -= 1
+    }
+
+    :single(if places == 0 { "{units}" } else { "{units}e-{places}" })
+  }
+}
 
 every Scalar is Compared {
   fn differences(self, other: Self) -> List<Text> { whole_unless(self == other) }
   fn hides_fields(self, _other: Self) -> Bool { false }
   fn is_single_value(self) -> Bool { true }
+  fn snapshot(self) -> Snapshot { @written() }
 }
 
 every record of Compared is Compared {
@@ -145,6 +176,16 @@ every record of Compared is Compared {
     }
 
     found
+  }
+
+  fn snapshot(self) -> Snapshot {
+    var parts = Parts { is_recursive: Self.facts.nests }
+    for part in Self {
+      field = Field { name: part.name, index: part.index, is_alone: false }
+      parts.by_path[field.path()] = self[part].snapshot()
+    }
+
+    :parts(Box.of(parts))
   }
 }
 
@@ -229,6 +270,39 @@ every variant of Compared is Compared {
 
     found
   }
+
+  fn has_moved(self, other: Self) -> Bool {
+    match self {
+      for case(values) => {
+        case(others) = other else return case.size > 0 and holds_something(other)
+        for part in case {
+          if part.name == "" and case.size == 1 { return values[part].has_moved(others[part]) }
+        }
+      }
+    }
+
+    false
+  }
+
+  fn holds_something(value: Self) -> Bool {
+    match value {
+      for case(_) => case.size > 0
+    }
+  }
+
+  fn snapshot(self) -> Snapshot {
+    match self {
+      for case(values) => {
+        var parts = Parts { case: case.name, is_recursive: Self.facts.nests }
+        for part in case {
+          field = Field { name: part.name, index: part.index, is_alone: case.size == 1 }
+          parts.by_path[field.path()] = values[part].snapshot()
+        }
+
+        :parts(Box.of(parts))
+      }
+    }
+  }
 }
 
 fn add_paths<T: Compared>(
@@ -289,6 +363,16 @@ Optional<T: Compared> is Compared {
     if self is some(value) and other is some(found) { return value.details(found, focus) }
     visible(Compared.differences(self, other))
   }
+
+  fn has_moved(self, other: T?) -> Bool {
+    self is some(value) and other is some(found) and value.has_moved(found)
+  }
+
+  fn snapshot(self) -> Snapshot {
+    value = self else return :absent(0)
+    inner = value.snapshot()
+    if inner is :absent(depth) { :absent(depth + 1) } else { inner }
+  }
 }
 
 fn path_of_new_case<T: Compared>(value: T) -> Text {
@@ -341,12 +425,35 @@ every wrapper of Compared is Compared {
     for part in Self { found.append(self[part].details(other[part], focus)) }
     found
   }
+
+  fn has_moved(self, other: Self) -> Bool {
+    for part in Self {
+      if self[part].has_moved(other[part]) { return true }
+    }
+
+    false
+  }
+
+  fn snapshot(self) -> Snapshot {
+    for part in Self { return self[part].snapshot() }
+    panic("a wrapper has one part")
+  }
 }
 
 // Its own == may ignore a field, so it hides its fields even where the two are equal.
 every other type is Compared {
   fn differences(self, other: Self) -> List<Text> { whole_unless(self == other) }
   fn hides_fields(self, _other: Self) -> Bool { true }
+}
+
+// It would be a Scalar if it could be printed.
+MonotonicTime is Compared {
+  fn differences(self, other: Self) -> List<Text> { whole_unless(self == other) }
+  fn hides_fields(self, _other: Self) -> Bool { false }
+  fn is_single_value(self) -> Bool { true }
+  fn snapshot(self) -> Snapshot {
+    :single("{self - MonotonicTime.distant_past()} on the clock")
+  }
 }
 
 // NaN isn't equal to itself, but one that stays NaN hasn't changed.
@@ -357,12 +464,14 @@ F64 is Compared {
 
   fn hides_fields(self, _other: F64) -> Bool { false }
   fn is_single_value(self) -> Bool { true }
+  fn snapshot(self) -> Snapshot { :single("{self}") }
 }
 
 F32 is Compared {
   fn differences(self, other: F32) -> List<Text> { F64(self).differences(F64(other)) }
   fn hides_fields(self, _other: F32) -> Bool { false }
   fn is_single_value(self) -> Bool { true }
+  fn snapshot(self) -> Snapshot { F64(self).snapshot() }
 }
 
 // A sequence is compared item by item. Its == would go by theirs, which misses what an opened
@@ -371,18 +480,24 @@ List<T: Compared> is Compared {
   fn differences(self, other: List<T>) -> List<Text> { whole_unless(have_same_items(self, other)) }
   fn hides_fields(self, _other: List<T>) -> Bool { true }
   fn has_blind_spot(self, other: List<T>) -> Bool { have_blind_item(self, other) }
+
   fn details(self, other: List<T>, focus: Focus) -> List<Detail> {
     slice_details(self, other, focus)
   }
+
+  fn snapshot(self) -> Snapshot { :items(@map(item => item.snapshot())) }
 }
 
 Array<T: Compared, n> is Compared {
   fn differences(self, other: [T; n]) -> List<Text> { whole_unless(have_same_items(self, other)) }
   fn hides_fields(self, _other: [T; n]) -> Bool { true }
   fn has_blind_spot(self, other: [T; n]) -> Bool { have_blind_item(self, other) }
+
   fn details(self, other: [T; n], focus: Focus) -> List<Detail> {
     slice_details(self, other, focus)
   }
+
+  fn snapshot(self) -> Snapshot { :items(@map(item => item.snapshot())) }
 }
 
 Slice<T: Compared> is Compared {
@@ -390,6 +505,8 @@ Slice<T: Compared> is Compared {
   fn hides_fields(self, _other: [T]) -> Bool { true }
   fn has_blind_spot(self, other: [T]) -> Bool { have_blind_item(self, other) }
   fn details(self, other: [T], focus: Focus) -> List<Detail> { slice_details(self, other, focus) }
+
+  fn snapshot(self) -> Snapshot { :items(@map(item => item.snapshot())) }
 }
 
 fn have_same_items<T: Compared>(a: [T], b: [T]) -> Bool {
@@ -460,9 +577,11 @@ Deque<T: Compared> is Compared {
       at => self[at].details(other[at], focus),
     )
   }
+
+  fn snapshot(self) -> Snapshot { :items(@map(item => item.snapshot())) }
 }
 
-Map<K: Key, V: Compared> is Compared {
+Map<K: Key + Compared, V: Compared> is Compared {
   fn differences(self, other: Map<K, V>) -> List<Text> {
     whole_unless(
       @size == other.size
@@ -485,25 +604,40 @@ Map<K: Key, V: Compared> is Compared {
 
     collection_details(of_items)
   }
+
+  fn snapshot(self) -> Snapshot {
+    snapshot_of_entries(@map((key, value) => (key.snapshot(), value.snapshot())))
+  }
 }
 
 // A key can't have an == of its own, so a Set's misses nothing.
-Set<K: Key> is Compared {
+Set<K: Key + Compared> is Compared {
   fn differences(self, other: Set<K>) -> List<Text> { whole_unless(self == other) }
   fn hides_fields(self, _other: Set<K>) -> Bool { true }
   fn has_blind_spot(self, _other: Set<K>) -> Bool { false }
+
+  fn snapshot(self) -> Snapshot {
+    snapshot_of_entries(@map(key => (key.snapshot(), :absent(0))))
+  }
 }
 
 pub fn are_same<T: Compared>(a: T, b: T) -> Bool { a.is_same(b) }
 
-// Where two rows differ, in a check that has these accessors.
+// Where two rows differ, in a check that has these accessors. After a move to another case, that
+// includes the fields that both cases have.
 pub fn paths_between<T: Compared>(a: T, b: T, accessors: [Text]) -> List<Text> {
-  a.outline(b, :along(accessors, ""))
+  focus = Focus.along(accessors, "")
+  paths = a.outline(b, focus)
+  (before, after) = shared_fields(a, b) else return paths
+  paths + Compared.outline(before, after, focus)
 }
 
 // The same, in the detail that trusted accessors have to vouch for.
 internal fn details_between<T: Compared>(a: T, b: T, accessors: [Text]) -> List<Detail> {
-  a.details(b, :along(accessors, ""))
+  focus = Focus.along(accessors, "")
+  details = a.details(b, focus)
+  (before, after) = shared_fields(a, b) else return details
+  details + Compared.details(before, after, focus)
 }
 
 // Like `are_same`, but true of any value and its copy, even if a private NaN makes them unequal.

@@ -1,7 +1,7 @@
 // The records before and after an action, and the changes that can be seen between them.
 
 import ./change { Change, Kind, Whole }
-import ./fields { Compared, Detail, details_between, paths_between }
+import ./fields { Compared, Detail, details_between, paths_between, unknowns_between }
 import ./printing { printed }
 
 pub data States<K: Key + Copy + Owned, Row: Compared + Copy + Owned> {
@@ -99,7 +99,7 @@ pub fn States.unwatched(
 
 // Whether each field of this record that differs was seen by an accessor or is listed in `rest`. If
 // an accessor's change may mask others, that's listed too. If the row `is_covered`, it needn't be,
-// and nor need a field that's vouched for.
+// and nor need a field that's vouched for. What a move leaves unknown is doubted either way.
 pub spec fn States.miss_nothing_in(
   self,
   key: K,
@@ -117,7 +117,7 @@ pub spec fn States.miss_nothing_in(
         change.key == key and change.kind is :unwatched(listed) and listed == path
       }
   })
-    and if not is_covered and is_in_doubt(seen, key, before, after, accessors) {
+    and if is_in_doubt(seen, key, before, after, is_covered, accessors) {
       any change in rest { change.key == key and change.kind is :hidden }
     }
 }
@@ -138,7 +138,7 @@ pub spec fn States.is_unwatched(
         and not was_seen(seen, change.key, path)
         and not (is_covered
           and is_vouched_for(seen, change.key, path, details_between(before, after, accessors)))
-      :hidden => not is_covered and is_in_doubt(seen, change.key, before, after, accessors)
+      :hidden => is_in_doubt(seen, change.key, before, after, is_covered, accessors)
       :added | :removed | :number(_, _, _) | :value(_, _, _) => false
     }
 }
@@ -180,13 +180,21 @@ spec fn is_in_doubt<K: Equal + Owned, Row: Compared + Owned>(
   key: K,
   before: Row,
   after: Row,
+  is_covered: Bool,
   accessors: [Text],
 ) -> Bool {
-  any change in seen {
+  (not is_covered and any change in seen {
     change.key == key
       and change.kind.accessor_name() is some(name)
       and is_among_hidden(name, before, after, accessors)
-  }
+  })
+    or any path in unknowns_between(before, after, accessors, is_covered) {
+      not is_watched_whole(path, is_covered, accessors) and not any change in seen {
+        change.key == key
+          and change.kind.accessor_name() is some(name)
+          and fields.settles(name, path, is_covered)
+      }
+    }
 }
 
 // Whether the row hides its fields, or else has a blind spot, and no difference by this name.
@@ -241,10 +249,12 @@ fn unseen<Row: Compared>(
       or any kind in result { kind is :unwatched(listed) and listed == path }
   }
 
-  claim if not is_covered
-      and any name in names { is_among_hidden(name, before, after, accessors) } {
-    result.has(:hidden)
-  }
+  claim result.has(:hidden)
+    == ((not is_covered and any name in names { is_among_hidden(name, before, after, accessors) })
+      or any path in unknowns_between(before, after, accessors, is_covered) {
+        not is_watched_whole(path, is_covered, accessors)
+          and not any name in names { fields.settles(name, path, is_covered) }
+      })
 
   claim every kind in result {
     match kind {
@@ -252,8 +262,7 @@ fn unseen<Row: Compared>(
         and (every name in names { path != "" and not fields.is_part_of(path, name) })
         and not (is_covered
           and fields.vouch_for(names, path, details_between(before, after, accessors)))
-      :hidden => not is_covered
-        and any name in names { is_among_hidden(name, before, after, accessors) }
+      :hidden => true
       else => false
     }
   }
@@ -266,11 +275,22 @@ fn unseen<Row: Compared>(
   }
 
   var kinds = rest.map(Kind.unwatched)
-  if not is_covered and names.any(name => may_mask(name, before, after, paths)) {
-    kinds.push(:hidden)
-  }
+  is_masked = not is_covered and names.any(name => may_mask(name, before, after, paths))
+  has_unknown = unknowns_between(before, after, accessors, is_covered).any(path => {
+    not is_watched_whole(path, is_covered, accessors)
+      and not names.any(name => fields.settles(name, path, is_covered))
+  })
 
+  if is_masked or has_unknown { kinds.push(:hidden) }
   kinds
+}
+
+// Whether a trusted accessor returns all that's at `path`, and so would have seen any change there.
+fn is_watched_whole(path: Str, is_covered: Bool, accessors: [Text]) -> Bool {
+  claim result
+    == (is_covered and path != "" and any name in accessors { fields.is_part_of(path, name) })
+
+  is_covered and path != "" and accessors.any(name => fields.accounts_for(name, path))
 }
 
 // Whether the change that this accessor saw may have come with others that nothing can see. If it

@@ -228,3 +228,97 @@ test "a move hides no damage to a private record, wherever it's held" {
   ])))
   plan.expect_no_damage_hidden(records.map(record => Set.of([record])) + [Set.of(records)])
 }
+
+type Ticket<A, B> = issued(item: A) | used(item: B)
+
+fn lines_for<A: Compared + Copy + Owned, B: Compared + Copy + Owned>(before: A, after: B) -> Text {
+  "{moving(Ticket<A, B>.issued(before), Ticket<A, B>.used(after)).report()}"
+}
+
+// It lists its own differences, which only works between two of its type.
+data Handmade { count: Int }
+
+Handmade is Compared {
+  fn differences(self, _other: Handmade) -> List<Text> { [] }
+}
+
+const private = Private { pin: 0 }
+
+test "a shared field that can't be compared gets the line about hidden fields" {
+  expect lines_for(private, private) == doubt
+  expect lines_for(Handmade { count: 0 }, Handmade { count: 0 }) == doubt
+  expect lines_for(Set.of([private]), Set.of([private])) == doubt
+  expect lines_for(Paid { price: 0, payer: private }, Paid { price: 1, payer: private }).lines()
+    == [unseen("item.price"), doubt]
+  expect lines_for<Private?, Private?>(none, none) == passed
+  expect lines_for<Private?, Private?>(none, private) == unseen("item")
+}
+
+test "an accessor for all of it settles that if it saw a change, or is trusted" {
+  (is_changed, is_trusted) = (each(false, true), each(false, true))
+  before = Ticket<Private, Private>.issued(private)
+  var check = moving(before, :used(Private { pin: Int(is_changed) }))
+  name = each("item", "item.pin")
+  check.allows(check.number(name, ticket => match ticket {
+    :issued(item) | :used(item) => item.pin
+  }))
+
+  if is_trusted { check.trusts_accessors() }
+  is_settled = if name == "item" { is_changed or is_trusted } else { is_changed and is_trusted }
+  expect "{check.report()}" == if is_settled { passed } else { doubt }
+}
+
+test "so does allowing the record" {
+  var check = moving(Ticket<Private, Private>.issued(private), :used(private))
+  check.allows_record(1)
+  check.verify()
+}
+
+test "a case's one unnamed private record is in doubt, until a trusted accessor sees it change" {
+  (is_changed, is_trusted) = (each(false, true), each(false, true))
+  var check = moving(Door.open(private), Door.closed(Private { pin: Int(is_changed) }))
+  check.allows(check.number("pin", door => match door {
+    :open(item) | :closed(item) => item.pin
+  }))
+
+  if is_trusted { check.trusts_accessors() }
+  expect "{check.report()}" == if is_changed and is_trusted { passed } else { doubt }
+}
+
+type Mixed = secret(Private) | count(Int) | pair(Account, Int) | named(pin: Int) | gone
+
+test "that's only if the other case has a named field, and an unnamed value is part of the move" {
+  rows = [Mixed.secret(private), :count(1), :pair(Account {}, 1), :named(1), :gone]
+  (from, to) = (each(0..5), each(0..5))
+  if from == to { return }
+  may_share = (from, to) is (0, 3) | (3, 0)
+  expect "{moving(rows[from], rows[to]).report()}" == if may_share { doubt } else { passed }
+  moving(Door.open((1, 2)), Door.closed((3, 4))).verify()
+  moving(Door.open([private]), Door.closed([Private { pin: 1 }])).verify()
+}
+
+type Rounded = Decimal(2)
+
+Rounded is Shown {
+  fn text(self) -> Text { "about a dollar" }
+}
+
+data Reversed { owner: Text = "ann", balance: Int = 100 }
+
+test "a shared field goes by its value, whatever its type in each case, and however that prints" {
+  expect lines_for<Int, u8?>(100, 100) == passed
+  expect lines_for<Int, Usd>(100, 100.00) == passed
+  expect lines_for(Account {}, Reversed {}) == passed
+  expect lines_for<Int, Text>(100, "100") == unseen("item")
+  expect lines_for(Account {}, line) == unseen("item")
+  expect lines_for<Rounded, Rounded>(1.00, 1.01) == unseen("item")
+}
+
+data Parcel { order: Order }
+
+test "in a field, a move is just a change to that field" {
+  var check = Check.of_lists([Parcel { order: pending }], [Parcel { order: robbed }], _ => 1)
+  expect "{check.report()}" == unseen("order")
+  check.expects("paid", check.field("order", parcel => parcel.order is :paid(_, _)))
+  check.verify()
+}

@@ -37,6 +37,18 @@ test "one more entry in a long history can be expected" {
   check.verify()
 }
 
+type Ledger = open(history: History) | closed(history: History)
+
+test "a long history is compared when its row moves to another case" {
+  size: Size = each(8000, 8001)
+  (before, after) = (Ledger.open(account(8000).history), Ledger.closed(account(size).history))
+  var check = Check.of_lists([before], [after], _ => 1)
+  check.expects("closed", check.field("(case)", row => row is :closed(_)))
+  if each(false, true) { check.trusts_accessors() }
+  report = check.report()
+  expect report.passed() == (size == 8000) and report.findings.size < 50
+}
+
 type Tree = leaf | node(left: Tree, value: Int, right: Tree)
 data Index { tree: Tree }
 
