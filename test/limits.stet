@@ -103,6 +103,25 @@ fn small_links() {
   check.verify()
 }
 
+data WrongPayroll { text: Text }
+
+// There's one rise too many, and the only fall is the total's, so its allowance covers nothing.
+fn idle_allowance() {
+  keys = List.filled_by(size, key => key)
+  after = Map.of(keys, key => (key, if key == 0 { -3 } else { 1 }))
+  var check = Check(Map.of(keys, key => (key, 0)), after)
+  n = check.number("n", row => row)
+  check.expects_total("payroll", [n.at(0), n.at(1), n.at(2), n.at(3)], 0)
+  check.expects("rises", n.rose(), times: 50_000)
+  check.allows(n.rose().matching(change => change.key % 2 == 0), limit: 24_998)
+  check.allows(n.rose().matching(change => change.key % 2 == 1), limit: 24_997)
+  check.allows(n.fell(), limit: 1)
+  report = check.report()
+  if not report.unmet().is_empty() or report.side_effects().map(change => change.amount()) != [1] {
+    fail WrongPayroll { text: "{report}".first_bytes(200) }
+  }
+}
+
 data WrongEvictions {}
 
 fn main() {
@@ -112,6 +131,7 @@ fn main() {
   }
 
   small_links()
+  idle_allowance()
   for rival in Rival.all {
     for shape in Shape.all {
       for shortfall in 0..2 { confirm(rival, shape, shortfall) }
