@@ -1,6 +1,6 @@
 // Totals, and the expectations that compete with them for changes.
 
-part lots, room, shortcuts, trial, visits
+part lots, room, shortage, shortcuts, trial, visits
 
 import big { Integer }
 import graph { UnionFind }
@@ -24,6 +24,9 @@ pub data Pot {
 
 // The expectations that have one pattern, and how many groups they get between them.
 pub data Quota { members: List<Int> = [], ways: Pattern, count: Size, groups: List<Group> = [] }
+
+// How many changes it takes.
+fn Quota.seats(self) -> Int { @count * @ways[0].size }
 
 // The pots and quotas hold the claims of one way to share their changes out.
 pub data Contest {
@@ -93,12 +96,15 @@ pub fn Contest.tidy(edit self, is_allowed: [Bool], limits: [Limit] = []) -> Bool
     }
   })
 
-  costs = Costs { by_lot, per_change: @pots.size + 1, per_pot: 1, coverage }
-  var cost = @pots.count(pot => pot.stance is not :out and not @is_clear(pot)), present = coverage
+  var costs = Costs { by_lot, per_change: @pots.size + 1, per_pot: 1, coverage }
+  var cost = @pots.count(pot => pot.stance is not :out and not @is_clear(pot))
+  var present = copy coverage
   for at, lot in lots {
     if not @claimed.has(lot.changes[0]) { cost += costs.leave(at, edit present, 1) }
   }
 
+  if cost == 0 { return false }
+  costs.shortage = @shortage(lots, is_allowed, limits, coverage)
   takers = @search(lots, costs, cost) else return false
   @adopt(lots, takers)
   true

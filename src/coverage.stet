@@ -50,18 +50,23 @@ pub type Coverage {
 // Returns the changes that each limit covers. Of those that are left, each in turn is covered if it
 // can be together with the earlier ones, which also covers as many as any choice could.
 pub fn share_out(limits: [Limit], is_left: [Bool]) -> List<List<Int>> {
+  share(limits, List.filled_by(is_left.size, change => change).filter(change => is_left[change]))
+}
+
+// The same, given just the changes that are left.
+pub fn share(limits: [Limit], left: [Int]) -> List<List<Int>> {
   var coverage = Coverage.new(limits), covered = List.filled(coverage.classes.size, List<Int>())
-  for change, left in is_left {
-    if left and coverage.cover(change) { covered[coverage.class_of[change]].push(change) }
+  for change in left {
+    if coverage.cover(change) { covered[coverage.class_of[change]].push(change) }
   }
 
   coverage.holders.map(holder => {
-    var share = List<Int>()
+    var own = List<Int>()
     for class, count in holder.held {
-      share.append(covered[class].split_off(covered[class].size - count))
+      own.append(covered[class].split_off(covered[class].size - count))
     }
 
-    share
+    own
   })
 }
 
@@ -148,6 +153,9 @@ pub fn Coverage.is_stuck(self, change: Int) -> Bool {
 
 // How many changes of a class are covered. These counts decide what else can be.
 pub fn Coverage.covered(self, class: Int) -> Int { @classes[class].covered }
+
+// How many changes have a limit, and found no room.
+pub fn Coverage.refused(self) -> Int { @classes.sum(class => class.refused) }
 
 // For each class, a number that it shares with those that it competes with, however indirectly.
 pub fn Coverage.circles(self) -> List<Size> {

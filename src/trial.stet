@@ -10,6 +10,7 @@ type Costs {
   per_change: Int = 0,
   per_pot: Int = 0,
   coverage: Coverage = Coverage.new([]),
+  shortage: Shortage = Shortage {},
 }
 
 // How many of a lot's changes aren't allowed outright, and those of them that a limit might cover.
@@ -45,11 +46,12 @@ type Trial {
   free_seats: Int,  // How many more changes the quotas have to take.
   coverage: Coverage,
   cost: Int = 0,
+  least_cost: Int,  // What it will come to at least, going by the shortage.
 }
 
 // Returns each lot's taker in the cheapest sharing, if that costs less than `limit`.
 fn Contest.search(self, lots: [Lot], costs: Costs, limit: Int) -> List<Taker>? {
-  var trial = @start(costs.coverage), cost_to_beat = limit, best: List<Size>? = none
+  var trial = @start(costs), cost_to_beat = limit, best: List<Size>? = none
 
   // After each lot, how many changes that aren't allowed outright no pot could claim.
   var potless = List.filled(lots.size, 0)
@@ -67,7 +69,7 @@ fn Contest.search(self, lots: [Lot], costs: Costs, limit: Int) -> List<Taker>? {
       choices.push(next)
       next = 0
       homeless = max(potless[at] - trial.free_seats - trial.coverage.room, 0)
-      if trial.cost + homeless * costs.per_change < cost_to_beat
+      if max(trial.cost + homeless * costs.per_change, trial.least_cost) < cost_to_beat
           and @is_hopeful(trial, lot)
           and visits.enter(at, trial) {
         continue
@@ -89,7 +91,7 @@ fn Contest.search(self, lots: [Lot], costs: Costs, limit: Int) -> List<Taker>? {
 
 fn Lot.chosen(self, choice: Size) -> Taker { @taker(choice) else panic("only a taker is chosen") }
 
-fn Contest.start(self, take coverage: Coverage) -> Trial {
+fn Contest.start(self, costs: Costs) -> Trial {
   tallies = @pots.map(pot => Tally { excess: sum(pot.terms).sub(pot.target) })
   benches = @quotas.map(quota => {
     by_way = quota.ways.map(way => {
@@ -99,8 +101,9 @@ fn Contest.start(self, take coverage: Coverage) -> Trial {
     Benches { by_way, most: by_way.sum(bench => bench.most()) }
   })
 
-  free_seats = @quotas.sum(quota => quota.count * quota.ways[0].size)
-  Trial { tallies, benches, free_seats, coverage }
+  free_seats = @quotas.sum(quota => quota.seats())
+  least_cost = costs.shortage.least * costs.per_change
+  Trial { tallies, benches, free_seats, coverage: costs.coverage, least_cost }
 }
 
 fn Trial.has_claimed(self, total: Size) -> Bool {
@@ -122,6 +125,7 @@ fn Contest.give(
 ) {
   if taker is :nobody { trial.cost += costs.leave(at, edit trial.coverage, step) }
   if taker is :seat(_) { trial.free_seats -= step }
+  trial.least_cost += step * costs.shortage.added_by(at, taker) * costs.per_change
 
   for stake in lot.stakes {
     edit tally = trial.tallies[stake.pot]
@@ -140,7 +144,10 @@ fn Contest.give(
     if taker is :nobody {
       was_off = tally.left > 0
       tally.left += step
-      if was_off != (tally.left > 0) { trial.cost += step * costs.per_pot }
+      if was_off != (tally.left > 0) {
+        trial.cost += step * costs.per_pot
+        trial.least_cost += step * costs.per_pot
+      }
     }
   }
 

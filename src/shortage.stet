@@ -1,0 +1,94 @@
+// Finds a least number of side effects for the search, from the quotas and limits that are full.
+//
+// If some changes can only go to certain quotas and limits, whatever doesn't fit there is a side
+// effect, however much room there is elsewhere. That holds for any choice of them, so a poor choice
+// can't make an answer wrong. The telling one is those that the present side effects are stuck in.
+
+part of contest
+
+// There are at least `least` side effects, and more for what's done with the lots that it hasn't
+// counted already.
+type Shortage { least: Int = 0, full_quotas: Set<Int> = Set(), uncounted: Map<Int, Int> = Map() }
+
+// How many more side effects are certain once the lot at `at` goes to this taker. In `uncounted`,
+// each lot has the number of its changes for which only full limits are left.
+fn Shortage.added_by(self, at: Size, taker: Taker) -> Int {
+  stranded = @uncounted.get(at) else return 0
+  match taker {
+    :seat(seat) => Int(@full_quotas.has(seat.quota))
+    :pot(_) => 0
+    :nobody => stranded
+  }
+}
+
+// Like the search, it leaves out the side effects that the limits have whatever is claimed here.
+// `outside` is their coverage of just the changes that aren't in this contest.
+fn Contest.shortage(
+  self,
+  lots: [Lot],
+  is_allowed: [Bool],
+  limits: [Limit],
+  outside: Coverage,
+) -> Shortage {
+  if @quotas.is_empty() { return Shortage {} }
+
+  // Where each change that isn't allowed could go. The limits are numbered first, and then the
+  // quotas. What a pot wants has a quota only if the search gives it one.
+  var places = Map<Int, List<Int>>(), terms = Set<Int>()
+  for index, limit in limits {
+    for change in limit.changes { places.get_or_insert(change, []).push(index) }
+  }
+
+  for lot in lots {
+    for change in lot.changes.filter(change => not is_allowed[change]) {
+      edit own = places.get_or_insert(change, [])
+      if lot.stakes.is_empty() {
+        own.extend(lot.seats.map(seat => limits.size + seat.quota))
+      } else {
+        terms.add(change)
+      }
+    }
+  }
+
+  full = @full_places(places, terms, limits)
+  confined = places.filter((change, own) => not terms.has(change) and own.all(at => full.has(at)))
+  room = full.keys().sum(at => {
+    if limits.get(at) is some(limit) {
+      Int(limit.usable())
+    } else {
+      @quotas[at - limits.size].seats()
+    }
+  })
+
+  var shortage = Shortage {
+    least: confined.size - room - outside.refused(),
+    full_quotas: Set.of(full.map(at => at - limits.size).filter(quota => quota >= 0)),
+  }
+
+  for at, lot in lots {
+    if confined.has(lot.changes[0]) { continue }
+    shortage.uncounted[at] = lot.changes.count(change => {
+      places.get(change) is some(own) and own.all(place => place >= limits.size or full.has(place))
+    })
+  }
+
+  shortage
+}
+
+// The places that a side effect could go to, if what's there moved on, and so on.
+fn Contest.full_places(
+  self,
+  places: Map<Int, List<Int>>,
+  terms: Set<Int>,
+  limits: [Limit],
+) -> Set<Int> {
+  left = places.keys().filter(change => not @claimed.has(change))
+  shares = coverage.share(limits, left)
+  covered = Set.of(shares.flatten())
+  held = shares + @quotas.map(quota => {
+    quota.groups.flatten().filter(change => places.has(change) and not terms.has(change))
+  })
+
+  starts = left.filter(change => not covered.has(change)).flat_map(change => places[change])
+  graph.reachable(starts, at => held[at].flat_map(change => places[change]))
+}
