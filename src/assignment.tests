@@ -32,3 +32,10 @@ test "the largest counts don't overflow" {
 }
 
 expect assign([], [false]).is_empty()
+
+test "a broad expectation doesn't stall the blame of 20,000 others that fall short" {
+  orders = List.filled_by(20_000, order => wanting("order {order}", 2, [order]))
+  broad = wanting("one more line", 1, List.filled_by(20_001, line => line))
+  expect assign(orders + [broad], [false; 20_001])
+    == List.filled_by(20_001, line => [[line].list()].list())
+}

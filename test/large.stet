@@ -127,6 +127,23 @@ fn long_values() {
   }
 }
 
+data WrongOrders { text: Text }
+
+// Each order should gain two lines, and gains one. Most of the time goes on `now`.
+fn short_orders() {
+  var check = Check(Map<Int, Int>(), Map.of_pairs(List.filled_by(20_001, line => (line, line))))
+  added = check.added()
+  for order in 0..20_000 {
+    check.expects("order {order}", added.now(row => row == order), times: 2)
+  }
+
+  check.expects("one more line", added)
+  text = "{check.report()}"
+  if text != List.filled_by(20_000, order => "unmet: order {order} (found 1 of 2)").join("\n") {
+    fail WrongOrders { text: text.first_bytes(200) }
+  }
+}
+
 fn main() {
   overlapping_counts()
   a_link_for_each_transfer()
@@ -135,4 +152,5 @@ fn main() {
   hidden_fields()
   trusted_parts()
   long_values()
+  short_orders()
 }
