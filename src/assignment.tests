@@ -39,3 +39,39 @@ test "a broad expectation doesn't stall the blame of 20,000 others that fall sho
   expect assign(orders + [broad], [false; 20_001])
     == List.filled_by(20_001, line => [[line].list()].list())
 }
+
+// What goes wrong in each of many records, whose changes are `at` and the next.
+type Mistake = too_few | two_for_one | link_loses_an_end | link_too_few | neighbors_too_few
+
+fn Mistake.expectations(self, at: Int) -> List<Expectation> {
+  link = Expectation { label: "link {at}", pattern: [[[at], [at + 1]]], times: 1 }
+  match self {
+    :too_few => [wanting("{at}", 3, [at, at + 1])]
+    :two_for_one => [wanting("a", 1, [at]), wanting("b", 1, [at]), wanting("c", 1, [at + 1])]
+    :link_loses_an_end => [wanting("{at}", 1, [at]), link]
+    :link_too_few => [Expectation { ..link, times: 2 }]
+    :neighbors_too_few => [wanting("{at}", 4, [at, at + 1, at + 2])]
+  }
+}
+
+test "whatever goes wrong in every record, it's blamed soon beside broad expectations" {
+  records = 5000
+  mistake = each(Mistake.all)
+  changes = List.filled_by(2 * records + 10, change => change)
+  narrow = List.filled_by(records, record => mistake.expectations(2 * record)).flatten()
+
+  // They fit beside the rest, or take what those that fall short would have, or are hopeless.
+  times: Size = each(2, records / 2, 3 * records)
+  broad = [wanting("all", times, changes), wanting("most", times, changes[1..])][..each(1, 2)]
+  claims = assign(narrow + broad, List.filled(changes.size, false))
+
+  // Those that fall short still take what they can, which for a link may be nothing.
+  claimed = Set.of(claims.flatten().flatten())
+  expect claimed.size == claims.flatten().flatten().size
+  if times == 3 * records {
+    expect claimed.size == changes.size
+  } else {
+    expect claims[narrow.size..].all(groups => groups.size == times)
+    expect mistake is :link_loses_an_end or changes[..2 * records].all(id => claimed.has(id))
+  }
+}
