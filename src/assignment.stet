@@ -2,6 +2,7 @@
 // all be met.
 
 import graph { UnionFind }
+import ./bookings { Bookings }
 import ./pattern { Group, Pattern }
 import ./search { Problem }
 import ./total { Total }
@@ -80,72 +81,102 @@ pub fn in_order_of_favor(expectations: [Expectation]) -> List<Int> {
 // An expectation, by the index of its pattern in a Problem.
 type Request { pattern: Size, times: Size }
 
-// The number of groups promised to each request, and their total for each pattern. The promises
-// can always be kept together.
-type Grants { by_request: List<Size>, by_pattern: List<Size> }
-
 // Returns the groups for each request, favoring the earlier ones.
 fn settle(requests: [Request], problem: Problem) -> List<List<Group>> {
-  var grants = Grants {
-    by_request: List.filled(requests.size, 0),
-    by_pattern: List.filled(problem.patterns.size, 0),
+  // In most checks they can all be met.
+  var granted = requests.map(request => request.times)
+  if not (by_pattern(requests, granted, problem) is some(all) and problem.is_solvable(all)) {
+    granted = ration(requests, problem)
   }
 
-  // Partial grants come last, so that a hopeless request can't starve one that could be met.
-  grants.grant_in_full(requests, 0, requests.size, problem)
-  for index, request in requests {
-    if grants.by_request[index] < request.times { grants.grant_in_part(index, request, problem) }
-  }
-
-  var solution =
-    problem.best_solution(grants.by_pattern) else panic("only what can be solved is granted")
+  counts = by_pattern(requests, granted, problem) else panic("only changes that exist are granted")
+  var solution = problem.best_solution(counts) else panic("only what can be solved is granted")
 
   List.filled_by(requests.size, index => {
     edit groups = solution[requests[index].pattern]
-    groups.split_off(groups.size - grants.by_request[index])
+    groups.split_off(groups.size - granted[index])
   })
 }
 
-// Grants each of the requests `from..to` that fits with those before it. It tries them all at once
-// first, since in most checks they all do.
-fn Grants.grant_in_full(edit self, requests: [Request], from: Size, to: Size, problem: Problem) {
-  if @totals_if_solvable(requests[from..to], problem) is some(totals) {
-    @by_pattern = totals
-    for index in from..to { @by_request[index] = requests[index].times }
-  } else if to - from > 1 {
-    middle = (from + to) / 2
+// Each pattern's number of groups, or none if it's more than any list could hold.
+fn by_pattern(requests: [Request], granted: [Size], problem: Problem) -> List<Size>? {
+  var counts = List<Size>.filled(problem.patterns.size, 0)
+  for index, request in requests {
+    counts[request.pattern] = try Size.of(counts[request.pattern] + granted[index])
+  }
 
+  counts
+}
+
+// The number of groups promised to each request, which are also booked. The promises can always be
+// kept together.
+type Grants { by_request: List<Size>, bookings: Bookings }
+
+type Portion = in_full | in_part
+
+// How many groups each request gets, when they can't all be met.
+fn ration(requests: [Request], problem: Problem) -> List<Size> {
+  var grants = Grants {
+    by_request: List.filled(requests.size, 0),
+    bookings: Bookings.new(problem.patterns, problem.capacities.map(by_way => by_way.sum())),
+  }
+
+  // Partial grants come last, so that a hopeless request can't starve one that could be met. If 999
+  // of 1,000 expected rows were added, they keep the 999 from burying the real side effects.
+  if requests.size > 1 {
+    grants.grant_by_halves(requests, 0, requests.size, :in_full, problem)
+  }
+
+  grants.grant(requests, 0, requests.size, :in_part, problem)
+  grants.by_request
+}
+
+// Grants each of the requests `from..to` what fits with those before it. They're booked first, so
+// that one search can confirm them all, however many fall short.
+fn Grants.grant(
+  edit self,
+  requests: [Request],
+  from: Size,
+  to: Size,
+  portion: Portion,
+  problem: Problem,
+) {
+  offers = List.filled_by(to - from, rank => @book(from + rank, requests[from + rank], portion))
+  if @bookings.is_exact
+      or offers.all(offer => offer == 0)
+      or problem.is_solvable(@bookings.counts) {
+    for rank, offer in offers { @by_request[from + rank] += offer }
+    return
+  }
+
+  for rank, offer in offers { @bookings.cancel(requests[from + rank].pattern, offer) }
+  if to - from > 1 {
     // allow(may-not-terminate): each level halves the requests.
-    @grant_in_full(requests, from, middle, problem)
-    @grant_in_full(requests, middle, to, problem)
+    @grant_by_halves(requests, from, to, portion, problem)
+  } else if portion is :in_part {
+    @by_request[from] =
+      @bookings.book_most(requests[from].pattern, offers[0], counts => problem.is_solvable(counts))
   }
 }
 
-// Grants as much as fits of a request that doesn't fit in full. If 999 of 1,000 expected rows were
-// added, that keeps the 999 from burying the real side effects.
-fn Grants.grant_in_part(edit self, index: Size, request: Request, problem: Problem) {
-  var too_many = request.times
-  while too_many > 1 {
-    decreases too_many
-
-    step = Request { ..request, times: too_many / 2 }
-    if @totals_if_solvable([step], problem) is some(totals) {
-      @by_pattern = totals
-      @by_request[index] += step.times
-      too_many -= step.times
-    } else {
-      too_many = step.times
-    }
-  }
+fn Grants.grant_by_halves(
+  edit self,
+  requests: [Request],
+  from: Size,
+  to: Size,
+  portion: Portion,
+  problem: Problem,
+) {
+  middle = (from + to) / 2
+  @grant(requests, from, middle, portion, problem)
+  @grant(requests, middle, to, portion, problem)
 }
 
-// Each pattern's total if `extra` were granted too, or none if it can't be.
-fn Grants.totals_if_solvable(self, extra: [Request], problem: Problem) -> List<Size>? {
-  var totals = @by_pattern
-  for request in extra {
-    // No list holds more changes than a Size can count.
-    totals[request.pattern] = try Size.of(totals[request.pattern] + request.times)
+// Books what it can for a request that has no grant yet, and returns how many groups that is.
+fn Grants.book(edit self, index: Size, request: Request, portion: Portion) -> Size {
+  if @by_request[index] > 0 { return 0 }
+  match portion {
+    :in_full => if @bookings.book(request.pattern, request.times) { request.times } else { 0 }
+    :in_part => @bookings.book_most(request.pattern, request.times, _ => true)
   }
-
-  if problem.is_solvable(totals) { totals } else { none }
 }

@@ -70,6 +70,9 @@ test "whatever goes wrong in every record, it's blamed soon beside broad expecta
   expect claimed.size == claims.flatten().flatten().size
   if times == 3 * records {
     expect claimed.size == changes.size
+  } else if mistake is :two_for_one and times > 10 {
+    // The narrower ones that can be met come first, and leave just the changes outside the records.
+    expect claimed.size == changes.size and claims[narrow.size..].flatten().size == 10
   } else {
     expect claims[narrow.size..].all(groups => groups.size == times)
     expect mistake is :link_loses_an_end or changes[..2 * records].all(id => claimed.has(id))

@@ -23,7 +23,7 @@ type Pool { pattern: Size, from: Size, to: Size, count: Size }
 pub type Problem {
   pub readonly patterns: [Pattern],
   is_allowed: [Bool],
-  capacities: List<List<Int>>,  // By pattern, and then by way.
+  pub readonly capacities: List<List<Int>>,  // By pattern, and then by way.
 }
 
 type Aim = any_solution | fewest_side_effects
