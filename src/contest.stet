@@ -3,7 +3,7 @@
 part lots, room, shortage, shortcuts, trial, visits
 
 import big { Integer }
-import graph { UnionFind }
+import graph { Graph, UnionFind }
 import ./coverage { Coverage, Limit }
 import ./pattern { Group, Pattern }
 import ./search { Problem }

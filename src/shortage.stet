@@ -8,14 +8,19 @@ part of contest
 
 // There are at least `least` side effects, and more for what's done with the lots that it hasn't
 // counted already.
-type Shortage { least: Int = 0, full_quotas: Set<Int> = Set(), uncounted: Map<Int, Int> = Map() }
+type Shortage {
+  least: Int = 0,
+  is_full: List<Bool> = [],  // By quota.
 
-// How many more side effects are certain once the lot at `at` goes to this taker. In `uncounted`,
-// each lot has the number of its changes for which only full limits are left.
+  // For each of those lots, how many of its changes are at stake and have only full limits.
+  uncounted: Map<Int, Int> = Map(),
+}
+
+// How many more side effects are certain once the lot at `at` goes to this taker.
 fn Shortage.added_by(self, at: Size, taker: Taker) -> Int {
   stranded = @uncounted.get(at) else return 0
   match taker {
-    :seat(seat) => Int(@full_quotas.has(seat.quota))
+    :seat(seat) => Int(@is_full[seat.quota])
     :pot(_) => 0
     :nobody => stranded
   }
@@ -50,38 +55,35 @@ fn Contest.shortage(
     }
   }
 
-  full = @full_places(places, terms, limits)
-  confined = places.filter((change, own) => not terms.has(change) and own.all(at => full.has(at)))
-  room = full.keys().sum(at => {
-    if limits.get(at) is some(limit) {
-      Int(limit.usable())
-    } else {
-      @quotas[at - limits.size].seats()
-    }
-  })
-
+  is_full = @full_places(places, terms, limits)
+  confined = places.filter((change, own) => not terms.has(change) and own.all(at => is_full[at]))
   var shortage = Shortage {
-    least: confined.size - room - outside.refused(),
-    full_quotas: Set.of(full.map(at => at - limits.size).filter(quota => quota >= 0)),
+    least: confined.size - outside.refused(),
+    is_full: copy is_full[limits.size..],
+  }
+
+  for at, size in limits.map(limit => Int(limit.usable())) + @quotas.map(quota => quota.seats()) {
+    if is_full[at] { shortage.least -= size }
   }
 
   for at, lot in lots {
     if confined.has(lot.changes[0]) { continue }
     shortage.uncounted[at] = lot.changes.count(change => {
-      places.get(change) is some(own) and own.all(place => place >= limits.size or full.has(place))
+      places.get(change) is some(own) and own.all(place => place >= limits.size or is_full[place])
     })
   }
 
   shortage
 }
 
-// The places that a side effect could go to, if what's there moved on, and so on.
+// For each place, whether a side effect could go there if what's there moved on, however
+// indirectly.
 fn Contest.full_places(
   self,
   places: Map<Int, List<Int>>,
   terms: Set<Int>,
   limits: [Limit],
-) -> Set<Int> {
+) -> List<Bool> {
   left = places.keys().filter(change => not @claimed.has(change))
   shares = coverage.share(limits, left)
   covered = Set.of(shares.flatten())
@@ -90,5 +92,5 @@ fn Contest.full_places(
   })
 
   starts = left.filter(change => not covered.has(change)).flat_map(change => places[change])
-  graph.reachable(starts, at => held[at].flat_map(change => places[change]))
+  Graph.of_lists(held.map(own => own.flat_map(change => places[change]))).reached(starts)
 }
