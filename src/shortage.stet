@@ -92,5 +92,7 @@ fn Contest.full_places(
   })
 
   starts = left.filter(change => not covered.has(change)).flat_map(change => places[change])
+
+  // allow(slow-guard): it's one more pass over the starts.
   Graph.of_lists(held.map(own => own.flat_map(change => places[change]))).reached(starts)
 }
