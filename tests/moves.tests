@@ -303,6 +303,17 @@ Rounded is Shown {
   fn text(self) -> Text { "about a dollar" }
 }
 
+type Pin = distinct Int
+type Age = Int where 0 <= it <= 150
+
+Pin is Shown {
+  fn text(self) -> Text { "****" }
+}
+
+Age is Shown {
+  fn text(self) -> Text { "an adult" }
+}
+
 data Reversed { owner: Text = "ann", balance: Int = 100 }
 
 test "a shared field goes by its value, whatever its type in each case, and however that prints" {
@@ -312,6 +323,8 @@ test "a shared field goes by its value, whatever its type in each case, and howe
   expect lines_for<Int, Text>(100, "100") == unseen("item")
   expect lines_for(Account {}, line) == unseen("item")
   expect lines_for<Rounded, Rounded>(1.00, 1.01) == unseen("item")
+  expect lines_for(Pin(1), Pin(2)) == unseen("item")
+  expect lines_for<Age, Age>(30, 31) == unseen("item")
 }
 
 data Parcel { order: Order }
