@@ -179,8 +179,20 @@ pub fn passes_nested(before: Map<Int, Holder>, after: Map<Int, Holder>) -> Bool 
   var check = Check(before, after)
   check.allows(check.number("inner.balance", row => row.inner.balance))
   report = check.report()
+  prove if report.passed() {
+    every finding in report.findings { finding.change.kind is :number("inner.balance", _, _) }
+  }
+
   prove every key, from in before {
-    if report.passed() and after.get(key) is some(to) { to.inner.balance == from.inner.balance }
+    if report.passed() and after.get(key) is some(to) {
+      not paths_between(from, to, ["inner.balance"]).has("inner")
+    }
+  }
+
+  prove every key, from in before {
+    if report.passed() and after.get(key) is some(to) {
+      paths_between(from, to, ["inner.balance"]).is_empty() and Compared.has_blind_spot(from, to)
+    }
   } by {
     if after.get(key) is some(to) { inner_is_found_or_blind(from, to, ["inner.balance"]) }
   }
@@ -274,5 +286,14 @@ pub fn verify_the_rest(before: [Account], after: [Account]) {
   check.expects_total_by("by owner", [opened], 0, account => account.owner.size)
   check.allows_record("bank")
   check.trusts_accessors()
+  check.verify()
+}
+
+pub type Order = pending(amount: Int, payer: Private) | paid(amount: Int, payer: Private)
+
+// Likewise for a row that can move to another case. What it finds there is only tested.
+pub fn verify_a_move(before: Map<Int, Order>, after: Map<Int, Order>) {
+  var check = Check(before, after)
+  check.allows(check.field("(case)", order => order is :paid(_, _)))
   check.verify()
 }

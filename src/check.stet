@@ -223,6 +223,7 @@ spec fn Check.has_added(
     and identical(@allowed_keys, earlier.allowed_keys)
     and identical(@limits, earlier.limits)
     and @is_covered == earlier.is_covered
+    and @accessor_names == earlier.accessor_names + [name]
     and @changes.size >= earlier.changes.size
     and (every id, change in earlier.changes { identical(@changes[id], change) })
     and @are_selected(selection, earlier.changes.size, _ => true)
@@ -532,6 +533,7 @@ spec fn Check.also_expects(
 ) -> Bool {
   identical(@states, earlier.states)
     and identical(@changes, earlier.changes)
+    and identical(@accessor_names, earlier.accessor_names)
     and identical(@allowed_ids, earlier.allowed_ids)
     and identical(@allowed_keys, earlier.allowed_keys)
     and identical(@limits, earlier.limits)

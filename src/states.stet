@@ -91,7 +91,19 @@ pub fn States.unwatched(
     }
 
     kinds = unseen(before, after, names, is_covered, accessors)
+    prove kinds.has(:hidden) == is_in_doubt(seen, key, before, after, is_covered, accessors)
+    spec earlier = changes
     changes.append(kinds.map(kind => Change { key, kind, before, after }))
+    prove every kind in kinds {
+      any change in changes { change.key == key and change.kind == kind }
+    }
+
+    prove @miss_nothing_in(key, seen, is_covered, accessors, changes)
+    prove every done: K {
+      if @miss_nothing_in(done, seen, is_covered, accessors, earlier) {
+        @miss_nothing_in(done, seen, is_covered, accessors, changes)
+      }
+    }
   }
 
   changes
@@ -183,6 +195,8 @@ spec fn is_in_doubt<K: Equal + Owned, Row: Compared + Owned>(
   is_covered: Bool,
   accessors: [Text],
 ) -> Bool {
+  opaque
+
   (not is_covered and any change in seen {
     change.key == key
       and change.kind.accessor_name() is some(name)
@@ -272,6 +286,10 @@ fn unseen<Row: Compared>(
   if is_covered and not rest.is_empty() {
     details = details_between(before, after, accessors)
     rest.retain(path => not fields.vouch_for(names, path, details))
+  }
+
+  prove every path in rest {
+    paths.has(path) and every name in names { path != "" and not fields.is_part_of(path, name) }
   }
 
   var kinds = rest.map(Kind.unwatched)
