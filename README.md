@@ -140,6 +140,10 @@ A row that's a single value, such as a number, a text or a status whose cases ho
 fields, so its accessor can have any name. That goes for an optional one too. In any other row that's
 a variant or an optional, a move to another case is a change to the field `"(case)"`.
 
+Inside a recursive value, such as a tree or a linked history, a field that differs in more than ten
+places gets one line for them all, unless an accessor is named for a part of it. That never changes
+whether a check passes.
+
 Looking into rows uses a feature that Stet still calls experimental. In generic code, a Map's or a
 Set's key has to be `Compared`, as every actual key is.
 
@@ -229,6 +233,9 @@ The limits:
 A check of a million changed records takes about six seconds and 1 GB. `expects_linked` calls your
 test on every combination from its selections, so keep those narrow.
 
+Recursive fields cost no more than others of their size. A linked history of 8,000 entries, a tree of
+5,000 changed nodes and a thread 200 deep each take about a hundredth of a second, with or without trust.
+
 `.at(key)` takes no time to speak of, but every other way to select goes through all the changes
 that it starts from. So in a loop over many records, call `check.added()` once beforehand, and put
 `.at(key)` first.
@@ -236,6 +243,10 @@ that it starts from. So in a loop over many records, call `check.added()` once b
 Links that name their records need no search. Nor does one broad link with two ends, whatever plain
 expectations and allowances it competes with. It took half a second for 50,000 transfers, and in the
 worst case tried, against a broad rival, 0.4 s for 1,000 and 50 s for 10,000.
+
+Blaming 20,000 plain expectations, or links that name their records, took about a tenth of a second
+beside broad expectations, and 2 s at worst. **It can take minutes if they fall short because a broad
+link needs their changes,** as with any 5,000 transfers among 20,000 changes.
 
 Anything more is NP-hard, and the search never gives up or guesses, so **it can run for minutes or
 much longer on a few dozen changes.** Two broad links that wanted the same changes took 1 s for 50
@@ -265,14 +276,15 @@ minute.
 A limit on 100,000 changes takes about a tenth of a second. In the cases tried, anything from one limit
 to 100,000 of them, overlapping or not, took a second or two beside named expectations, a broad one, a
 total or a broad link. The worst was 5 s, where a broad link had to choose its pairs to fit five limits
-exactly. Links or totals that have a choice become rivals if they compete for a limit's last places,
+exactly. An allowance that covers nothing made no difference in the cases tried, whether the check
+passed or failed. Links or totals that have a choice become rivals if they compete for a limit's last places,
 even with no change in common, and then **the search can be as slow as those above.**
 
 ## What's proved
 These are about the report that `check.report()` returns, in calls that don't panic. Generic code is
 proved for the keys, rows and closures that this project gives it. Those include a public row, a
-private one, a public one that holds two private records, and one that holds a private record whose
-`==` looks only at its id.
+private one, a public one that holds two private records, one that holds a private record whose `==`
+looks only at its id, and a variant with two cases.
 
 The rules rest on *the comparison*, the code that says where two rows or two values of a field differ.
 It's only tested, and what it misses isn't reported. That includes finding the fields that two cases
@@ -291,8 +303,9 @@ share, and which of them can't be compared.
   conditions.
 - **Hidden fields are doubted.** Unless you trust the accessors, a record gets the line about hidden
   fields if an accessor saw a change in it, and the comparison says that the row hides its fields,
-  or that an inner `==` may have missed that change. That line, and a change that no accessor saw,
-  is a side effect unless the whole record is allowed.
+  or that an inner `==` may have missed that change. Trusted or not, it gets that line if the comparison
+  says that a move left a field that it can't compare, and no accessor settles that as described above.
+  That line, and a change that no accessor saw, is a side effect unless the whole record is allowed.
 - **Nothing is seen twice.** No two of a record's changes come from accessors that name the same
   field, or a field and a part of it. That's checked on every call: the second accessor panics.
 - **Amounts are exact.** A number's amount is its new value less its old one, with no rounding or
@@ -337,6 +350,9 @@ any two states of such rows. For instance, if a check passes, and all that it de
 - The comparison, including what a value hides and how a collection's items are paired, apart from
   what those eight checks need of their four types of row. It's tested on every way to change, watch
   and permit three fields, in 56 sorts of row: public, private, and with a record inside.
+- That a move to another case hides no damage. Each sort of value is tested to get the lines that it
+  would if its row had stayed, or else the line about hidden fields.
+- That giving a recursive field one line changes no verdict, and all that's said above about speed.
 - That the comparison of rows tells another check's selection from your own, and the report's text.
 
 **Taken on trust:** that an accessor returns the whole of the field that it names, and
