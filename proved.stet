@@ -36,9 +36,6 @@ pub fn passes_deposit(
   balance = check.number("balance", account => account.balance)
   check.expects("deposit", balance.at(key).by(amount))
   report = check.report()
-  prove if report.passed() {
-    every finding in report.findings { finding.fate is :claimed(0) }
-  }
 
   prove if report.passed() {
     every finding in report.findings {
@@ -101,6 +98,7 @@ pub fn passes_twice(before: Map<Int, Account>, after: Map<Int, Account>, key: In
     report.outcomes[0].found == 1 and report.outcomes[1].found == 1
   }
 
+  // Each expectation would have to claim the record's one change.
   prove if report.passed() {
     any finding in report.findings { finding.change.key == key and finding.fate is :claimed(0) }
   }
