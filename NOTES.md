@@ -82,8 +82,8 @@
 - A NaN that stays NaN hasn't changed, except behind private fields, where `==` decides. The order
   of a Map's or a Set's entries isn't a change.
 - A List, an array, a Deque or a Map is one field, and its items are compared as rows are.
-- Inside a value of a recursive type, a field that differs in more than ten places is one change,
-  unless an accessor is named for a part of it. The innermost such fields are counted as one first.
+- Where a recursive field gets one line for over ten differences, the innermost such fields come first,
+  and each then counts as one difference in the field that holds it.
 - In a printed text, a quote, a backslash and a line break are `\"`, `\\` and `\n`. Each byte of any
   other character that's unsafe to print is `\xhh`.
 - Inside a value that holds a text or a record of over 1,000 bytes, a Char is in single quotes, and a

@@ -233,8 +233,8 @@ The limits:
 A check of a million changed records takes about six seconds and 1 GB. `expects_linked` calls your
 test on every combination from its selections, so keep those narrow.
 
-Recursive fields cost no more than others of their size. A linked history of 8,000 entries, a tree of
-5,000 changed nodes and a thread 200 deep each take about a hundredth of a second, with or without trust.
+A linked history of 8,000 entries, a tree of 5,000 changed nodes and a thread 200 deep each take under a
+tenth of a second, with or without trust.
 
 `.at(key)` takes no time to speak of, but every other way to select goes through all the changes
 that it starts from. So in a loop over many records, call `check.added()` once beforehand, and put
