@@ -159,8 +159,7 @@ field, a variant's move is just a change to that field.
 
 The package can't use a type's own `==` between two cases. So **it can't tell whether a shared field is
 the same** if that is or holds, both before and after, a value that it can't look into:
-- a record with private fields that isn't opened, such as a Uuid, a Timestamp or a big.Integer, even
-  as a key,
+- a record with private fields that isn't opened, such as a Timestamp, even as a key,
 - a type that writes its own `differences`, or
 - any other type that has only `==`, such as a Url.
 
