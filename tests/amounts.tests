@@ -7,14 +7,14 @@ data Move { from: i128, to: i128 }
 
 fn Move.amount(self) -> Integer { Integer.from_i128(@to).sub(Integer.from_i128(@from)) }
 
-fn compare(moves: [Move]) -> Check<Int, i128> {
+fn check_moves(moves: [Move]) -> Check<Int, i128> {
   before = Map.of_pairs(List.filled_by(moves.size, key => (key, moves[key].from)))
   Check(before, Map.of_pairs(List.filled_by(moves.size, key => (key, moves[key].to))))
 }
 
 fn expect_exact(move: Move) {
   amount = move.amount()
-  var check = compare([move])
+  var check = check_moves([move])
   numbers = check.number("n", n => n)
   printed = "{move.from} -> {move.to} ({if amount.sign() > 0 { "+" } else { "" }}{amount})"
   expect amount.is_zero() or "{check.report()}" == "side effect: 0: n {printed}"
@@ -38,7 +38,7 @@ fn expect_exact(move: Move) {
 }
 
 fn expect_exactly_opposite(a: Move, b: Move) {
-  var check = compare([a, b])
+  var check = check_moves([a, b])
   numbers = check.number("n", n => n)
   check.expects_opposite("transfer", numbers.at(0), numbers.at(1))
   expect check.report().passed() == (a.from != a.to and a.amount().add(b.amount()).is_zero())

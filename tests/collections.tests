@@ -1,6 +1,7 @@
 // Rows that hold a collection.
 
 import onlychanged { Check, Compared }
+import ./helpers { one_row, unseen }
 
 // Its == looks only at the id, so it's opened to the package, as README.md advises.
 type Opened { id: Int = 1, owner: Text = "ann" }
@@ -13,22 +14,18 @@ Opened is Equal {
 
 data Row<Items> { items: Items, visits: Int = 0 }
 
-fn compare<R: Compared + Copy + Owned>(take before: R, take after: R) -> Check<Int, R> {
-  Check(Map.of_pairs([(1, before)]), Map.of_pairs([(1, after)]))
-}
-
 test "damage to an opened record in an array fails the check" {
-  check = compare(Row { items: [Opened {}] }, Row { items: [Opened { owner: "thief" }] })
-  expect "{check.report()}" == "side effect: 1: items changed, unseen by any accessor"
+  check = one_row(Row { items: [Opened {}] }, Row { items: [Opened { owner: "thief" }] })
+  expect "{check.report()}" == unseen("items")
 }
 
 test "a NaN that stays in an array isn't a change" {
   row = Row { items: [1.0, 0.0 / 0.0] }
-  expect compare(row, row).report().passed()
+  expect one_row(row, row).report().passed()
 }
 
 test "an array of numbers casts no doubt on a computed number" {
-  var check = compare(Row { items: [4, 5] }, Row { items: [4, 5], visits: 1 })
+  var check = one_row(Row { items: [4, 5] }, Row { items: [4, 5], visits: 1 })
   check.allows(check.number("visits", row => row.visits))
   check.expects("one more", check.number("total", row => row.items.sum() + row.visits).by(1))
   expect check.report().passed()
@@ -39,7 +36,7 @@ const readings: List<F64> = [0.0, 1.0, 0.0 / 0.0]
 
 // Whether the check passes, when it allows only a visit and a number that's computed from it.
 fn passes_visit<Items: Compared + Copy + Owned>(take before: Items, take after: Items) -> Bool {
-  var check = compare(Row { items: before }, Row { items: after, visits: 1 })
+  var check = one_row(Row { items: before }, Row { items: after, visits: 1 })
   check.allows(check.number("visits", row => row.visits))
   check.allows(check.number("twice", row => 2 * row.visits))
   check.report().passed()
@@ -72,7 +69,7 @@ test "a sequence of visible items passes just when they're unchanged, whatever h
 test "an accessor that returns a slice sees a change just when there is one" {
   before = each_sequence()
   after = each_sequence()
-  var check = compare(
+  var check = one_row(
     Row { items: before.map(at => readings[at]) },
     Row { items: after.map(at => readings[at]) },
   )

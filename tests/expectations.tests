@@ -1,13 +1,14 @@
 import onlychanged { Check, DuplicateKey, Mismatch }
-import ./accounts { Account, compare, expect_panic }
+import ./accounts { Account, check_balances }
+import ./helpers { expect_panic }
 
 test "nothing expected and nothing changed passes, whatever the order of the rows" {
-  compare([("a", 1), ("b", 2)], [("b", 2), ("a", 1)]).verify()
-  compare([], []).verify()
+  check_balances([("a", 1), ("b", 2)], [("b", 2), ("a", 1)]).verify()
+  check_balances([], []).verify()
 }
 
 test "the expected update doesn't excuse the damage around it" {
-  var check = compare([("a", 1), ("b", 2), ("c", 3)], [("a", 4), ("b", 0), ("d", 3)])
+  var check = check_balances([("a", 1), ("b", 2), ("c", 3)], [("a", 4), ("b", 0), ("d", 3)])
   balance = check.number("balance", account => account.balance)
   check.expects("a gains 3", balance.at("a").by(3))
   expect check.verify() fails Mismatch { .. }
@@ -19,7 +20,7 @@ test "the expected update doesn't excuse the damage around it" {
 }
 
 test "one new row doesn't cover two" {
-  var check = compare([], [("a", 0), ("b", 0)])
+  var check = check_balances([], [("a", 0), ("b", 0)])
   check.expects("a new row", check.added())
   expect check.report().unmet().is_empty() and check.report().side_effects().size == 1
   check.allows(check.added().at(each("a", "b")))
@@ -27,13 +28,13 @@ test "one new row doesn't cover two" {
 }
 
 test "a count that falls short says by how much" {
-  var check = compare([("a", 0), ("b", 0)], [])
+  var check = check_balances([("a", 0), ("b", 0)], [])
   check.expects("purged", check.removed(), times: 3)
   expect "{check.report()}" == "unmet: purged (found 2 of 3)"
 }
 
 test "overlapping conditions pass in either order" {
-  var check = compare([("a", 0), ("b", 0)], [("a", 3), ("b", 5)])
+  var check = check_balances([("a", 0), ("b", 0)], [("a", 3), ("b", 5)])
   balance = check.number("balance", account => account.balance)
   conditions = [balance.rose(), balance.by(3)]
   first = each(0, 1)
@@ -43,7 +44,7 @@ test "overlapping conditions pass in either order" {
 }
 
 test "one change doesn't meet two expectations" {
-  var check = compare([("a", 0)], [("a", 3)])
+  var check = check_balances([("a", 0)], [("a", 3)])
   balance = check.number("balance", account => account.balance)
   check.expects("gains 3", balance.by(3))
   check.expects("rises", balance.rose())
@@ -51,7 +52,7 @@ test "one change doesn't meet two expectations" {
 }
 
 test "amounts neither round nor wrap" {
-  var check = compare(
+  var check = check_balances(
     [("big", 1 << 62), ("max", Int.max_value())],
     [("big", (1 << 62) + 1), ("max", Int.min_value())],
   )
@@ -92,13 +93,13 @@ test "a field with no accessor is still watched, unless its whole record is allo
 }
 
 test "a duplicate key is refused" {
-  expect compare([("a", 1), ("a", 1)], []) fails DuplicateKey { state: :before, .. }
-  expect compare([], [("a", 1), ("a", 2)]) fails DuplicateKey { state: :after, key: `"a"` }
+  expect check_balances([("a", 1), ("a", 1)], []) fails DuplicateKey { state: :before, .. }
+  expect check_balances([], [("a", 1), ("a", 2)]) fails DuplicateKey { state: :after, key: `"a"` }
 }
 
 test "a field can't be watched twice" {
   expect_panic(() => {
-    var check = compare([], [])
+    var check = check_balances([], [])
     _ = check.number("balance", account => account.balance)
     _ = check.field("balance", account => account.balance)
   })
@@ -107,7 +108,7 @@ test "a field can't be watched twice" {
 test "a field and a part of it can't both be watched, in either order" {
   names = each(["place", "place.city"], ["place.city", "place"], ["place", "place.city.name"])
   expect_panic(() => {
-    var check = compare([], [])
+    var check = check_balances([], [])
     _ = check.field("owner", account => account.owner)
     for name in names { _ = check.number(name, account => account.balance) }
   })
@@ -146,15 +147,15 @@ test "a part can be expected through the accessor for the whole" {
 
 test "a selection can't be used in another check" {
   expect_panic(() => {
-    var check = compare([], [("a", 0)])
-    check.allows(compare([], [("b", 0)]).added())
+    var check = check_balances([], [("a", 0)])
+    check.allows(check_balances([], [("b", 0)]).added())
   })
 }
 
 test "nor can one whose changes look the same, but whose condition was judged on other rows" {
   is_added = each(true, false)
   expect_panic(() => {
-    var ours = compare([("a", 0)], [("a", 3), ("b", 0)])
+    var ours = check_balances([("a", 0)], [("a", 3), ("b", 0)])
     var theirs = Check.of_lists(
       [Account { id: "a", balance: 0, owner: "ann" }],
       [Account { id: "a", balance: 3 }, Account { id: "b", balance: 0, owner: "ann" }],
@@ -177,8 +178,8 @@ type Use = expected | allowed | first_end | second_end | linked
 test "every call that takes a selection refuses another check's" {
   use = each(Use.all)
   expect_panic(() => {
-    var check = compare([], [("a", 0)])
-    foreign = compare([], [("a", 5)]).added()
+    var check = check_balances([], [("a", 0)])
+    foreign = check_balances([], [("a", 5)]).added()
     match use {
       :expected => check.expects("new", foreign)
       :allowed => check.allows(foreign)
@@ -190,7 +191,7 @@ test "every call that takes a selection refuses another check's" {
 }
 
 test "a copy of a check accepts the original's selections" {
-  var check = compare([("a", 0)], [("a", 3)])
+  var check = check_balances([("a", 0)], [("a", 3)])
   balance = check.number("balance", account => account.balance)
   var other = copy check
   other.expects("gains 3", balance.by(3))

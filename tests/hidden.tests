@@ -1,12 +1,11 @@
 // Rows with private fields, which can only be compared as a whole.
 
 import onlychanged { Check, Compared }
-
-const doubt = "side effect: 1: may have other changes, since its fields are hidden"
+import ./helpers { doubt, passed, unseen }
 
 type Account { id: Int = 1, balance: Int = 0, owner: Text = "ann" }
 
-fn compare(before: [Account], after: [Account]) -> Check<Int, Account> {
+fn check_accounts(before: [Account], after: [Account]) -> Check<Int, Account> {
   Check.of_lists(before, after, account => account.id)
 }
 
@@ -19,13 +18,13 @@ fn expect_rise<Row: Compared + Copy + Owned>(
 }
 
 test "an expected change doesn't hide damage to a private field" {
-  var check = compare([Account {}], [Account { balance: 3, owner: "thief" }])
+  var check = check_accounts([Account {}], [Account { balance: 3, owner: "thief" }])
   expect_rise(edit check, account => account.balance)
   expect "{check.report()}" == doubt
 }
 
 test "an undamaged row is in doubt too, until its whole record is allowed" {
-  var check = compare([Account {}], [Account { balance: 3 }])
+  var check = check_accounts([Account {}], [Account { balance: 3 }])
   balance = check.number("balance", account => account.balance)
   check.expects("gains 3", balance.at(1).by(3))
   expect "{check.report()}" == doubt
@@ -37,7 +36,7 @@ test "an undamaged row is in doubt too, until its whole record is allowed" {
 }
 
 test "trusting the accessors settles the doubt, before or after the expectation" {
-  var check = compare([Account {}], [Account { balance: 3 }])
+  var check = check_accounts([Account {}], [Account { balance: 3 }])
   is_first = each(true, false)
   if is_first { check.trusts_accessors() }
   expect_rise(edit check, account => account.balance)
@@ -46,13 +45,13 @@ test "trusting the accessors settles the doubt, before or after the expectation"
 }
 
 test "no expectation can claim the doubt" {
-  var check = compare([Account {}], [Account { balance: 3 }])
+  var check = check_accounts([Account {}], [Account { balance: 3 }])
   check.expects("anything", check.number("balance", account => account.balance), times: 2)
   expect "{check.report()}" == "unmet: anything (found 1 of 2)\n{doubt}"
 }
 
 test "a record is doubted once, however many accessors see it change" {
-  var check = compare([Account {}], [Account { balance: 3, owner: "thief" }])
+  var check = check_accounts([Account {}], [Account { balance: 3, owner: "thief" }])
   expect_rise(edit check, account => account.balance)
   _ = check.field("owner", account => account.owner)
   expect "{check.report()}".lines() == [`side effect: 1: owner "ann" -> "thief"`, doubt]
@@ -61,7 +60,7 @@ test "a record is doubted once, however many accessors see it change" {
 }
 
 test "a record in which no accessor saw a change gets only the line that says so" {
-  var check = compare(
+  var check = check_accounts(
     [Account {}, Account { id: 2, owner: "bob" }, Account { id: 3 }],
     [Account { balance: 3 }, Account { id: 2, owner: "thief" }, Account { id: 3 }],
   )
@@ -72,7 +71,7 @@ test "a record in which no accessor saw a change gets only the line that says so
 }
 
 test "added, removed and unchanged records aren't in doubt" {
-  var check = compare([Account {}, Account { id: 2 }], [Account {}, Account { id: 3 }])
+  var check = check_accounts([Account {}, Account { id: 2 }], [Account {}, Account { id: 3 }])
   _ = check.number("balance", account => account.balance)
   check.expects("one goes", check.removed())
   check.expects("one comes", check.added())
@@ -98,9 +97,8 @@ fn opened_report(owner: Str, is_trusted: Bool) -> Text {
 
 test "opening a row's fields settles the doubt, and trust excuses none of them" {
   is_trusted = each(false, true)
-  expect opened_report("thief", is_trusted)
-    == "side effect: 1: owner changed, unseen by any accessor"
-  expect opened_report("ann", is_trusted) == "only the expected things changed"
+  expect opened_report("thief", is_trusted) == unseen("owner")
+  expect opened_report("ann", is_trusted) == passed
 }
 
 type Cached { id: Int = 1, total: Int = 0 }
@@ -148,7 +146,7 @@ type Declaration = rise | watch_owner | allow_third | trust
 
 // Record 1 is robbed, record 2 changes owner, and record 3 gains 1.
 fn lines_after(declarations: [Declaration]) -> List<Text> {
-  var check = compare(
+  var check = check_accounts(
     [Account {}, Account { id: 2 }, Account { id: 3 }],
     [
       Account { balance: 3, owner: "thief" },

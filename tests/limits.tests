@@ -1,7 +1,7 @@
 // Allowances that cover only so many changes.
 
 import onlychanged { Check }
-import ./accounts { expect_panic }
+import ./helpers { expect_panic, passed }
 
 data Entry { id: Text, count: Int = 5 }
 
@@ -11,8 +11,6 @@ const cache: List<Entry> = [
   Entry { id: "c" },
   Entry { id: "d" },
 ]
-
-const passes = "only the expected things changed"
 
 // A check in which the entries with these letters are removed.
 fn evicting(ids: Str) -> Check<Text, Entry> {
@@ -24,7 +22,7 @@ fn evicting(ids: Str) -> Check<Text, Entry> {
 
 // The report's text if these entries are side effects, and nothing else is wrong.
 fn blaming(ids: Str) -> Text {
-  if ids.is_empty() { return passes }
+  if ids.is_empty() { return passed }
   ids.char_list().map(id => "side effect: \"{id}\": removed").join("\n")
 }
 

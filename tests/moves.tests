@@ -1,10 +1,7 @@
 // Rows that move to another case.
 
 import onlychanged { Check, Compared }
-
-const passed = "only the expected things changed"
-
-fn unseen(field: Str) -> Text { "side effect: 1: {field} changed, unseen by any accessor" }
+import ./helpers { doubt, passed, unseen }
 
 // A check of one row that expects just its move.
 fn moving<Row: Compared + Copy + Owned>(before: Row, after: Row) -> Check<Int, Row> {
@@ -193,8 +190,6 @@ test "so do generated values" (
   plan = Plan { from, to: from + 3, is_trusted, name: chosen, is_wrapped: false }
   plan.expect_as_if_it_stayed([before, after])
 }
-
-const doubt = "side effect: 1: may have other changes, since its fields are hidden"
 
 type Private { pin: Int }
 

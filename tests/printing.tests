@@ -6,7 +6,7 @@ const long: Text = "a".repeat(3000)
 
 data Document { id: Text, body: Text = "", lines: List<Text> = [], n: Int = 0 }
 
-fn compare(before: [Document], after: [Document]) -> Check<Text, Document> {
+fn check_documents(before: [Document], after: [Document]) -> Check<Text, Document> {
   Check.of_lists(before, after, document => document.id)
 }
 
@@ -27,7 +27,7 @@ test "two long texts are printed in full, alone or in a list" {
 
 test "so are two long keys" {
   ids = ["{long}1", "{long}2"]
-  var check = compare(ids.map(id => Document { id }), ids.map(id => Document { id, n: 1 }))
+  var check = check_documents(ids.map(id => Document { id }), ids.map(id => Document { id, n: 1 }))
   _ = check.number("n", document => document.n)
   expect "{check.report()}"
     == "side effect: \"{long}1\": n 0 -> 1 (+1)\nside effect: \"{long}2\": n 0 -> 1 (+1)"
@@ -35,7 +35,7 @@ test "so are two long keys" {
 
 test "and a long key that two rows have" {
   twin = Document { id: "{long}1" }
-  _ = compare([twin, twin], []) catch duplicate {
+  _ = check_documents([twin, twin], []) catch duplicate {
     expect "{duplicate}" == "two rows have the key \"{long}1\" before the action"
     return
   }
@@ -84,7 +84,7 @@ fn expect_in_full(text: Text) {
   expect shown(Event.said(text)) == "said({quoted})"
   expect shown(Note { text }) == "Note \{ text: some({quoted}) }"
   expect shown([Note { text }]) == "[Note \{ text: some({quoted}) }]"
-  expect "{compare([], [Document { id: text }]).report()}" == "side effect: {quoted}: added"
+  expect "{check_documents([], [Document { id: text }]).report()}" == "side effect: {quoted}: added"
 }
 
 test "any text is printed in full, in quotes and on one line, whatever holds it" (

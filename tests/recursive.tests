@@ -2,8 +2,7 @@
 
 import onlychanged { Check }
 import random
-
-fn unseen(field: Str) -> Text { "side effect: 1: {field} changed, unseen by any accessor" }
+import ./helpers { unseen }
 
 data Comment { text: Text = "hi", likes: Int = 0, replies: List<Comment> = [] }
 data Post { id: Int = 1, comments: List<Comment> }

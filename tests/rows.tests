@@ -1,10 +1,7 @@
 // Rows that aren't plain `data` records.
 
 import onlychanged { Check, Compared }
-
-fn one_row<Row: Compared + Copy + Owned>(take before: Row, take after: Row) -> Check<Int, Row> {
-  Check(Map.of_pairs([(1, before)]), Map.of_pairs([(1, after)]))
-}
+import ./helpers { one_row, passed, unseen }
 
 type Closed { shown: Int, hidden: Int }
 
@@ -21,7 +18,7 @@ Lent is Compared { may read }
 test "a row that lends its private fields is compared field by field" {
   var check = one_row(Lent { shown: 0, hidden: 0 }, Lent { shown: 1, hidden: 1 })
   check.allows(check.number("shown", row => row.shown))
-  expect "{check.report()}" == "side effect: 1: hidden changed, unseen by any accessor"
+  expect "{check.report()}" == unseen("hidden")
 }
 
 type Entity { id: Int, name: Text? }
@@ -117,13 +114,13 @@ type Status = active | frozen | closed
 test "a change of status can be expected, where the row is just that" {
   var check = one_row(Status.active, Status.frozen)
   check.expects("it's frozen", check.field("status", status => status))
-  expect "{check.report()}" == "only the expected things changed"
+  expect "{check.report()}" == passed
 }
 
 test "so can a number's becoming none" {
   var check = one_row<Int?>(3, none)
   check.expects("it's cleared", check.number("limit", limit => limit))
-  expect "{check.report()}" == "only the expected things changed"
+  expect "{check.report()}" == passed
 }
 
 // For any two of the values, the change is reported once, and expecting it is all that's needed.

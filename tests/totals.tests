@@ -2,7 +2,7 @@
 
 import big { Integer }
 import onlychanged { Check, Report, Selection, Sum }
-import ./accounts { expect_panic }
+import ./helpers { expect_panic, passed }
 
 data Account { id: Text, balance: Int, currency: Text }
 
@@ -33,10 +33,8 @@ fn books(balances: [Int]) -> Text {
   "{check.report()}"
 }
 
-const passes = "only the expected things changed"
-
 test "a payment can be split any number of ways" {
-  expect books([70, 40, 10, 0]) == passes
+  expect books([70, 40, 10, 0]) == passed
   expect books([100, 20, 0, 0]) == "unmet: books (found no changes)"
   expect books([70, 40, 9, 0]) == """
     unmet: books (total is -1, expected 0)
@@ -129,7 +127,7 @@ fn books_by_currency(balances: [Int]) -> Text {
 }
 
 test "each group adds up on its own, and is claimed if it does" {
-  expect books_by_currency([70, 50, -5, 5]) == passes
+  expect books_by_currency([70, 50, -5, 5]) == passed
   expect books_by_currency([100, 20, 0, 0]) == "unmet: books (found no changes)"
   expect books_by_currency([70, 49, -5, 6]) == """
     unmet: books (total for "EUR" is -1, expected 0)
@@ -182,7 +180,7 @@ test "a sum is exact, however large it gets" {
   check.expects_total("books", [check.number("balance", n => n)], 0)
   expect "{check.report()}".lines()[0]
     == if size == 6 {
-      passes
+      passed
     } else {
       "unmet: books (total is 510423550381407695195061911147652317181, expected 0)"
     }
@@ -232,7 +230,7 @@ fn two_totals(first: Int, second: Int) -> Text {
 }
 
 test "two totals can be met together, though neither could be alone" {
-  expect two_totals(-10, 15) == passes
+  expect two_totals(-10, 15) == passed
 }
 
 test "of two totals that want the same changes, the later label is blamed" {

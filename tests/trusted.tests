@@ -1,18 +1,13 @@
 // What trusting the accessors excuses in a public row that holds private records or collections.
 
 import onlychanged { Check, Compared }
-
-const passed = "only the expected things changed"
+import ./helpers { passed, unseen }
 
 type Account { balance: Int = 0, owner: Text = "ann" }
 
 data Row { id: Int = 1, note: Text = "", inner: Account = Account {}, other: Account = Account {} }
 
 const gained = Account { balance: 3 }
-
-fn unseen(key: Int, field: Str) -> Text {
-  "side effect: {key}: {field} changed, unseen by any accessor"
-}
 
 fn expect_rise(edit check: Check<Int, Row>) {
   check.expects("gains 3", check.number("inner.balance", row => row.inner.balance).at(1).by(3))
@@ -31,7 +26,7 @@ fn report_on(after: Row, trust: Trust) -> Text {
 
 test "trust reaches a private record inside a public row, wherever it's declared" {
   expect report_on(Row { inner: gained }, each(:first, :last)) == passed
-  expect report_on(Row { inner: gained }, :absent) == unseen(1, "inner")
+  expect report_on(Row { inner: gained }, :absent) == unseen("inner")
 }
 
 test "damage that an accessor sees in it is the only line" {
@@ -41,7 +36,7 @@ test "damage that an accessor sees in it is the only line" {
 
 test "its accessors excuse neither a public field nor another private record" {
   robbed = Row { note: "paid", inner: gained, other: Account { owner: "thief" } }
-  expect report_on(robbed, :last).lines() == [unseen(1, "note"), unseen(1, "other")]
+  expect report_on(robbed, :last).lines() == [unseen("note"), unseen("other")]
 }
 
 test "nor the same field in a row where they saw no change" {
@@ -49,7 +44,7 @@ test "nor the same field in a row where they saw no change" {
   var check = Check.of_lists([Row {}, Row { id: 2 }], after, row => row.id)
   expect_rise(edit check)
   check.trusts_accessors()
-  expect "{check.report()}" == unseen(2, "inner")
+  expect "{check.report()}" == unseen("inner", key: 2)
 }
 
 data Holder<Inner> { id: Int = 1, inner: Inner }
@@ -68,8 +63,8 @@ fn trusting<Inner: Compared + Copy + Owned>(
 }
 
 test "nor a record that appears or vanishes" {
-  expect trusting<Account?>(none, gained, "inner.balance", it => it?.balance) == unseen(1, "inner")
-  expect trusting<Account?>(gained, none, "inner.balance", it => it?.balance) == unseen(1, "inner")
+  expect trusting<Account?>(none, gained, "inner.balance", it => it?.balance) == unseen("inner")
+  expect trusting<Account?>(gained, none, "inner.balance", it => it?.balance) == unseen("inner")
 }
 
 data Tagged { id: Int = 1, tags: List<Int> }
@@ -77,7 +72,7 @@ data Tagged { id: Int = 1, tags: List<Int> }
 test "trust reaches a collection in a field" {
   var check = Check.of_lists([Tagged { tags: [1] }], [Tagged { tags: [1, 2] }], row => row.id)
   check.expects("one more", check.number("tags.size", row => row.tags.size).by(1))
-  expect "{check.report()}" == unseen(1, "tags")
+  expect "{check.report()}" == unseen("tags")
   check.trusts_accessors()
   expect "{check.report()}" == passed
 }

@@ -1,10 +1,11 @@
 // Amounts for records that come or go.
 
 import onlychanged { Check }
-import ./accounts { compare, expect_panic }
+import ./accounts { check_balances }
+import ./helpers { expect_panic, passed }
 
 test "a fall can be the opposite of a new record, which is still one change" {
-  var check = compare([("ann", 100)], [("ann", 85), ("eve", 15)])
+  var check = check_balances([("ann", 100)], [("ann", 85), ("eve", 15)])
   balance = check.number("balance", account => account.balance)
   opened = check.added().worth(account => account.balance)
   check.expects_opposite("opened", balance.at("ann"), opened.by(15))
@@ -16,7 +17,12 @@ test "a fall can be the opposite of a new record, which is still one change" {
 test "a new record rises to its worth, and a removed one falls from it" {
   worth = each(-4, 0, 4)
   is_added = each(true, false)
-  check = if is_added { compare([], [("a", worth)]) } else { compare([("a", worth)], []) }
+  check = if is_added {
+    check_balances([], [("a", worth)])
+  } else {
+    check_balances([("a", worth)], [])
+  }
+
   plain = if is_added { check.added() } else { check.removed() }
   valued = plain.worth(account => account.balance)
   amount = if is_added { worth } else { -worth }
@@ -34,7 +40,7 @@ test "a new record rises to its worth, and a removed one falls from it" {
     trial.allows(selection)
     expect "{trial.report()}"
       == if is_selected {
-        "only the expected things changed"
+        passed
       } else {
         "side effect: \"a\": {if is_added { "added" } else { "removed" }}"
       }
@@ -43,14 +49,14 @@ test "a new record rises to its worth, and a removed one falls from it" {
 
 test "a record that's worth 0 is nothing's opposite" {
   worth = each(0, 1)
-  var check = compare([("a", worth)], [("b", worth)])
+  var check = check_balances([("a", worth)], [("b", worth)])
   closed = check.removed().worth(account => account.balance)
   check.expects_opposite("moved", closed, check.added().worth(account => account.balance))
   expect check.report().passed() == (worth != 0)
 }
 
 test "each end of a link sees the worth that its own selection gives" {
-  var check = compare([], [("a", 2), ("b", 3)])
+  var check = check_balances([], [("a", 2), ("b", 3)])
   ends = [
     check.added().worth(account => account.balance),
     check.added().worth(account => 10 * account.balance),
@@ -71,13 +77,13 @@ test "a removed record's amount needn't fit an i128" {
 
 test "a change to a field can't be given a worth" {
   expect_panic(() => {
-    var check = compare([("a", 0)], [("a", 3)])
+    var check = check_balances([("a", 0)], [("a", 3)])
     _ = check.number("balance", account => account.balance).worth(account => account.balance)
   })
 }
 
 test "a record with no worth has no amount to ask for" {
   expect_panic(() => {
-    _ = compare([], [("a", 3)]).added().matching(change => change.amount() == 3)
+    _ = check_balances([], [("a", 3)]).added().matching(change => change.amount() == 3)
   })
 }
