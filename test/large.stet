@@ -1,8 +1,8 @@
 // Runs checks on 100,000 records, where anything quadratic would take minutes.
-import onlychanged { Check, Compared }
+import onlychanged { Check }
+import ./support/reports { confirm_counts, confirm_text, wrong_report }
 
 data Account { balance: Int, owner: Text = "someone" }
-data WrongReport { scenario: Text, unmet: Size, side_effects: Size }
 
 const transfers = 50_000
 
@@ -19,28 +19,12 @@ fn payday() -> Check<Int, Account> {
   Check(before, after)
 }
 
-fn confirm<Row: Compared + Copy + Owned>(
-  scenario: Str,
-  check: Check<Int, Row>,
-  unmet: Size,
-  side_effects: Size,
-) {
-  report = check.report()
-  found = WrongReport {
-    scenario,
-    unmet: report.unmet().size,
-    side_effects: report.side_effects().size,
-  }
-
-  if found.unmet != unmet or found.side_effects != side_effects { fail found }
-}
-
 fn overlapping_counts() {
   var check = payday()
   balance = check.number("balance", account => account.balance)
   check.expects("any", balance, transfers)
   check.expects("falls", balance.fell(), transfers)
-  confirm("overlapping counts", check, unmet: 0, side_effects: 0)
+  confirm_counts("overlapping counts", check.report(), unmet: 0, side_effects: 0)
 }
 
 fn a_link_for_each_transfer() {
@@ -50,14 +34,14 @@ fn a_link_for_each_transfer() {
     check.expects_opposite("from {key}", balance.at(key), balance.at(key + 1))
   }
 
-  confirm("a link for each transfer", check, unmet: 1, side_effects: 2)
+  confirm_counts("a link for each transfer", check.report(), unmet: 1, side_effects: 2)
 }
 
 fn one_link_for_all() {
   var check = payday()
   balance = check.number("balance", account => account.balance)
   check.expects_opposite("transfers", balance, balance, transfers)
-  confirm("one link for all", check, unmet: 1, side_effects: 2)
+  confirm_counts("one link for all", check.report(), unmet: 1, side_effects: 2)
 }
 
 // The link has to choose the pairs that leave the fewest side effects. Of the transfers, a third
@@ -69,7 +53,7 @@ fn one_link_with_allowances() {
   check.expects_opposite("transfers", balance, balance, transfers / 2)
 
   // It claims all 16,666 of the first sort, and 8,334 of the second sort's 16,667.
-  confirm("one link with allowances", check, unmet: 0, side_effects: 8_333)
+  confirm_counts("one link with allowances", check.report(), unmet: 0, side_effects: 8_333)
 }
 
 type PrivateAccount { balance: Int, owner: Text = "someone" }
@@ -84,9 +68,9 @@ fn hidden_fields() {
   var check = Check(before, after)
   balance = check.number("balance", account => account.balance)
   check.expects("gains", balance.by(3), 2 * transfers)
-  confirm("hidden fields", check, unmet: 0, side_effects: 2 * transfers)
+  confirm_counts("hidden fields", check.report(), unmet: 0, side_effects: 2 * transfers)
   check.trusts_accessors()
-  confirm("trusted accessors", check, unmet: 0, side_effects: 0)
+  confirm_counts("trusted accessors", check.report(), unmet: 0, side_effects: 0)
 }
 
 data Order { payer: PrivateAccount, lines: List<Account> }
@@ -106,11 +90,10 @@ fn trusted_parts() {
   check.allows(check.number("payer.balance", order => order.payer.balance))
   check.allows(check.number("lines.size", order => order.lines.size))
   check.trusts_accessors()
-  confirm("trusted parts", check, unmet: 0, side_effects: 1)
+  confirm_counts("trusted parts", check.report(), unmet: 0, side_effects: 1)
 }
 
 data Page { lines: List<Text> }
-data CutReport { size: Size }
 
 // Reports 10,000 new keys of 1 KB, and a change from one value of 10 MB to another.
 fn long_values() {
@@ -123,11 +106,9 @@ fn long_values() {
   _ = check.field("lines", page => page.lines)
   text = "{check.report()}"
   if text.count("cat") != 1000 or text.count("dog") != 1000 or text.contains("...") {
-    fail CutReport { size: text.size }
+    fail wrong_report("long values", "{text.size} bytes")
   }
 }
-
-data WrongOrders { text: Text }
 
 // Each order should gain two lines, and gains one. Most of the time goes on `now`.
 fn short_orders() {
@@ -138,10 +119,8 @@ fn short_orders() {
   }
 
   check.expects("one more line", added)
-  text = "{check.report()}"
-  if text != List.filled_by(20_000, order => "unmet: order {order} (found 1 of 2)").join("\n") {
-    fail WrongOrders { text: text.first_bytes(200) }
-  }
+  lines = List.filled_by(20_000, order => "unmet: order {order} (found 1 of 2)")
+  confirm_text("short orders", check.report(), lines.join("\n"))
 }
 
 fn main() {

@@ -1,7 +1,6 @@
 // Runs limits on 100,000 changes, with just enough room and with one too little.
 import onlychanged { Check, Selection }
-
-data WrongReport { rival: Rival, shape: Shape, shortfall: Int, text: Text }
+import ./support/reports { confirm_counts, confirm_text, wrong_report }
 
 const size = 100_000
 
@@ -19,10 +18,10 @@ type Shape = one | by_sign | by_transfer | overlapping | one_and_many
 
 type Balance = Selection<Int, Int>
 
-fn evictions(limit: Size) -> Text {
+fn evictions(limit: Size, expected: Str) {
   var check = Check(Map.of_pairs(List.filled_by(size, at => (at + 1, 5))), Map())
   check.allows(check.removed(), limit)
-  "{check.report()}"
+  confirm_text("{limit} evictions", check.report(), expected)
 }
 
 // Each even account pays the next one a different amount. All the payers come first.
@@ -82,10 +81,7 @@ fn confirm(rival: Rival, shape: Shape, shortfall: Int) {
   balance = check.number("balance", n => n)
   declare(edit check, balance, rival)
   allow(edit check, balance, shape, shortfall)
-  report = check.report()
-  if not report.unmet().is_empty() or report.side_effects().size != shortfall {
-    fail WrongReport { rival, shape, shortfall, text: "{report}".first_bytes(200) }
-  }
+  confirm_counts("{rival}, {shape}, {shortfall} short", check.report(), 0, shortfall)
 }
 
 // Each of a hundred links has a choice of two transfers, and the limits have room for the rest only
@@ -103,8 +99,6 @@ fn small_links() {
   check.verify()
 }
 
-data WrongPayroll { text: Text }
-
 // There's one rise too many, and the only fall is the total's, so its allowance covers nothing.
 fn idle_allowance() {
   keys = List.filled_by(size, key => key)
@@ -118,18 +112,13 @@ fn idle_allowance() {
   check.allows(n.fell(), limit: 1)
   report = check.report()
   if not report.unmet().is_empty() or report.side_effects().map(change => change.amount()) != [1] {
-    fail WrongPayroll { text: "{report}".first_bytes(200) }
+    fail wrong_report("idle allowance", "{report}")
   }
 }
 
-data WrongEvictions {}
-
 fn main() {
-  if evictions(size) != "only the expected things changed"
-      or evictions(size - 1) != "side effect: 100000: removed" {
-    fail WrongEvictions {}
-  }
-
+  evictions(size, "only the expected things changed")
+  evictions(size - 1, "side effect: 100000: removed")
   small_links()
   idle_allowance()
   for rival in Rival.all {

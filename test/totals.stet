@@ -1,8 +1,8 @@
 // Runs totals on 100,000 changes, right and wrong, where a search would take minutes or worse.
 import onlychanged { Check, Selection }
+import ./support/reports { confirm_counts }
 
 data Account { balance: Int, book: Int }
-data WrongReport { rival: Rival, books: Int, is_right: Bool, unmet: Size, side_effects: Size }
 
 const payments = 25_000
 const legs = 4
@@ -86,16 +86,8 @@ fn confirm(
     check.expects_total_by("books", [balance], target, account => account.book)
   }
 
-  report = check.report()
-  found = WrongReport {
-    rival,
-    books,
-    is_right,
-    unmet: report.unmet().size,
-    side_effects: report.side_effects().size,
-  }
-
-  if found.unmet != unmet or found.side_effects != side_effects { fail found }
+  scenario = "{rival}, {books} books, {if is_right { "right" } else { "wrong" }}, target {target}"
+  confirm_counts(scenario, check.report(), unmet, side_effects)
 }
 
 fn main() {
