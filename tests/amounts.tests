@@ -2,6 +2,7 @@
 
 import big { Integer }
 import onlychanged { Check }
+import ./helpers { expect_panic, one_row }
 
 data Move { from: i128, to: i128 }
 
@@ -58,4 +59,13 @@ test "so are those at the ends of the range, whose amounts may not fit in it" {
   move = Move { from: each_edge(), to: each_edge() }
   expect_exact(move)
   expect_exactly_opposite(move, Move { from: each_edge(), to: each_edge() })
+}
+
+test "a rise across the whole range can be expected, but asking for its amount panics" {
+  var check = one_row(i128.min_value(), i128.max_value())
+  check.expects("rises", check.number("n", n => n).rose())
+  report = check.report()
+  expect report.passed()
+  change = report.findings[0].change
+  expect_panic(() => { _ = change.amount() })
 }

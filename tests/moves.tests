@@ -1,6 +1,7 @@
 // Rows that move to another case.
 
 import onlychanged { Check, Compared }
+import time { Timestamp }
 import ./helpers { doubt, passed, unseen }
 
 // A check of one row that expects just its move.
@@ -263,7 +264,23 @@ test "an accessor for all of it settles that if it saw a change, or is trusted" 
   expect "{check.report()}" == if is_settled { passed } else { doubt }
 }
 
-test "so does allowing the record" {
+type Dated = pending(amount: Int, created: Timestamp) | paid(amount: Int, created: Timestamp)
+
+test "for a Timestamp that stays the same, neither trust nor an accessor is enough alone" {
+  (is_watched, is_trusted) = (each(false, true), each(false, true))
+  created = Timestamp.from_nanos(5)
+  var check = moving(Dated.pending(100, created), Dated.paid(100, created))
+  if is_watched {
+    _ = check.field("created", order => match order {
+      :pending(_, time) | :paid(_, time) => time
+    })
+  }
+
+  if is_trusted { check.trusts_accessors() }
+  expect "{check.report()}" == if is_watched and is_trusted { passed } else { doubt }
+}
+
+test "allowing the record settles it too" {
   var check = moving(Ticket<Private, Private>.issued(private), :used(private))
   check.allows_record(1)
   check.verify()

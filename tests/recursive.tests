@@ -2,7 +2,7 @@
 
 import onlychanged { Check }
 import random
-import ./helpers { unseen }
+import ./helpers { one_row, unseen }
 
 data Comment { text: Text = "hi", likes: Int = 0, replies: List<Comment> = [] }
 data Post { id: Int = 1, comments: List<Comment> }
@@ -34,6 +34,26 @@ test "one more entry in a long history can be expected" {
   var check = Check.of_lists([account(8000)], [account(8001)], row => row.id)
   check.expects("logged", check.field("history", row => row.history))
   check.verify()
+}
+
+data Log { history: History }
+
+// The lines about a history in which every amount goes from 0 to 1.
+fn lines_for_rises(entries: Size) -> List<Text> {
+  var before = History.start, after = History.start
+  for _ in 0..entries {
+    before = :entry(0, before)
+    after = :entry(1, after)
+  }
+
+  report = one_row(Log { history: before }, Log { history: after }).report()
+  "{report}".lines().map(line => Text(line))
+}
+
+test "a recursive field gets one line once it differs in more than ten places" {
+  expect lines_for_rises(11)
+    == List.filled_by(11, depth => unseen("history.{"earlier.".repeat(depth)}amount"))
+  expect lines_for_rises(12) == [unseen("history.amount"), unseen("history.earlier")]
 }
 
 type Ledger = open(history: History) | closed(history: History)

@@ -1,7 +1,8 @@
 // Rows that aren't plain `data` records.
 
 import onlychanged { Check, Compared }
-import ./helpers { one_row, passed, unseen }
+import time { Date, Timestamp }
+import ./helpers { doubt, one_row, passed, unseen }
 
 type Closed { shown: Int, hidden: Int }
 
@@ -92,6 +93,21 @@ test "a reading of the monotonic clock is a single value too" {
   var check = one_row(start, start + 3s)
   check.expects("3 s later", check.number("elapsed", time => (time - start).seconds()).by(3))
   check.verify()
+}
+
+fn report_on_value<Row: Compared + Copy + Owned + Shown>(
+  take before: Row,
+  take after: Row,
+) -> Text {
+  var check = one_row(before, after)
+  check.expects("it changes", check.field("value", row => row))
+  "{check.report()}"
+}
+
+test "a Date has public fields and a Timestamp has private ones, so neither is a single value" {
+  first = Date { year: 2027, month: 1, day: 1 }
+  expect report_on_value(first, Date { ..first, day: 2 }) == unseen("day")
+  expect report_on_value(Timestamp.from_nanos(0), Timestamp.from_nanos(1)) == doubt
 }
 
 type Handmade { shown: Int, hidden: Int }

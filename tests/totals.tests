@@ -144,6 +144,27 @@ test "each group adds up on its own, and is claimed if it does" {
     """
 }
 
+type Desk = distinct Int
+
+Desk is Shown {
+  fn text(self) -> Text { "desk" }
+}
+
+data Position { desk: Desk, balance: Int = 0 }
+
+test "two groups that print alike are still two" {
+  before = [Position { desk: Desk(1) }, Position { desk: Desk(2) }]
+  after = [Position { desk: Desk(1), balance: 5 }, Position { desk: Desk(2), balance: -5 }]
+  var check = Check.of_lists(before, after, row => Int(row.desk))
+  balance = check.number("balance", row => row.balance)
+  check.allows(balance)
+  check.expects_total_by("books", [balance], 0, row => row.desk)
+  expect "{check.report()}" == """
+    unmet: books (total for "desk" is 5, expected 0)
+    unmet: books (total for "desk" is -5, expected 0)
+    """
+}
+
 test "a group in which it counts nothing needn't add up" {
   var (check, balance) = closing([103, 24, 9, 0])
   check.expects_total_by("interest", [balance], 7, account => account.currency)

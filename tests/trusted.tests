@@ -1,7 +1,7 @@
 // What trusting the accessors excuses in a public row that holds private records or collections.
 
 import onlychanged { Check, Compared }
-import ./helpers { passed, unseen }
+import ./helpers { one_row, passed, unseen }
 
 type Account { balance: Int = 0, owner: Text = "ann" }
 
@@ -200,4 +200,17 @@ test "a change to an item's field takes an accessor that's named for that field"
     after = [Line { id: 0, payer: gained }, Line { id: 1 }].list() + added
     expect are_lines_excused(before, after, name) == name.starts_with("inner.payer")
   }
+}
+
+data Priced { price: Int }
+data Basket { lines: List<Priced> }
+
+fn basket(prices: [Int]) -> Basket { Basket { lines: prices.map(price => Priced { price }) } }
+
+test "an item may come before the others, but those that change places look changed" {
+  (prices, text) = each(([3, 1, 2], Text(passed)), ([2, 1, 3], unseen("lines")))
+  var check = one_row(basket([1, 2]), basket(prices))
+  check.trusts_accessors()
+  check.expects("one more", check.number("lines.size", row => row.lines.size).by(1))
+  expect "{check.report()}" == text
 }

@@ -87,3 +87,11 @@ test "a record with no worth has no amount to ask for" {
     _ = check_balances([], [("a", 3)]).added().matching(change => change.amount() == 3)
   })
 }
+
+test "in a report, a number's kind has an amount, and a new record's has none despite its worth" {
+  var check = Check(Map.of_pairs([(1, 10)]), Map.of_pairs([(1, 7), (2, 4)]))
+  _ = check.number("n", n => n)
+  check.allows(check.added().worth(n => n))
+  amounts = Map.of(check.report().findings, found => (found.change.key, found.change.kind.amount()))
+  expect amounts.size == 2 and amounts[1] == -3 and amounts[2] is none
+}
