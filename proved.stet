@@ -3,6 +3,7 @@
 // mistake with the claims in src/. Users can't import this file.
 
 import ./onlychanged { Check }
+import ./src/accessors { is_part_of }
 import ./src/fields { Compared, paths_between }
 
 pub data Account { balance: Int, owner: Text }
@@ -242,8 +243,8 @@ pub fn passes_trusted(before: Map<Int, Wallet>, after: Map<Int, Wallet>) -> Bool
         any finding in report.findings {
           finding.change.key == key
             and (path == ""
-              or fields.is_part_of(path, "inner.balance")
-              or fields.is_part_of("inner.balance", path))
+              or is_part_of(path, "inner.balance")
+              or is_part_of("inner.balance", path))
         }
       }
     }
@@ -266,10 +267,8 @@ proof fn wallet_fields_are_found(a: Wallet, b: Wallet, accessors: [Text]) {
   claim if a.note != b.note { paths_between(a, b, accessors).has("note") }
   claim if a.inner != b.inner { paths_between(a, b, accessors).has("inner") }
   claim if a.other != b.other { paths_between(a, b, accessors).has("other") }
-  claim not fields.is_part_of("note", "inner.balance")
-    and not fields.is_part_of("inner.balance", "note")
-  claim not fields.is_part_of("other", "inner.balance")
-    and not fields.is_part_of("inner.balance", "other")
+  claim not is_part_of("note", "inner.balance") and not is_part_of("inner.balance", "note")
+  claim not is_part_of("other", "inner.balance") and not is_part_of("inner.balance", "other")
 }
 
 // Generic code is proved for the types and closures that it's given, so this gives some to the

@@ -1,6 +1,7 @@
 // What a tester declares: two states, their fields, and the changes to expect or allow.
 
 import big { Integer }
+import ./accessors { Accessors, is_part_of, overlap }
 import ./assignment { Expectation }
 import ./audit
 import ./change { Change, Kind, Whole, difference }
@@ -18,12 +19,11 @@ import ./total { Term, Total, are_distinct, without_repeats }
 pub type Check<K: Key + Copy + Owned + Shown, Row: Compared + Copy + Owned> {
   states: States<K, Row>,
   changes: List<Frozen<Change<K, Row>>>,  // Those seen so far. A change's id is its position.
-  accessor_names: List<Text> = [],
+  accessors: Accessors = Accessors {},
   expectations: List<Expectation> = [],
   allowed_ids: Set<Int> = Set(),
   allowed_keys: Set<K> = Set(),
   limits: List<Limit> = [],
-  is_covered: Bool = false,  // Whether the tester says that the accessors cover the whole row.
 }
   // Every record that came or went has its change, and every change is true to the states.
   claim every key, _ in @states.after {
@@ -37,7 +37,7 @@ pub type Check<K: Key + Copy + Owned + Shown, Row: Compared + Copy + Owned> {
   }
 
   claim every change in @changes {
-    @states.has_rows_of(change.value) and is_seen(change.value, @accessor_names)
+    @states.has_rows_of(change.value) and is_seen(change.value, @accessors.names)
   }
 
   // Nothing that happened is two changes, so it can't meet two expectations that way.
@@ -78,8 +78,8 @@ spec fn are_apart<K: Equal, Row>(a: Change<K, Row>, b: Change<K, Row>) -> Bool {
   a.key != b.key
     or (a.kind is :number(first, _, _) | :value(first, _, _)
       and b.kind is :number(second, _, _) | :value(second, _, _)
-      and not fields.is_part_of(first, second)
-      and not fields.is_part_of(second, first))
+      and not is_part_of(first, second)
+      and not is_part_of(second, first))
 }
 
 // Two rows of one state have the same key, so one would hide changes to the other.
@@ -222,8 +222,8 @@ spec fn Check.has_added(
     and identical(@allowed_ids, earlier.allowed_ids)
     and identical(@allowed_keys, earlier.allowed_keys)
     and identical(@limits, earlier.limits)
-    and @is_covered == earlier.is_covered
-    and @accessor_names == earlier.accessor_names + [name]
+    and @accessors.is_trusted == earlier.accessors.is_trusted
+    and @accessors.names == earlier.accessors.names + [name]
     and @changes.size >= earlier.changes.size
     and (every id, change in earlier.changes { identical(@changes[id], change) })
     and @are_selected(selection, earlier.changes.size, _ => true)
@@ -266,11 +266,11 @@ fn Check.watch(edit self, name: Str, take changes: List<Change<K, Row>>) -> Sele
   }
 
   // A change to what they share would be seen twice, and could meet two expectations.
-  if @accessor_names.first_where(other => fields.overlap(name, other)) is some(other) {
+  if @accessors.names.first_where(other => overlap(name, other)) is some(other) {
     panic("the accessors {other} and {name} watch the same field, so keep just one")
   }
 
-  @accessor_names.push(name)
+  @accessors.names.push(name)
   first_id = @changes.size
   for change in take changes { @changes.push(Frozen.of(change)) }
   @select(first_id, _ => true)
@@ -533,11 +533,10 @@ spec fn Check.also_expects(
 ) -> Bool {
   identical(@states, earlier.states)
     and identical(@changes, earlier.changes)
-    and identical(@accessor_names, earlier.accessor_names)
+    and identical(@accessors, earlier.accessors)
     and identical(@allowed_ids, earlier.allowed_ids)
     and identical(@allowed_keys, earlier.allowed_keys)
     and identical(@limits, earlier.limits)
-    and @is_covered == earlier.is_covered
     and @expectations.last() is some(newest)
     and @expectations == earlier.expectations + [newest]
     and newest.label == label
@@ -606,9 +605,12 @@ pub fn Check.allows_record(edit self, key: K) {
 // accessor for a part of it saw a change. That's taken on trust. It holds for the whole check,
 // wherever it comes before the report.
 pub fn Check.trusts_accessors(edit self) {
-  claim identical(self, Check { ..old self, is_covered: true })
+  claim identical(self, Check {
+    ..old self,
+    accessors: Accessors { ..old @accessors, is_trusted: true },
+  })
 
-  @is_covered = true
+  @accessors.is_trusted = true
 }
 
 fn Check.ids(self, selection: Selection<K, Row>) -> List<Int> {
@@ -675,13 +677,13 @@ pub fn Check.report(self) -> Report<K, Row> {
   // No field that differs is left out, unless trusted accessors vouch for it.
   claim every key, before in @states.before {
     if @states.after.get(key) is some(after) {
-      every path in paths_between(before, after, @accessor_names) {
-        (@is_covered
+      every path in paths_between(before, after, @accessors.names) {
+        (@accessors.is_trusted
             and is_vouched_for(
               @changes,
               key,
               path,
-              details_between(before, after, @accessor_names),
+              details_between(before, after, @accessors.names),
             ))
           or any finding in result.findings {
             finding.change.key == key and stands_for(finding.change.kind, path)
@@ -693,13 +695,9 @@ pub fn Check.report(self) -> Report<K, Row> {
   // The other findings are just the differences that no accessor saw, and the doubts.
   spec rest = result.findings[@changes.size..].map(finding => finding.change)
 
-  claim every key, _ in @states.before {
-    @states.miss_nothing_in(key, @changes, @is_covered, @accessor_names, rest)
-  }
+  claim every key, _ in @states.before { @states.miss_nothing_in(key, @changes, @accessors, rest) }
 
-  claim every change in rest {
-    @states.is_unwatched(change, @changes, @is_covered, @accessor_names)
-  }
+  claim every change in rest { @states.is_unwatched(change, @changes, @accessors) }
 
   // Only allowing its whole record excuses one of those.
   claim every id in @changes.size..result.findings.size {
@@ -741,7 +739,7 @@ pub fn Check.report(self) -> Report<K, Row> {
     }
   }
 
-  unwatched = @states.unwatched(@changes, @is_covered, @accessor_names)
+  unwatched = @states.unwatched(@changes, @accessors)
   changes = @changes.map(change => change.value) + unwatched
   is_allowed =
     List.filled_by(changes.size, id => @allowed_ids.has(id) or @allowed_keys.has(changes[id].key))
@@ -750,7 +748,7 @@ pub fn Check.report(self) -> Report<K, Row> {
 
 spec fn stands_for(kind: Kind, path: Str) -> Bool {
   match kind {
-    :number(name, _, _) | :value(name, _, _) => path == "" or fields.is_part_of(path, name)
+    :number(name, _, _) | :value(name, _, _) => path == "" or is_part_of(path, name)
     :unwatched(listed) => listed == path
     :added | :removed | :hidden => false
   }

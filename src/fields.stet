@@ -7,7 +7,7 @@ import type_parts { Array, Optional, Slice }
 
 // The path for a variant that moved to another case. It isn't "", which any accessor accounts for,
 // and it only shows where no field holds the variant.
-const other_case = "(case)"
+internal const other_case = "(case)"
 
 // A recursive value can differ in any number of places, and each would be a change with a long path
 // and its own copy of the rows. So in such a value, a field with more than this is one place,
@@ -644,44 +644,6 @@ internal fn details_between<T: Compared>(a: T, b: T, accessors: [Text]) -> List<
 pub fn may_be_copy<T: Compared>(original: T, other: T) -> Bool {
   are_same(original, other)
     or original.outline(other, :nowhere) == original.outline(original, :nowhere)
-}
-
-// Whether a change seen by the accessor with this name accounts for a difference at `path`. An
-// accessor speaks for the field that it's named after and all that's inside it. Any accessor
-// speaks for the path "", and `hides_fields` says whether that leaves room for doubt.
-pub fn accounts_for(name: Str, path: Str) -> Bool {
-  claim result == (path == "" or is_part_of(path, name))
-
-  path == "" or is_within(path, name)
-}
-
-// Whether trusted accessors with these names, each of which saw a change, excuse the difference at
-// `path`. It has to be hidden, and all that differs there needs an accessor: one for that field, or
-// if it's hidden, for a part of it.
-internal fn vouch_for(names: [Text], path: Str, details: [Detail]) -> Bool {
-  details.any(detail => detail.path == path and detail.is_hidden) and details.all(detail => {
-    not is_within(detail.path, path) or names.any(name => {
-      is_within(detail.path, name) or (detail.is_hidden and is_within(name, detail.path))
-    })
-  })
-}
-
-// Whether two paths name the same field, or one names a part of the other.
-pub fn overlap(a: Str, b: Str) -> Bool {
-  claim result == (is_part_of(a, b) or is_part_of(b, a))
-
-  is_within(a, b) or is_within(b, a)
-}
-
-// Whether `path` is the field `outer`, or something inside it.
-pub spec fn is_part_of(path: [u8], outer: [u8]) -> Bool {
-  path == outer or (outer + ['.']).is_prefix_of(path)
-}
-
-fn is_within(path: Str, outer: Str) -> Bool {
-  claim result == is_part_of(path, outer)
-
-  path.starts_with(outer) and (path.size == outer.size or path[outer.size] == '.')
 }
 
 fn whole_unless(is_same: Bool) -> List<Text> {

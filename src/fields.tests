@@ -39,8 +39,3 @@ test "other values are the same just when they're equal" (
   expect are_same(a, b) == (a == b)
   expect are_same(a.1, b.1) == (a.1 == b.1)
 }
-
-expect overlap("home", "home") and overlap("home", "home.zip") and overlap("home.zip", "home")
-expect not overlap("home", "homepage") and not overlap("home.city", "home.zip")
-expect accounts_for("home", "home") and accounts_for("home", "home.zip")
-expect not accounts_for("home", "homepage") and not accounts_for("home.city", "home.zip")

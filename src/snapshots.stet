@@ -107,17 +107,6 @@ pub fn unknowns_between<T: Compared>(
   earlier.intersection(after.unknown_paths(focus, is_trusted)).into_list()
 }
 
-// Whether a change that this accessor saw would have accounted for any difference in what's unknown
-// at `path`, had the row stayed in its case.
-pub fn settles(name: Str, path: Str, is_trusted: Bool) -> Bool {
-  claim result
-    == (name != other_case
-      and (is_part_of(path, name) or (is_trusted and (path == "" or is_part_of(name, path)))))
-
-  name != other_case
-    and (is_within(path, name) or (is_trusted and (path == "" or is_within(name, path))))
-}
-
 // Each row with just the named fields that both have, if it moved to another case.
 fn shared_fields<T: Compared>(a: T, b: T) -> (Snapshot, Snapshot)? {
   if not a.has_moved(b) { return none }

@@ -1,5 +1,8 @@
 // The records before and after an action, and the changes that can be seen between them.
 
+import ./accessors {
+  Accessors, accounts_for, answers_for, is_part_of, is_watched_whole, overlap, vouch_for,
+}
 import ./change { Change, Kind, Whole }
 import ./fields { Compared, Detail, details_between, paths_between, unknowns_between }
 import ./printing { printed }
@@ -62,46 +65,44 @@ pub fn States.updates(self, compare: fn(Row, Row) -> Kind?) -> List<Change<K, Ro
 }
 
 // The differences that none of the changes in `seen` accounts for, and those that they could be
-// masking. If the row `is_covered` by its accessors, they mask nothing, and also vouch for the
-// private records and collections that they look into. `accessors` has the names of them all,
-// whether or not they saw a change.
+// masking. Trusted accessors mask nothing, and also vouch for the private records and collections
+// that they look into.
 pub fn States.unwatched(
   self,
   seen: [Frozen<Change<K, Row>>],
-  is_covered: Bool,
-  accessors: [Text],
+  accessors: Accessors,
 ) -> List<Change<K, Row>> {
-  claim every key, _ in @before { @miss_nothing_in(key, seen, is_covered, accessors, result) }
-  claim every change in result { @is_unwatched(change, seen, is_covered, accessors) }
+  claim every key, _ in @before { @miss_nothing_in(key, seen, accessors, result) }
+  claim every change in result { @is_unwatched(change, seen, accessors) }
 
-  names_by_key = accessor_names_by_key(seen)
+  by_key = witnesses_by_key(seen)
   var changes = List<Change<K, Row>>()
   for key, before in @before {
     invariant every done, _ in @before {
-      _rest.has(done) or @miss_nothing_in(done, seen, is_covered, accessors, changes)
+      _rest.has(done) or @miss_nothing_in(done, seen, accessors, changes)
     }
 
-    invariant every change in changes { @is_unwatched(change, seen, is_covered, accessors) }
+    invariant every change in changes { @is_unwatched(change, seen, accessors) }
 
     after = @after.get(key) else continue
-    names = names_by_key.get(key) else []
-    prove every path in paths_between(before, after, accessors) {
-      fields.vouch_for(names, path, details_between(before, after, accessors))
-        == is_vouched_for(seen, key, path, details_between(before, after, accessors))
+    witnesses = by_key.get(key) else []
+    prove every path in paths_between(before, after, accessors.names) {
+      vouch_for(witnesses, path, details_between(before, after, accessors.names))
+        == is_vouched_for(seen, key, path, details_between(before, after, accessors.names))
     }
 
-    kinds = unseen(before, after, names, is_covered, accessors)
-    prove kinds.has(:hidden) == is_in_doubt(seen, key, before, after, is_covered, accessors)
+    kinds = unseen(before, after, witnesses, accessors)
+    prove kinds.has(:hidden) == is_in_doubt(seen, key, before, after, accessors)
     spec earlier = changes
     changes.append(kinds.map(kind => Change { key, kind, before, after }))
     prove every kind in kinds {
       any change in changes { change.key == key and change.kind == kind }
     }
 
-    prove @miss_nothing_in(key, seen, is_covered, accessors, changes)
+    prove @miss_nothing_in(key, seen, accessors, changes)
     prove every done: K {
-      if @miss_nothing_in(done, seen, is_covered, accessors, earlier) {
-        @miss_nothing_in(done, seen, is_covered, accessors, changes)
+      if @miss_nothing_in(done, seen, accessors, earlier) {
+        @miss_nothing_in(done, seen, accessors, changes)
       }
     }
   }
@@ -110,26 +111,26 @@ pub fn States.unwatched(
 }
 
 // Whether each field of this record that differs was seen by an accessor or is listed in `rest`. If
-// an accessor's change may mask others, that's listed too. If the row `is_covered`, it needn't be,
-// and nor need a field that's vouched for. What a move leaves unknown is doubted either way.
+// an accessor's change may mask others, that's listed too. With trust it needn't be, and nor need a
+// field that's vouched for. What a move leaves unknown is doubted either way.
 pub spec fn States.miss_nothing_in(
   self,
   key: K,
   seen: [Frozen<Change<K, Row>>],
-  is_covered: Bool,
-  accessors: [Text],
+  accessors: Accessors,
   rest: [Change<K, Row>],
 ) -> Bool {
   before = @before.get(key) else return true
   after = @after.get(key) else return true
-  (every path in paths_between(before, after, accessors) {
+  (every path in paths_between(before, after, accessors.names) {
     was_seen(seen, key, path)
-      or (is_covered and is_vouched_for(seen, key, path, details_between(before, after, accessors)))
+      or (accessors.is_trusted
+        and is_vouched_for(seen, key, path, details_between(before, after, accessors.names)))
       or any change in rest {
         change.key == key and change.kind is :unwatched(listed) and listed == path
       }
   })
-    and if is_in_doubt(seen, key, before, after, is_covered, accessors) {
+    and if is_in_doubt(seen, key, before, after, accessors) {
       any change in rest { change.key == key and change.kind is :hidden }
     }
 }
@@ -139,18 +140,22 @@ pub spec fn States.is_unwatched(
   self,
   change: Change<K, Row>,
   seen: [Frozen<Change<K, Row>>],
-  is_covered: Bool,
-  accessors: [Text],
+  accessors: Accessors,
 ) -> Bool {
   @has_rows_of(change)
     and @before.get(change.key) is some(before)
     and @after.get(change.key) is some(after)
     and match change.kind {
-      :unwatched(path) => paths_between(before, after, accessors).has(path)
+      :unwatched(path) => paths_between(before, after, accessors.names).has(path)
         and not was_seen(seen, change.key, path)
-        and not (is_covered
-          and is_vouched_for(seen, change.key, path, details_between(before, after, accessors)))
-      :hidden => is_in_doubt(seen, change.key, before, after, is_covered, accessors)
+        and not (accessors.is_trusted
+          and is_vouched_for(
+            seen,
+            change.key,
+            path,
+            details_between(before, after, accessors.names),
+          ))
+      :hidden => is_in_doubt(seen, change.key, before, after, accessors)
       :added | :removed | :number(_, _, _) | :value(_, _, _) => false
     }
 }
@@ -163,7 +168,7 @@ spec fn was_seen<K: Equal + Owned, Row: Owned>(
   any change in seen {
     change.key == key
       and change.kind.accessor_name() is some(name)
-      and (path == "" or fields.is_part_of(path, name))
+      and (path == "" or is_part_of(path, name))
   }
 }
 
@@ -176,12 +181,12 @@ internal spec fn is_vouched_for<K: Equal + Owned, Row: Owned>(
   details: [Detail],
 ) -> Bool {
   (any detail in details { detail.path == path and detail.is_hidden }) and every detail in details {
-    if fields.is_part_of(detail.path, path) {
+    if is_part_of(detail.path, path) {
       any change in seen {
         change.key == key
           and change.kind.accessor_name() is some(name)
-          and (fields.is_part_of(detail.path, name)
-            or (detail.is_hidden and fields.is_part_of(name, detail.path)))
+          and (is_part_of(detail.path, name)
+            or (detail.is_hidden and is_part_of(name, detail.path)))
       }
     }
   }
@@ -192,21 +197,20 @@ spec fn is_in_doubt<K: Equal + Owned, Row: Compared + Owned>(
   key: K,
   before: Row,
   after: Row,
-  is_covered: Bool,
-  accessors: [Text],
+  accessors: Accessors,
 ) -> Bool {
   opaque
 
-  (not is_covered and any change in seen {
+  (not accessors.is_trusted and any change in seen {
     change.key == key
       and change.kind.accessor_name() is some(name)
       and is_among_hidden(name, before, after, accessors)
   })
-    or any path in unknowns_between(before, after, accessors, is_covered) {
-      not is_watched_whole(path, is_covered, accessors) and not any change in seen {
+    or any path in unknowns_between(before, after, accessors.names, accessors.is_trusted) {
+      not is_watched_whole(path, accessors) and not any change in seen {
         change.key == key
           and change.kind.accessor_name() is some(name)
-          and fields.settles(name, path, is_covered)
+          and answers_for(name, path, accessors)
       }
     }
 }
@@ -216,106 +220,97 @@ spec fn is_among_hidden<Row: Compared>(
   name: Str,
   before: Row,
   after: Row,
-  accessors: [Text],
+  accessors: Accessors,
 ) -> Bool {
   before.hides_fields(after)
-    or (before.has_blind_spot(after) and every path in paths_between(before, after, accessors) {
-      not fields.is_part_of(path, name) and not fields.is_part_of(name, path)
-    })
+    or (before.has_blind_spot(after)
+      and every path in paths_between(before, after, accessors.names) {
+        not is_part_of(path, name) and not is_part_of(name, path)
+      })
 }
 
-fn accessor_names_by_key<K: Key + Copy + Owned, Row: Owned>(
+fn witnesses_by_key<K: Key + Copy + Owned, Row: Owned>(
   seen: [Frozen<Change<K, Row>>],
 ) -> Map<K, List<Text>> {
   claim every change in seen {
     if change.kind.accessor_name() is some(name) {
-      result.get(change.key) is some(names) and names.has(name)
+      result.get(change.key) is some(witnesses) and witnesses.has(name)
     }
   }
 
-  claim every key, names in result {
-    every name in names {
+  claim every key, witnesses in result {
+    every name in witnesses {
       any change in seen { change.key == key and change.kind.accessor_name() == name }
     }
   }
 
-  var names_by_key = Map<K, List<Text>>()
+  var by_key = Map<K, List<Text>>()
   for change in seen {
-    if change.kind.accessor_name() is some(name) {
-      names_by_key.get_or_insert(change.key, []).push(name)
-    }
+    if change.kind.accessor_name() is some(name) { by_key.get_or_insert(change.key, []).push(name) }
   }
 
-  names_by_key
+  by_key
 }
 
-// What `unwatched` finds in one record, in which the accessors with these names saw a change.
+// What `unwatched` finds in one record.
 fn unseen<Row: Compared>(
   before: Row,
   after: Row,
-  names: [Text],
-  is_covered: Bool,
-  accessors: [Text],
+  witnesses: [Text],
+  accessors: Accessors,
 ) -> List<Kind> {
-  claim every path in paths_between(before, after, accessors) {
-    (any name in names { path == "" or fields.is_part_of(path, name) })
-      or (is_covered and fields.vouch_for(names, path, details_between(before, after, accessors)))
+  claim every path in paths_between(before, after, accessors.names) {
+    (any name in witnesses { path == "" or is_part_of(path, name) })
+      or (accessors.is_trusted
+        and vouch_for(witnesses, path, details_between(before, after, accessors.names)))
       or any kind in result { kind is :unwatched(listed) and listed == path }
   }
 
   claim result.has(:hidden)
-    == ((not is_covered and any name in names { is_among_hidden(name, before, after, accessors) })
-      or any path in unknowns_between(before, after, accessors, is_covered) {
-        not is_watched_whole(path, is_covered, accessors)
-          and not any name in names { fields.settles(name, path, is_covered) }
+    == ((not accessors.is_trusted
+        and any name in witnesses { is_among_hidden(name, before, after, accessors) })
+      or any path in unknowns_between(before, after, accessors.names, accessors.is_trusted) {
+        not is_watched_whole(path, accessors)
+          and not any name in witnesses { answers_for(name, path, accessors) }
       })
 
   claim every kind in result {
     match kind {
-      :unwatched(path) => paths_between(before, after, accessors).has(path)
-        and (every name in names { path != "" and not fields.is_part_of(path, name) })
-        and not (is_covered
-          and fields.vouch_for(names, path, details_between(before, after, accessors)))
+      :unwatched(path) => paths_between(before, after, accessors.names).has(path)
+        and (every name in witnesses { path != "" and not is_part_of(path, name) })
+        and not (accessors.is_trusted
+          and vouch_for(witnesses, path, details_between(before, after, accessors.names)))
       :hidden => true
       else => false
     }
   }
 
-  paths = paths_between(before, after, accessors)
-  var rest = paths.filter(path => not names.any(name => fields.accounts_for(name, path)))
-  if is_covered and not rest.is_empty() {
-    details = details_between(before, after, accessors)
-    rest.retain(path => not fields.vouch_for(names, path, details))
+  paths = paths_between(before, after, accessors.names)
+  var rest = paths.filter(path => not witnesses.any(name => accounts_for(name, path)))
+  if accessors.is_trusted and not rest.is_empty() {
+    details = details_between(before, after, accessors.names)
+    rest.retain(path => not vouch_for(witnesses, path, details))
   }
 
   prove every path in rest {
-    paths.has(path) and every name in names { path != "" and not fields.is_part_of(path, name) }
+    paths.has(path) and every name in witnesses { path != "" and not is_part_of(path, name) }
   }
 
   var kinds = rest.map(Kind.unwatched)
-  is_masked = not is_covered and names.any(name => may_mask(name, before, after, paths))
-  has_unknown = unknowns_between(before, after, accessors, is_covered).any(path => {
-    not is_watched_whole(path, is_covered, accessors)
-      and not names.any(name => fields.settles(name, path, is_covered))
-  })
+  is_masked =
+    not accessors.is_trusted and witnesses.any(name => may_mask(name, before, after, paths))
+  has_unknown = unknowns_between(before, after, accessors.names, accessors.is_trusted)
+    .any(path => not accessors.settle(path, witnesses))
 
   if is_masked or has_unknown { kinds.push(:hidden) }
   kinds
-}
-
-// Whether a trusted accessor returns all that's at `path`, and so would have seen any change there.
-fn is_watched_whole(path: Str, is_covered: Bool, accessors: [Text]) -> Bool {
-  claim result
-    == (is_covered and path != "" and any name in accessors { fields.is_part_of(path, name) })
-
-  is_covered and path != "" and accessors.any(name => fields.accounts_for(name, path))
 }
 
 // Whether the change that this accessor saw may have come with others that nothing can see. If it
 // matches none of the `paths` at which the rows differ, it may be in a record whose == missed it.
 fn may_mask<Row: Compared>(name: Str, before: Row, after: Row, paths: [Text]) -> Bool {
   before.hides_fields(after)
-    or (not paths.any(path => fields.overlap(name, path)) and before.has_blind_spot(after))
+    or (not paths.any(path => overlap(name, path)) and before.has_blind_spot(after))
 }
 
 pub fn compare_values<V: Compared + Shown>(name: Str, before: V?, after: V?) -> Kind? {

@@ -26,6 +26,6 @@ test "one watched field doesn't excuse the others in its row" {
   names = sample().updates((before, after) => compare_values("name", before.name, after.name))
   expect lines(names) == `2: name "bolt" -> ""`
   seen = names.map(change => Frozen.of(change))
-  expect lines(sample().unwatched(seen, is_covered: false, ["name"]))
+  expect lines(sample().unwatched(seen, Accessors { names: ["name"] }))
     == "2: count changed, unseen by any accessor; 3: count changed, unseen by any accessor"
 }
