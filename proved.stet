@@ -3,8 +3,9 @@
 // mistake with the claims in src/. Users can't import this file.
 
 import ./onlychanged { Check }
-import ./src/accessors { is_part_of }
-import ./src/fields { Compared, paths_between }
+import ./src/accessors { Accessors, is_part_of }
+import ./src/comparison { Comparison }
+import ./src/fields { Compared }
 
 pub data Account { balance: Int, owner: Text }
 
@@ -37,6 +38,7 @@ pub fn passes_deposit(
   balance = check.number("balance", account => account.balance)
   check.expects("deposit", balance.at(key).by(amount))
   report = check.report()
+  spec accessors = Accessors { names: ["balance"] }
 
   prove if report.passed() {
     every finding in report.findings {
@@ -47,15 +49,15 @@ pub fn passes_deposit(
   prove every other, from in before {
     if after.get(other) is some(to) and to.owner != from.owner { not report.passed() }
   } by {
-    if after.get(other) is some(to) { fields_are_found(from, to, ["balance"]) }
+    if after.get(other) is some(to) { fields_are_found(from, to, accessors) }
   }
 
   report.passed()
 }
 
-proof fn fields_are_found(a: Account, b: Account, accessors: [Text]) {
-  claim paths_between(a, b, accessors).has("balance") == (a.balance != b.balance)
-  claim paths_between(a, b, accessors).has("owner") == (a.owner != b.owner)
+proof fn fields_are_found(a: Account, b: Account, accessors: Accessors) {
+  claim Comparison(a, b, accessors).paths().has("balance") == (a.balance != b.balance)
+  claim Comparison(a, b, accessors).paths().has("owner") == (a.owner != b.owner)
 }
 
 // If it passes, two different accounts changed, and the money that left one reached the other.
@@ -178,32 +180,33 @@ pub fn passes_nested(before: Map<Int, Holder>, after: Map<Int, Holder>) -> Bool 
   var check = Check(before, after)
   check.allows(check.number("inner.balance", row => row.inner.balance))
   report = check.report()
+  spec accessors = Accessors { names: ["inner.balance"] }
   prove if report.passed() {
     every finding in report.findings { finding.change.kind is :number("inner.balance", _, _) }
   }
 
   prove every key, from in before {
     if report.passed() and after.get(key) is some(to) {
-      not paths_between(from, to, ["inner.balance"]).has("inner")
+      not Comparison(from, to, accessors).paths().has("inner")
     }
   }
 
   prove every key, from in before {
     if report.passed() and after.get(key) is some(to) {
-      paths_between(from, to, ["inner.balance"]).is_empty() and Compared.has_blind_spot(from, to)
+      Comparison(from, to, accessors).paths().is_empty() and Compared.has_blind_spot(from, to)
     }
   } by {
-    if after.get(key) is some(to) { inner_is_found_or_blind(from, to, ["inner.balance"]) }
+    if after.get(key) is some(to) { inner_is_found_or_blind(from, to, accessors) }
   }
 
   report.passed()
 }
 
-proof fn inner_is_found_or_blind(a: Holder, b: Holder, accessors: [Text]) {
+proof fn inner_is_found_or_blind(a: Holder, b: Holder, accessors: Accessors) {
   claim if a.inner.id == b.inner.id {
-    paths_between(a, b, accessors).is_empty() and Compared.has_blind_spot(a, b)
+    Comparison(a, b, accessors).paths().is_empty() and Compared.has_blind_spot(a, b)
   } else {
-    paths_between(a, b, accessors).has("inner")
+    Comparison(a, b, accessors).paths().has("inner")
   }
 }
 
@@ -225,6 +228,7 @@ pub fn passes_trusted(before: Map<Int, Wallet>, after: Map<Int, Wallet>) -> Bool
   check.allows(check.number("inner.balance", row => row.inner.balance))
   check.trusts_accessors()
   report = check.report()
+  spec accessors = Accessors { names: ["inner.balance"], is_trusted: true }
   prove if report.passed() {
     every finding in report.findings { finding.change.kind is :number("inner.balance", _, _) }
   }
@@ -239,7 +243,7 @@ pub fn passes_trusted(before: Map<Int, Wallet>, after: Map<Int, Wallet>) -> Bool
 
   prove every key, from in before {
     if report.passed() and after.get(key) is some(to) {
-      every path in paths_between(from, to, ["inner.balance"]) {
+      every path in Comparison(from, to, accessors).paths() {
         any finding in report.findings {
           finding.change.key == key
             and (path == ""
@@ -257,16 +261,16 @@ pub fn passes_trusted(before: Map<Int, Wallet>, after: Map<Int, Wallet>) -> Bool
         and (to.inner.balance != from.inner.balance or to.inner.owner == from.inner.owner)
     }
   } by {
-    if after.get(key) is some(to) { wallet_fields_are_found(from, to, ["inner.balance"]) }
+    if after.get(key) is some(to) { wallet_fields_are_found(from, to, accessors) }
   }
 
   report.passed()
 }
 
-proof fn wallet_fields_are_found(a: Wallet, b: Wallet, accessors: [Text]) {
-  claim if a.note != b.note { paths_between(a, b, accessors).has("note") }
-  claim if a.inner != b.inner { paths_between(a, b, accessors).has("inner") }
-  claim if a.other != b.other { paths_between(a, b, accessors).has("other") }
+proof fn wallet_fields_are_found(a: Wallet, b: Wallet, accessors: Accessors) {
+  claim if a.note != b.note { Comparison(a, b, accessors).paths().has("note") }
+  claim if a.inner != b.inner { Comparison(a, b, accessors).paths().has("inner") }
+  claim if a.other != b.other { Comparison(a, b, accessors).paths().has("other") }
   claim not is_part_of("note", "inner.balance") and not is_part_of("inner.balance", "note")
   claim not is_part_of("other", "inner.balance") and not is_part_of("inner.balance", "other")
 }

@@ -5,8 +5,9 @@ import ./accessors { Accessors, is_part_of, overlap }
 import ./assignment { Expectation }
 import ./audit
 import ./change { Change, Kind, Whole, difference }
+import ./comparison { Comparison }
 import ./coverage { Limit }
-import ./fields { Compared, details_between, paths_between }
+import ./fields { Compared }
 import ./pattern { Group, Pattern, meets }
 import ./printing { printed }
 import ./report { Report, judge }
@@ -677,13 +678,13 @@ pub fn Check.report(self) -> Report<K, Row> {
   // No field that differs is left out, unless trusted accessors vouch for it.
   claim every key, before in @states.before {
     if @states.after.get(key) is some(after) {
-      every path in paths_between(before, after, @accessors.names) {
+      every path in Comparison(before, after, @accessors).paths() {
         (@accessors.is_trusted
             and is_vouched_for(
               @changes,
               key,
               path,
-              details_between(before, after, @accessors.names),
+              Comparison(before, after, @accessors).details(),
             ))
           or any finding in result.findings {
             finding.change.key == key and stands_for(finding.change.kind, path)

@@ -623,23 +623,6 @@ Set<K: Key + Compared> is Compared {
 
 pub fn are_same<T: Compared>(a: T, b: T) -> Bool { a.is_same(b) }
 
-// Where two rows differ, in a check that has these accessors. After a move to another case, that
-// includes the fields that both cases have.
-pub fn paths_between<T: Compared>(a: T, b: T, accessors: [Text]) -> List<Text> {
-  focus = Focus.along(accessors, "")
-  paths = a.outline(b, focus)
-  (before, after) = shared_fields(a, b) else return paths
-  paths + Compared.outline(before, after, focus)
-}
-
-// The same, in the detail that trusted accessors have to vouch for.
-internal fn details_between<T: Compared>(a: T, b: T, accessors: [Text]) -> List<Detail> {
-  focus = Focus.along(accessors, "")
-  details = a.details(b, focus)
-  (before, after) = shared_fields(a, b) else return details
-  details + Compared.details(before, after, focus)
-}
-
 // Like `are_same`, but true of any value and its copy, even if a private NaN makes them unequal.
 pub fn may_be_copy<T: Compared>(original: T, other: T) -> Bool {
   are_same(original, other)

@@ -23,7 +23,7 @@ internal data Parts {
 }
 
 // It's compared as the blocks for records and variants would. Having other fields is like a move.
-Parts is Compared {
+pub Parts is Compared {
   fn differences(self, other: Parts) -> List<Text> { @outline(other, :everywhere) }
   fn is_same(self, other: Parts) -> Bool { @outline(other, :nowhere).is_empty() }
 
@@ -73,7 +73,7 @@ fn snapshot_of_entries(take entries: List<(Snapshot, Snapshot)>) -> Snapshot {
 
 // Where it holds something unknown. It doesn't tell apart what's outside the focus. A collection is
 // one field, except to trusted accessors.
-fn Snapshot.unknown_paths(self, focus: Focus, is_trusted: Bool = false) -> Set<Text> {
+internal fn Snapshot.unknown_paths(self, focus: Focus, is_trusted: Bool = false) -> Set<Text> {
   for_items: Focus = if is_trusted { focus } else { :nowhere }
   var paths = Set<Text>()
   match self {
@@ -93,22 +93,8 @@ fn Snapshot.unknown_paths(self, focus: Focus, is_trusted: Bool = false) -> Set<T
   paths
 }
 
-// Where a row that moved to another case has a field, before and after, that can't be compared. The
-// path is "" if a case's one unnamed value hides its fields.
-pub fn unknowns_between<T: Compared>(
-  a: T,
-  b: T,
-  accessors: [Text],
-  is_trusted: Bool,
-) -> List<Text> {
-  focus = Focus.along(accessors, "")
-  (before, after) = shared_fields(a, b) else return []
-  earlier = before.unknown_paths(focus, is_trusted)
-  earlier.intersection(after.unknown_paths(focus, is_trusted)).into_list()
-}
-
 // Each row with just the named fields that both have, if it moved to another case.
-fn shared_fields<T: Compared>(a: T, b: T) -> (Snapshot, Snapshot)? {
+internal fn shared_fields<T: Compared>(a: T, b: T) -> (Snapshot, Snapshot)? {
   if not a.has_moved(b) { return none }
   match (try named_fields(a.snapshot()), try named_fields(b.snapshot())) {
     (:parts(first), :parts(second)) => {

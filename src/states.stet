@@ -4,7 +4,8 @@ import ./accessors {
   Accessors, accounts_for, answers_for, is_part_of, is_watched_whole, overlap, vouch_for,
 }
 import ./change { Change, Kind, Whole }
-import ./fields { Compared, Detail, details_between, paths_between, unknowns_between }
+import ./comparison { Comparison }
+import ./fields { Compared, Detail }
 import ./printing { printed }
 
 pub data States<K: Key + Copy + Owned, Row: Compared + Copy + Owned> {
@@ -86,9 +87,10 @@ pub fn States.unwatched(
 
     after = @after.get(key) else continue
     witnesses = by_key.get(key) else []
-    prove every path in paths_between(before, after, accessors.names) {
-      vouch_for(witnesses, path, details_between(before, after, accessors.names))
-        == is_vouched_for(seen, key, path, details_between(before, after, accessors.names))
+    spec comparison = Comparison(before, after, accessors)
+    prove every path in comparison.paths() {
+      vouch_for(witnesses, path, comparison.details())
+        == is_vouched_for(seen, key, path, comparison.details())
     }
 
     kinds = unseen(before, after, witnesses, accessors)
@@ -122,10 +124,10 @@ pub spec fn States.miss_nothing_in(
 ) -> Bool {
   before = @before.get(key) else return true
   after = @after.get(key) else return true
-  (every path in paths_between(before, after, accessors.names) {
+  comparison = Comparison(before, after, accessors)
+  (every path in comparison.paths() {
     was_seen(seen, key, path)
-      or (accessors.is_trusted
-        and is_vouched_for(seen, key, path, details_between(before, after, accessors.names)))
+      or (accessors.is_trusted and is_vouched_for(seen, key, path, comparison.details()))
       or any change in rest {
         change.key == key and change.kind is :unwatched(listed) and listed == path
       }
@@ -142,22 +144,17 @@ pub spec fn States.is_unwatched(
   seen: [Frozen<Change<K, Row>>],
   accessors: Accessors,
 ) -> Bool {
-  @has_rows_of(change)
-    and @before.get(change.key) is some(before)
-    and @after.get(change.key) is some(after)
-    and match change.kind {
-      :unwatched(path) => paths_between(before, after, accessors.names).has(path)
-        and not was_seen(seen, change.key, path)
-        and not (accessors.is_trusted
-          and is_vouched_for(
-            seen,
-            change.key,
-            path,
-            details_between(before, after, accessors.names),
-          ))
-      :hidden => is_in_doubt(seen, change.key, before, after, accessors)
-      :added | :removed | :number(_, _, _) | :value(_, _, _) => false
-    }
+  before = @before.get(change.key) else return false
+  after = @after.get(change.key) else return false
+  comparison = Comparison(before, after, accessors)
+  @has_rows_of(change) and match change.kind {
+    :unwatched(path) => comparison.paths().has(path)
+      and not was_seen(seen, change.key, path)
+      and not (accessors.is_trusted
+        and is_vouched_for(seen, change.key, path, comparison.details()))
+    :hidden => is_in_doubt(seen, change.key, before, after, accessors)
+    :added | :removed | :number(_, _, _) | :value(_, _, _) => false
+  }
 }
 
 spec fn was_seen<K: Equal + Owned, Row: Owned>(
@@ -206,7 +203,7 @@ spec fn is_in_doubt<K: Equal + Owned, Row: Compared + Owned>(
       and change.kind.accessor_name() is some(name)
       and is_among_hidden(name, before, after, accessors)
   })
-    or any path in unknowns_between(before, after, accessors.names, accessors.is_trusted) {
+    or any path in Comparison(before, after, accessors).unknowns() {
       not is_watched_whole(path, accessors) and not any change in seen {
         change.key == key
           and change.kind.accessor_name() is some(name)
@@ -224,7 +221,7 @@ spec fn is_among_hidden<Row: Compared>(
 ) -> Bool {
   before.hides_fields(after)
     or (before.has_blind_spot(after)
-      and every path in paths_between(before, after, accessors.names) {
+      and every path in Comparison(before, after, accessors).paths() {
         not is_part_of(path, name) and not is_part_of(name, path)
       })
 }
@@ -259,36 +256,37 @@ fn unseen<Row: Compared>(
   witnesses: [Text],
   accessors: Accessors,
 ) -> List<Kind> {
-  claim every path in paths_between(before, after, accessors.names) {
+  spec found = Comparison(before, after, accessors)
+
+  claim every path in found.paths() {
     (any name in witnesses { path == "" or is_part_of(path, name) })
-      or (accessors.is_trusted
-        and vouch_for(witnesses, path, details_between(before, after, accessors.names)))
+      or (accessors.is_trusted and vouch_for(witnesses, path, found.details()))
       or any kind in result { kind is :unwatched(listed) and listed == path }
   }
 
   claim result.has(:hidden)
     == ((not accessors.is_trusted
         and any name in witnesses { is_among_hidden(name, before, after, accessors) })
-      or any path in unknowns_between(before, after, accessors.names, accessors.is_trusted) {
+      or any path in found.unknowns() {
         not is_watched_whole(path, accessors)
           and not any name in witnesses { answers_for(name, path, accessors) }
       })
 
   claim every kind in result {
     match kind {
-      :unwatched(path) => paths_between(before, after, accessors.names).has(path)
+      :unwatched(path) => found.paths().has(path)
         and (every name in witnesses { path != "" and not is_part_of(path, name) })
-        and not (accessors.is_trusted
-          and vouch_for(witnesses, path, details_between(before, after, accessors.names)))
+        and not (accessors.is_trusted and vouch_for(witnesses, path, found.details()))
       :hidden => true
       else => false
     }
   }
 
-  paths = paths_between(before, after, accessors.names)
+  comparison = Comparison(before, after, accessors)
+  paths = comparison.paths()
   var rest = paths.filter(path => not witnesses.any(name => accounts_for(name, path)))
   if accessors.is_trusted and not rest.is_empty() {
-    details = details_between(before, after, accessors.names)
+    details = comparison.details()
     rest.retain(path => not vouch_for(witnesses, path, details))
   }
 
@@ -299,8 +297,7 @@ fn unseen<Row: Compared>(
   var kinds = rest.map(Kind.unwatched)
   is_masked =
     not accessors.is_trusted and witnesses.any(name => may_mask(name, before, after, paths))
-  has_unknown = unknowns_between(before, after, accessors.names, accessors.is_trusted)
-    .any(path => not accessors.settle(path, witnesses))
+  has_unknown = comparison.unknowns().any(path => not accessors.settle(path, witnesses))
 
   if is_masked or has_unknown { kinds.push(:hidden) }
   kinds
