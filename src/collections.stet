@@ -2,111 +2,91 @@
 
 part of fields
 
-// A sequence is compared item by item. Its == would go by theirs, which misses what an opened
-// record ignores, and calls a NaN changed.
-List<T: Compared> is Compared {
-  fn differences(self, other: List<T>) -> List<Text> { whole_unless(have_same_items(self, other)) }
-  fn hides_fields(self, _other: List<T>) -> Bool { true }
-  fn has_blind_spot(self, other: List<T>) -> Bool { have_blind_item(self, other) }
+// A collection whose items are in order.
+trait Sequence {
+  type Item
+  length(self) -> Size uses nothing
+  item(self, at: Int) -> read Self.Item uses nothing
+}
 
-  fn details(self, other: List<T>, focus: Focus) -> List<Detail> {
-    slice_details(self, other, focus)
+List<T> is Sequence {
+  fn length(self) -> Size { @size }
+  fn item(self, at: Int) -> read T { self[at] }
+}
+
+Array<T, n> is Sequence {
+  fn length(self) -> Size { @size }
+  fn item(self, at: Int) -> read T { self[at] }
+}
+
+Slice<T> is Sequence {
+  fn length(self) -> Size { @size }
+  fn item(self, at: Int) -> read T { self[at] }
+}
+
+Deque<T> is Sequence {
+  fn length(self) -> Size { @size }
+  fn item(self, at: Int) -> read T { self[at] }
+}
+
+// It's compared item by item. Its == would go by theirs, which misses what an opened record
+// ignores, and calls a NaN changed.
+every Sequence of Compared is Compared {
+  fn differences(self, other: Self) -> List<Text> { whole_unless(@is_same(other)) }
+
+  fn is_same(self, other: Self) -> Bool {
+    size = @length()
+    size == other.length() and every at in 0..size { @item(at).is_same(other.item(at)) }
   }
 
-  fn snapshot(self) -> Snapshot { :items(@map(item => item.snapshot())) }
-}
+  fn hides_fields(self, _other: Self) -> Bool { true }
 
-Array<T: Compared, n> is Compared {
-  fn differences(self, other: [T; n]) -> List<Text> { whole_unless(have_same_items(self, other)) }
-  fn hides_fields(self, _other: [T; n]) -> Bool { true }
-  fn has_blind_spot(self, other: [T; n]) -> Bool { have_blind_item(self, other) }
-
-  fn details(self, other: [T; n], focus: Focus) -> List<Detail> {
-    slice_details(self, other, focus)
+  fn has_blind_spot(self, other: Self) -> Bool {
+    @is_same(other) and any at in 0..@length() { @item(at).has_blind_spot(other.item(at)) }
   }
 
-  fn snapshot(self) -> Snapshot { :items(@map(item => item.snapshot())) }
+  // An item that comes or goes shifts the rest, so they're only paired by position if more than
+  // that happened. It asks for an item's details just once, or each level of nesting would double
+  // the time.
+  fn details(self, other: Self, focus: Focus) -> List<Detail> {
+    if @is_same(other) { return [] }
+    var of_items = List<Detail>()
+    if not only_came_or_only_went(self, other) {
+      for at in 0..min(@length(), other.length()) {
+        of_items.append(@item(at).details(other.item(at), focus))
+      }
+    }
+
+    collection_details(of_items)
+  }
+
+  fn snapshot(self) -> Snapshot {
+    :items(List.filled_by(@length(), at => @item(at).snapshot()))
+  }
 }
 
-Slice<T: Compared> is Compared {
-  fn differences(self, other: [T]) -> List<Text> { whole_unless(have_same_items(self, other)) }
-  fn hides_fields(self, _other: [T]) -> Bool { true }
-  fn has_blind_spot(self, other: [T]) -> Bool { have_blind_item(self, other) }
-  fn details(self, other: [T], focus: Focus) -> List<Detail> { slice_details(self, other, focus) }
-
-  fn snapshot(self) -> Snapshot { :items(@map(item => item.snapshot())) }
-}
-
-fn have_same_items<T: Compared>(a: [T], b: [T]) -> Bool {
-  a.size == b.size and every at, item in a { are_same(item, b[at]) }
-}
-
-fn have_blind_item<T: Compared>(a: [T], b: [T]) -> Bool {
-  have_same_items(a, b) and any at, item in a { item.has_blind_spot(b[at]) }
-}
-
-fn slice_details<T: Compared>(a: [T], b: [T], focus: Focus) -> List<Detail> {
-  if have_same_items(a, b) { return [] }
-  sequence_details(
-    a.size,
-    b.size,
-    (at, other_at) => are_same(a[at], b[other_at]),
-    at => a[at].details(b[at], focus),
-  )
-}
-
-// The details of two sequences that differ. An item that comes or goes shifts the rest, so they're
-// only paired by position if more than that happened. It asks for an item's details just once, or
-// each level of nesting would double the time.
-fn sequence_details(
-  size: Size,
-  other_size: Size,
-  are_same_at: fn(Int, Int) -> Bool,
-  details_at: fn(Int) -> List<Detail>,
-) -> List<Detail> {
+// Whether the longer one has all the other's items, unchanged and in order.
+fn only_came_or_only_went<S: Sequence of Compared>(a: S, b: S) -> Bool {
+  (size, other_size) = (a.length(), b.length())
   shorter = min(size, other_size)
   var kept = 0
   for at in 0..max(size, other_size) {
     if kept == shorter { break }
-    is_kept = if size > other_size { are_same_at(at, kept) } else { are_same_at(kept, at) }
+    is_kept = if size > other_size {
+      are_same(a.item(at), b.item(kept))
+    } else {
+      are_same(a.item(kept), b.item(at))
+    }
+
     if is_kept { kept += 1 }
   }
 
-  var of_items = List<Detail>()
-  if kept < shorter {
-    for at in 0..shorter { of_items.append(details_at(at)) }
-  }
-
-  collection_details(of_items)
+  kept == shorter
 }
 
 // A collection that differs is hidden, which stands for each item that has no field to name.
 fn collection_details(of_items: [Detail]) -> List<Detail> {
   of_items.filter(detail => detail.path != "") + [Detail { path: "", is_hidden: true }]
-}
-
-Deque<T: Compared> is Compared {
-  fn differences(self, other: Deque<T>) -> List<Text> {
-    whole_unless(@size == other.size and every at in 0..@size { are_same(self[at], other[at]) })
-  }
-
-  fn hides_fields(self, _other: Deque<T>) -> Bool { true }
-
-  fn has_blind_spot(self, other: Deque<T>) -> Bool {
-    are_same(self, other) and any at in 0..@size { self[at].has_blind_spot(other[at]) }
-  }
-
-  fn details(self, other: Deque<T>, focus: Focus) -> List<Detail> {
-    if are_same(self, other) { return [] }
-    sequence_details(
-      @size,
-      other.size,
-      (at, other_at) => are_same(self[at], other[other_at]),
-      at => self[at].details(other[at], focus),
-    )
-  }
-
-  fn snapshot(self) -> Snapshot { :items(@map(item => item.snapshot())) }
 }
 
 Map<K: Key + Compared, V: Compared> is Compared {
