@@ -124,6 +124,7 @@ Set<K: Key + Compared> is Compared {
   fn hides_fields(self, _other: Set<K>) -> Bool { true }
   fn has_blind_spot(self, _other: Set<K>) -> Bool { false }
 
+  // It's copied as a Map that has none under every key, so that only the keys can differ.
   fn snapshot(self) -> Snapshot {
     snapshot_of_entries(@map(key => (key.snapshot(), :absent(0))))
   }

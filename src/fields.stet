@@ -26,6 +26,12 @@ internal type Focus = nowhere | along(names: [Text], prefix: Str) | everywhere
 // One of a record's or a case's values. If it has no name, it goes by its index, unless it's alone.
 data Field { name: Str, index: Int = 0, is_alone: Bool = true }
 
+fn Field.of_record(name: Str, index: Int) -> Field { Field { name, index, is_alone: false } }
+
+fn Field.of_case(name: Str, index: Int, size: Int) -> Field {
+  Field { name, index, is_alone: size == 1 }
+}
+
 fn Field.path(self) -> Text {
   if @name == "" and not @is_alone { "{@index}" } else { @name }
 }
@@ -46,6 +52,17 @@ fn Focus.within(self, field: Field) -> Focus {
 
 // Any type that has == meets this. One with private fields is compared as a whole, unless its
 // module says `pub T is onlychanged.Compared { may read }`.
+//
+// Four members say how two values differ. `differences` is the definition, and the only one of them
+// that a user's type can write, so the other three default to it. They're there because:
+// - `is_same` builds no paths, which in a deep value cost far more than the comparing does.
+// - `outline` keeps a recursive value from filling the report. It's what the report lists.
+// - `details` tells trust what's hidden, and what differs inside a collection.
+//
+// A block that gives its own has to keep them in agreement:
+// - All four find nothing for the same pairs of values, whatever the focus.
+// - Each path of `differences` is one of `outline`'s, or inside one, or else damage would be lost.
+// - `details` spells a path as `outline` does, since that's how trust finds what to excuse.
 pub trait Compared: Equal reads {
   // The path of each field that differs, such as "address.city". The path is "" for a value that
   // can't be looked into.
@@ -92,6 +109,36 @@ pub fn are_same<T: Compared>(a: T, b: T) -> Bool { a.is_same(b) }
 pub fn may_be_copy<T: Compared>(original: T, other: T) -> Bool {
   are_same(original, other)
     or original.outline(other, :nowhere) == original.outline(original, :nowhere)
+}
+
+// Adds one field's share of an `outline`.
+fn add_paths<T: Compared>(
+  edit paths: List<Text>,
+  field: Field,
+  a: T,
+  b: T,
+  focus: Focus,
+  is_recursive: Bool,
+) {
+  inner = focus.within(field)
+  found = a.outline(b, inner)
+  if is_recursive and inner is :nowhere and found.size > most_places {
+    paths.push(field.path())
+  } else {
+    for path in found { paths.push(join(field.path(), path)) }
+  }
+}
+
+// One field's share of the `details`.
+fn field_details<T: Compared>(field: Field, a: T, b: T, focus: Focus) -> List<Detail> {
+  inner = focus.within(field)
+  found = if inner is :nowhere {
+    visible(whole_unless(are_same(a, b)))
+  } else {
+    a.details(b, inner)
+  }
+
+  found.map(detail => Detail { ..detail, path: join(field.path(), detail.path) })
 }
 
 fn whole_unless(is_same: Bool) -> List<Text> {

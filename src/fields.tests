@@ -1,3 +1,5 @@
+import ./accessors { accounts_for }
+
 data Address { city: Text = "Oslo", zip: Int = 150 }
 
 data Person {
@@ -38,4 +40,26 @@ test "other values are the same just when they're equal" (
   expect are_same(a, a)
   expect are_same(a, b) == (a == b)
   expect are_same(a.1, b.1) == (a.1 == b.1)
+}
+
+type Value =
+  | flag(Bool)
+  | pair(left: Value, right: Value)
+  | list(List<Value>)
+  | map(Map<Bool, Value>)
+  | maybe(Box<Value>?)
+
+test "the four ways to compare agree" (a: Value, b: Value, c: Value) {
+  (before, after) = (Value.pair(a, c), Value.pair(each(a, b), c))
+  names: List<Text> = ["left.left"]
+  focus = each(Focus.nowhere, Focus.along(names, ""), Focus.everywhere)
+  differences = Compared.differences(before, after)
+  outline = Compared.outline(before, after, focus)
+  details = Compared.details(before, after, focus)
+  expect [Compared.is_same(before, after), outline.is_empty(), details.is_empty()]
+    == [differences.is_empty(); 3]
+  expect differences.all(path => outline.any(outer => accounts_for(outer, path)))
+  if focus is :everywhere {
+    expect outline.all(path => details.any(detail => detail.path == path))
+  }
 }

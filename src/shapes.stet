@@ -16,7 +16,7 @@ every record of Compared is Compared {
   fn outline(self, other: Self, focus: Focus) -> List<Text> {
     var paths = List<Text>()
     for part in Self {
-      field = Field { name: part.name, index: part.index, is_alone: false }
+      field = Field.of_record(part.name, part.index)
       add_paths(edit paths, field, self[part], other[part], focus, Self.facts.nests)
     }
 
@@ -36,7 +36,7 @@ every record of Compared is Compared {
   fn details(self, other: Self, focus: Focus) -> List<Detail> {
     var found = List<Detail>()
     for part in Self {
-      field = Field { name: part.name, index: part.index, is_alone: false }
+      field = Field.of_record(part.name, part.index)
       found.append(field_details(field, self[part], other[part], focus))
     }
 
@@ -46,7 +46,7 @@ every record of Compared is Compared {
   fn snapshot(self) -> Snapshot {
     var parts = Parts { is_recursive: Self.facts.nests }
     for part in Self {
-      field = Field { name: part.name, index: part.index, is_alone: false }
+      field = Field.of_record(part.name, part.index)
       parts.by_path[field.path()] = self[part].snapshot()
     }
 
@@ -77,7 +77,7 @@ every variant of Compared is Compared {
       for case(values) => {
         case(others) = other else return [path_of_new_case(self)]
         for part in case {
-          field = Field { name: part.name, index: part.index, is_alone: case.size == 1 }
+          field = Field.of_case(part.name, part.index, case.size)
           add_paths(edit paths, field, values[part], others[part], focus, Self.facts.nests)
         }
       }
@@ -127,7 +127,7 @@ every variant of Compared is Compared {
       for case(values) => {
         case(others) = other else return visible(@differences(other))
         for part in case {
-          field = Field { name: part.name, index: part.index, is_alone: case.size == 1 }
+          field = Field.of_case(part.name, part.index, case.size)
           found.append(field_details(field, values[part], others[part], focus))
         }
       }
@@ -160,7 +160,7 @@ every variant of Compared is Compared {
       for case(values) => {
         var parts = Parts { case: case.name, is_recursive: Self.facts.nests }
         for part in case {
-          field = Field { name: part.name, index: part.index, is_alone: case.size == 1 }
+          field = Field.of_case(part.name, part.index, case.size)
           parts.by_path[field.path()] = values[part].snapshot()
         }
 
@@ -168,34 +168,6 @@ every variant of Compared is Compared {
       }
     }
   }
-}
-
-fn add_paths<T: Compared>(
-  edit paths: List<Text>,
-  field: Field,
-  a: T,
-  b: T,
-  focus: Focus,
-  is_recursive: Bool,
-) {
-  inner = focus.within(field)
-  found = a.outline(b, inner)
-  if is_recursive and inner is :nowhere and found.size > most_places {
-    paths.push(field.path())
-  } else {
-    for path in found { paths.push(join(field.path(), path)) }
-  }
-}
-
-fn field_details<T: Compared>(field: Field, a: T, b: T, focus: Focus) -> List<Detail> {
-  inner = focus.within(field)
-  found = if inner is :nowhere {
-    visible(whole_unless(are_same(a, b)))
-  } else {
-    a.details(b, inner)
-  }
-
-  found.map(detail => Detail { ..detail, path: join(field.path(), detail.path) })
 }
 
 // An optional adds nothing to a path, so `address: Address?` still has "address.city". A single

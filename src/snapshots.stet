@@ -63,6 +63,8 @@ fn snapshot_of_entries(take entries: List<(Snapshot, Snapshot)>) -> Snapshot {
     if key.unknown_paths(:nowhere).is_empty() and not by_key.has(written) {
       by_key[written] = value
     } else {
+      // Any key will do that no other entry has. The count only grows, and a written key begins
+      // with its case's name, so it's never a bare number.
       unpaired = Map.of_pairs([(Text("(entry)"), Snapshot.unknown)])
       by_key["{by_key.size}"] = :parts(Box.of(Parts { by_path: unpaired }))
     }
@@ -119,7 +121,11 @@ fn named_fields(take row: Snapshot) -> Snapshot? {
   if inner is :unknown { return inner }
   :parts(found) = take inner else return none
   var named = found
-  named.case = ""
-  named.by_path.retain((path, _) => not path[0].is_digit())
+  named.case = ""  // The move is a change of its own, and would mask the fields.
+  named.by_path.retain((path, _) => is_a_name(path))
   if named.by_path.is_empty() { none } else { :parts(named) }
 }
+
+// A value with no name goes by its index, and no name can begin with a digit. Two cases' values at
+// one index have nothing to do with each other, so they're part of the move.
+fn is_a_name(path: Str) -> Bool { not path[0].is_digit() }
