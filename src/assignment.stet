@@ -1,9 +1,9 @@
 // Decides which changes each expectation claims, and which expectations to blame when they can't
 // all be met.
 
-import graph { UnionFind }
 import ./bookings { Bookings }
 import ./pattern { Group, Pattern }
+import ./rivalry { Rivalry }
 import ./search { Problem }
 import ./total { Total }
 
@@ -48,15 +48,13 @@ pub fn assign(expectations: [Expectation], is_allowed: [Bool]) -> List<List<Grou
 // Divides the expectations' indexes into sets that have no candidate in common, and so can be
 // solved apart. Each set is in order of favor.
 fn sets_of_rivals(expectations: [Expectation]) -> List<List<Int>> {
-  var sets = UnionFind.new(), first_to_want = Map<Int, Int>()
   order = in_order_of_favor(expectations).filter(index => expectations[index].total is none)
+  var rivalry = Rivalry.new()
   for index in order {
-    for change in expectations[index].pattern.flatten().flatten() {
-      _ = sets.union(index, first_to_want.get_or_insert(change, index))
-    }
+    rivalry.add(index, expectations[index].pattern.flatten().flatten())
   }
 
-  order.group_by(index => sets.find(index)).values()
+  order.group_by(index => rivalry.set_of(index)).values()
 }
 
 // The expectations' indexes. The narrowest come first, so that a vague expectation is blamed before

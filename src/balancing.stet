@@ -6,11 +6,11 @@
 // room in the limited allowances, which comes last and changes no count.
 
 import big { Integer }
-import graph { UnionFind }
 import ./assignment { Expectation }
 import ./contest { Contest, Pot, Quota }
 import ./coverage { Limit }
 import ./pattern { Group, Pattern }
+import ./rivalry { Rivalry }
 
 // Takes what `assignment.assign` gave each expectation, and returns the claims with totals too.
 // Each change that a total claims is a group of one.
@@ -115,40 +115,35 @@ fn whole_contest(
 // that has no pot.
 fn split(take whole: Contest, keeps_all: Bool) -> List<Contest> {
   // The pots are numbered first, and then the quotas.
-  wants = whole.pots.map(pot => pot.terms.map(term => term.change))
-    + whole.quotas.map(quota => pattern.candidates(quota.ways).into_list())
-  var sets = UnionFind.new(), first_to_want = Map<Int, Int>(), contested = Set<Int>()
-  for party, changes in wants {
-    for change in changes {
-      first = first_to_want.get_or_insert(change, party)
-      if first != party { contested.add(change) }
-      _ = sets.union(party, first)
-    }
+  pot_count = whole.pots.size
+  var rivalry = Rivalry.new()
+  for party, pot in whole.pots { rivalry.add(party, pot.terms.map(term => term.change)) }
+  for rank, quota in whole.quotas {
+    rivalry.add(pot_count + rank, quota.ways.flatten().flatten())
   }
 
   // A total has to claim something. If it has a change that nothing else wants, it can't be met
   // without doing so, and its pots can be searched apart. Otherwise they're kept together.
   var has_own = Set<Size>(), first_pots = Map<Size, Int>()
-  for party, pot in whole.pots {
-    if wants[party].any(change => not contested.has(change)) { has_own.add(pot.total) }
+  for pot in whole.pots {
+    if pot.terms.any(term => not rivalry.is_contested(term.change)) { has_own.add(pot.total) }
   }
 
   for party, pot in whole.pots {
     if not has_own.has(pot.total) {
-      _ = sets.union(party, first_pots.get_or_insert(pot.total, party))
+      rivalry.join(party, first_pots.get_or_insert(pot.total, party))
     }
   }
 
-  pot_count = whole.pots.size
   var contests = Map<Size, Contest>()
   for party, pot in take whole.pots {
-    edit contest = contests.get_or_insert(sets.find(party), Contest {})
+    edit contest = contests.get_or_insert(rivalry.set_of(party), Contest {})
     if not has_own.has(pot.total) { contest.whole_totals.add(pot.total) }
     contest.pots.push(pot)
   }
 
   for rank, quota in take whole.quotas {
-    set = sets.find(pot_count + rank)
+    set = rivalry.set_of(pot_count + rank)
     if keeps_all or contests.has(set) { contests.get_or_insert(set, Contest {}).quotas.push(quota) }
   }
 

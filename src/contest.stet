@@ -3,9 +3,10 @@
 part lots, room, shortage, shortcuts, trial, visits
 
 import big { Integer }
-import graph { Graph, UnionFind }
+import graph { Graph }
 import ./coverage { Coverage, Limit }
 import ./pattern { Group, Pattern }
+import ./rivalry { Rivalry }
 import ./search { Problem }
 import ./total { Term }
 

@@ -62,22 +62,19 @@ type Cluster { contests: List<Contest> = [], limits: List<Limit> = [] }
 // Divides the contests and limits into clusters that have no change in common, and drops any that
 // has no contest.
 fn clusters(take contests: List<Contest>, limits: [Limit]) -> List<Cluster> {
-  wants = contests.map(contest => contest.changes()) + limits.map(limit => limit.changes)
-  var sets = UnionFind.new(), first_to_want = Map<Int, Int>()
-  for party, changes in wants {
-    for change in changes {
-      _ = sets.union(party, first_to_want.get_or_insert(change, party))
-    }
-  }
-
+  // The contests are numbered first, and then the limits.
   contest_count = contests.size
+  var rivalry = Rivalry.new()
+  for party, contest in contests { rivalry.add(party, contest.changes()) }
+  for rank, limit in limits { rivalry.add(contest_count + rank, limit.changes) }
+
   var by_set = Map<Size, Cluster>()
   for party, contest in take contests {
-    by_set.get_or_insert(sets.find(party), Cluster {}).contests.push(contest)
+    by_set.get_or_insert(rivalry.set_of(party), Cluster {}).contests.push(contest)
   }
 
   for rank, limit in limits {
-    if edit by_set.get(sets.find(contest_count + rank)) is some(cluster) {
+    if edit by_set.get(rivalry.set_of(contest_count + rank)) is some(cluster) {
       cluster.limits.push(limit)
     }
   }
