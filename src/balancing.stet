@@ -1,9 +1,10 @@
-// Decides which changes each total claims, and which totals to blame.
+// Decides which changes each total claims and which totals to blame, and has the expectations leave
+// the most room in the limited allowances.
 //
 // The other expectations are settled first, as if there were no totals, and each keeps as many
 // groups as it found. The totals take what's left. Only where that isn't good enough does a search
 // share the changes out again, among just the rivals that are involved. The same goes for making
-// room in the limited allowances, which comes last and changes no count.
+// room, which comes last and changes no count.
 
 import big { Integer }
 import ./assignment { Expectation }
@@ -20,24 +21,13 @@ pub fn balance(
   is_allowed: [Bool],
   limits: [Limit],
 ) -> List<List<Group>> {
-  if limits.is_empty() and expectations.all(expectation => expectation.total is none) {
-    return others
-  }
-
-  order = assignment.in_order_of_favor(expectations)
-  var claims = others
-  var (whole, settled) = whole_contest(expectations, order, claims)
-  whole.claim_leftovers()
-  lost = whole.drop_hopeless()
-  whole.reserve(lost)
-  var contests = split(whole, keeps_all: not limits.is_empty())
-  meet_totals(edit contests, order.filter(index => not lost.has(index)))
-  if limits.is_empty() {
-    for edit contest in contests { _ = contest.tidy(is_allowed) }
+  var contests = if limits.is_empty() {
+    best_without_limits(expectations, others, is_allowed)
   } else {
-    contests = contest.make_room(contests, in_play(limits, settled, is_allowed), is_allowed)
+    best_with_limits(expectations, others, is_allowed, limits)
   }
 
+  var claims = others
   for edit contest in contests {
     for edit quota in contest.quotas {
       for index in quota.members {
@@ -51,6 +41,47 @@ pub fn balance(
   }
 
   claims
+}
+
+// Only a total can call for another sharing here, since `assign` gave the rest their best.
+fn best_without_limits(
+  expectations: [Expectation],
+  claims: [List<Group>],
+  is_allowed: [Bool],
+) -> List<Contest> {
+  if expectations.all(expectation => expectation.total is none) { return [] }
+
+  var (contests, _) = with_totals_met(expectations, claims)
+  contests.retain(contest => not contest.pots.is_empty())
+  for edit contest in contests { _ = contest.tidy(is_allowed) }
+  contests
+}
+
+// Even a contest with no pot may have to choose again, since `assign` knows nothing of limits.
+fn best_with_limits(
+  expectations: [Expectation],
+  claims: [List<Group>],
+  is_allowed: [Bool],
+  limits: [Limit],
+) -> List<Contest> {
+  (contests, settled) = with_totals_met(expectations, claims)
+  contest.make_room(contests, in_play(limits, settled, is_allowed), is_allowed)
+}
+
+// The contests, once it's decided which totals are met, and the changes that are sure to be claimed
+// outside them.
+fn with_totals_met(
+  expectations: [Expectation],
+  claims: [List<Group>],
+) -> (List<Contest>, Set<Int>) {
+  order = assignment.in_order_of_favor(expectations)
+  var (whole, settled) = whole_contest(expectations, order, claims)
+  whole.claim_leftovers()
+  lost = whole.drop_hopeless()
+  whole.reserve(lost)
+  var contests = split(whole)
+  meet_totals(edit contests, order.filter(index => not lost.has(index)))
+  (contests, settled)
 }
 
 // The limits, without the changes that need none. Neither their own order nor that of the accessors
@@ -111,9 +142,8 @@ fn whole_contest(
   (contest, settled)
 }
 
-// Divides a contest into those that have no change in common. Unless it `keeps_all`, it drops any
-// that has no pot.
-fn split(take whole: Contest, keeps_all: Bool) -> List<Contest> {
+// Divides a contest into those that have no change in common.
+fn split(take whole: Contest) -> List<Contest> {
   // The pots are numbered first, and then the quotas.
   pot_count = whole.pots.size
   var rivalry = Rivalry.new()
@@ -143,8 +173,7 @@ fn split(take whole: Contest, keeps_all: Bool) -> List<Contest> {
   }
 
   for rank, quota in take whole.quotas {
-    set = rivalry.set_of(pot_count + rank)
-    if keeps_all or contests.has(set) { contests.get_or_insert(set, Contest {}).quotas.push(quota) }
+    contests.get_or_insert(rivalry.set_of(pot_count + rank), Contest {}).quotas.push(quota)
   }
 
   for _, edit contest in contests { contest.recount() }

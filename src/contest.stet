@@ -1,4 +1,6 @@
-// Totals, and the expectations that compete with them for changes.
+// A contest is among the expectations that have a choice of the same changes, or that compete for a
+// limit's room. A total takes part as pots, and any other expectation in a quota. A contest may
+// have no pot, and then it only matters for the room that it leaves the limits.
 
 part lots, room, shortage, shortcuts, trial, visits
 
