@@ -5,7 +5,7 @@ import big { Integer }
 import ./assignment { Expectation }
 import ./coverage { Limit }
 import ./pattern { Group, Way, fits }
-import ./total { Total, share }
+import ./total { Total, owned_sum }
 
 // Returns the expectation that claims each change, by its index. It returns none if a change is
 // claimed twice, or an expectation claims too many groups or one that doesn't meet its condition.
@@ -66,9 +66,10 @@ pub fn adds_up(total: Total, index: Size, owners: [Size?]) -> Bool {
 pub spec fn is_balanced(total: Total, index: Size, owners: [Size?]) -> Bool {
   (every term in total.terms { 0 <= term.change < owners.size }) and every term in total.terms {
     if is_owner(owners[term.change], index) {
-      share(total.terms, term.group, owners, index) == total.target and every other in total.terms {
-        if other.group == term.group { owners[other.change] is not none }
-      }
+      owned_sum(total.terms, term.group, owners, index) == total.target
+        and every other in total.terms {
+          if other.group == term.group { owners[other.change] is not none }
+        }
     }
   }
 }

@@ -183,15 +183,15 @@ fn split(take whole: Contest) -> List<Contest> {
 // Makes each total's pots needed, if it can be met together with those before it.
 fn meet_totals(edit contests: List<Contest>, order: [Int]) {
   // For each total, its pots in each contest.
-  var places = Map<Int, Map<Int, List<Int>>>()
+  var pots_by_total = Map<Int, Map<Int, List<Int>>>()
   for at, contest in contests {
     for rank, pot in contest.pots {
-      places.get_or_insert(pot.total, Map()).get_or_insert(at, []).push(rank)
+      pots_by_total.get_or_insert(pot.total, Map()).get_or_insert(at, []).push(rank)
     }
   }
 
   for index in order {
-    own = places.get(index) else continue
+    own = pots_by_total.get(index) else continue
     if own.all((at, pots) => contests[at].meet(pots)) { continue }
 
     // A total with one pot would be met if that added up.

@@ -159,11 +159,11 @@ fn Contest.regroup(edit self, limits: [Limit], is_allowed: [Bool], first_spare: 
   var patterns = @quotas.map(quota => pattern.without(quota.ways, taken))
   var counts: List<Size> = @quotas.map(quota => quota.count - quota.groups.size)
   var next_spare = first_spare
-  places = @places()
+  positions = @candidate_positions()
   for limit in coverage.without(limits, @claimed) {
     spares = List.filled_by(limit.usable(), rank => next_spare + rank)
     next_spare += spares.size
-    changes = limit.changes.sorted_by(change => places.get(change) else -1)
+    changes = limit.changes.sorted_by(change => positions.get(change) else -1)
     patterns.push(pattern.single(changes + spares))
     counts.push(spares.size)
   }
@@ -176,11 +176,11 @@ fn Contest.regroup(edit self, limits: [Limit], is_allowed: [Bool], first_spare: 
 
 // Puts the quotas' candidates in an order that keeps the ends of each likely group together. A
 // limit begins by taking its first changes, and each link that it breaks takes a search to mend.
-fn Contest.places(self) -> Map<Int, Int> {
+fn Contest.candidate_positions(self) -> Map<Int, Int> {
   var order = Set<Int>()
   for way in @quotas.flat_map(quota => quota.ways) {
     for rank in 0..way.sum(end => end.size) { order.extend(way.filter_map(end => end.get(rank))) }
   }
 
-  Map.of_pairs(List.filled_by(order.size, place => (order.key_at(place), place)))
+  Map.of_pairs(List.filled_by(order.size, at => (order.key_at(at), at)))
 }

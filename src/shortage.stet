@@ -37,16 +37,17 @@ fn Contest.shortage(
 ) -> Shortage {
   if @quotas.is_empty() { return Shortage {} }
 
-  // Where each change that isn't allowed could go. The limits are numbered first, and then the
-  // quotas. What a pot wants has a quota only if the search gives it one.
-  var places = Map<Int, List<Int>>(), terms = Set<Int>()
+  // The homes of each change that isn't allowed, which are the limits and quotas that it could go
+  // to. The limits are numbered first. What a pot wants has a quota only if the search gives it
+  // one.
+  var homes = Map<Int, List<Int>>(), terms = Set<Int>()
   for index, limit in limits {
-    for change in limit.changes { places.get_or_insert(change, []).push(index) }
+    for change in limit.changes { homes.get_or_insert(change, []).push(index) }
   }
 
   for lot in lots {
     for change in lot.changes.filter(change => not is_allowed[change]) {
-      edit own = places.get_or_insert(change, [])
+      edit own = homes.get_or_insert(change, [])
       if lot.stakes.is_empty() {
         own.extend(lot.seats.map(seat => limits.size + seat.quota))
       } else {
@@ -55,8 +56,8 @@ fn Contest.shortage(
     }
   }
 
-  is_full = @full_places(places, terms, limits)
-  confined = places.filter((change, own) => not terms.has(change) and own.all(at => is_full[at]))
+  is_full = @full_homes(homes, terms, limits)
+  confined = homes.filter((change, own) => not terms.has(change) and own.all(at => is_full[at]))
   var shortage = Shortage {
     least: confined.size - outside.refused(),
     is_full: copy is_full[limits.size..],
@@ -69,30 +70,30 @@ fn Contest.shortage(
   for at, lot in lots {
     if confined.has(lot.changes[0]) { continue }
     shortage.uncounted[at] = lot.changes.count(change => {
-      places.get(change) is some(own) and own.all(place => place >= limits.size or is_full[place])
+      homes.get(change) is some(own) and own.all(home => home >= limits.size or is_full[home])
     })
   }
 
   shortage
 }
 
-// For each place, whether a side effect could go there if what's there moved on, however
+// For each home, whether a side effect could go there if what's there moved on, however
 // indirectly.
-fn Contest.full_places(
+fn Contest.full_homes(
   self,
-  places: Map<Int, List<Int>>,
+  homes: Map<Int, List<Int>>,
   terms: Set<Int>,
   limits: [Limit],
 ) -> List<Bool> {
-  left = places.keys().filter(change => not @claimed.has(change))
+  left = homes.keys().filter(change => not @claimed.has(change))
   shares = coverage.share(limits, left)
   covered = Set.of(shares.flatten())
   held = shares + @quotas.map(quota => {
-    quota.groups.flatten().filter(change => places.has(change) and not terms.has(change))
+    quota.groups.flatten().filter(change => homes.has(change) and not terms.has(change))
   })
 
-  starts = left.filter(change => not covered.has(change)).flat_map(change => places[change])
+  starts = left.filter(change => not covered.has(change)).flat_map(change => homes[change])
 
   // allow(slow-guard): it's one more pass over the starts.
-  Graph.of_lists(held.map(own => own.flat_map(change => places[change]))).reached(starts)
+  Graph.of_lists(held.map(own => own.flat_map(change => homes[change]))).reached(starts)
 }

@@ -7,17 +7,20 @@ part of contest
 // search decides.
 const few = 10
 
+// What may claim a change: a pot, or one way of a quota.
+type Claimant = pot(Size) | way(quota: Size, way: Size)
+
 // Drops pots that can't add up and so keep their totals from being met, and returns those totals.
 pub fn Contest.drop_hopeless(edit self) -> Set<Size> {
-  var parties = Map<Int, List<Party>>()
+  var claimants = Map<Int, List<Claimant>>()
   pot_counts = @pot_counts()
   for index, pot in @pots {
-    for term in pot.terms { parties.get_or_insert(term.change, []).push(:pot(index)) }
+    for term in pot.terms { claimants.get_or_insert(term.change, []).push(:pot(index)) }
   }
 
   for quota, Quota { ways, .. } in @quotas {
     for way, ends in ways {
-      for change in ends.flatten() { parties.get_or_insert(change, []).push(:way(quota, way)) }
+      for change in ends.flatten() { claimants.get_or_insert(change, []).push(:way(quota, way)) }
     }
   }
 
@@ -27,13 +30,16 @@ pub fn Contest.drop_hopeless(edit self) -> Set<Size> {
     if not pot.claimed.is_empty() { continue }
 
     // If rivals could take all its changes, the total's other pots might still meet it.
-    own = pot.terms.filter(term => parties[term.change].size == 1)
-    if (own.is_empty() and pot_counts[pot.total] > 1) or @may_add_up(index, own, parties) {
+    own = pot.terms.filter(term => claimants[term.change].size == 1)
+    if (own.is_empty() and pot_counts[pot.total] > 1) or @may_add_up(index, own, claimants) {
       continue
     }
 
     lost.add(pot.total)
-    for term in pot.terms { parties[term.change].retain(party => party != :pot(index)) }
+    for term in pot.terms {
+      claimants[term.change].retain(claimant => claimant != :pot(index))
+    }
+
     @pots[index].stance = :out
   }
 
@@ -72,14 +78,14 @@ fn Contest.pot_counts(self) -> Map<Size, Int> {
   counts
 }
 
-// `own` has the pot's terms that nothing else wants, and `parties` all that want each change.
-fn Contest.may_add_up(self, index: Size, own: [Term], parties: Map<Int, List<Party>>) -> Bool {
+// `own` has the pot's terms that nothing else wants, and `claimants` all that want each change.
+fn Contest.may_add_up(self, index: Size, own: [Term], claimants: Map<Int, List<Claimant>>) -> Bool {
   pot = @pots[index]
-  contested = pot.terms.filter(term => parties[term.change].size > 1)
+  contested = pot.terms.filter(term => claimants[term.change].size > 1)
   if contested.size <= few { return possible_sums(own, contested).has(pot.target) }
 
   amounts = Map.of(pot.terms, term => (term.change, term.amount))
-  rivals = Set.of(contested.flat_map(term => parties[term.change]))
+  rivals = Set.of(contested.flat_map(term => claimants[term.change]))
   sum(pot.terms) == pot.target
     or rivals.any(rival => rival != :pot(index) and not @takes_zero(rival, amounts))
 }
@@ -97,7 +103,7 @@ fn possible_sums(own: [Term], contested: [Term]) -> List<Integer> {
 
 // Whether all that a rival may take is among these amounts, and plainly cancels out, as a transfer
 // does.
-fn Contest.takes_zero(self, rival: Party, amounts: Map<Int, Integer>) -> Bool {
+fn Contest.takes_zero(self, rival: Claimant, amounts: Map<Int, Integer>) -> Bool {
   match rival {
     :pot(pot) => @pots[pot].target.is_zero()
       and @pots[pot].terms.all(term => amounts.get(term.change) == term.amount)
@@ -111,6 +117,5 @@ fn Contest.takes_zero(self, rival: Party, amounts: Map<Int, Integer>) -> Bool {
 
       net.is_zero()
     }
-    :total(_) | :quota(_) | :class(_) => false
   }
 }

@@ -61,16 +61,16 @@ pub spec fn are_sums(sums: [Integer?], terms: [Term], owners: [Size?], owner: Si
   })
     and every group, found in sums {
       if found is some(sum) {
-        sum.value() == share(terms, group, owners, owner)
+        sum.value() == owned_sum(terms, group, owners, owner)
           and any term in terms { term.group == group and owners[term.change] == owner }
       } else {
-        share(terms, group, owners, owner) == 0
+        owned_sum(terms, group, owners, owner) == 0
       }
     }
 }
 
 // The exact sum of a group's terms that `owner` has.
-pub spec fn share(terms: [Term], group: Int, owners: [Size?], owner: Size?) -> Int {
+pub spec fn owned_sum(terms: [Term], group: Int, owners: [Size?], owner: Size?) -> Int {
   // It's more than 0 if it's made of rises.
   spec own = terms.filter(
     term => term.group == group and owners.get(term.change) is some(found) and found == owner
