@@ -121,6 +121,7 @@ fn ration(requests: [Request], problem: Problem) -> List<Size> {
 
   // Partial grants come last, so that a hopeless request can't starve one that could be met. If 999
   // of 1,000 expected rows were added, they keep the 999 from burying the real side effects.
+  // A lone request needs no try in full, since `settle` has just made that, and it failed.
   if requests.size > 1 {
     grants.grant_by_halves(requests, 0, requests.size, :in_full, problem)
   }
@@ -175,6 +176,9 @@ fn Grants.book(edit self, index: Size, request: Request, portion: Portion) -> Si
   if @by_request[index] > 0 { return 0 }
   match portion {
     :in_full => if @bookings.book(request.pattern, request.times) { request.times } else { 0 }
+
+    // All `times` are known to be too many. It was refused those in `ration`, or if it's alone in
+    // `settle`, and no grant has been taken back since.
     :in_part => @bookings.book_most(request.pattern, request.times, _ => true)
   }
 }

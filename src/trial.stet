@@ -68,8 +68,7 @@ fn Contest.search(self, lots: [Lot], costs: Costs, limit: Int) -> List<Taker>? {
       @give(edit trial, lot, at, taker, costs, 1)
       choices.push(next)
       next = 0
-      homeless = max(potless[at] - trial.free_seats - trial.coverage.room, 0)
-      if max(trial.cost + homeless * costs.per_change, trial.least_cost) < cost_to_beat
+      if trial.lower_bound(potless[at], costs) < cost_to_beat
           and @is_hopeful(trial, lot)
           and visits.enter(at, trial) {
         continue
@@ -87,6 +86,18 @@ fn Contest.search(self, lots: [Lot], costs: Costs, limit: Int) -> List<Taker>? {
 
   found = try best
   List.filled_by(lots.size, at => lots[at].chosen(found[at]))
+}
+
+// What the sharing will cost at least, if `potless` of the changes that are still to be given away
+// need a seat or a limit. It's the greater of two bounds, since each sees what the other misses.
+//
+// The first follows this trial's own choices, such as giving a seat to a change that a pot could
+// have had. But it counts all the seats and room as one, so it's fooled by any that those changes
+// can't use. `least_cost` isn't, but it only looks ahead for the quotas and limits that were full
+// before the search began.
+fn Trial.lower_bound(self, potless: Int, costs: Costs) -> Int {
+  homeless = max(potless - @free_seats - @coverage.room, 0)
+  max(@cost + homeless * costs.per_change, @least_cost)
 }
 
 fn Lot.chosen(self, choice: Size) -> Taker { @taker(choice) else panic("only a taker is chosen") }
