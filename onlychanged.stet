@@ -12,6 +12,7 @@ pub module
 import ./src/change
 import ./src/check
 import ./src/fields
+import ./src/keying
 import ./src/report
 import ./src/selection
 
@@ -37,8 +38,8 @@ pub type Fate = report.Fate
 pub type Mismatch = check.Mismatch
 
 // What `Check.of_lists` fails with.
-pub type DuplicateKey = check.DuplicateKey
-pub type State = check.State
+pub type DuplicateKey = keying.DuplicateKey
+pub type State = keying.State
 
 // How a check looks into a row for fields that have no accessor.
 pub trait Compared = fields.Compared

@@ -1,4 +1,7 @@
-// What a tester declares: two states, their fields, and the changes to expect or allow.
+// What a tester declares: two states, their fields, and the changes to expect or allow. This
+// file has the public calls, and its parts have their helpers and the terms of their claims.
+
+part expecting, ownership, terms, watching
 
 import big { Integer }
 import ./accessors { Accessors, is_part_of, overlap }
@@ -8,6 +11,7 @@ import ./change { Change, Kind, Whole, difference }
 import ./comparison { Comparison }
 import ./coverage { Limit }
 import ./fields { Compared }
+import ./keying { DuplicateKey, holds_just, keyed, repeat_a_key }
 import ./pattern { Group, Pattern, meets }
 import ./printing { printed }
 import ./report { Report, judge }
@@ -55,43 +59,6 @@ pub type Check<K: Key + Copy + Owned + Shown, Row: Compared + Copy + Owned> {
 
   claim every expectation in @expectations { expectation.total is none or expectation.times == 1 }
 
-spec fn is_drawn_below(ways: Pattern, limit: Int) -> Bool {
-  every group: Group {
-    if meets(group, ways) {
-      every id in group { 0 <= id < limit }
-    }
-  }
-}
-
-// Whether a record came or went, or else one of the named accessors saw it change.
-spec fn is_seen<K, Row>(change: Change<K, Row>, names: [Text]) -> Bool {
-  match change.kind {
-    :added => change.before is none
-    :removed => change.after is none
-    :number(name, _, _) | :value(name, _, _) =>
-      names.has(name) and change.before is not none and change.after is not none
-    :unwatched(_) | :hidden => false
-  }
-}
-
-// Whether two changes are to different records, or to fields that have no part in common.
-spec fn are_apart<K: Equal, Row>(a: Change<K, Row>, b: Change<K, Row>) -> Bool {
-  a.key != b.key
-    or (a.kind is :number(first, _, _) | :value(first, _, _)
-      and b.kind is :number(second, _, _) | :value(second, _, _)
-      and not is_part_of(first, second)
-      and not is_part_of(second, first))
-}
-
-// Two rows of one state have the same key, so one would hide changes to the other.
-pub data DuplicateKey { state: State, key: Text }
-
-pub type State = before | after
-
-DuplicateKey is Shown {
-  fn text(self) -> Text { "two rows have the key {@key} {@state} the action" }
-}
-
 // The text of a report that didn't pass. A failed test would print a Report as its raw fields, with
 // every row in full.
 pub data Mismatch { message: Text }
@@ -119,38 +86,6 @@ pub fn Check.of_lists(before: [Row], after: [Row], key_of: fn(Row) -> K) -> Chec
   }
 
   Check.new(keyed(before, :before, key_of), keyed(after, :after, key_of))
-}
-
-spec fn repeat_a_key<K: Equal, Row>(rows: [Row], key_of: fn(Row) -> K) -> Bool {
-  any at, row in rows {
-    any earlier in 0..at { key_of(rows[earlier]) == key_of(row) }
-  }
-}
-
-spec fn holds_just<K: Key, Row>(by_key: Map<K, Row>, rows: [Row], key_of: fn(Row) -> K) -> Bool {
-  by_key.size == rows.size and every row in rows { identical(by_key.get(key_of(row)), row) }
-}
-
-fn keyed<K: Key + Shown, Row: Copy>(
-  rows: [Row],
-  state: State,
-  key_of: fn(Row) -> K,
-) -> Map<K, Row> {
-  claim fails == repeat_a_key(rows, key_of)
-  claim if succeeds { holds_just(result, rows, key_of) }
-
-  var by_key = Map<K, Row>()
-  for at, row in rows {
-    invariant every key, _ in by_key {
-      any earlier in 0..at { key_of(rows[earlier]) == key }
-    }
-
-    key = key_of(row)
-    if by_key.has(key) { fail DuplicateKey { state, key: printed(key) } }
-    by_key.put(key, row)
-  }
-
-  by_key
 }
 
 // The records that are only there after the action.
@@ -208,93 +143,6 @@ pub fn Check.number(edit self, name: Str, number_of: fn(Row) -> Whole?) -> Selec
   changes =
     @states.updates((before, after) => compare_numbers(name, number_of(before), number_of(after)))
   @watch(name, changes)
-}
-
-// Whether this is the `earlier` check with one more accessor, whose changes are just those
-// selected.
-spec fn Check.has_added(
-  self,
-  earlier: Check<K, Row>,
-  name: Str,
-  selection: Selection<K, Row>,
-) -> Bool {
-  identical(@states, earlier.states)
-    and identical(@expectations, earlier.expectations)
-    and identical(@allowed_ids, earlier.allowed_ids)
-    and identical(@allowed_keys, earlier.allowed_keys)
-    and identical(@limits, earlier.limits)
-    and @accessors.is_trusted == earlier.accessors.is_trusted
-    and @accessors.names == earlier.accessors.names + [name]
-    and @changes.size >= earlier.changes.size
-    and (every id, change in earlier.changes { identical(@changes[id], change) })
-    and @are_selected(selection, earlier.changes.size, _ => true)
-    and every _, entry in selection.entries { entry.change.kind.accessor_name() == name }
-}
-
-// Whether the selection has just the changes from `first_id` on that pass, each under its own key.
-spec fn Check.are_selected(
-  self,
-  selection: Selection<K, Row>,
-  first_id: Size,
-  passes: fn(Change<K, Row>) -> Bool,
-) -> Bool {
-  (every id in first_id..@changes.size {
-    if passes(@changes[id].value) {
-      selection.entries.get(@changes[id].key) is some(entry) and entry.id == id
-    }
-  })
-    and every key, entry in selection.entries {
-      first_id <= entry.id < @changes.size
-        and identical(entry.change, @changes[entry.id])
-        and entry.change.key == key
-        and passes(entry.change.value)
-    }
-}
-
-fn Check.watch(edit self, name: Str, take changes: List<Change<K, Row>>) -> Selection<K, Row> {
-  proved require have_distinct_keys(changes)
-  proved require every change in changes {
-    @states.has_rows_of(change)
-      and change.kind.accessor_name() == name
-      and change.before is not none
-      and change.after is not none
-  }
-
-  claim @has_added(old self, name, result)
-  claim every change in changes { result.entries.has(change.key) }
-  claim every _, entry in result.entries {
-    any change in changes { identical(entry.change.value, change) }
-  }
-
-  // A change to what they share would be seen twice, and could meet two expectations.
-  if @accessors.names.first_where(other => overlap(name, other)) is some(other) {
-    panic("the accessors {other} and {name} watch the same field, so keep just one")
-  }
-
-  @accessors.names.push(name)
-  first_id = @changes.size
-  for change in take changes { @changes.push(Frozen.of(change)) }
-  @select(first_id, _ => true)
-}
-
-fn Check.select(self, first_id: Size, passes: fn(Change<K, Row>) -> Bool) -> Selection<K, Row> {
-  proved require every id in first_id..@changes.size {
-    every earlier in first_id..id {
-      if passes(@changes[id].value) and passes(@changes[earlier].value) {
-        @changes[id].key != @changes[earlier].key
-      }
-    }
-  }
-
-  claim @are_selected(result, first_id, passes)
-
-  var entries = Map<K, Entry<K, Row>>()
-  for id in first_id..@changes.size {
-    change = @changes[id]
-    if passes(change.value) { entries[change.key] = Entry { id, change } }
-  }
-
-  Selection { entries }
 }
 
 // Expects `times` of the selected changes. It claims no more than that, so any others need an
@@ -374,27 +222,6 @@ pub fn Check.expects_linked(
   @add_expectation(label, ways, times)
 }
 
-// The changes with these ids, each with any worth that its own end of the link gives it. It's only
-// looked up in an end that `has_worths`, since a link calls this for every combination.
-fn Check.legs(
-  self,
-  ids: [Int],
-  ends: [Selection<K, Row>],
-  has_worths: [Bool],
-) -> List<Frozen<Change<K, Row>>> {
-  claim result.size == ids.size and every end, id in ids {
-    identical(
-      result[end],
-      if has_worths[end] { ends[end].entries[@changes[id].key].change } else { @changes[id] },
-    )
-  }
-
-  List.filled_by(ids.size, end => {
-    change = @changes[ids[end]]
-    if has_worths[end] { ends[end].entries[change.key].change } else { change }
-  })
-}
-
 // Expects the amounts of the selected changes to add up to `target`. It counts each one that no
 // other expectation claims, even if it's allowed, and has to count at least one.
 pub fn Check.expects_total(edit self, label: Str, selections: [Selection<K, Row>], target: Whole) {
@@ -461,106 +288,6 @@ pub fn Check.expects_total_by<K, Row, G: Key + Copy + Owned + Shown>(
   @add_total(label, Total { target, terms, groups })
 }
 
-spec fn Check.newest_total(self) -> Total? { (try @expectations.last()).total }
-
-// Whether the newest expectation is a total that can claim its terms, and nothing else.
-spec fn Check.claims_only_terms(self) -> Bool {
-  @newest_total() is some(total) and every group: Group {
-    @meets_newest(group) == (group is [id] and any term in total.terms { term.change == id })
-  }
-}
-
-// Whether each selected change that has an amount has a term with that amount, and there's no
-// other.
-spec fn have_amounts_of<K: Key + Copy + Owned, Row: Owned>(
-  terms: [Term],
-  selections: [Selection<K, Row>],
-) -> Bool {
-  (every selection in selections {
-    every _, entry in selection.entries {
-      if entry.change.movement() is some((before, after)) {
-        any term in terms {
-          term.change == entry.id and before + term.amount.value() == after
-        }
-      }
-    }
-  })
-    and (every term in terms {
-      any selection in selections { selection.gives(term.change, term.amount.value()) }
-    })
-}
-
-// A term in the first group for each selected change that has an amount. Neither the order of the
-// selections nor that of the accessors decides their order.
-fn Check.terms(self, selections: [Selection<K, Row>]) -> List<Term> {
-  claim have_amounts_of(result, selections) and are_distinct(result)
-  claim every term in result { 0 <= term.change < @changes.size and term.group == 0 }
-
-  var all = List<Term>()
-  for at, selection in selections {
-    invariant have_amounts_of(all, selections[..at])
-    invariant every term in all { 0 <= term.change < @changes.size and term.group == 0 }
-
-    @confirm_own(selection)
-    all.append(selection.terms())
-  }
-
-  terms = without_repeats(all)
-    .sorted_by(term => (@changes[term.change].kind.accessor_name() else "", term.change))
-  prove every term in all { terms.has(term) }
-  prove every term in terms { all.has(term) }
-  terms
-}
-
-fn Check.add_total(edit self, label: Str, take total: Total) {
-  proved require every term in total.terms { 0 <= term.change < @changes.size }
-
-  claim @also_expects(old self, label, 1, true)
-  claim @newest_total() == total and @claims_only_terms()
-
-  ids = total.terms.map(term => term.change)
-  names = ids.map(id => Text(@changes[id].kind.accessor_name() else ""))
-  ways = pattern.single(ids)
-  @expectations.push(Expectation { label, pattern: ways, times: 1, fields: names, total })
-}
-
-// Whether this is the `earlier` check with one more expectation.
-spec fn Check.also_expects(
-  self,
-  earlier: Check<K, Row>,
-  label: Str,
-  times: Size,
-  is_total: Bool,
-) -> Bool {
-  identical(@states, earlier.states)
-    and identical(@changes, earlier.changes)
-    and identical(@accessors, earlier.accessors)
-    and identical(@allowed_ids, earlier.allowed_ids)
-    and identical(@allowed_keys, earlier.allowed_keys)
-    and identical(@limits, earlier.limits)
-    and @expectations.last() is some(newest)
-    and @expectations == earlier.expectations + [newest]
-    and newest.label == label
-    and newest.times == times
-    and (newest.total is not none) == is_total
-}
-
-spec fn Check.meets_newest(self, group: Group) -> Bool {
-  @expectations.last() is some(newest) and meets(group, newest.pattern)
-}
-
-fn Check.add_expectation(edit self, label: Str, take ways: Pattern, times: Size) {
-  proved require is_drawn_below(ways, @changes.size)
-
-  claim @also_expects(old self, label, times, false)
-  claim @expectations.last() is some(newest) and newest.pattern == ways
-
-  // All the candidates for one end come from one selection, so any of them gives its field.
-  samples = ways.first_items(1).flat_map(way => way.filter_map(end => end.first()))
-  names = samples.map(id => Text(@changes[id].kind.accessor_name() else ""))
-  @expectations.push(Expectation { label, pattern: ways, times, fields: names })
-}
-
 // Permits the selected changes, without requiring any. An expectation can still claim one.
 //
 // With a `limit`, it covers at most that many, which are the first of those that nothing claims and
@@ -612,62 +339,6 @@ pub fn Check.trusts_accessors(edit self) {
   })
 
   @accessors.is_trusted = true
-}
-
-fn Check.ids(self, selection: Selection<K, Row>) -> List<Int> {
-  claim every id: Int { result.has(id) == selection.has(id) }
-  claim @owns(selection)
-
-  @confirm_own(selection)
-  selection.entries.map((_, entry) => entry.id)
-}
-
-// Whether the selection's conditions were judged on this check's own changes.
-spec fn Check.owns(self, selection: Selection<K, Row>) -> Bool {
-  every _, entry in selection.entries {
-    0 <= entry.id < @changes.size
-      and @changes[entry.id].key == entry.change.key
-      and @changes[entry.id].kind == entry.change.kind
-      and fields.may_be_copy(@changes[entry.id].before, entry.change.before)
-      and fields.may_be_copy(@changes[entry.id].after, entry.change.after)
-  }
-}
-
-fn Check.confirm_own(self, selection: Selection<K, Row>) {
-  claim @owns(selection)
-
-  for _, entry in selection.entries {
-    is_ours = @changes.get(entry.id) is some(ours) and are_alike(ours.value, entry.change.value)
-    if not is_ours { panic("the selection comes from another check") }
-  }
-}
-
-// A check has no identity, so its changes are known by what they hold. That includes the rows,
-// since a selection's conditions were judged on those.
-fn are_alike<K: Equal, Row: Compared>(ours: Change<K, Row>, theirs: Change<K, Row>) -> Bool {
-  ours.key == theirs.key
-    and ours.kind == theirs.kind
-    and fields.may_be_copy(ours.before, theirs.before)
-    and fields.may_be_copy(ours.after, theirs.after)
-}
-
-// It leaves out a record that's worth 0, which is nothing's opposite.
-fn Check.ids_by_amount(self, selection: Selection<K, Row>) -> Map<Integer, List<Int>> {
-  claim every amount, ids in result {
-    every id in ids {
-      0 <= id < @changes.size and amount.value() != 0 and selection.gives(id, amount.value())
-    }
-  }
-
-  var by_amount = Map<Integer, List<Int>>()
-  @confirm_own(selection)
-  for _, entry in selection.entries {
-    if entry.change.movement() is some((before, after)) and before != after {
-      by_amount.get_or_insert(difference(before, after), []).push(entry.id)
-    }
-  }
-
-  by_amount
 }
 
 // Says what became of every change and every expectation.
