@@ -12,7 +12,10 @@ pub type Kind =
   | number(field: Text, before: Whole, after: Whole)
   | value(field: Text, before: Text, after: Text)  // The values are as they're printed.
   | unwatched(field: Text)  // No accessor saw it. The field is "" if the row hides its fields.
-  | hidden  // An accessor saw a change among hidden fields, so there may be others.
+
+  // There may be other changes. Either an accessor saw one among hidden fields, or the row moved to
+  // another case with a field that can't be compared, whether or not any accessor saw a change.
+  | hidden
 
 // `before` is none if the record was added, and `after` if it was removed. Such a record has a
 // `worth` only in a selection that gave it one.

@@ -109,7 +109,7 @@ pub fn Check.field<K, Row, V: Compared + Shown>(
   name: Str,
   value_of: fn(Row) -> V?,
 ) -> Selection<K, Row> {
-  claim @has_added(old self, name, result)
+  claim @also_watches(old self, name, result)
   claim every key: K {
     result.entries.has(key)
       == (@states.before.get(key) is some(before)
@@ -124,7 +124,7 @@ pub fn Check.field<K, Row, V: Compared + Shown>(
 
 // Like `field`, for a whole number, whose changes have amounts. For a Decimal, return its `units`.
 pub fn Check.number(edit self, name: Str, number_of: fn(Row) -> Whole?) -> Selection<K, Row> {
-  claim @has_added(old self, name, result)
+  claim @also_watches(old self, name, result)
   claim every key: K {
     result.entries.has(key)
       == (@states.before.get(key) is some(before)
@@ -254,38 +254,11 @@ pub fn Check.expects_total_by<K, Row, G: Key + Copy + Owned + Shown>(
     and total.target == target
     and have_amounts_of(total.terms, selections)
     and are_distinct(total.terms)
-    and every term in total.terms {
-      every other in total.terms {
-        (term.group == other.group)
-          == (group_of(@changes[term.change].row()) == group_of(@changes[other.change].row()))
-      }
-    }
+    and @are_grouped_by(total.terms, group_of)
 
   claim @claims_only_terms()
 
-  var terms = @terms(selections), indexes = Map<G, Size>()
-  spec ungrouped = terms
-
-  for at in 0..terms.size {
-    invariant terms.size == ungrouped.size and every rank, term in terms {
-      term.change == ungrouped[rank].change and term.amount == ungrouped[rank].amount
-    }
-
-    invariant every rank in 0..at {
-      indexes.get(group_of(@changes[terms[rank].change].row())) == terms[rank].group
-    }
-
-    invariant every group, index in indexes {
-      index < indexes.size
-        and every other, other_index in indexes { group == other or index != other_index }
-    }
-
-    next = indexes.size
-    terms[at].group = indexes.get_or_insert(group_of(@changes[terms[at].change].row()), next)
-  }
-
-  groups = indexes.map((group, _) => some(printed(group)))
-  @add_total(label, Total { target, terms, groups })
+  @add_total(label, @total_by(selections, target, group_of))
 }
 
 // Permits the selected changes, without requiring any. An expectation can still claim one.
@@ -310,7 +283,7 @@ pub fn Check.allows(edit self, selection: Selection<K, Row>, limit: Size? = none
 
   ids = @ids(selection)
   if limit is some(most) {
-    field = if ids.first() is some(id) { @changes[id].kind.accessor_name() else "" } else { "" }
+    field = if ids.first() is some(id) { @field_of(id) } else { "" }
     @limits.push(Limit { changes: ids, most, field })
   } else {
     @allowed_ids.extend(ids)

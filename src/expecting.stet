@@ -43,7 +43,7 @@ fn Check.add_expectation(edit self, label: Str, take ways: Pattern, times: Size)
 
   // All the candidates for one end come from one selection, so any of them gives its field.
   samples = ways.first_items(1).flat_map(way => way.filter_map(end => end.first()))
-  names = samples.map(id => Text(@changes[id].kind.accessor_name() else ""))
+  names = samples.map(id => Text(@field_of(id)))
   @expectations.push(Expectation { label, pattern: ways, times, fields: names })
 }
 

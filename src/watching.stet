@@ -24,7 +24,7 @@ spec fn are_apart<K: Equal, Row>(a: Change<K, Row>, b: Change<K, Row>) -> Bool {
 
 // Whether this is the `earlier` check with one more accessor, whose changes are just those
 // selected.
-spec fn Check.has_added(
+spec fn Check.also_watches(
   self,
   earlier: Check<K, Row>,
   name: Str,
@@ -72,7 +72,7 @@ fn Check.watch(edit self, name: Str, take changes: List<Change<K, Row>>) -> Sele
       and change.after is not none
   }
 
-  claim @has_added(old self, name, result)
+  claim @also_watches(old self, name, result)
   claim every change in changes { result.entries.has(change.key) }
   claim every _, entry in result.entries {
     any change in changes { identical(entry.change.value, change) }
@@ -108,3 +108,7 @@ fn Check.select(self, first_id: Size, passes: fn(Change<K, Row>) -> Bool) -> Sel
 
   Selection { entries }
 }
+
+// The name of the accessor that saw this change, or "" if it's a record that came or went. Ties are
+// broken by this, since ids depend on the order in which the accessors were declared.
+fn Check.field_of(self, id: Int) -> Str { @changes[id].kind.accessor_name() else "" }
