@@ -7,8 +7,7 @@ import big { Integer }
 import ./accessors { Accessors, is_part_of, overlap }
 import ./assignment { Expectation }
 import ./audit
-import ./change { Change, Kind, Whole, difference }
-import ./comparison { Comparison }
+import ./change { Change, Whole, difference }
 import ./coverage { Limit }
 import ./fields { Compared }
 import ./keying { DuplicateKey, holds_just, keyed, repeat_a_key }
@@ -16,7 +15,7 @@ import ./pattern { Group, Pattern, meets }
 import ./printing { printed }
 import ./report { Report, judge }
 import ./selection { Entry, Selection }
-import ./states { States, compare_numbers, compare_values, have_distinct_keys, is_vouched_for }
+import ./states { States, compare_numbers, compare_values, have_distinct_keys }
 import ./total { Term, Total, are_distinct, without_repeats }
 
 // Closures can't be stored, so a check holds both states, and runs each accessor and condition as
@@ -319,25 +318,8 @@ pub fn Check.report(self) -> Report<K, Row> {
   claim result.findings.size >= @changes.size
     and every id, change in @changes { identical(result.findings[id].change, change.value) }
 
-  // No field that differs is left out, unless trusted accessors vouch for it.
-  claim every key, before in @states.before {
-    if @states.after.get(key) is some(after) {
-      every path in Comparison(before, after, @accessors).paths() {
-        (@accessors.is_trusted
-            and is_vouched_for(
-              @changes,
-              key,
-              path,
-              Comparison(before, after, @accessors).details(),
-            ))
-          or any finding in result.findings {
-            finding.change.key == key and stands_for(finding.change.kind, path)
-          }
-      }
-    }
-  }
-
-  // The other findings are just the differences that no accessor saw, and the doubts.
+  // The other findings are just the differences that no accessor saw, and the doubts. So no field
+  // that differs is left out, unless trusted accessors vouch for it.
   spec rest = result.findings[@changes.size..].map(finding => finding.change)
 
   claim every key, _ in @states.before { @states.miss_nothing_in(key, @changes, @accessors, rest) }
@@ -389,14 +371,6 @@ pub fn Check.report(self) -> Report<K, Row> {
   is_allowed =
     List.filled_by(changes.size, id => @allowed_ids.has(id) or @allowed_keys.has(changes[id].key))
   judge(changes, is_allowed, @limits, @expectations)
-}
-
-spec fn stands_for(kind: Kind, path: Str) -> Bool {
-  match kind {
-    :number(name, _, _) | :value(name, _, _) => path == "" or is_part_of(path, name)
-    :unwatched(listed) => listed == path
-    :added | :removed | :hidden => false
-  }
 }
 
 // Fails unless every expectation is met and there's no side effect.

@@ -171,7 +171,7 @@ spec fn was_seen<K: Equal + Owned, Row: Owned>(
 
 // Whether what's at `path` is compared as a whole, and accessors saw a change in each part of it
 // that the package knows to differ.
-internal spec fn is_vouched_for<K: Equal + Owned, Row: Owned>(
+spec fn is_vouched_for<K: Equal + Owned, Row: Owned>(
   seen: [Frozen<Change<K, Row>>],
   key: K,
   path: Str,

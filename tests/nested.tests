@@ -1,6 +1,5 @@
 // Public rows that hold a record with private fields.
 
-import onlychanged { Check, Compared }
 import ./helpers { doubt, one_row, unseen }
 
 type Entity { id: Int = 1, balance: Int = 0, owner: Text = "ann" }
