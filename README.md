@@ -1,22 +1,31 @@
 # Only These Things Changed
-A Stet package for tests. You give it a set of keyed records before and after an action, and say
+This is a Stet package for tests. A test that checks one updated record can miss the ten others that
+were damaged. Here you give the package your keyed records from before and after an action, and say
 what should have changed. It reports each expectation that wasn't met, and flags every other
 difference as a side effect.
 
-Add it to your project with `stet add DIR local/onlychanged`, where DIR is this folder.
+## Checking an action
+Add the package to your project with `stet add DIR local/onlychanged`, where DIR is this folder. Then
+save this as tests/transfer.tests, and run `stet test`.
 
 ```stet
 import local/onlychanged { Check }
 
 data Account { id: Text, balance: Int, visits: Int = 0, note: Text = "" }
 
+// The action under test.
+fn transfer(edit accounts: List<Account>) {
+  accounts[0].balance -= 30
+  accounts[0].visits += 3
+  accounts[1].balance += 30
+  accounts[1].note = "paid"
+  accounts.push(Account { id: "eve", balance: 0 })
+}
+
 test "a transfer changes only these things" {
-  before = [Account { id: "ann", balance: 100 }, Account { id: "bob", balance: 20 }]
-  after = [
-    Account { id: "ann", balance: 70, visits: 3 },
-    Account { id: "bob", balance: 50, note: "paid" },
-    Account { id: "eve", balance: 0 },
-  ]
+  before: List<Account> = [Account { id: "ann", balance: 100 }, Account { id: "bob", balance: 20 }]
+  var after = copy before
+  transfer(edit after)
 
   var check = Check.of_lists(before, after, account => account.id)
   balance = check.number("balance", account => account.balance)
@@ -31,7 +40,7 @@ test "a transfer changes only these things" {
 }
 ```
 
-If Bob had ended up with 49, `verify` would fail with a `Mismatch` that says:
+The test passes. If Bob had received only 29, `verify` would fail with a `Mismatch` that says:
 
     unmet: Ann pays Bob (found 0 of 1)
     side effect: "ann": balance 100 -> 70 (-30)
@@ -39,35 +48,38 @@ If Bob had ended up with 49, `verify` would fail with a `Mismatch` that says:
 
 demo/main.stet is a whole program to start from.
 
-## Using it
+## Saying what should change
 A *change* is an added record, a removed record, or one field that differs in a record that's in
-both states. Start with `Check.of_lists(before, after, key_of)`, which refuses a duplicate key, or
-with `Check(before, after)` for two Maps. Then select changes:
+both states. A record's value is its *row*, and an *accessor* is a function that reads one field of a
+row. Start with `Check.of_lists(before, after, key_of)`, which refuses a duplicate key, or with
+`Check(before, after)` for two Maps. Then select some changes.
 
-| Call | Selects |
+| Call | What it does |
 |-|-|
-| `check.added()`, `check.removed()` | Records that came or went |
-| `check.field(name, accessor)` | Changes to a field, which may be optional |
-| `check.number(name, accessor)` | The same for a whole number of any integer type, with amounts. For a Decimal, return its `units` |
-| `.worth(accessor)` | The same added or removed records, with amounts. A new one rises from 0 to its number, and a removed one falls from it to 0 |
-| `.at(key)` | Just the change to that record |
-| `.by(n)`, `.rose()`, `.fell()` | Amounts that moved by exactly `n`, up, or down |
-| `.was(row => …)`, `.now(row => …)` | Changes whose row passes a test before, or after |
-| `.matching(change => …)` | Any test of `key`, `before`, `after`, `row()` and, if it has one, `amount()` |
+| `check.added()`, `check.removed()` | They select the records that came or went. |
+| `check.field(name, accessor)` | It watches a field, which may be optional, and selects its changes. |
+| `check.number(name, accessor)` | It does the same for a whole number of any integer type, whose changes have amounts. For a Decimal, return its `units`. |
+| `.worth(accessor)` | It gives amounts to added or removed records. A new one rises from 0 to its number, and a removed one falls from it to 0. |
+| `.at(key)` | It keeps just the change to that record. |
+| `.by(n)`, `.rose()`, `.fell()` | They keep the amounts that moved by exactly `n`, up, or down. |
+| `.was(row => …)`, `.now(row => …)` | They keep the changes whose row passes a test before, or after. |
+| `.matching(change => …)` | It keeps those that pass any test of `key`, `before`, `after`, `row()` and, if there is one, `amount()`. |
 
-And say what should happen to them:
+Next, say what should happen to them.
 
-| Call | Means |
+| Call | What it means |
 |-|-|
-| `expects(label, selection)` | One of these changes happened |
-| `expects_opposite(label, a, b)` | Two amounts moved equally, in opposite directions |
-| `expects_linked(label, [a, b, …], test)` | A change from each selection, together passing your test, such as `legs => legs.sum(leg => leg.amount()) == 0` |
-| `expects_total(label, [a, b, …], n)` | The selected amounts add up to `n`, however many there are (see below) |
-| `expects_total_by(label, [a, b, …], n, row => …)` | The same for each group of rows, such as each currency |
-| `allows(selection)` | Any number of these may have happened |
-| `allows(selection, limit: n)` | At most `n` of these may have happened (see below) |
-| `allows_record(key)` | Anything may have happened to this record |
-| `trusts_accessors()` | The accessors cover what the package can't look into (see below) |
+| `expects(label, selection)` | One of these changes happened. |
+| `expects_opposite(label, a, b)` | Two amounts moved equally, in opposite directions. |
+| `expects_linked(label, [a, b, …], test)` | A change from each selection happened, and together they pass your test, such as `legs => legs.sum(leg => leg.amount()) == 0`. |
+| `expects_total(label, [a, b, …], n)` | The selected amounts add up to `n`, however many there are. |
+| `expects_total_by(label, [a, b, …], n, row => …)` | They add up to `n` in each group of rows, such as each currency. |
+| `allows(selection)` | Any number of these may have happened. |
+| `allows(selection, limit: n)` | At most `n` of these may have happened. |
+| `allows_record(key)` | Anything may have happened to this record. |
+| `trusts_accessors()` | The accessors cover what the package can't look into, such as private fields. |
+
+An expectation of opposite or linked changes is called a *link*, and each of its selections is an *end*.
 
 Each expectation but a total takes an optional `times: n`. It claims that many changes or linked
 groups, and no more, so a second new row is a side effect unless something else claims or allows it.
@@ -75,8 +87,23 @@ groups, and no more, so a second new row is a side effect unless something else 
 Conditions may overlap. Each change goes to at most one expectation, and if there's any way to share
 them out that meets every expectation and leaves only allowed changes, the check passes.
 
-`check.report()` returns the result as data, without failing. It has `passed()`, `unmet()`,
-`side_effects()`, and `findings`, which gives the fate of every change.
+### Fields with no accessor
+A field that you gave no accessor is still compared, and a change to it is a side effect. So name
+each accessor after its field, as in `"balance"` or `"address.city"`, and return the whole field.
+Once an accessor sees a change, that change stands for all of the field.
+
+Watching both a field and a part of it, such as `"address"` and `"address.city"`, panics, since one
+change would count as two. Watch each part, or watch the whole and narrow it with `.now(…)`. The
+names are taken on trust: the package can't tell that two accessors with unrelated names read the
+same field, or that one reads a field other than the one it names.
+
+Using a selection in a check that it didn't come from panics too, but it's recognized by its rows. If
+they differ only where the row's own `==` can't tell, the mix-up goes unnoticed.
+
+### Reading the report
+`check.verify()` fails unless the check passes. `check.report()` returns the result as data, without
+failing. It has `passed()`, `unmet()` and `side_effects()`, and its `findings` give the fate of every
+change.
 
 Keys and values are printed in full, with text in quotes and escaped, so a side effect is one line.
 Stet itself shortens a long failure that ends a test or a program, so to see all of a long report,
@@ -126,49 +153,12 @@ allowed. Its outcome in the report has the `target`, and those `sums`, each with
 and its `amount` as a `big.Integer`. Any other expectation finds as many as it would if the check had no
 totals, even when it's unmet, and a total that then can't be met is blamed.
 
-### Fields with no accessor
-A field that you gave no accessor is still compared, and a change to it is a side effect. So name
-each accessor after its field, as in `"balance"` or `"address.city"`, and return the whole field.
-Once an accessor sees a change, that change stands for all of the field.
-
-Watching both a field and a part of it, such as `"address"` and `"address.city"`, panics, since one
-change would count as two. Watch each part, or watch the whole and narrow it with `.now(…)`. The
-names are taken on trust: the package can't tell that two accessors with unrelated names read the
-same field, or that one reads a field other than the one it names.
-
-A row that's a single value, such as a number, a text or a status whose cases hold nothing, has no
-fields, so its accessor can have any name. That goes for an optional one too. In any other row that's
-a variant or an optional, a move to another case is a change to the field `"(case)"`.
-
-Inside a recursive value, such as a tree or a linked history, a field that differs in more than ten
-places gets one line for them all, unless an accessor is named for a part of it. That never changes
-whether a check passes.
+## Other sorts of row
+All of the above works as it is for a row whose fields are public, such as a `data` record. This part
+is about the rest.
 
 Looking into rows uses a feature that Stet still calls experimental. In generic code, a Map's or a
 Set's key has to be `Compared`, as every actual key is.
-
-### Rows that move to another case
-A named field that the row has both before and after a move is compared as if the row had stayed. So if
-`pending(amount: 100)` becomes `paid(amount: 0)`, expecting `"(case)"` isn't enough:
-
-    side effect: 1: amount changed, unseen by any accessor
-
-That includes the fields of a record that's a case's one unnamed value, as in `open(Account)`. A field
-that only one of the cases has is part of the move, and so is a value with no field's name. Inside a
-field, a variant's move is just a change to that field.
-
-The package can't use a type's own `==` between two cases. So **it can't tell whether a shared field is
-the same** if that is or holds, both before and after, a value that it can't look into:
-- a record with private fields that isn't opened, such as a Timestamp, even as a key,
-- a type that writes its own `differences`, or
-- any other type that has only `==`, such as a Url.
-
-The record then gets the line about hidden fields, which is described below. It also does if such a
-value is one case's only unnamed value, and the other case has one too, or has any named field.
-
-Opening the type avoids that, and `allows_record` covers it. So does an accessor for the whole field,
-if it sees a change or you trust the accessors. One for a part of the value has to be trusted and see a
-change, and `"(case)"` isn't one.
 
 ### Rows with private fields
 A row that has even one private field can only be compared as a whole. So can one that skips a field
@@ -211,7 +201,7 @@ field, an optional record that appears or vanishes, and a move to another case. 
 fields of a collection's items, so if a price in `lines` is meant to change, name its accessor
 `"lines.price"`.
 
-The limits:
+Trust and private fields have these limits:
 - **The declaration is taken on trust.** If a private field has no accessor after all, a change to it
   goes unnoticed in any record where an accessor of that record's parts saw a change. Elsewhere it's
   still reported, as `changed, unseen by any accessor`.
@@ -225,63 +215,85 @@ The limits:
   at the id, and only an unwatched private field changes, the check passes.
 - A field that the row's module leaves out, with `skip` in its line for Compared, is seen only by an
   accessor. Without one, damage to it passes, even if the row's `==` sees it.
-- Using a selection in a check that it didn't come from panics, but it's recognized by its rows. If
-  they differ only where the row's own `==` can't tell, the mix-up goes unnoticed.
 
-### Speed
-A check of a million changed records takes about six seconds and 1 GB. `expects_linked` calls your
-test on every combination from its selections, so keep those narrow.
+### Rows that are single values or variants
+A row that's a single value, such as a number, a text or a status whose cases hold nothing, has no
+fields, so its accessor can have any name. That goes for an optional one too. In any other row that's
+a variant or an optional, a move to another case is a change to the field `"(case)"`.
 
-A linked history of 8,000 entries, a tree of 5,000 changed nodes and a thread 200 deep each take under a
-tenth of a second, with or without trust.
+### Rows that move to another case
+A named field that the row has both before and after a move is compared as if the row had stayed. So if
+`pending(amount: 100)` becomes `paid(amount: 0)`, expecting `"(case)"` isn't enough:
+
+    side effect: 1: amount changed, unseen by any accessor
+
+That includes the fields of a record that's a case's one unnamed value, as in `open(Account)`. A field
+that only one of the cases has is part of the move, and so is a value with no field's name. Inside a
+field, a variant's move is just a change to that field.
+
+The package can't use a type's own `==` between two cases. So **it can't tell whether a shared field is
+the same** if that is or holds, both before and after, a value that it can't look into:
+- a record with private fields that isn't opened, such as a Timestamp, even as a key,
+- a type that writes its own `differences`, or
+- any other type that has only `==`, such as a Url.
+
+The record then gets the line about hidden fields, which is described above. It also does if such a
+value is one case's only unnamed value, and the other case has one too, or has any named field.
+
+Opening the type avoids that, and `allows_record` covers it. So does an accessor for the whole field,
+if it sees a change or you trust the accessors. One for a part of the value has to be trusted and see a
+change, and `"(case)"` isn't one. Trust alone isn't enough.
+
+### Recursive values
+Inside a recursive value, such as a tree or a linked history, a field that differs in more than ten
+places gets one line for them all, unless an accessor is named for a part of it. That never changes
+whether a check passes.
+
+**A linked value that's 400,000 deep overflows the stack.** One that's 200,000 deep has been compared
+without trouble.
+
+## Speed
+A selection is *broad* if it has many changes to choose from, and *named* if it has `.at(key)`. Two
+expectations are *rivals* if they want the same changes.
+
+### What's quick
+A check of a million changed records takes about six seconds and 1 GB. In the cases tried, each of
+these took no more than a few seconds:
+- tens of thousands of named expectations or links, met or not, even beside broad expectations,
+- one broad link with two ends, over 50,000 transfers,
+- a total over 100,000 changes, right or wrong, in one group or in thousands, alone or beside named
+  rivals, a total of 0 for each payment, or one broad expectation of a single change,
+- up to 100,000 limits on 100,000 changes, even if they overlap or cover nothing, and
+- recursive values with thousands of parts.
+
+### What can hang
+Sharing changes out is NP-hard, and the search never gives up or guesses. So **each of these can run
+for minutes or much longer on a few dozen changes:**
+- Two broad links want the same changes, or one broad link has three or more ends.
+- A total has a rival with a choice of its changes, such as "any 10 rises" or another total. That's
+  slowest when the amounts are large and the total can't be met.
+- A total has groups, beside a broad link of opposites. With one mistake, 60 changes got no answer in
+  40 seconds. Without groups, such a check was quick in the cases tried.
+- Links or totals that have a choice compete for a limit's last places, even with no change in common.
+
+These can take a minute or more on 10,000 to 20,000 changes or expectations:
+- One broad link competes with a broad plain expectation.
+- Thousands of expectations fall short because a broad link needs their changes.
+- Many small totals are wrong, and could add up with only some of their changes. That gives them a
+  choice, even if they're named.
+
+### What to do about it
+Narrow your links, and a total's rivals, with `.at(key)`, so that they have no choice to make.
+`expects_linked` also calls your test on every combination from its selections, so keep those narrow.
 
 `.at(key)` takes no time to speak of, but every other way to select goes through all the changes
 that it starts from. So in a loop over many records, call `check.added()` once beforehand, and put
 `.at(key)` first.
 
-Links that name their records need no search. Nor does one broad link with two ends, whatever plain
-expectations and allowances it competes with. It took half a second for 50,000 transfers, and in the
-worst case tried, against a broad rival, 0.4 s for 1,000 and 50 s for 10,000.
-
-Blaming 20,000 plain expectations, or links that name their records, took about a tenth of a second
-beside broad expectations, and 2 s at worst. **It can take minutes if they fall short because a broad
-link needs their changes,** as with any 5,000 transfers among 20,000 changes.
-
-Anything more is NP-hard, and the search never gives up or guesses, so **it can run for minutes or
-much longer on a few dozen changes.** Two broad links that wanted the same changes took 1 s for 50
-pairs and 45 s for 100. One with three ends took 7 s for 56 changes. Narrow such links with
-`.at(key)`.
-
-A total over 100,000 changes takes under a second, right or wrong, in one group or in thousands, and
-also beside tens of thousands of expectations or links that name their records with `.at(key)`. In the
-cases tried, so did one beside a total of 0 for each payment, one broad link of opposites, or one
-broad expectation of a single change.
-
-Where a rival has a choice of a total's changes, and the first choice doesn't add up, the total needs
-a search for a subset sum. That's NP-hard too, and is slowest when the amounts are large and there's no
-answer. **It can run for minutes or much longer on a few dozen changes,** so narrow the rival.
-
-| A total that can't be met, beside | Took |
-|-|-|
-| Any 2 rises | 0.2 s for 1,000 changes, and 23 s for 10,000 |
-| Any 5, 8 or 10 of 40 rises | 0.1 s, 11 s and 85 s |
-| Another total over the same changes, with amounts in the millions | 0.4 s for 24 changes, 5 s for 28 and 38 s for 32 |
-| The same, with amounts of about 1,000 | 0.5 s for 60 changes, and over 100 s for 200 |
-
-A small total has such a choice even if it names its records, if it could add up with only some of its
-changes. Among 20,000 totals of a number other than 0, with a seventh of them wrong, that took over a
-minute.
-
-A limit on 100,000 changes takes about a tenth of a second. In the cases tried, anything from one limit
-to 100,000 of them, overlapping or not, took a second or two beside named expectations, a broad one, a
-total or a broad link. The worst was 5 s, where a broad link had to choose its pairs to fit five limits
-exactly. An allowance that covers nothing made no difference in the cases tried, whether the check
-passed or failed. Links or totals that have a choice become rivals if they compete for a limit's last places,
-even with no change in common, and then **the search can be as slow as those above.**
-
-## What's proved
-These are about the report that `check.report()` returns, in calls that don't panic. Generic code is
-proved for the keys, rows and closures that this project gives it. Those include a public row, a
+## What's proved and what's only tested
+### Proved
+These rules are about the report that `check.report()` returns, in calls that don't panic. Generic code
+is proved for the keys, rows and closures that this project gives it. Those include a public row, a
 private one, a public one that holds two private records, one that holds a private record whose `==`
 looks only at its id, and a variant with two cases.
 
@@ -317,7 +329,8 @@ share, and which of them can't be compared.
 - **A report passes, and `verify` succeeds,** just when every expectation found its full count and
   there's no side effect.
 
-**Checked on every call.** A proved audit panics if the search's answer breaks one of these rules, and
+### Checked on every call
+A proved audit panics if the search's answer breaks one of these rules, and
 the report is proved to give the audited answer.
 - An expectation counts only changes that are shown as its own, and none twice, even within a link.
   They come from its selections, opposite amounts cancel exactly, and a link's changes pass your test.
@@ -326,6 +339,7 @@ the report is proved to give the audited answer.
   claimed, allowed without a limit or covered by another. If one of its changes is a side effect, it
   has covered its full number of earlier ones.
 
+### Proved for whole checks
 proved.stet puts all that together for eight fixed checks. Each has one type of row, and is proved for
 any two states of such rows. For instance, if a check passes, and all that it declares is:
 - one deposit, then that balance rose by exactly that amount, and no other record or field changed.
@@ -334,25 +348,28 @@ any two states of such rows. For instance, if a check passes, and all that it de
 - a total of 0 over the balances, and an allowance for all of them, then some balance fell.
 - an allowance for two removals, then at most two records went, and none came.
 
-**Only tested:**
-- That a passing assignment is found whenever there is one, which includes finding every pair or
-  group that meets a link. So the proofs say what a pass means, and not that a good check passes.
-  Likewise that the order of declaration makes no difference, and that the right things are blamed.
-  Two models that try every assignment agree on thousands of small checks. One has crowded links, and
-  the other has added, removed, hidden and allowed rows, with several fields, watched or not. Larger
-  checks with one link are built around a known answer, or compared with another matching algorithm.
-  A third model tries every sharing of checks with totals, groups and records that have a worth.
-- That expectations leave the limits the most room, and that limits which overlap cover the most changes
-  and the earliest. All three models have limits too.
-- That an expectation finds as many as it would with no totals.
-- The sums that an unmet total shows, and that it claims each group that adds up.
-- The comparison, including what a value hides and how a collection's items are paired, apart from
-  what those eight checks need of their four types of row. It's tested on every way to change, watch
-  and permit three fields, in 56 sorts of row: public, private, and with a record inside.
-- That a move to another case hides no damage. Each sort of value is tested to get the lines that it
-  would if its row had stayed, or else the line about hidden fields.
-- That giving a recursive field one line changes no verdict, and all that's said above about speed.
-- That the comparison of rows tells another check's selection from your own, and the report's text.
+### Only tested
+The proofs say what a pass means, and not that a good check passes. These rules are only tested:
+- A passing assignment is found whenever there is one, which includes finding every pair or group that
+  meets a link. The order of declaration makes no difference, and the right things are blamed.
+- Expectations leave the limits the most room, and limits that overlap cover the most changes and the
+  earliest.
+- An expectation finds as many as it would with no totals. An unmet total shows the right sums, and
+  claims each group that adds up.
+- The comparison finds what differs and what a value hides, and pairs a collection's items as
+  described. Only what those eight checks need of their four types of row is proved. The rest is tested
+  on every way to change, watch and permit three fields, in 56 sorts of row.
+- A move to another case hides no damage. Each sort of value is tested to get the lines that it would
+  if its row had stayed, or else the line about hidden fields.
+- Giving a recursive field one line changes no verdict.
+- Another check's selection is told from your own, and the report's text is as shown here.
 
-**Taken on trust:** that an accessor returns the whole of the field that it names, and
-`trusts_accessors()`.
+Three models that try every assignment agree with the package on thousands of small checks, with and
+without limits. One has crowded links. One has added, removed, hidden and allowed rows, with several
+fields, watched or not. The third has totals, groups and records that have a worth. Larger checks with
+one link are built around a known answer, or compared with another matching algorithm. What's said
+above about speed is only measured.
+
+### Taken on trust
+The package can't check that an accessor returns the whole of the field that it names, or that
+`trusts_accessors()` is true.
