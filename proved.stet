@@ -46,6 +46,13 @@ pub fn passes_deposit(
     }
   }
 
+  // No accessor speaks for the owner, so a difference there would be a finding of another kind.
+  prove every other, from in before {
+    if report.passed() and after.get(other) is some(to) {
+      not Comparison(from, to, accessors).paths().has("owner")
+    }
+  }
+
   prove every other, from in before {
     if after.get(other) is some(to) and to.owner != from.owner { not report.passed() }
   } by {
