@@ -249,8 +249,8 @@ Inside a recursive value, such as a tree or a linked history, a field that diffe
 places gets one line for them all, unless an accessor is named for a part of it. That never changes
 whether a check passes.
 
-**A linked value that's 400,000 deep overflows the stack.** One that's 200,000 deep has been compared
-without trouble.
+**A linked value that's 400,000 deep overflows the stack.** In the case tried, a history of 200,000
+entries could be compared, and one of 250,000 couldn't.
 
 ## Speed
 A selection is *broad* if it has many changes to choose from, and *named* if it has `.at(key)`. Two
